@@ -1,0 +1,75 @@
+// The blocks that one peer has stored, and who gets the credit for them.
+import bitset { BitSet }
+import ./layout { Block, Layout, Piece }
+import ./messages { PeerId }
+
+pub type Storage {
+  pub readonly layout: Layout,
+  pub readonly stored: List<Bool>,        // by block
+  pub readonly complete: BitSet,          // the pieces that may be advertised
+  pub readonly credit: Map<PeerId, Int>,  // bytes, by supplier
+}
+  claim @stored.size == @layout.block_count()
+  claim every piece: Piece {
+    @complete.has(piece) == has_all_blocks(@layout, @stored, piece)
+  }
+
+  // However often blocks are repeated, the suppliers are never paid for more than the file.
+  claim @credit.values().sum() <= bytes_stored(@layout, @stored) <= @layout.file_bytes
+
+spec fn bytes_stored(layout: Layout, stored: [Bool]) -> Int {
+  shortfall = stored.size * layout.block_bytes - layout.file_bytes
+  stored.count_of(true) * layout.block_bytes - if stored.last() == true { shortfall } else { 0 }
+}
+
+pub spec fn has_all_blocks(layout: Layout, stored: [Bool], piece: Int) -> Bool {
+  first = piece * layout.blocks_per_piece
+  end = min(first + layout.blocks_per_piece, stored.size)
+  0 <= first < end and not stored[first..end].has(false)
+}
+
+pub type Stored = repeated | new_block | new_piece
+
+pub fn Storage.empty(layout: Layout) -> Storage {
+  claim result.credit.is_empty() and not result.stored.has(true)
+
+  stored = List.filled(layout.block_count(), false)
+  Storage { layout, stored, complete: BitSet.new(), credit: Map() }
+}
+
+pub fn Storage.full(layout: Layout) -> Storage {
+  claim result.credit.is_empty() and not result.stored.has(false)
+
+  stored = List.filled(layout.block_count(), true)
+  Storage { layout, stored, complete: BitSet.new().complement(layout.piece_count()), credit: Map() }
+}
+
+pub fn Storage.has_file(self) -> Bool { @complete.count() == @layout.piece_count() }
+
+pub fn Storage.put(edit self, block: Block, supplier: PeerId) -> Stored {
+  require block < @stored.size
+  claim @layout == old @layout and @stored == (old @stored).with_item_at(block, true)
+  claim (result is :repeated) == (old @stored)[block]
+  claim if result is :new_piece { @complete.has(@layout.piece_of(block)) }
+
+  // A repeated block earns nothing, and a new one earns its size for its supplier alone.
+  claim if result is :repeated {
+    identical(self, old self)
+  } else {
+    @credit.get(supplier) == ((old @credit).get(supplier) else 0) + @layout.bytes_in(block)
+  }
+
+  claim every other: PeerId {
+    other == supplier or @credit.get(other) == (old @credit).get(other)
+  }
+
+  if @stored[block] { return :repeated }
+  @stored[block] = true
+  @credit.get_or_insert(supplier, 0) += @layout.bytes_in(block)
+
+  piece = @layout.piece_of(block)
+  (first, end) = @layout.blocks_of(piece)
+  if @stored[first..end].has(false) { return :new_block }
+  @complete.add(piece)
+  :new_piece
+}

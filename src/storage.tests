@@ -1,0 +1,34 @@
+const five_blocks = Layout { file_bytes: 45, block_bytes: 10, blocks_per_piece: 2 }
+
+test "a piece is complete only once its last missing block is stored" {
+  var storage = Storage.empty(five_blocks)
+  expect storage.put(1, supplier: 7) == :new_block
+  expect storage.put(2, supplier: 7) == :new_block
+  expect storage.put(1, supplier: 7) == :repeated
+  expect storage.complete.is_empty()
+
+  expect storage.put(0, supplier: 8) == :new_piece
+  expect storage.complete.list() == [0] and not storage.has_file()
+}
+
+test "a peer that starts with the file owes nobody" {
+  var storage = Storage.full(five_blocks)
+  expect storage.has_file() and storage.put(4, supplier: 7) == :repeated
+  expect storage.credit.is_empty()
+}
+
+type FewBlocks = Int where 0 <= it < 5
+type FewPeers = Int where 0 <= it < 3
+
+test "only the first to deliver a block earns its bytes" (deliveries: List<(FewBlocks, FewPeers)>) {
+  var storage = Storage.empty(five_blocks)
+  for (block, supplier) in deliveries { _ = storage.put(block, supplier) }
+
+  var earned = [0, 0, 0]
+  for block, bytes in [10, 10, 10, 10, 5] {
+    if deliveries.first_where(each => each.0 == block) is some(first) { earned[first.1] += bytes }
+  }
+
+  for supplier, bytes in earned { expect (storage.credit.get(supplier) else 0) == bytes }
+  expect storage.has_file() == (earned.sum() == 45)
+}
