@@ -1,0 +1,44 @@
+import random
+
+// Piece 0 has three holders, pieces 1 and 2 have two, and piece 3 has one.
+fn three_neighbors() -> Availability {
+  var availability = Availability(5)
+  availability.add_all(1, BitSet.of([0, 1, 2]))
+  availability.add_all(2, BitSet.of([0, 1, 2]))
+  availability.add_all(3, BitSet.of([0, 3]))
+  availability
+}
+
+// Returns every piece that's chosen in many tries.
+fn Availability.choices(self, supplier: PeerId, started: [Piece]) -> List<Piece> {
+  var rng = random.new(1), chosen = BitSet.new()
+  for _ in 0..50 {
+    if @rarest(supplier, BitSet.of(started), edit rng) is some(piece) { chosen.add(piece) }
+  }
+
+  chosen.list()
+}
+
+test "the choice is spread over the rarest pieces that this supplier holds" {
+  expect three_neighbors().choices(1, started: []) == [1, 2]
+  expect three_neighbors().choices(3, started: []) == [3]
+}
+
+test "a started piece isn't chosen again" {
+  expect three_neighbors().choices(1, started: [1, 2]) == [0]
+  expect three_neighbors().choices(3, started: [0, 3]).is_empty()
+}
+
+test "a repeated or outdated advert changes nothing" {
+  var availability = three_neighbors()
+  availability.add(1, 2)
+  availability.add_all(3, BitSet.of([0]))
+  expect availability.copies == [3, 2, 2, 1, 0]
+}
+
+test "a forgotten neighbor neither counts nor offers" {
+  var availability = three_neighbors()
+  availability.forget(3)
+  expect availability.copies == [2, 2, 2, 0, 0]
+  expect availability.choices(3, started: []).is_empty()
+}
