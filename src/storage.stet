@@ -5,9 +5,9 @@ import ./messages { PeerId }
 
 pub type Storage {
   pub readonly layout: Layout,
-  pub readonly stored: List<Bool>,        // by block
-  pub readonly complete: BitSet,          // the pieces that may be advertised
-  pub readonly credit: Map<PeerId, Int>,  // bytes, by supplier
+  pub readonly stored: List<Bool>,         // by block
+  pub readonly complete: BitSet,           // the pieces that may be advertised
+  pub readonly credit: Map<PeerId, Size>,  // bytes, by supplier
 }
   claim @stored.size == @layout.block_count()
   claim every piece: Piece {

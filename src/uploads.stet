@@ -1,0 +1,100 @@
+// One peer's upload slots, and the requests that wait in them.
+import ./layout { Block }
+import ./messages { PeerId, Request }
+import ./reciprocity { Candidate }
+
+// Bytes received since the start, by supplier.
+type Credit = Map<PeerId, Size>
+
+pub data Slot { peer: PeerId, queue: List<Request> = [] }
+
+pub type Uploads {
+  pub readonly limit: Size,
+  pub readonly slots: List<Slot> = [],  // the next to be served comes first
+  round: Size = 0,
+  credit_at_review: Credit = Map(),
+  credit_before: Credit = Map(),         // at the review before that one
+  last_turn: Map<PeerId, Size> = Map(),  // higher for those who were given a slot more recently
+  turns: Size = 0,
+}
+  claim @slots.size <= @limit
+
+pub data Review { granted: List<PeerId>, revoked: List<Slot> }
+
+pub fn Uploads.new(limit: Size) -> Uploads {
+  claim result.limit == limit
+
+  Uploads { limit }
+}
+
+pub fn Uploads.has_slot(self, peer: PeerId) -> Bool { @slots.any(slot => slot.peer == peer) }
+
+pub fn Uploads.has_vacancy(self) -> Bool { @slots.size < @limit }
+
+// Gifts count for two rounds, so that a neighbor isn't judged on a moment.
+fn Uploads.candidates(self, peers: [PeerId], credit: Credit) -> List<Candidate> {
+  peers.sorted_by(peer => @last_turn.get(peer) else 0).map(peer => Candidate {
+    peer,
+    gave: (credit.get(peer) else 0) - (@credit_before.get(peer) else 0),
+  })
+}
+
+fn Uploads.note_turns(edit self, chosen: [Candidate]) {
+  for candidate in chosen {
+    @turns += 1
+    @last_turn[candidate.peer] = @turns
+  }
+}
+
+// Starts a round, in which all the slots are shared out again among the neighbors that want one.
+pub fn Uploads.review(edit self, wanting: [PeerId], credit: Credit) -> Review {
+  @round += 1
+  opens_one = reciprocity.has_open_slot(@limit, @round)
+  chosen = reciprocity.choose(@candidates(wanting, credit), @limit, opens_one)
+  @note_turns(chosen)
+  @credit_before = replace(edit @credit_at_review, credit)
+
+  granted = chosen.map(each => each.peer).filter(peer => not @has_slot(peer))
+  revoked = @slots.filter(slot => not chosen.any(each => each.peer == slot.peer))
+  @slots = chosen.map(each => {
+    @slots.first_where(slot => slot.peer == each.peer) else Slot { peer: each.peer }
+  })
+
+  Review { granted, revoked }
+}
+
+// Gives away free slots between reviews, and returns who got them.
+pub fn Uploads.fill_vacancies(edit self, wanting: [PeerId], credit: Credit) -> List<PeerId> {
+  waiting = @candidates(wanting.filter(peer => not @has_slot(peer)), credit)
+  chosen = reciprocity.choose(waiting, @limit - @slots.size, opens_one: false)
+  @note_turns(chosen)
+  @slots.append(chosen.map(each => Slot { peer: each.peer }))
+  chosen.map(each => each.peer)
+}
+
+pub fn Uploads.revoke(edit self, peer: PeerId) -> Slot? {
+  @slots.remove(try @slots.find_where(slot => slot.peer == peer))
+}
+
+// Returns false if the peer has no slot. A request replaces any earlier one for the same block.
+pub fn Uploads.enqueue(edit self, peer: PeerId, request: Request) -> Bool {
+  edit slot = @slots.first_where(each => each.peer == peer) else return false
+  slot.queue.retain(queued => queued.block != request.block)
+  slot.queue.push(request)
+  true
+}
+
+pub fn Uploads.cancel(edit self, peer: PeerId, block: Block) {
+  edit slot = @slots.first_where(each => each.peer == peer) else return
+  slot.queue.retain(queued => queued.block != block)
+}
+
+// The slots take turns, a block at a time, and each is served in the order that it asked.
+pub fn Uploads.next(edit self) -> (PeerId, Request)? {
+  claim if result is some((peer, _)) { (old self).has_slot(peer) }
+
+  var slot = @slots.remove(try @slots.find_where(each => not each.queue.is_empty()))
+  turn = (slot.peer, slot.queue.remove(0))
+  @slots.push(slot)
+  turn
+}

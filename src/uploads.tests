@@ -1,0 +1,66 @@
+fn Uploads.holders(self) -> List<PeerId> { @slots.map(slot => slot.peer).sorted() }
+
+fn request(block: Block) -> Request { Request { block, asked_at: 0s } }
+
+test "givers keep their slots while the open slot goes round the others" {
+  var uploads = Uploads(3), credit = Map<PeerId, Size>()
+  for lucky in [1, 2, 3, 1] {
+    for giver in [4, 5] { credit.get_or_insert(giver, 0) += 100 }
+    _ = uploads.review([1, 2, 3, 4, 5], credit)
+    expect uploads.holders() == [lucky, 4, 5]
+  }
+}
+
+test "a peer that's given nothing serves everyone in turn" {
+  var uploads = Uploads(2)
+  for holders in [[1, 2], [1, 3], [2, 3]] {
+    _ = uploads.review([1, 2, 3], Map())
+    expect uploads.holders() == holders
+  }
+}
+
+test "a gift counts for two rounds" {
+  var uploads = Uploads(1)
+  _ = uploads.review([1, 2], Map())
+  _ = uploads.review([1, 2], Map())
+  _ = uploads.review([1, 2], Map())
+
+  credit = Map<PeerId, Size>.of_pairs([(1, 100)])
+  for holder in [1, 1, 2, 1, 2] {
+    _ = uploads.review([1, 2], credit)
+    expect uploads.holders() == [holder]
+  }
+}
+
+test "a review keeps the requests of those who stay, and hands back the rest" {
+  var uploads = Uploads(2)
+  expect uploads.fill_vacancies([1, 2, 3], Map()) == [1, 2]
+  expect uploads.enqueue(1, request(10)) and uploads.enqueue(2, request(20))
+  expect not uploads.enqueue(3, request(30))
+
+  expect uploads.review([1, 2, 3], Map.of_pairs([(2, 100), (3, 100)]))
+    == Review { granted: [3], revoked: [Slot { peer: 1, queue: [request(10)] }] }
+  expect uploads.next() == (2, request(20))
+  expect uploads.next() is none
+}
+
+test "a freed slot goes to the best giver who has none" {
+  var uploads = Uploads(2)
+  _ = uploads.fill_vacancies([1, 2], Map())
+  expect uploads.revoke(1) == Slot { peer: 1 }
+  expect uploads.fill_vacancies([2, 3, 4], Map.of_pairs([(2, 9), (4, 1)])) == [4]
+}
+
+test "slots take turns, and skip what's repeated or canceled" {
+  var uploads = Uploads(2)
+  _ = uploads.fill_vacancies([1, 2], Map())
+  for block in [10, 10, 11, 12] { expect uploads.enqueue(1, request(block)) }
+  expect uploads.enqueue(2, request(20))
+  uploads.cancel(1, 11)
+
+  for (peer, block) in [(1, 10), (2, 20), (1, 12)] {
+    expect uploads.next() == (peer, request(block))
+  }
+
+  expect uploads.next() is none
+}
