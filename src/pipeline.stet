@@ -1,0 +1,62 @@
+// The requests that one neighbor has yet to answer, and how long to wait for them.
+import ./layout { Block }
+import ./messages { Request }
+
+// Two are the fewest for one answer to reveal the loss of another.
+const min_window = 2
+const max_window = 64
+
+// The window grows until answers take this long, which fills a fast link without flooding a slow
+// one.
+const target_delay = 1s
+
+const min_timeout = 2s
+const max_backoff = 16
+
+pub type Pipeline {
+  pub readonly requests: List<Request> = [],  // oldest first
+  window: Int = min_window,
+  delay: Duration = 0s,  // of the latest answer
+  backoff: Int = 1,
+}
+
+pub fn Pipeline.new() -> Pipeline { Pipeline {} }
+
+pub fn Pipeline.has_room(self) -> Bool { @requests.size < @window }
+
+pub fn Pipeline.push(edit self, request: Request) { @requests.push(request) }
+
+// Returns whether the block had been requested.
+pub fn Pipeline.remove(edit self, block: Block) -> Bool {
+  at = @requests.find_where(request => request.block == block) else return false
+  _ = @requests.remove(at)
+  true
+}
+
+// Closes an answered request. A neighbor answers in order, so any older ones were lost, and this
+// removes and returns them. An answer that we had given up on still tells how slow the link is.
+pub fn Pipeline.answer(edit self, request: Request, now: Duration) -> List<Request> {
+  @delay = now - request.asked_at
+  @backoff = 1
+  @window =
+    (if @delay < target_delay { @window + 1 } else { @window - 1 }).clamp(min_window, max_window)
+
+  at = @requests.find(request) else return []
+  lost = copy @requests[..at]
+  @requests.remove_range(0, at + 1)
+  lost
+}
+
+pub fn Pipeline.timeout(self) -> Duration { max(min_timeout, @delay * 3) * @backoff }
+
+// If the oldest request is overdue, removes and returns it and all those that wait behind it.
+pub fn Pipeline.take_stalled(edit self, now: Duration) -> List<Request> {
+  // No request is forgotten: it's either still open or returned.
+  claim result + @requests == old @requests
+
+  oldest = @requests.first() else return []
+  if now - oldest.asked_at < @timeout() { return [] }
+  @window = min_window
+  @backoff = min(@backoff * 2, max_backoff)
+  replace(edit @requests, [])
+}
