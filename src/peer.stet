@@ -1,0 +1,223 @@
+// The rules that each peer follows. A peer knows only the time and what it has been told, and acts
+// only by returning messages.
+import random { Rng }
+import ./downloads { Downloads }
+import ./messages { Envelope, Message, PeerId, Request }
+import ./storage { Storage, has_all_blocks }
+import ./uploads { Uploads }
+
+pub const tick_interval = 1s
+const status_interval = 5s
+const review_interval = 10s
+
+// A neighbor leaves without a word, so one that's silent for this long is taken to have left.
+const max_silence = 30s
+
+// A peer that has stored nothing for this long looks for more neighbors.
+const max_drought = 30s
+
+pub type Input = tick | introduced(PeerId) | received(from: PeerId, Message)
+
+data Neighbor {
+  heard_at: Duration,
+  gives_slot: Bool = false,
+  is_stalled: Bool = false,  // If so, it isn't asked for anything until we hear from it again.
+}
+
+pub type Peer {
+  pub readonly downloads: Downloads,
+  pub readonly uploads: Uploads,
+  neighbors: Map<PeerId, Neighbor> = Map(),
+  outbox: List<Envelope> = [],
+  next_status: Duration = status_interval,
+  next_review: Duration,
+  stored_at: Duration = 0s,
+}
+  claim every envelope in @outbox { is_backed_by(@downloads.storage, envelope.message) }
+
+// Every block of every piece that the message advertises is in this storage.
+pub spec fn is_backed_by(storage: Storage, message: Message) -> Bool {
+  match message {
+    :have(piece) => has_all_blocks(storage.layout, storage.stored, piece)
+    :status(pieces, _) => every piece: Size {
+      if pieces.has(piece) { has_all_blocks(storage.layout, storage.stored, piece) }
+    }
+    :grant | :refuse(_) | :request(_) | :cancel(_) | :block(_) => true
+  }
+}
+
+pub fn Peer.new(take storage: Storage, upload_slots: Size, take rng: Rng) -> Peer {
+  claim result.uploads.limit == upload_slots
+
+  // Peers review their slots at different times, or all their slots would change hands at once.
+  next_review = tick_interval * rng.between(1, review_interval / tick_interval)
+  Peer { downloads: Downloads(storage, rng), uploads: Uploads(upload_slots), next_review }
+}
+
+pub fn Peer.knows(self, other: PeerId) -> Bool { @neighbors.has(other) }
+
+// Returns how many introductions the peer would like, if it aims to have `target` neighbors.
+pub fn Peer.introductions_wanted(self, target: Size, now: Duration) -> Size {
+  if @downloads.storage.has_file() { return 0 }
+  max(target - @neighbors.size, if now - @stored_at >= max_drought { 1 } else { 0 })
+}
+
+// Returns the messages to send. Blocks aren't among them, since those wait for `next_upload`.
+pub fn Peer.handle(edit self, input: Input, now: Duration) -> List<Envelope> {
+  claim every envelope in result { is_backed_by(@downloads.storage, envelope.message) }
+  claim @uploads.slots.size <= @uploads.limit == old @uploads.limit
+
+  match input {
+    :tick => @tick(now)
+    :introduced(other) => @meet(other, now)
+    :received(sender, message) => @receive(sender, message, now)
+  }
+
+  replace(edit @outbox, [])
+}
+
+// Returns the block to send, now that the peer's link is free.
+pub fn Peer.next_upload(edit self) -> Envelope? {
+  claim if result is some(envelope) {
+    envelope.message is :block(_) and (old @uploads).has_slot(envelope.to)
+  }
+
+  (to, request) = try @uploads.next()
+  if not @downloads.storage.stored[request.block] { panic("only advertised pieces are requested") }
+  Envelope { to, message: :block(request) }
+}
+
+fn Peer.send(edit self, to: PeerId, take message: Message) {
+  proved require is_backed_by(@downloads.storage, message)
+
+  @outbox.push(Envelope { to, message })
+}
+
+fn Peer.send_status(edit self, to: PeerId) {
+  @send(to, :status(@downloads.storage.complete, @uploads.has_slot(to)))
+}
+
+fn Peer.meet(edit self, other: PeerId, now: Duration) {
+  if @knows(other) { return }
+  @neighbors[other] = Neighbor { heard_at: now }
+  @send_status(other)
+}
+
+fn Peer.receive(edit self, sender: PeerId, message: Message, now: Duration) {
+  @meet(sender, now)
+  @neighbors[sender].heard_at = now
+  @neighbors[sender].is_stalled = false
+
+  match message {
+    :status(pieces, has_slot) => {
+      @neighbors[sender].gives_slot = has_slot
+      @downloads.note_pieces(sender, pieces)
+      @reconsider_slot(sender)
+    }
+    :have(piece) => {
+      @downloads.note_piece(sender, piece)
+      @reconsider_slot(sender)
+    }
+    :grant => @neighbors[sender].gives_slot = true
+    :refuse(requests) => {
+      @neighbors[sender].gives_slot = false
+      @downloads.note_refused(sender, requests)
+      @ask_everyone(now)
+    }
+    :request(request) => if not @uploads.enqueue(sender, request) {
+      @send(sender, :refuse([request]))
+    }
+    :cancel(block) => @uploads.cancel(sender, block)
+    :block(request) => @receive_block(sender, request, now)
+  }
+
+  @ask(sender, now)
+}
+
+fn Peer.receive_block(edit self, supplier: PeerId, request: Request, now: Duration) {
+  arrival = @downloads.receive(supplier, request, now)
+  if arrival.stored is not :repeated { @stored_at = now }
+  if arrival.also_asked is some(other) { @send(other, :cancel(request.block)) }
+  if arrival.stored is :new_piece {
+    piece = @downloads.storage.layout.piece_of(request.block)
+    for neighbor in @neighbors.keys() { @send(neighbor, :have(piece)) }
+    @fill_vacancies()
+  }
+
+  if arrival.revealed_loss or arrival.also_asked is not none { @ask_everyone(now) }
+}
+
+fn Peer.ask(edit self, supplier: PeerId, now: Duration) {
+  if not @neighbors[supplier].gives_slot or @neighbors[supplier].is_stalled { return }
+  while @downloads.next_request(supplier, now) is some(request) {
+    @send(supplier, :request(request))
+  }
+}
+
+fn Peer.ask_everyone(edit self, now: Duration) {
+  for neighbor in @neighbors.keys() { @ask(neighbor, now) }
+}
+
+// A neighbor needn't ask for a slot, since its adverts show whether it lacks a piece of ours.
+fn Peer.wants_slot(self, neighbor: PeerId) -> Bool {
+  not @downloads.availability.holds_all(neighbor, @downloads.storage.complete)
+}
+
+fn Peer.wanting_slots(self) -> List<PeerId> { @neighbors.keys().filter(each => @wants_slot(each)) }
+
+fn Peer.reconsider_slot(edit self, neighbor: PeerId) {
+  if not @wants_slot(neighbor) {
+    slot = @uploads.revoke(neighbor) else return
+    @send(neighbor, :refuse(slot.queue))
+  }
+
+  @fill_vacancies()
+}
+
+fn Peer.fill_vacancies(edit self) {
+  if not @uploads.has_vacancy() { return }
+  granted = @uploads.fill_vacancies(@wanting_slots(), @downloads.storage.credit)
+  for neighbor in granted { @send(neighbor, :grant) }
+}
+
+fn Peer.review_slots(edit self) {
+  review = @uploads.review(@wanting_slots(), @downloads.storage.credit)
+  for slot in review.revoked { @send(slot.peer, :refuse(slot.queue)) }
+  for neighbor in review.granted { @send(neighbor, :grant) }
+}
+
+fn Peer.forget(edit self, neighbor: PeerId) {
+  _ = @neighbors.swap_remove(neighbor)
+  _ = @uploads.revoke(neighbor)
+  @downloads.forget(neighbor)
+}
+
+fn Peer.cancel_stalled(edit self, neighbor: PeerId, now: Duration) {
+  for request in @downloads.drop_stalled(neighbor, now) {
+    @neighbors[neighbor].is_stalled = true
+    @send(neighbor, :cancel(request.block))
+  }
+}
+
+fn Peer.tick(edit self, now: Duration) {
+  for neighbor in @neighbors.keys() {
+    if now - @neighbors[neighbor].heard_at >= max_silence {
+      @forget(neighbor)
+    } else {
+      @cancel_stalled(neighbor, now)
+    }
+  }
+
+  if now >= @next_review {
+    @next_review = now + review_interval
+    @review_slots()
+  }
+
+  @fill_vacancies()
+  if now >= @next_status {
+    @next_status = now + status_interval
+    for neighbor in @neighbors.keys() { @send_status(neighbor) }
+  }
+
+  @ask_everyone(now)
+}

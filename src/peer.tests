@@ -1,0 +1,89 @@
+import bitset { BitSet }
+import random
+import ./layout { Block, Layout }
+
+const two_pieces = Layout { file_bytes: 40, block_bytes: 10, blocks_per_piece: 2 }
+
+fn empty_peer() -> Peer { Peer(Storage.empty(two_pieces), 4, random.new(1)) }
+
+fn offer(pieces: [Size], has_slot: Bool) -> Message { :status(BitSet.of(pieces), has_slot) }
+
+fn request(block: Block, asked_at: Duration = 0s) -> Request { Request { block, asked_at } }
+
+fn describe(envelope: Envelope) -> Text {
+  words = match envelope.message {
+    :status(pieces, has_slot) => "status {pieces.list()} {has_slot}"
+    :have(piece) => "have {piece}"
+    :grant => "grant"
+    :refuse(requests) => "refuse {requests.map(each => each.block)}"
+    :request(each) => "request {each.block}"
+    :cancel(block) => "cancel {block}"
+    :block(each) => "block {each.block}"
+  }
+
+  "{envelope.to}: {words}"
+}
+
+fn Peer.hears(edit self, sender: PeerId, message: Message, now: Duration = 0s) -> Text {
+  @handle(:received(sender, message), now).map(describe).join(", ")
+}
+
+fn Peer.ticks(edit self, now: Duration) -> Text { @handle(:tick, now).map(describe).join(", ") }
+
+test "a piece is requested once there's a slot, and advertised after its last block" {
+  var peer = empty_peer()
+  expect peer.hears(1, offer([1], has_slot: false)) == "1: status [] false"
+  expect peer.hears(2, offer([], has_slot: false)) == "2: status [] false"
+  expect peer.hears(1, :grant) == "1: request 2, 1: request 3"
+
+  expect peer.hears(1, :block(request(2))) == ""
+  expect peer.hears(1, :block(request(2))) == ""
+  expect peer.hears(3, offer([1], has_slot: false)) == "3: status [] false"
+  expect peer.hears(1, :block(request(3))) == "1: have 1, 2: have 1, 3: have 1, 2: grant"
+}
+
+test "stalled requests are canceled and made of another neighbor" {
+  var peer = empty_peer()
+  _ = peer.hears(1, offer([0], has_slot: true))
+  _ = peer.hears(2, offer([0], has_slot: true))
+  expect peer.ticks(1s) == ""
+  expect peer.ticks(2s) == "1: cancel 0, 1: cancel 1, 2: request 0, 2: request 1"
+  expect peer.hears(1, :block(request(0)), 3s) == "2: cancel 0"
+}
+
+test "a stalled neighbor is asked again only once it's heard from" {
+  var peer = empty_peer()
+  _ = peer.hears(1, offer([0], has_slot: true))
+  expect peer.ticks(2s) == "1: cancel 0, 1: cancel 1"
+  expect peer.ticks(3s) == ""
+  expect peer.hears(1, offer([0], has_slot: true), 4s) == "1: request 0, 1: request 1"
+}
+
+test "only a slot's holder is served, and it gives the slot up when it has everything" {
+  var peer = Peer(Storage.full(two_pieces), 1, random.new(1))
+  expect peer.hears(1, offer([0], has_slot: false)) == "1: status [0, 1] false, 1: grant"
+  expect peer.hears(2, offer([], has_slot: false)) == "2: status [0, 1] false"
+  expect peer.hears(2, :request(request(0))) == "2: refuse [0]"
+  expect peer.hears(1, :request(request(2))) == ""
+  expect peer.next_upload().map(describe) == "1: block 2"
+  expect peer.next_upload() is none
+
+  expect peer.hears(1, :have(1)) == "1: refuse [], 2: grant"
+}
+
+test "a silent neighbor is forgotten, along with its pieces and its slot" {
+  var peer = Peer(Storage.full(two_pieces), 1, random.new(1))
+  _ = peer.hears(1, offer([0], has_slot: false))
+  expect peer.ticks(29s) == "1: status [0, 1] true"
+  _ = peer.ticks(30s)
+  expect not peer.knows(1) and peer.uploads.slots.is_empty()
+  expect peer.downloads.availability.copies == [0, 0]
+}
+
+test "a peer looks for neighbors when it has too few, or they give it nothing" {
+  var peer = empty_peer()
+  _ = peer.handle(:introduced(1), 0s)
+  expect peer.introductions_wanted(3, 0s) == 2
+  expect peer.introductions_wanted(1, 29s) == 0
+  expect peer.introductions_wanted(1, 30s) == 1
+}
