@@ -1,0 +1,42 @@
+const origin = `{"name": "build", "has_file": true}`
+
+fn refusal(source: Str) -> Text {
+  _ = parse(source) catch e { return e.message }
+  "accepted"
+}
+
+fn refusal_of_peer(peer: Str) -> Text {
+  refusal(`{"file_size": "1MiB", "peers": [` + "{origin}, {peer}]}")
+}
+
+test "a group becomes numbered peers that share its settings" {
+  scenario = parse(`
+    {"file_size": "1MiB", "block_size": "32KiB", "peers": [
+      {"name": "build", "has_file": true, "leaves_at": "1m"},
+      {"name": "web", "count": 2, "upload": "5Mbit/s", "loss": "2%"}]}
+    `)
+
+  expect scenario.layout
+    == Layout { file_bytes: 1 << 20, block_bytes: 1 << 15, blocks_per_piece: 8 }
+  expect scenario.peers.map(peer => peer.name).join(" ") == "build web-1 web-2"
+  expect scenario.peers[0].leaves_at == Span { duration: 60s }
+  expect scenario.peers[2].upload.bits_per_second == 5_000_000
+  expect scenario.peers[2].loss.percent == 2.0 and scenario.peers[2].leaves_at is none
+}
+
+test "a mistake in a peer is refused, with where it is" {
+  expect refusal_of_peer(`{"name": "a", "upload": "fast"}`)
+    == `"peers[1].upload": must be a speed above 0, such as "100Mbit/s"`
+  expect refusal_of_peer(`{"name": "a b"}`) == `"peers[1].name": must be one printable word`
+  expect refusal_of_peer(`{"name": "a", "count": 0}`).starts_with(`"peers[1].count"`)
+  expect refusal_of_peer(`{"name": "a", "upload_slots": -1}`).starts_with(`"peers[1].upload_slots"`)
+  expect refusal_of_peer(`{"name": "a", "leave_at": "5s"}`).contains("leave_at")
+  expect refusal_of_peer(`{"name": "build"}`) == "two peers are named build"
+}
+
+test "a swarm needs the file, in pieces of whole blocks" {
+  expect refusal(`{"file_size": "1MiB", "peers": [{"name": "a"}]}`)
+    == `some peer must have "has_file": true`
+  expect refusal(`{"file_size": "1MiB", "piece_size": "1KiB", "peers": [` + "{origin}]}")
+    == "piece_size (1024 bytes) must be a multiple of block_size (16384)"
+}

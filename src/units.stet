@@ -1,0 +1,85 @@
+// Quantities as a scenario writes them, each with its unit.
+import printf
+import settings
+import time
+import ./layout { ByteCount }
+
+pub data Amount { bytes: ByteCount }
+
+pub Amount is Shown {
+  fn text(self) -> Text { printf.format_size(@bytes, :binary) }
+}
+
+pub Amount is FromText {
+  misfit = `must be a size from 1 byte to 1TiB, such as "256KiB"`
+
+  fn read(text: Str) -> Amount? {
+    Amount { bytes: try ByteCount.of(try settings.SizeBase.decimal.parse_size(text)) }
+  }
+}
+
+type Positive = Int where it >= 1
+
+pub data Speed { bits_per_second: Positive }
+
+pub Speed is Shown {
+  fn text(self) -> Text { "{@bits_per_second}bit/s" }
+}
+
+pub Speed is FromText {
+  misfit = `must be a speed above 0, such as "100Mbit/s"`
+
+  fn read(text: Str) -> Speed? {
+    bits = try settings.SizeBase.decimal.parse_size(try text.strip_suffix("bit/s"))
+    Speed { bits_per_second: try Positive.of(bits) }
+  }
+}
+
+// Rounds up, so that no link is ever faster than its speed.
+pub fn Speed.time_to_send(self, bytes: ByteCount) -> Duration {
+  (bytes * 8_000_000).ceil_div(@bits_per_second) * 1us
+}
+
+pub data Span { duration: Duration } where duration >= 0s
+
+pub Span is Shown {
+  fn text(self) -> Text { time.format_duration(@duration) }
+}
+
+pub Span is FromText {
+  misfit = `must be a length of time, such as "20ms" or "1m30s"`
+
+  fn read(text: Str) -> Span? {
+    duration = try time.parse_duration(text)
+    if duration < 0s { none } else { Span { duration } }
+  }
+}
+
+pub data Loss { percent: F64 } where 0.0 <= percent <= 100.0
+
+pub Loss is Shown {
+  fn text(self) -> Text { "{@percent}%" }
+}
+
+pub Loss is FromText {
+  misfit = `must be a percentage from 0 to 100, such as "2.5%"`
+
+  fn read(text: Str) -> Loss? {
+    percent = try (try text.strip_suffix("%")).to_float()
+    if 0.0 <= percent <= 100.0 { Loss { percent } } else { none }
+  }
+}
+
+expect Amount.read("256KiB") == Amount { bytes: 262_144 }
+expect Amount.read("1.5MB") == Amount { bytes: 1_500_000 }
+expect Amount.read(each("0", "-1", "2TiB", "large", "")) is none
+
+expect Speed.read("2.5Mbit/s") == Speed { bits_per_second: 2_500_000 }
+expect Speed.read(each("0bit/s", "100", "10MB/s", "bit/s")) is none
+expect Speed { bits_per_second: 3 }.time_to_send(1) == 2_666_667us
+
+expect Span.read("1m30s") == Span { duration: 90s }
+expect Span.read(each("-1s", "30", "soon")) is none
+
+expect Loss.read("2.5%") == Loss { percent: 2.5 }
+expect Loss.read(each("2", "-1%", "101%", "NaN%")) is none
