@@ -1,0 +1,130 @@
+// The simulated network and its clock. Each peer has one link to a switch that's never the
+// bottleneck. A block occupies the sender's link, crosses both latencies, and then queues for the
+// receiver's link. Other messages are small, so they take only the latencies.
+import random { Rng }
+import ./layout { ByteCount }
+import ./messages { Envelope, PeerId }
+import ./units { Loss, Speed }
+
+pub data LinkSettings { upload: Speed, download: Speed, latency: Duration, loss: Loss }
+
+pub type Link {
+  settings: LinkSettings,
+  pub readonly is_sending: Bool = false,
+  pub readonly left_at: Duration? = none,
+  pub readonly bytes_sent: Size = 0,
+  pub readonly bytes_received: Size = 0,
+  receiving_until: Duration = 0s,
+}
+
+pub type Event<Alarm> = delivered(from: PeerId, Envelope) | uplink_free(PeerId) | alarm(Alarm)
+
+data Transfer { sender: PeerId, envelope: Envelope, bytes: ByteCount }
+
+type Stage<Alarm> =
+  | message_arrives(from: PeerId, Envelope)
+  | block_leaves(Transfer)
+  | block_reaches_link(Transfer)
+  | block_arrives(Transfer)
+  | alarm_rings(Alarm)
+
+// Things that are due at the same time happen in the order that they were scheduled.
+data Entry<Alarm> { at: Duration, order: Int, stage: Stage<Alarm> }
+
+fn is_earlier<Alarm>(a: Entry<Alarm>, b: Entry<Alarm>) -> Bool { (a.at, a.order) < (b.at, b.order) }
+
+pub type Network<Alarm> {
+  pub readonly now: Duration = 0s,
+  pub readonly links: List<Link>,
+  pub readonly blocks_in_flight: Size = 0,  // which have left their senders
+  agenda: Heap<Entry<Alarm>> = Heap(),
+  scheduled: Int = 0,
+  rng: Rng,
+}
+
+pub fn new<Alarm>(links: [LinkSettings], take rng: Rng) -> Network<Alarm> {
+  Network { links: links.map(settings => Link { settings }), rng }
+}
+
+fn Network.schedule(edit self, at: Duration, take stage: Stage<Alarm>) {
+  require at >= @now
+
+  @scheduled += 1
+  @agenda.push(Entry { at, order: @scheduled, stage }, is_earlier)
+}
+
+pub fn Network.set_alarm(edit self, delay: Duration, take alarm: Alarm) {
+  @schedule(@now + delay, :alarm_rings(alarm))
+}
+
+pub fn Network.is_present(self, peer: PeerId) -> Bool { @links[peer].left_at is none }
+
+// The block that the peer is sending is lost. What it has already sent still arrives.
+pub fn Network.disconnect(edit self, peer: PeerId) {
+  if @is_present(peer) { @links[peer].left_at = @now }
+}
+
+// Returns when something that's sent now gets across, or none if either link loses it.
+fn Network.cross(edit self, sender: PeerId, receiver: PeerId) -> Duration? {
+  for peer in [sender, receiver] {
+    if @rng.chance(@links[peer].settings.loss.percent / 100.0) { return none }
+  }
+
+  @now + @links[sender].settings.latency + @links[receiver].settings.latency
+}
+
+pub fn Network.send(edit self, sender: PeerId, take envelope: Envelope) {
+  at = @cross(sender, envelope.to) else return
+  @schedule(at, :message_arrives(sender, envelope))
+}
+
+pub fn Network.send_block(edit self, sender: PeerId, take envelope: Envelope, bytes: ByteCount) {
+  require not @links[sender].is_sending
+
+  @links[sender].is_sending = true
+  at = @now + @links[sender].settings.upload.time_to_send(bytes)
+  @schedule(at, :block_leaves(Transfer { sender, envelope, bytes }))
+}
+
+// Moves the clock on to the next event. Nothing happens to a peer that has left.
+pub fn Network.next(edit self) -> Event<Alarm>? {
+  loop {
+    entry = try @agenda.pop(is_earlier)
+    @now = entry.at
+    if @advance(take entry.stage) is some(event) { return event }
+  }
+}
+
+fn Network.advance(edit self, take stage: Stage<Alarm>) -> Event<Alarm>? {
+  match take stage {
+    :message_arrives(sender, envelope) => {
+      if @is_present(envelope.to) { :delivered(sender, envelope) } else { none }
+    }
+    :block_leaves(transfer) => {
+      sender = transfer.sender
+      if not @is_present(sender) { return none }
+      @links[sender].is_sending = false
+      @links[sender].bytes_sent += transfer.bytes
+      if @cross(sender, transfer.envelope.to) is some(at) {
+        @blocks_in_flight += 1
+        @schedule(at, :block_reaches_link(transfer))
+      }
+
+      :uplink_free(sender)
+    }
+    :block_reaches_link(transfer) => {
+      edit link = @links[transfer.envelope.to]
+      at = max(@now, link.receiving_until) + link.settings.download.time_to_send(transfer.bytes)
+      link.receiving_until = at
+      @schedule(at, :block_arrives(transfer))
+      none
+    }
+    :block_arrives(transfer) => {
+      @blocks_in_flight -= 1
+      if not @is_present(transfer.envelope.to) { return none }
+      @links[transfer.envelope.to].bytes_received += transfer.bytes
+      :delivered(transfer.sender, take transfer.envelope)
+    }
+    :alarm_rings(alarm) => :alarm(alarm)
+  }
+}

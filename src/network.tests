@@ -1,0 +1,68 @@
+import random
+import ./messages { Request }
+
+// Three peers, who each send 1,000 bytes a second and receive 500. Only peer 2 loses anything.
+fn three_links(loss_percent: F64 = 0.0) -> Network<Int> {
+  links = [0.0, 0.0, loss_percent].map(percent => LinkSettings {
+    upload: Speed { bits_per_second: 8000 },
+    download: Speed { bits_per_second: 4000 },
+    latency: 50ms,
+    loss: Loss { percent },
+  })
+
+  new(links, random.new(1))
+}
+
+fn block_for(to: PeerId) -> Envelope {
+  Envelope { to, message: :block(Request { block: 0, asked_at: 0s }) }
+}
+
+// Runs until nothing more happens. An alarm disconnects the peer that it names.
+fn play(edit network: Network<Int>) -> List<Text> {
+  var log = List<Text>()
+  while network.next() is some(event) {
+    match event {
+      :delivered(sender, envelope) => log.push("{network.now}: {sender} to {envelope.to}")
+      :uplink_free(peer) => log.push("{network.now}: {peer} free")
+      :alarm(peer) => network.disconnect(peer)
+    }
+  }
+
+  expect network.blocks_in_flight == 0
+  log
+}
+
+test "blocks queue for the receiver's link, and small messages pass them" {
+  var network = three_links()
+  network.send_block(0, block_for(2), 1000)
+  network.send_block(1, block_for(2), 1000)
+  network.send(0, Envelope { to: 2, message: :grant })
+  expect play(edit network).join(", ")
+    == "100ms: 0 to 2, 1s: 0 free, 1s: 1 free, 3.1s: 0 to 2, 5.1s: 1 to 2"
+  expect network.links[0].bytes_sent == 1000 and network.links[2].bytes_received == 2000
+}
+
+test "a departure cuts off the block being sent, but not one that has left" {
+  var network = three_links()
+  network.send_block(0, block_for(2), 1000)
+  network.send_block(1, block_for(2), 1000)
+  network.set_alarm(999ms, 0)
+  network.set_alarm(1001ms, 1)
+  expect play(edit network).join(", ") == "1s: 1 free, 3.1s: 1 to 2"
+}
+
+test "nothing reaches a peer that has left" {
+  var network = three_links()
+  network.send_block(0, block_for(2), 1000)
+  network.send(0, Envelope { to: 2, message: :grant })
+  network.set_alarm(10ms, 2)
+  expect play(edit network).join(", ") == "1s: 0 free"
+}
+
+test "a lossy link loses its share, in either direction" {
+  (sender, to) = each((0, 2), (2, 0))
+  (percent, fewest, most) = each((0.0, 1000, 1000), (25.0, 700, 800), (100.0, 0, 0))
+  var network = three_links(percent)
+  for _ in 0..1000 { network.send(sender, Envelope { to, message: :grant }) }
+  expect fewest <= play(edit network).size <= most
+}
