@@ -2,17 +2,20 @@
 import bitset { BitSet }
 import random { Rng }
 import ./availability { Availability }
-import ./layout { Block, Piece }
+import ./layout { Block, Layout, Piece }
 import ./messages { PeerId, Request }
 import ./pipeline { Pipeline }
 import ./storage { Storage, Stored }
 
-// Each block of a started piece is in exactly one place: stored, in `unasked` or in one pipeline.
+// Each block of a started piece is in exactly one place: stored, in one pipeline, in `reserved` or
+// in `unasked`. The last two keep the block that's next at the end.
 pub type Downloads {
   pub readonly storage: Storage,
   pub readonly availability: Availability,
   pub readonly started: BitSet,  // including the complete pieces
-  unasked: List<Block> = [],     // the next to ask for comes last
+  // the rest of the piece that each supplier is sending
+  reserved: Map<PeerId, List<Block>> = Map(),
+  unasked: List<Block> = [],  // what suppliers have failed to send
   pipelines: Map<PeerId, Pipeline> = Map(),
   rng: Rng,
 }
@@ -46,6 +49,7 @@ pub fn Downloads.note_pieces(edit self, neighbor: PeerId, pieces: BitSet) {
 
 pub fn Downloads.forget(edit self, neighbor: PeerId) {
   @availability.forget(neighbor)
+  @release(neighbor)
   if @pipelines.swap_remove(neighbor) is some(pipeline) { @ask_again(pipeline.requests) }
 }
 
@@ -53,19 +57,35 @@ fn Downloads.ask_again(edit self, requests: [Request]) {
   for request in reverse requests { @unasked.push(request.block) }
 }
 
-// Started pieces come first, since a piece is of no use to the swarm until it's complete.
+fn Downloads.release(edit self, supplier: PeerId) {
+  if @reserved.swap_remove(supplier) is some(blocks) { @unasked.append(blocks) }
+}
+
+// Unfinished pieces come first, since a piece is of no use to the swarm until it's complete. But a
+// piece that another supplier is sending comes last, or the build server would spend its link on
+// pieces that the swarm already has.
 fn Downloads.next_block(edit self, supplier: PeerId) -> Block? {
   layout = @storage.layout
-  if @unasked.find_last_where(block => @availability.holds(supplier, layout.piece_of(block)))
-      is some(at) {
-    return @unasked.remove(at)
+  held = try @availability.holdings.get(supplier)
+  if take_held(edit @unasked, held, layout) is some(block) { return block }
+  if edit @reserved.get(supplier) is some(own) and own.pop() is some(block) { return block }
+
+  if @availability.rarest(supplier, @started, edit @rng) is some(piece) {
+    @started.add(piece)
+    (first, end) = layout.blocks_of(piece)
+    @reserved[supplier] = List<Block>.filled_by(end - first - 1, at => end - 1 - at)
+    return first
   }
 
-  piece = try @availability.rarest(supplier, @started, edit @rng)
-  @started.add(piece)
-  (first, end) = layout.blocks_of(piece)
-  for block in reverse first + 1..end { @unasked.push(block) }
-  first
+  for _, edit blocks in @reserved {
+    if take_held(edit blocks, held, layout) is some(block) { return block }
+  }
+
+  none
+}
+
+fn take_held(edit blocks: List<Block>, held: BitSet, layout: Layout) -> Block? {
+  blocks.remove(try blocks.find_last_where(block => held.has(layout.piece_of(block))))
 }
 
 // Opens one more request to this supplier, if there's room and it holds something to ask for.
@@ -111,6 +131,7 @@ fn Downloads.withdraw(edit self, block: Block) -> PeerId? {
 }
 
 pub fn Downloads.note_refused(edit self, supplier: PeerId, requests: [Request]) {
+  @release(supplier)
   edit pipeline = @pipelines.get(supplier) else return
   refused = requests.filter(request => pipeline.requests.has(request))
   for request in refused { _ = pipeline.remove(request.block) }
@@ -121,6 +142,7 @@ pub fn Downloads.note_refused(edit self, supplier: PeerId, requests: [Request]) 
 pub fn Downloads.drop_stalled(edit self, supplier: PeerId, now: Duration) -> List<Request> {
   edit pipeline = @pipelines.get(supplier) else return []
   stalled = pipeline.take_stalled(now)
+  if not stalled.is_empty() { @release(supplier) }
   @ask_again(stalled)
   stalled
 }

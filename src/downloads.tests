@@ -19,12 +19,22 @@ fn Downloads.ask(edit self, supplier: PeerId, now: Duration = 0s) -> List<Block>
 
 fn first_request(block: Block) -> Request { Request { block, asked_at: 0s } }
 
-test "the rarest piece is started first, and finished before a rarer one is started" {
+test "the rarest piece is started first, and if it's dropped, finished before a rarer one" {
   var downloads = two_suppliers()
   expect downloads.ask(1) == [3, 4]
+  downloads.note_refused(1, [])
   downloads.note_pieces(3, BitSet.of([0, 1]))
   downloads.note_pieces(4, BitSet.of([1]))
   expect downloads.ask(3) == [5, 0]
+}
+
+test "a supplier only helps with another's piece if it has no new one to offer" {
+  var downloads = two_suppliers()
+  expect downloads.ask(1) == [3, 4]
+  downloads.note_pieces(3, BitSet.of([0, 1]))
+  expect downloads.ask(3) == [0, 1]
+  downloads.note_pieces(4, BitSet.of([1]))
+  expect downloads.ask(4) == [5]
 }
 
 test "stalled requests go to another neighbor, which is let off if the first one answers" {
@@ -77,9 +87,9 @@ test "no block is ever stranded, or asked of two neighbors at once" (steps: List
     }
 
     open = downloads.pipelines.values().flat_map(pipeline => pipeline.requests)
+    waiting = downloads.unasked + downloads.reserved.values().flat_map(blocks => blocks)
     for block, is_stored in downloads.storage.stored {
-      places = downloads.unasked.count(each => each == block)
-        + open.count(request => request.block == block)
+      places = waiting.count(each => each == block) + open.count(request => request.block == block)
       expect places == if downloads.started.has(block / 3) and not is_stored { 1 } else { 0 }
     }
   }

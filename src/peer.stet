@@ -31,7 +31,7 @@ pub type Peer {
   outbox: List<Envelope> = [],
   next_status: Duration = status_interval,
   next_review: Duration,
-  stored_at: Duration = 0s,
+  pub readonly stored_at: Duration = 0s,  // when it last stored a new block
 }
   claim every envelope in @outbox { is_backed_by(@downloads.storage, envelope.message) }
 
@@ -58,8 +58,8 @@ pub fn Peer.knows(self, other: PeerId) -> Bool { @neighbors.has(other) }
 
 // Returns how many introductions the peer would like, if it aims to have `target` neighbors.
 pub fn Peer.introductions_wanted(self, target: Size, now: Duration) -> Size {
-  if @downloads.storage.has_file() { return 0 }
-  max(target - @neighbors.size, if now - @stored_at >= max_drought { 1 } else { 0 })
+  is_starved = now - @stored_at >= max_drought and not @downloads.storage.has_file()
+  max(target - @neighbors.size, if is_starved { 1 } else { 0 })
 }
 
 // Returns the messages to send. Blocks aren't among them, since those wait for `next_upload`.
@@ -110,8 +110,9 @@ fn Peer.receive(edit self, sender: PeerId, message: Message, now: Duration) {
 
   match message {
     :status(pieces, has_slot) => {
-      @neighbors[sender].gives_slot = has_slot
       @downloads.note_pieces(sender, pieces)
+      if @neighbors[sender].gives_slot and not has_slot { @lose_slot(sender, [], now) }
+      @neighbors[sender].gives_slot = has_slot
       @reconsider_slot(sender)
     }
     :have(piece) => {
@@ -119,11 +120,7 @@ fn Peer.receive(edit self, sender: PeerId, message: Message, now: Duration) {
       @reconsider_slot(sender)
     }
     :grant => @neighbors[sender].gives_slot = true
-    :refuse(requests) => {
-      @neighbors[sender].gives_slot = false
-      @downloads.note_refused(sender, requests)
-      @ask_everyone(now)
-    }
+    :refuse(requests) => @lose_slot(sender, requests, now)
     :request(request) => if not @uploads.enqueue(sender, request) {
       @send(sender, :refuse([request]))
     }
@@ -132,6 +129,12 @@ fn Peer.receive(edit self, sender: PeerId, message: Message, now: Duration) {
   }
 
   @ask(sender, now)
+}
+
+fn Peer.lose_slot(edit self, supplier: PeerId, refused: [Request], now: Duration) {
+  @neighbors[supplier].gives_slot = false
+  @downloads.note_refused(supplier, refused)
+  @ask_everyone(now)
 }
 
 fn Peer.receive_block(edit self, supplier: PeerId, request: Request, now: Duration) {

@@ -1,0 +1,165 @@
+// Runs the peers on the simulated network. It also plays the tracker, which introduces peers.
+import bitset { BitSet }
+import random { Rng }
+import ./messages { PeerId }
+import ./network { LinkSettings, Network }
+import ./outcome { Ending, Outcome, PeerOutcome }
+import ./peer { Input, Peer, tick_interval }
+import ./scenario { Scenario }
+import ./storage { Storage }
+
+const ticks_per_tracker_visit = 5
+
+type Alarm = tick(number: Size) | departure(PeerId) | check_ending
+
+type Swarm {
+  scenario: Scenario,
+  peers: List<Peer>,
+  finished_at: List<Duration?>,
+  network: Network<Alarm>,
+  rng: Rng,
+  ending: Ending? = none,
+}
+
+// The same scenario and seed always give the same outcome.
+pub fn run(scenario: Scenario, seed: Int) -> Outcome {
+  var swarm = start(scenario, seed)
+  loop {
+    if swarm.ending is some(ending) { return swarm.outcome(ending) }
+    swarm.step()
+  }
+}
+
+fn start(scenario: Scenario, seed: Int) -> Swarm {
+  peers = List.filled_by(scenario.peers.size, id => {
+    settings = scenario.peers[id]
+    storage = if settings.has_file {
+      Storage.full(scenario.layout)
+    } else {
+      Storage.empty(scenario.layout)
+    }
+
+    Peer(storage, settings.upload_slots, random.stream(seed, id + 2))
+  })
+
+  links = scenario.peers.map(each => LinkSettings {
+    upload: each.upload,
+    download: each.download,
+    latency: each.latency.duration,
+    loss: each.loss,
+  })
+
+  var swarm = Swarm {
+    scenario,
+    finished_at: List<Duration?>.filled(peers.size, none),
+    peers,
+    network: network.new<Alarm>(links, random.stream(seed, 0)),
+    rng: random.stream(seed, 1),
+  }
+
+  for id, settings in scenario.peers {
+    if settings.leaves_at is some(at) { swarm.network.set_alarm(at.duration, :departure(id)) }
+    if settings.has_file { swarm.note_finished(id) }
+  }
+
+  swarm.network.set_alarm(0s, :tick(0))
+  swarm
+}
+
+fn Swarm.step(edit self) {
+  match @network.next() else panic("each tick sets the alarm for the next") {
+    :delivered(sender, envelope) => @deliver(envelope.to, :received(sender, envelope.message))
+    :uplink_free(id) => @upload(id)
+    :alarm(:tick(number)) => @tick(number)
+    :alarm(:departure(id)) => {
+      @network.disconnect(id)
+
+      // By an alarm, so that all who leave at this moment are gone first.
+      @network.set_alarm(0s, :check_ending)
+    }
+    :alarm(:check_ending) => @check_ending()
+  }
+}
+
+fn Swarm.deliver(edit self, id: PeerId, input: Input) {
+  for envelope in take @peers[id].handle(input, @network.now) { @network.send(id, envelope) }
+  @upload(id)
+
+  is_block = input is :received(_, :block(_))
+  if is_block and @finished_at[id] is none and @peers[id].downloads.storage.has_file() {
+    @note_finished(id)
+    @check_ending()
+  }
+}
+
+fn Swarm.upload(edit self, id: PeerId) {
+  if @network.links[id].is_sending { return }
+  envelope = @peers[id].next_upload() else return
+  :block(request) = envelope.message else panic("only blocks are uploaded")
+  @network.send_block(id, envelope, @scenario.layout.bytes_in(request.block))
+}
+
+fn Swarm.note_finished(edit self, id: PeerId) {
+  @finished_at[id] = @network.now
+  if @scenario.peers[id].leaves_after_finishing is some(stay) {
+    @network.set_alarm(stay.duration, :departure(id))
+  }
+}
+
+fn Swarm.present(self) -> List<PeerId> {
+  List<PeerId>.filled_by(@peers.size, id => id).filter(id => @network.is_present(id))
+}
+
+fn Swarm.tick(edit self, number: Size) {
+  // Shuffled, so that a peer gains nothing by being listed first.
+  var present = @present()
+  @rng.shuffle(edit present)
+  for id in present {
+    @deliver(id, :tick)
+    if number % ticks_per_tracker_visit == 0 { @introduce(id, present) }
+  }
+
+  @check_ending()
+  @network.set_alarm(tick_interval, :tick(number + 1))
+}
+
+fn Swarm.introduce(edit self, id: PeerId, present: [PeerId]) {
+  wanted = @peers[id].introductions_wanted(@scenario.neighbors, @network.now)
+  if wanted == 0 { return }
+  strangers = present.filter(other => other != id and not @peers[id].knows(other))
+  for other in @rng.sample(strangers, wanted) { @deliver(id, :introduced(other)) }
+}
+
+// Every remaining peer holds every piece that's left, and no block on its way could complete
+// another.
+fn Swarm.has_nothing_left_to_fetch(self) -> Bool {
+  present = @present()
+  if present.all(id => @finished_at[id] is not none) { return true }
+  if @network.blocks_in_flight > 0 { return false }
+
+  var surviving = BitSet.new()
+  for id in present { surviving.add_all(@peers[id].downloads.storage.complete) }
+  present.all(id => @peers[id].downloads.storage.complete.has_all(surviving))
+}
+
+fn Swarm.check_ending(edit self) {
+  if @has_nothing_left_to_fetch() {
+    @ending = :nothing_left_to_fetch
+  } else if @peers.all(each => @network.now - each.stored_at >= @scenario.give_up_after) {
+    @ending = :gave_up(@scenario.give_up_after)
+  }
+}
+
+fn Swarm.outcome(self, ending: Ending) -> Outcome {
+  peers = List.filled_by(@peers.size, id => PeerOutcome {
+    name: @scenario.peers[id].name,
+    had_file: @scenario.peers[id].has_file,
+    storage: @peers[id].downloads.storage,
+    finished_at: @finished_at[id],
+    left_at: @network.links[id].left_at,
+    bytes_sent: @network.links[id].bytes_sent,
+    bytes_received: @network.links[id].bytes_received,
+  })
+
+  Outcome { layout: @scenario.layout, peers, ended_at: @network.now, ending }
+}

@@ -1,0 +1,78 @@
+// Runs 4 MiB in 16 pieces. The first peer starts with the file, and has these extra settings.
+fn run_with(origin: Str, others: Str, seed: Int = 1) -> Outcome {
+  build = `{"name": "build", "has_file": true, ` + origin + "}"
+  run(scenario.parse(`{"file_size": "4MiB", "peers": [` + "{build}, {others}]}"), seed)
+}
+
+fn everyone_finished(outcome: Outcome) -> Bool {
+  outcome.peers.all(each => each.finished_at is not none and not each.storage.stored.has(false))
+}
+
+test "one download takes as long as the slower link needs" {
+  (upload, download) = each(("8Mbit/s", "1Gbit/s"), ("1Gbit/s", "8Mbit/s"))
+  outcome = run_with(`"upload": "` + upload + `"`, `{"name": "a", "download": "` + download + `"}`)
+  at = outcome.peers[1].finished_at else panic("it didn't finish")
+  expect 4194ms < at < 4400ms and outcome.ended_at == at
+  expect outcome.peers[1].storage.credit.get(0) == 4 << 20
+  expect outcome.peers[0].bytes_sent == 4 << 20
+}
+
+test "the swarm takes most of the load off the build server" {
+  outcome = run_with(`"upload": "4Mbit/s"`, `{"name": "web", "count": 12}`)
+  expect everyone_finished(outcome) and outcome.disappeared().is_empty()
+  expect outcome.peers[0].bytes_sent < 2 * (4 << 20)
+}
+
+test "the swarm finishes without a server that has sent each piece" {
+  outcome = run_with(
+    `"upload": "8Mbit/s", "leaves_at": "8s"`,
+    `{"name": "web", "count": 6, "upload": "500kbit/s"}`,
+  )
+
+  expect everyone_finished(outcome) and outcome.disappeared().is_empty()
+  expect outcome.peers[0].left_at == 8s
+}
+
+test "pieces disappear with a server that leaves too soon, and the rest still spread" {
+  outcome = run_with(`"upload": "8Mbit/s", "leaves_at": "3s"`, `{"name": "web", "count": 6}`)
+  lost = outcome.disappeared()
+  expect 5 <= lost.size < 16 and outcome.ending == :nothing_left_to_fetch
+  for piece in lost { expect outcome.last_holder(piece) == (0, 3s) }
+  for web in outcome.peers[1..] {
+    expect web.finished_at is none and web.storage.complete.count() == 16 - lost.size
+  }
+}
+
+test "blocks that outlive their sender still save their pieces" {
+  outcome = run_with(`"leaves_after_finishing": "10s"`, `{"name": "a", "latency": "10ms"}`)
+  last_sent = outcome.ended_at - 20ms
+  hasty = run_with(`"leaves_at": "` + "{last_sent.micros()}us\"", `{"name": "a"}`)
+  expect hasty.peers[0].left_at == last_sent
+  expect everyone_finished(hasty) and hasty.disappeared().is_empty()
+}
+
+test "everyone finishes despite heavy loss" {
+  others = `{"name": "web", "count": 4, "loss": "20%"}`
+  expect everyone_finished(run_with(`"loss": "20%"`, others, seed: each(1..4)))
+}
+
+test "a run gives up on a dead link, though no piece has disappeared" {
+  outcome = run_with(`"loss": "0%"`, `{"name": "a", "loss": "100%"}`)
+  expect outcome.ending == :gave_up(10m) and outcome.ended_at == 10m
+  expect outcome.peers[1].finished_at is none and outcome.disappeared().is_empty()
+}
+
+test "peers that leave at one moment leave together" {
+  outcome = run_with(`"leaves_at": "1s"`, `{"name": "a", "leaves_at": "1s"}`)
+  expect outcome.peers.all(each => each.left_at == 1s) and outcome.disappeared().size == 16
+}
+
+test "a peer can leave a while after it finishes" {
+  outcome = run_with(
+    `"loss": "0%"`,
+    `{"name": "a", "leaves_after_finishing": "2s"}, {"name": "b", "download": "2Mbit/s"}`,
+  )
+
+  expect everyone_finished(outcome)
+  expect outcome.peers[1].left_at == outcome.peers[1].finished_at.map(at => at + 2s)
+}
