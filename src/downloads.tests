@@ -53,7 +53,7 @@ test "a lost or refused request is made again" {
   var downloads = two_suppliers()
   expect downloads.ask(1) == [3, 4]
   expect downloads.receive(1, first_request(4), 1s).revealed_loss
-  expect downloads.ask(1) == [3, 5]
+  expect downloads.ask(1) == [3, 5, 6]  // The answer also made room for one more.
   downloads.note_refused(1, [first_request(5)])
   expect downloads.ask(1) == [5]
 }

@@ -6,9 +6,9 @@ import ./messages { Request }
 const min_window = 2
 const max_window = 64
 
-// The window grows until answers take this long, which fills a fast link without flooding a slow
-// one.
-const target_delay = 1s
+// The window grows until answers take this much longer than the quickest did, which fills a fast or
+// distant link without flooding a slow one.
+const target_queueing = 1s
 
 const min_timeout = 2s
 const max_backoff = 16
@@ -17,6 +17,7 @@ pub type Pipeline {
   pub readonly requests: List<Request> = [],  // oldest first
   window: Int = min_window,
   delay: Duration = 0s,  // of the latest answer
+  least_delay: Duration? = none,
   backoff: Int = 1,
 }
 
@@ -38,8 +39,10 @@ pub fn Pipeline.remove(edit self, block: Block) -> Bool {
 pub fn Pipeline.answer(edit self, request: Request, now: Duration) -> List<Request> {
   @delay = now - request.asked_at
   @backoff = 1
-  @window =
-    (if @delay < target_delay { @window + 1 } else { @window - 1 }).clamp(min_window, max_window)
+  least_delay = min(@delay, @least_delay else @delay)
+  @least_delay = least_delay
+  step = if @delay - least_delay < target_queueing { 1 } else { -1 }
+  @window = (@window + step).clamp(min_window, max_window)
 
   at = @requests.find(request) else return []
   lost = copy @requests[..at]

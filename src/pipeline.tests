@@ -43,6 +43,12 @@ test "quick answers widen the window, and slow ones narrow it" {
   var pipeline = Pipeline()
   for _ in 0..100 { _ = pipeline.answer(pipeline.ask(1, 0s), 10ms) }
   expect pipeline.window == 64
-  for _ in 0..100 { _ = pipeline.answer(pipeline.ask(1, 0s), 1s) }
+  for _ in 0..100 { _ = pipeline.answer(pipeline.ask(1, 0s), 1010ms) }
   expect pipeline.window == 2
+}
+
+test "a neighbor that's merely far away gets a wide window" {
+  var pipeline = Pipeline()
+  for _ in 0..100 { _ = pipeline.answer(pipeline.ask(1, 0s), 3s) }
+  expect pipeline.window == 64
 }
