@@ -1,7 +1,7 @@
 // Runs the peers on the simulated network. It also plays the tracker, which introduces peers.
 import bitset { BitSet }
 import random { Rng }
-import ./messages { PeerId }
+import ./messages { Envelope, PeerId }
 import ./network { LinkSettings, Network }
 import ./outcome { Ending, Outcome, PeerOutcome }
 import ./peer { Input, Peer, tick_interval }
@@ -21,12 +21,19 @@ type Swarm {
   ending: Ending? = none,
 }
 
+// All that goes into a peer or comes out of it.
+pub type Traffic = input(Input) | output(Envelope)
+
 // The same scenario and seed always give the same outcome.
 pub fn run(scenario: Scenario, seed: Int) -> Outcome {
+  run_watched(scenario, seed, (_, _, _) => {})
+}
+
+pub fn run_watched(scenario: Scenario, seed: Int, watch: fn(Duration, PeerId, Traffic)) -> Outcome {
   var swarm = start(scenario, seed)
   loop {
     if swarm.ending is some(ending) { return swarm.outcome(ending) }
-    swarm.step()
+    swarm.step(watch)
   }
 }
 
@@ -66,11 +73,12 @@ fn start(scenario: Scenario, seed: Int) -> Swarm {
   swarm
 }
 
-fn Swarm.step(edit self) {
+fn Swarm.step(edit self, watch: fn(Duration, PeerId, Traffic)) {
   match @network.next() else panic("each tick sets the alarm for the next") {
-    :delivered(sender, envelope) => @deliver(envelope.to, :received(sender, envelope.message))
-    :uplink_free(id) => @upload(id)
-    :alarm(:tick(number)) => @tick(number)
+    :delivered(sender, envelope) =>
+      @deliver(envelope.to, :received(sender, envelope.message), watch)
+    :uplink_free(id) => @upload(id, watch)
+    :alarm(:tick(number)) => @tick(number, watch)
     :alarm(:departure(id)) => {
       @network.disconnect(id)
 
@@ -81,9 +89,14 @@ fn Swarm.step(edit self) {
   }
 }
 
-fn Swarm.deliver(edit self, id: PeerId, input: Input) {
-  for envelope in take @peers[id].handle(input, @network.now) { @network.send(id, envelope) }
-  @upload(id)
+fn Swarm.deliver(edit self, id: PeerId, input: Input, watch: fn(Duration, PeerId, Traffic)) {
+  watch(@network.now, id, :input(input))
+  for envelope in take @peers[id].handle(input, @network.now) {
+    watch(@network.now, id, :output(envelope))
+    @network.send(id, envelope)
+  }
+
+  @upload(id, watch)
 
   is_block = input is :received(_, :block(_))
   if is_block and @finished_at[id] is none and @peers[id].downloads.storage.has_file() {
@@ -92,10 +105,11 @@ fn Swarm.deliver(edit self, id: PeerId, input: Input) {
   }
 }
 
-fn Swarm.upload(edit self, id: PeerId) {
+fn Swarm.upload(edit self, id: PeerId, watch: fn(Duration, PeerId, Traffic)) {
   if @network.links[id].is_sending { return }
   envelope = @peers[id].next_upload() else return
   :block(request) = envelope.message else panic("only blocks are uploaded")
+  watch(@network.now, id, :output(envelope))
   @network.send_block(id, envelope, @scenario.layout.bytes_in(request.block))
 }
 
@@ -110,24 +124,24 @@ fn Swarm.present(self) -> List<PeerId> {
   List<PeerId>.filled_by(@peers.size, id => id).filter(id => @network.is_present(id))
 }
 
-fn Swarm.tick(edit self, number: Size) {
+fn Swarm.tick(edit self, number: Size, watch: fn(Duration, PeerId, Traffic)) {
   // Shuffled, so that a peer gains nothing by being listed first.
   var present = @present()
   @rng.shuffle(edit present)
   for id in present {
-    @deliver(id, :tick)
-    if number % ticks_per_tracker_visit == 0 { @introduce(id, present) }
+    @deliver(id, :tick, watch)
+    if number % ticks_per_tracker_visit == 0 { @introduce(id, present, watch) }
   }
 
   @check_ending()
   @network.set_alarm(tick_interval, :tick(number + 1))
 }
 
-fn Swarm.introduce(edit self, id: PeerId, present: [PeerId]) {
+fn Swarm.introduce(edit self, id: PeerId, present: [PeerId], watch: fn(Duration, PeerId, Traffic)) {
   wanted = @peers[id].introductions_wanted(@scenario.neighbors, @network.now)
   if wanted == 0 { return }
   strangers = present.filter(other => other != id and not @peers[id].knows(other))
-  for other in @rng.sample(strangers, wanted) { @deliver(id, :introduced(other)) }
+  for other in @rng.sample(strangers, wanted) { @deliver(id, :introduced(other), watch) }
 }
 
 // Every remaining peer holds every piece that's left, and no block on its way could complete

@@ -76,3 +76,33 @@ test "a peer can leave a while after it finishes" {
   expect everyone_finished(outcome)
   expect outcome.peers[1].left_at == outcome.peers[1].finished_at.map(at => at + 2s)
 }
+
+test "most uploads go to peers that give back, who finish sooner on average" {
+  // A slow build server leaves the givers little to trade, so more of their slots are spare.
+  (upload, least_percent) = each(("4Mbit/s", 50), ("12Mbit/s", 66))
+  source = `
+    {"file_size": "32MiB", "piece_size": "128KiB", "block_size": "64KiB", "peers": [
+      {"name": "build", "has_file": true, "upload": "UPLOAD"},
+      {"name": "giver", "count": 8, "upload": "2Mbit/s"},
+      {"name": "taker", "count": 8, "upload_slots": 0}]}
+    `
+  var uploads = List<(Duration, PeerId, PeerId)>()
+  outcome = run_watched(
+    scenario.parse(source.replace("UPLOAD", upload)),
+    each(1..4),
+    (now, id, traffic) => {
+      if traffic is :output(envelope) and envelope.message is :block(_) {
+        uploads.push((now, id, envelope.to))
+      }
+    },
+  )
+
+  times = outcome.peers.filter_map(each => each.finished_at)
+  expect times.size == 17
+  expect times[1..9].sum(at => at.ms()) < times[9..].sum(at => at.ms())
+
+  // Once a peer has the file, nobody can give back to it.
+  while_downloading = uploads.filter(((at, sender, _)) => at < times[sender])
+  to_givers = while_downloading.count(((_, _, receiver)) => receiver < 9)
+  expect to_givers * 100 > while_downloading.size * least_percent
+}
