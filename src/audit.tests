@@ -26,6 +26,7 @@ data Record {
   adverts: Map<Int, Set<Int>> = Map(),  // by neighbor
   heard_at: Map<Int, Duration> = Map(),
   slots: Set<Int> = Set(),
+  arriving: Int? = none,  // the piece of the block that's being handled
 }
 
 fn Record.holds(self, piece: Int) -> Bool {
@@ -39,6 +40,10 @@ fn Record.holds(self, piece: Int) -> Bool {
 fn Record.copies(self, piece: Int) -> Int { @adverts.count((_, pieces) => pieces.has(piece)) }
 
 fn Record.watch(edit self, now: Duration, traffic: Traffic) {
+  if traffic is :input(input) {
+    @arriving = if input is :received(_, :block(request)) { request.block / 3 } else { none }
+  }
+
   match traffic {
     :input(:tick) => for neighbor in @heard_at.keys() {
       if now - @heard_at[neighbor] < 30s { continue }
@@ -72,7 +77,15 @@ fn Record.hear(edit self, now: Duration, sender: Int, message: Message) {
 fn Record.check_sent(edit self, to: Int, message: Message) {
   match message {
     :status(pieces, has_slot) => {
-      for piece in 0..=piece_count { expect pieces.has(piece) == @holds(piece) }
+      // A peer greets a stranger before it stores the stranger's block.
+      for piece in 0..=piece_count {
+        expect if pieces.has(piece) {
+          @holds(piece)
+        } else {
+          not @holds(piece) or @arriving == piece
+        }
+      }
+
       expect has_slot == @slots.has(to)
     }
     :have(piece) => expect @holds(piece)
@@ -208,4 +221,21 @@ test "a crowded, lossy swarm keeps the rules while half of it leaves" {
   outcome = audited_run(peers, 4, seed: each(1..6))
   expect outcome.peers.all(peer => peer.finished_at is not none or peer.left_at is not none)
   expect outcome.peers.any(peer => peer.bytes_repeated() > 0)
+}
+
+test "a slow, lossy supplier isn't waited on for ever longer" {
+  member = Member {
+    upload: :slow,
+    download: :fast,
+    distance: :none_at_all,
+    tenths_lost: 1,
+    slots: 1,
+    leaves_at: none,
+    stays_for: none,
+  }
+
+  lossy = Member { ..member, distance: :near, tenths_lost: 3 }
+  visitor = Member { ..member, upload: :fast, download: :medium, distance: :far, leaves_at: 3 }
+  peers = [member.settings(has_file: true), lossy.settings(false), visitor.settings(false)]
+  expect audited_run(peers, 2, seed: 6).ending == :nothing_left_to_fetch
 }

@@ -50,7 +50,9 @@ pub fn Pipeline.answer(edit self, request: Request, now: Duration) -> List<Reque
   lost
 }
 
-pub fn Pipeline.timeout(self) -> Duration { max(min_timeout, @delay * 3) * @backoff }
+// The backoff is for a link that's slower than we've measured. It doesn't multiply the measured
+// delay, or a few losses in a row on a slow link would leave a block waiting for many minutes.
+pub fn Pipeline.timeout(self) -> Duration { max(min_timeout * @backoff, @delay * 3) }
 
 // If the oldest request is overdue, removes and returns it and all those that wait behind it.
 pub fn Pipeline.take_stalled(edit self, now: Duration) -> List<Request> {
