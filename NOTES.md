@@ -16,3 +16,28 @@
 5. A request that stalls is replaced, so a lost message or a departed neighbor never strands a block.
 6. The report is true: a peer has finished only if it holds every piece, its suppliers add up to what
    it stored, and a piece has disappeared exactly when no remaining peer holds it.
+
+## Other rules
+- All peers are there from the start, and none comes back after leaving. Pieces are numbered from 0.
+- A run ends once every remaining peer has every piece that's left. Later departures aren't shown.
+- A tracker that never fails introduces peers at random, every 5 s, to those with too few neighbors.
+  A peer that has stored nothing for 30 s gets one more each time.
+- Only blocks use bandwidth, and a block is lost whole. Messages of one kind between two peers stay
+  in order, but small messages overtake blocks. The file's contents aren't simulated.
+- A peer leaves without warning. The block that it's sending is lost, and those already sent arrive.
+- Every 5 s a peer repeats its pieces to its neighbors. One that's silent for 30 s is forgotten, and
+  until then its pieces still count toward rarity.
+- A supplier is asked first for blocks that were lost or refused, then for the rest of its own piece,
+  then for a new piece, and last to help with another supplier's. Ties in rarity are broken at random.
+- A block is asked of one neighbor at a time. Each neighbor has a window of 2 to 64 open requests, so
+  small blocks limit the speed of a distant link.
+- A request stalls after 2 s, or three times that neighbor's last delay if that's longer. The 2 s
+  doubles with each stall in a row, up to 32 s. That neighbor isn't asked again until it's heard from.
+- A request is replaced at once if a later one to the same neighbor is answered first.
+- The first copy of a block to arrive earns the credit, even if its request was given up on.
+- Slots are shared out every 10 s, by the bytes given in the last 20 s. One goes to whoever has waited
+  longest: every round with three slots or more, and every third round with one or two.
+- Ties for a slot go to the longest wait, so a peer that has the file serves its neighbors in turn.
+- A neighbor that has all of a peer's pieces loses its slot at once. Spare slots go to anyone who
+  wants one, so a peer that only takes still finishes, usually later.
+- In the report, Sent includes blocks that were then lost, and Repeats are bytes received again.
