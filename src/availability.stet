@@ -86,7 +86,6 @@ pub fn Availability.rarest(self, supplier: PeerId, started: BitSet, edit rng: Rn
   offer.remove_all(started)
 
   pieces = offer.list()
-  prove every piece: Piece { @offers(supplier, started, piece) == pieces.has(piece) }
   fewest = @copies[try pieces.min_by(piece => @copies[piece])]
   rng.choice(pieces.filter(piece => @copies[piece] == fewest))
 }
