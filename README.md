@@ -72,9 +72,9 @@ A scenario is a JSON file, or `-` for standard input. This is examples/early-exi
 - Storing a block again changes nobody's credit, a new block adds its size for just the supplier
   named, and a peer's credits never add up to more than the file.
 - A peer never has more upload slots in use than its limit, and uploads only to their holders.
-- The choice of slots passes over nobody who gave more, except for one open slot, and over any three
-  rounds the open ones are at most a third. Measuring the gifts and applying the choice are only
-  tested.
+- The choice of slots passes over nobody who gave more, except for one open slot, and in any three
+  rounds in a row the open ones are at most a third. Measuring the gifts and applying the choice are
+  only tested.
 - Given the peers' final states, the pieces found to have disappeared are exactly those that no
   remaining peer has stored in full.
 
