@@ -19,6 +19,32 @@ pub data Outcome { layout: Layout, peers: List<PeerOutcome>, ended_at: Duration,
 
 pub fn PeerOutcome.bytes_repeated(self) -> Size { @bytes_received - @storage.credit.values().sum() }
 
+pub data Share { supplier: Text, bytes: Size }
+
+// Returns who supplied this peer, with the largest share first.
+pub fn Outcome.shares(self, peer: PeerOutcome) -> List<Share> {
+  claim result.size == peer.storage.credit.size
+  claim every entry in peer.storage.credit.entry_list() {
+    entry.key < @peers.size and any share in result {
+      share.supplier == @peers[entry.key].name and share.bytes == entry.value
+    }
+  }
+
+  peer.storage.credit.entry_list()
+    .sorted_by(entry => (-entry.value, entry.key))
+    .map(entry => Share { supplier: @peers[entry.key].name, bytes: entry.value })
+}
+
+// Returns when the last download to finish did so, if any did.
+pub fn Outcome.last_finish(self) -> Duration? {
+  claim result is none or any peer in @peers { not peer.had_file and peer.finished_at == result }
+  claim every peer in @peers {
+    if not peer.had_file and peer.finished_at is some(at) { result is some(last) and at <= last }
+  }
+
+  @peers.filter_map(peer => if peer.had_file { none } else { peer.finished_at }).max()
+}
+
 // Returns the pieces that none of the remaining peers has stored in full.
 pub fn Outcome.disappeared(self) -> List<Piece> {
   claim every piece: Piece {
@@ -36,8 +62,21 @@ pub fn Outcome.disappeared(self) -> List<Piece> {
 
 // Returns who took the last copy of a piece that has disappeared, and when.
 pub fn Outcome.last_holder(self, piece: Piece) -> (PeerId, Duration) {
+  claim result.0 < @peers.size
+    and @peers[result.0].storage.complete.has(piece)
+    and @peers[result.0].left_at == result.1
+  claim every peer in @peers {
+    if peer.storage.complete.has(piece) and peer.left_at is some(at) { at <= result.1 }
+  }
+
   var departures = List<(PeerId, Duration)>()
   for id, peer in @peers {
+    invariant every each in @peers[..id] {
+      if each.storage.complete.has(piece) and each.left_at is some(at) {
+        any departure in departures { departure.1 == at }
+      }
+    }
+
     if peer.storage.complete.has(piece) and peer.left_at is some(at) { departures.push((id, at)) }
   }
 

@@ -38,9 +38,7 @@ fn downloaders(outcome: Outcome) -> List<PeerOutcome> {
 fn suppliers(outcome: Outcome) -> Text {
   var text = ""
   for peer in downloaders(outcome) {
-    shares = peer.storage.credit.entry_list()
-      .sorted_by(entry => (-entry.value, entry.key))
-      .map(entry => "{outcome.peers[entry.key].name} {size(entry.value)}")
+    shares = outcome.shares(peer).map(share => "{share.supplier} {size(share.bytes)}")
     text.add(
       "{peer.name} was supplied by {if shares.is_empty() { "nobody" } else { shares.join(", ") }}\n"
     )
@@ -51,10 +49,9 @@ fn suppliers(outcome: Outcome) -> Text {
 
 fn finishes(outcome: Outcome) -> Text {
   peers = downloaders(outcome)
-  times = peers.filter_map(peer => peer.finished_at)
-  var text =
-    "{times.size.with_commas()} of {peers.size.with_noun("download", "downloads")} finished"
-  if times.max() is some(last) { text.add(", the last at {seconds(last)}") }
+  finished = peers.count(peer => peer.finished_at is not none)
+  var text = "{finished.with_commas()} of {peers.size.with_noun("download", "downloads")} finished"
+  if outcome.last_finish() is some(last) { text.add(", the last at {seconds(last)}") }
   text.add(".\n")
 
   match outcome.ending {
