@@ -33,6 +33,8 @@
   small blocks limit the speed of a distant link.
 - A request stalls after 2 s, or three times that neighbor's last delay if that's longer. The 2 s
   doubles with each stall in a row, up to 32 s. That neighbor isn't asked again until it's heard from.
+- Time that blocks spend on the receiver's own link counts toward neither a stall nor that delay, so a
+  request only stalls once the blocks that reached the link in time have been received.
 - A request is replaced at once if a later one to the same neighbor is answered first.
 - The first copy of a block to arrive earns the credit, even if its request was given up on.
 - Slots are shared out every 10 s, by the bytes given in the last 20 s. One goes to whoever has waited

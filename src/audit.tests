@@ -40,19 +40,19 @@ fn Record.holds(self, piece: Int) -> Bool {
 fn Record.copies(self, piece: Int) -> Int { @adverts.count((_, pieces) => pieces.has(piece)) }
 
 fn Record.watch(edit self, now: Duration, traffic: Traffic) {
-  if traffic is :input(input) {
+  if traffic is :input(input, _) {
     @arriving = if input is :received(_, :block(request)) { request.block / 3 } else { none }
   }
 
   match traffic {
-    :input(:tick) => for neighbor in @heard_at.keys() {
+    :input(:tick, _) => for neighbor in @heard_at.keys() {
       if now - @heard_at[neighbor] < 30s { continue }
       _ = @heard_at.swap_remove(neighbor)
       _ = @adverts.swap_remove(neighbor)
       _ = @slots.swap_remove(neighbor)
     }
-    :input(:introduced(other)) => @heard_at[other] = now
-    :input(:received(sender, message)) => @hear(now, sender, message)
+    :input(:introduced(other), _) => @heard_at[other] = now
+    :input(:received(sender, message), _) => @hear(now, sender, message)
     :output(envelope) => @check_sent(envelope.to, envelope.message)
   }
 }

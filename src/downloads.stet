@@ -107,12 +107,18 @@ pub fn Downloads.next_request(edit self, supplier: PeerId, now: Duration) -> Req
 }
 
 // A block is welcome even if its request was given up on, as long as it's the first copy to arrive.
-pub fn Downloads.receive(edit self, supplier: PeerId, request: Request, now: Duration) -> Arrival {
+pub fn Downloads.receive(
+  edit self,
+  supplier: PeerId,
+  request: Request,
+  now: Duration,
+  lag: Duration = 0s,
+) -> Arrival {
   require @started.has(@storage.layout.piece_of(request.block))
 
   edit pipeline = @pipelines.get_or_insert(supplier, Pipeline())
   was_open = pipeline.requests.has(request)
-  lost = pipeline.answer(request, now)
+  lost = pipeline.answer(request, now, lag)
   @ask_again(lost)
 
   stored = @storage.put(request.block, supplier)

@@ -36,8 +36,9 @@ test "the report says when each peer finished, and who supplied it" with scenari
 test "a block that's asked for again after a stall shows as a repeat, without credit"
     with scenarios {
   with_tool(() => {
-    output = run_command("-", input: pair("", "").replace("32768", "8192")).stdout
-    expect output.contains("web       5.00s     -       3      0 B  1.0 KiB\n")
+    slow_build = pair("", "").replace(`"upload": "32768`, `"upload": "4096`)
+    output = run_command("-", input: slow_build).stdout
+    expect output.contains("web       8.25s     -       3      0 B  1.0 KiB\n")
     expect output.contains("web was supplied by build 3.0 KiB\n")
   })
 }

@@ -15,9 +15,13 @@ pub type Link {
   pub readonly bytes_sent: Size = 0,
   pub readonly bytes_received: Size = 0,
   receiving_until: Duration = 0s,
+  queued_at: Deque<Duration> = Deque(),  // for each block that's waiting or being received
 }
 
-pub type Event<Alarm> = delivered(from: PeerId, Envelope) | uplink_free(PeerId) | alarm(Alarm)
+pub type Event<Alarm> =
+  | delivered(from: PeerId, Envelope, lag: Duration)  // It reached the receiver's link `lag` ago.
+  | uplink_free(PeerId)
+  | alarm(Alarm)
 
 data Transfer { sender: PeerId, envelope: Envelope, bytes: ByteCount }
 
@@ -59,6 +63,11 @@ pub fn Network.set_alarm(edit self, delay: Duration, take alarm: Alarm) {
 
 pub fn Network.is_present(self, peer: PeerId) -> Bool { @links[peer].left_at is none }
 
+// Returns how long ago the block that the peer is now receiving reached its link.
+pub fn Network.lag(self, peer: PeerId) -> Duration {
+  @now - (@links[peer].queued_at.first() else @now)
+}
+
 // The block that the peer is sending is lost. What it has already sent still arrives.
 pub fn Network.disconnect(edit self, peer: PeerId) {
   if @is_present(peer) { @links[peer].left_at = @now }
@@ -98,7 +107,7 @@ pub fn Network.next(edit self) -> Event<Alarm>? {
 fn Network.advance(edit self, take stage: Stage<Alarm>) -> Event<Alarm>? {
   match take stage {
     :message_arrives(sender, envelope) => {
-      if @is_present(envelope.to) { :delivered(sender, envelope) } else { none }
+      if @is_present(envelope.to) { :delivered(sender, envelope, 0s) } else { none }
     }
     :block_leaves(transfer) => {
       sender = transfer.sender
@@ -116,14 +125,17 @@ fn Network.advance(edit self, take stage: Stage<Alarm>) -> Event<Alarm>? {
       edit link = @links[transfer.envelope.to]
       at = max(@now, link.receiving_until) + link.settings.download.time_to_send(transfer.bytes)
       link.receiving_until = at
+      link.queued_at.push_back(@now)
       @schedule(at, :block_arrives(transfer))
       none
     }
     :block_arrives(transfer) => {
       @blocks_in_flight -= 1
+      lag = @lag(transfer.envelope.to)
+      _ = @links[transfer.envelope.to].queued_at.pop_front()
       if not @is_present(transfer.envelope.to) { return none }
       @links[transfer.envelope.to].bytes_received += transfer.bytes
-      :delivered(transfer.sender, take transfer.envelope)
+      :delivered(transfer.sender, take transfer.envelope, lag)
     }
     :alarm_rings(alarm) => :alarm(alarm)
   }

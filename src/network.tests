@@ -22,7 +22,7 @@ fn play(edit network: Network<Int>) -> List<Text> {
   var log = List<Text>()
   while network.next() is some(event) {
     match event {
-      :delivered(sender, envelope) => log.push("{network.now}: {sender} to {envelope.to}")
+      :delivered(sender, envelope, _) => log.push("{network.now}: {sender} to {envelope.to}")
       :uplink_free(peer) => log.push("{network.now}: {peer} free")
       :alarm(peer) => network.disconnect(peer)
     }
@@ -40,6 +40,22 @@ test "blocks queue for the receiver's link, and small messages pass them" {
   expect play(edit network).join(", ")
     == "100ms: 0 to 2, 1s: 0 free, 1s: 1 free, 3.1s: 0 to 2, 5.1s: 1 to 2"
   expect network.links[0].bytes_sent == 1000 and network.links[2].bytes_received == 2000
+}
+
+test "a link lags by as long as its oldest block has been there" {
+  var network = three_links(), lags = List<Duration>()
+  network.send_block(0, block_for(2), 1000)
+  network.send_block(1, block_for(2), 1000)
+  for at in [1s, 2s, 4s, 6s] { network.set_alarm(at, 0) }
+  while network.next() is some(event) {
+    match event {
+      :delivered(_, _, lag) => lags.push(lag)
+      :alarm(_) => lags.push(network.lag(2))
+      :uplink_free(_) => {}
+    }
+  }
+
+  expect lags == [0s, 900ms, 2s, 2900ms, 4s, 0s]
 }
 
 test "a departure cuts off the block being sent, but not one that has left" {

@@ -1,5 +1,5 @@
-// The rules that each peer follows. A peer knows only the time and what it has been told, and acts
-// only by returning messages.
+// The rules that each peer follows. A peer knows only the time, how far its own link lags and what
+// it has been told, and acts only by returning messages.
 import random { Rng }
 import ./downloads { Downloads }
 import ./messages { Envelope, Message, PeerId, Request }
@@ -63,14 +63,15 @@ pub fn Peer.introductions_wanted(self, target: Size, now: Duration) -> Size {
 }
 
 // Returns the messages to send. Blocks aren't among them, since those wait for `next_upload`.
-pub fn Peer.handle(edit self, input: Input, now: Duration) -> List<Envelope> {
+// `lag` is how long ago the block that the peer is receiving, if any, reached its link.
+pub fn Peer.handle(edit self, input: Input, now: Duration, lag: Duration = 0s) -> List<Envelope> {
   claim every envelope in result { is_backed_by(@downloads.storage, envelope.message) }
   claim @uploads.slots.size <= @uploads.limit == old @uploads.limit
 
   match input {
-    :tick => @tick(now)
+    :tick => @tick(now, lag)
     :introduced(other) => @meet(other, now)
-    :received(sender, message) => @receive(sender, message, now)
+    :received(sender, message) => @receive(sender, message, now, lag)
   }
 
   replace(edit @outbox, [])
@@ -103,7 +104,7 @@ fn Peer.meet(edit self, other: PeerId, now: Duration) {
   @send_status(other)
 }
 
-fn Peer.receive(edit self, sender: PeerId, message: Message, now: Duration) {
+fn Peer.receive(edit self, sender: PeerId, message: Message, now: Duration, lag: Duration) {
   @meet(sender, now)
   @neighbors[sender].heard_at = now
   @neighbors[sender].is_stalled = false
@@ -125,7 +126,7 @@ fn Peer.receive(edit self, sender: PeerId, message: Message, now: Duration) {
       @send(sender, :refuse([request]))
     }
     :cancel(block) => @uploads.cancel(sender, block)
-    :block(request) => @receive_block(sender, request, now)
+    :block(request) => @receive_block(sender, request, now, lag)
   }
 
   @ask(sender, now)
@@ -137,8 +138,8 @@ fn Peer.lose_slot(edit self, supplier: PeerId, refused: [Request], now: Duration
   @ask_everyone(now)
 }
 
-fn Peer.receive_block(edit self, supplier: PeerId, request: Request, now: Duration) {
-  arrival = @downloads.receive(supplier, request, now)
+fn Peer.receive_block(edit self, supplier: PeerId, request: Request, now: Duration, lag: Duration) {
+  arrival = @downloads.receive(supplier, request, now, lag)
   if arrival.stored is not :repeated { @stored_at = now }
   if arrival.also_asked is some(other) { @send(other, :cancel(request.block)) }
   if arrival.stored is :new_piece {
@@ -195,19 +196,20 @@ fn Peer.forget(edit self, neighbor: PeerId) {
   @downloads.forget(neighbor)
 }
 
-fn Peer.cancel_stalled(edit self, neighbor: PeerId, now: Duration) {
-  for request in @downloads.drop_stalled(neighbor, now) {
+fn Peer.cancel_stalled(edit self, neighbor: PeerId, as_of: Duration) {
+  for request in @downloads.drop_stalled(neighbor, as_of) {
     @neighbors[neighbor].is_stalled = true
     @send(neighbor, :cancel(request.block))
   }
 }
 
-fn Peer.tick(edit self, now: Duration) {
+fn Peer.tick(edit self, now: Duration, lag: Duration) {
   for neighbor in @neighbors.keys() {
     if now - @neighbors[neighbor].heard_at >= max_silence {
       @forget(neighbor)
     } else {
-      @cancel_stalled(neighbor, now)
+      // An answer may be queued on our own link, and asking again would only lengthen that queue.
+      @cancel_stalled(neighbor, as_of: now - lag)
     }
   }
 

@@ -59,6 +59,13 @@ test "a stalled neighbor is asked again only once it's heard from" {
   expect peer.hears(1, offer([0], has_slot: true), 4s) == "1: request 0, 1: request 1"
 }
 
+test "a request doesn't stall while its answer may be queued on the peer's own link" {
+  var peer = empty_peer()
+  _ = peer.hears(1, offer([0], has_slot: true))
+  expect peer.handle(:tick, 3s, lag: 1001ms).is_empty()
+  expect peer.handle(:tick, 4s, lag: 2s).map(describe).join(", ") == "1: cancel 0, 1: cancel 1"
+}
+
 test "only a slot's holder is served, and it gives the slot up when it has everything" {
   var peer = Peer(Storage.full(two_pieces), 1, random.new(1))
   expect peer.hears(1, offer([0], has_slot: false)) == "1: status [0, 1] false, 1: grant"

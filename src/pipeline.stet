@@ -16,7 +16,7 @@ const max_backoff = 16
 pub type Pipeline {
   pub readonly requests: List<Request> = [],  // oldest first
   window: Int = min_window,
-  delay: Duration = 0s,  // of the latest answer
+  delay: Duration = 0s,  // of the latest answer, until it reached our link
   least_delay: Duration? = none,
   backoff: Int = 1,
 }
@@ -36,12 +36,18 @@ pub fn Pipeline.remove(edit self, block: Block) -> Bool {
 
 // Closes an answered request. A neighbor answers in order, so any older ones were lost, and this
 // removes and returns them. An answer that we had given up on still tells how slow the link is.
-pub fn Pipeline.answer(edit self, request: Request, now: Duration) -> List<Request> {
-  @delay = now - request.asked_at
+pub fn Pipeline.answer(
+  edit self,
+  request: Request,
+  now: Duration,
+  lag: Duration = 0s,
+) -> List<Request> {
+  full_delay = now - request.asked_at
+  @delay = full_delay - lag
   @backoff = 1
-  least_delay = min(@delay, @least_delay else @delay)
+  least_delay = min(full_delay, @least_delay else full_delay)
   @least_delay = least_delay
-  step = if @delay - least_delay < target_queueing { 1 } else { -1 }
+  step = if full_delay - least_delay < target_queueing { 1 } else { -1 }
   @window = (@window + step).clamp(min_window, max_window)
 
   at = @requests.find(request) else return []

@@ -52,3 +52,10 @@ test "a neighbor that's merely far away gets a wide window" {
   for _ in 0..100 { _ = pipeline.answer(pipeline.ask(1, 0s), 3s) }
   expect pipeline.window == 64
 }
+
+test "a queue on our own link narrows the window, but gives the neighbor no longer" {
+  var pipeline = Pipeline()
+  for _ in 0..3 { _ = pipeline.answer(pipeline.ask(1, 0s), 1s) }
+  _ = pipeline.answer(pipeline.ask(1, 0s), 60s, lag: 59s)
+  expect pipeline.window == 4 and pipeline.timeout() == 3s
+}

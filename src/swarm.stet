@@ -22,7 +22,7 @@ type Swarm {
 }
 
 // All that goes into a peer or comes out of it.
-pub type Traffic = input(Input) | output(Envelope)
+pub type Traffic = input(Input, lag: Duration) | output(Envelope)
 
 // The same scenario and seed always give the same outcome.
 pub fn run(scenario: Scenario, seed: Int) -> Outcome {
@@ -75,8 +75,8 @@ fn start(scenario: Scenario, seed: Int) -> Swarm {
 
 fn Swarm.step(edit self, watch: fn(Duration, PeerId, Traffic)) {
   match @network.next() else panic("each tick sets the alarm for the next") {
-    :delivered(sender, envelope) =>
-      @deliver(envelope.to, :received(sender, envelope.message), watch)
+    :delivered(sender, envelope, lag) =>
+      @deliver(envelope.to, :received(sender, envelope.message), lag, watch)
     :uplink_free(id) => @upload(id, watch)
     :alarm(:tick(number)) => @tick(number, watch)
     :alarm(:departure(id)) => {
@@ -89,9 +89,15 @@ fn Swarm.step(edit self, watch: fn(Duration, PeerId, Traffic)) {
   }
 }
 
-fn Swarm.deliver(edit self, id: PeerId, input: Input, watch: fn(Duration, PeerId, Traffic)) {
-  watch(@network.now, id, :input(input))
-  for envelope in take @peers[id].handle(input, @network.now) {
+fn Swarm.deliver(
+  edit self,
+  id: PeerId,
+  input: Input,
+  lag: Duration,
+  watch: fn(Duration, PeerId, Traffic),
+) {
+  watch(@network.now, id, :input(input, lag))
+  for envelope in take @peers[id].handle(input, @network.now, lag) {
     watch(@network.now, id, :output(envelope))
     @network.send(id, envelope)
   }
@@ -129,7 +135,7 @@ fn Swarm.tick(edit self, number: Size, watch: fn(Duration, PeerId, Traffic)) {
   var present = @present()
   @rng.shuffle(edit present)
   for id in present {
-    @deliver(id, :tick, watch)
+    @deliver(id, :tick, @network.lag(id), watch)
     if number % ticks_per_tracker_visit == 0 { @introduce(id, present, watch) }
   }
 
@@ -141,7 +147,7 @@ fn Swarm.introduce(edit self, id: PeerId, present: [PeerId], watch: fn(Duration,
   wanted = @peers[id].introductions_wanted(@scenario.neighbors, @network.now)
   if wanted == 0 { return }
   strangers = present.filter(other => other != id and not @peers[id].knows(other))
-  for other in @rng.sample(strangers, wanted) { @deliver(id, :introduced(other), watch) }
+  for other in @rng.sample(strangers, wanted) { @deliver(id, :introduced(other), 0s, watch) }
 }
 
 // Every remaining peer holds every piece that's left, and no block on its way could complete

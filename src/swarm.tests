@@ -56,6 +56,19 @@ test "everyone finishes despite heavy loss" {
   expect everyone_finished(run_with(`"loss": "20%"`, others, seed: each(1..4)))
 }
 
+test "a slow link isn't flooded with repeats by its fast neighbors" {
+  (count, bits_per_second) = each((1, 2400), (12, 33_600))
+  outcome = run_with(
+    `"loss": "0%"`,
+    `{"name": "slow", "download": "SPEEDbit/s"}, {"name": "web", "count": COUNT}`
+      .replace("SPEED", "{bits_per_second}")
+      .replace("COUNT", "{count}"),
+  )
+
+  expect everyone_finished(outcome) and outcome.peers[1].bytes_repeated() == 0
+  expect outcome.ended_at < (4 << 20) * 8 / bits_per_second * 1s + 2s
+}
+
 test "a run gives up on a dead link, though no piece has disappeared" {
   outcome = run_with(`"loss": "0%"`, `{"name": "a", "loss": "100%"}`)
   expect outcome.ending == :gave_up(10m) and outcome.ended_at == 10m

@@ -1,5 +1,5 @@
 #!/bin/sh
-# Runs the built program, $PROGRAM, on a large file and on a large swarm.
+# Runs the built program, $PROGRAM, on a large file, a large swarm and a slow link in a crowd.
 set -eu
 
 expect_line() {
@@ -19,6 +19,12 @@ expect_line '^No piece disappeared'
 {"file_size": "8MiB", "peers": [{"name": "build", "has_file": true}, {"name": "web", "count": 1000}]}
 END
 expect_line '^1,000 of 1,000 downloads finished'
+
+"$PROGRAM" - > out <<'END'
+{"file_size": "4MiB", "peers": [{"name": "build", "has_file": true},
+  {"name": "web", "count": 100}, {"name": "modem", "download": "33.6kbit/s"}]}
+END
+expect_line '^101 of 101 downloads finished, the last at 99[89]\.'
 
 code=0
 "$PROGRAM" missing.json 2> out || code=$?
