@@ -56,7 +56,10 @@ pub fn Uploads.review(edit self, wanting: [PeerId], credit: Credit) -> Review {
 
   granted = chosen.map(each => each.peer).filter(peer => not @has_slot(peer))
   revoked = @slots.filter(slot => not chosen.any(each => each.peer == slot.peer))
-  @slots = chosen.map(each => {
+
+  // Those who stay keep their places in line, or a slow link would never get past the first few.
+  line = chosen.sorted_by(each => @slots.find_where(slot => slot.peer == each.peer) else @limit)
+  @slots = line.map(each => {
     @slots.first_where(slot => slot.peer == each.peer) else Slot { peer: each.peer }
   })
 

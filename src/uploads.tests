@@ -64,3 +64,12 @@ test "slots take turns, and skip what's repeated or canceled" {
 
   expect uploads.next() is none
 }
+
+test "slots still take turns if only one block is sent in each round" {
+  var uploads = Uploads(3)
+  for block, holder in [1, 2, 3, 1, 2, 3] {
+    _ = uploads.review([1, 2, 3], Map())
+    for peer in [1, 2, 3] { expect uploads.enqueue(peer, request(block)) }
+    expect uploads.next() == (holder, request(block / 3))
+  }
+}
