@@ -19,7 +19,8 @@
 
 ## Other rules
 - All peers are there from the start, and none comes back after leaving. Pieces are numbered from 0.
-- A run ends once every remaining peer has every piece that's left. Later departures aren't shown.
+- A run ends once every remaining peer has every piece that's left, and no block is on its way to
+  one of them. Later departures aren't shown.
 - A tracker that never fails introduces peers at random, every 5 s, to those with too few neighbors.
   A peer that has stored nothing for 30 s gets one more each time.
 - Only blocks use bandwidth, and a block is lost whole. Messages of one kind between two peers stay

@@ -14,6 +14,7 @@ pub type Link {
   pub readonly left_at: Duration? = none,
   pub readonly bytes_sent: Size = 0,
   pub readonly bytes_received: Size = 0,
+  blocks_coming: Size = 0,
   receiving_until: Duration = 0s,
   queued_at: Deque<Duration> = Deque(),  // for each block that's waiting or being received
 }
@@ -40,7 +41,7 @@ fn is_earlier<Alarm>(a: Entry<Alarm>, b: Entry<Alarm>) -> Bool { (a.at, a.order)
 pub type Network<Alarm> {
   pub readonly now: Duration = 0s,
   pub readonly links: List<Link>,
-  pub readonly blocks_in_flight: Size = 0,  // which have left their senders
+  pub readonly blocks_in_flight: Size = 0,  // which have left their senders, for peers still here
   agenda: Heap<Entry<Alarm>> = Heap(),
   scheduled: Int = 0,
   rng: Rng,
@@ -70,7 +71,9 @@ pub fn Network.lag(self, peer: PeerId) -> Duration {
 
 // The block that the peer is sending is lost. What it has already sent still arrives.
 pub fn Network.disconnect(edit self, peer: PeerId) {
-  if @is_present(peer) { @links[peer].left_at = @now }
+  if not @is_present(peer) { return }
+  @links[peer].left_at = @now
+  @blocks_in_flight -= @links[peer].blocks_coming
 }
 
 // Returns when something that's sent now gets across, or none if either link loses it.
@@ -114,8 +117,9 @@ fn Network.advance(edit self, take stage: Stage<Alarm>) -> Event<Alarm>? {
       if not @is_present(sender) { return none }
       @links[sender].is_sending = false
       @links[sender].bytes_sent += transfer.bytes
-      if @cross(sender, transfer.envelope.to) is some(at) {
+      if @cross(sender, transfer.envelope.to) is some(at) and @is_present(transfer.envelope.to) {
         @blocks_in_flight += 1
+        @links[transfer.envelope.to].blocks_coming += 1
         @schedule(at, :block_reaches_link(transfer))
       }
 
@@ -130,11 +134,13 @@ fn Network.advance(edit self, take stage: Stage<Alarm>) -> Event<Alarm>? {
       none
     }
     :block_arrives(transfer) => {
-      @blocks_in_flight -= 1
-      lag = @lag(transfer.envelope.to)
-      _ = @links[transfer.envelope.to].queued_at.pop_front()
       if not @is_present(transfer.envelope.to) { return none }
-      @links[transfer.envelope.to].bytes_received += transfer.bytes
+      lag = @lag(transfer.envelope.to)
+      @blocks_in_flight -= 1
+      edit link = @links[transfer.envelope.to]
+      link.blocks_coming -= 1
+      _ = link.queued_at.pop_front()
+      link.bytes_received += transfer.bytes
       :delivered(transfer.sender, take transfer.envelope, lag)
     }
     :alarm_rings(alarm) => :alarm(alarm)

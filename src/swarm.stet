@@ -104,11 +104,10 @@ fn Swarm.deliver(
 
   @upload(id, watch)
 
-  is_block = input is :received(_, :block(_))
-  if is_block and @finished_at[id] is none and @peers[id].downloads.storage.has_file() {
-    @note_finished(id)
-    @check_ending()
-  }
+  if input is not :received(_, :block(_)) { return }
+  has_just_finished = @finished_at[id] is none and @peers[id].downloads.storage.has_file()
+  if has_just_finished { @note_finished(id) }
+  if has_just_finished or @network.blocks_in_flight == 0 { @check_ending() }
 }
 
 fn Swarm.upload(edit self, id: PeerId, watch: fn(Duration, PeerId, Traffic)) {

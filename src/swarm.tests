@@ -80,6 +80,21 @@ test "peers that leave at one moment leave together" {
   expect outcome.peers.all(each => each.left_at == 1s) and outcome.disappeared().size == 16
 }
 
+test "blocks on their way to a peer that has left don't keep a run going" {
+  outcome = run_with(
+    `"leaves_at": "1s"`,
+    `{"name": "slow", "download": "100bit/s", "leaves_at": "1s"}, {"name": "a"}`,
+  )
+
+  expect outcome.ending == :nothing_left_to_fetch and outcome.ended_at < 1100ms
+}
+
+test "a departure just after the last block that could be fetched loses nothing more" {
+  stayed = run_with(`"leaves_at": "1s"`, `{"name": "a"}`)
+  left = run_with(`"leaves_at": "1s"`, `{"name": "a", "leaves_at": "1500ms"}`)
+  expect left.peers[1].left_at is none and left.disappeared() == stayed.disappeared()
+}
+
 test "a peer can leave a while after it finishes" {
   outcome = run_with(
     `"loss": "0%"`,
