@@ -1,152 +1,165 @@
-// Checks the rules on whole runs, from nothing but the traffic into and out of each peer. It keeps
-// its own slow records, and calls none of the peers' code.
-import ./messages { Message }
-import ./outcome { Outcome }
+// Checks the rules on whole runs, and the outcome and the report against each peer's traffic.
+import printf
+import ./outcome { Outcome, PeerOutcome }
+import ./record { File, Record }
+import ./report
 import ./scenario { Group, Scenario }
 import ./layout { Layout }
-import ./swarm { Traffic }
+import ./swarm
 import ./units { Loss, Span, Speed }
 
-// Eight pieces of three blocks, except that the last has one whole block and one short one.
-const file_bytes = 22_500
-const block_count = 23
-const piece_count = 8
+// The last piece has one whole block and one short one.
+const eight_pieces = File { blocks: 23, blocks_per_piece: 3, last_block_bytes: 500 }
 
-fn bytes_in(block: Int) -> Int {
-  if block == 22 { 500 } else { 1000 }
-}
-
-data Record {
-  had_file: Bool,
-  slot_limit: Int,
-  first_supplier: Map<Int, Int> = Map(),  // by block
-  repeated_bytes: Int = 0,
-  finished_at: Duration? = none,
-  started: Set<Int> = Set(),
-  adverts: Map<Int, Set<Int>> = Map(),  // by neighbor
-  heard_at: Map<Int, Duration> = Map(),
-  slots: Set<Int> = Set(),
-  arriving: Int? = none,  // the piece of the block that's being handled
-}
-
-fn Record.holds(self, piece: Int) -> Bool {
-  for block in piece * 3..min(piece * 3 + 3, block_count) {
-    if not @had_file and not @first_supplier.has(block) { return false }
+fn planned_departure(settings: Group, record: Record) -> Duration? {
+  var times = List<Duration>()
+  if settings.leaves_at is some(at) { times.push(at.duration) }
+  if settings.leaves_after_finishing is some(stay) and record.finished_at() is some(at) {
+    times.push(at + stay.duration)
   }
 
-  piece < piece_count
+  times.min()
 }
 
-fn Record.copies(self, piece: Int) -> Int { @adverts.count((_, pieces) => pieces.has(piece)) }
-
-fn Record.watch(edit self, now: Duration, traffic: Traffic) {
-  if traffic is :input(input, _) {
-    @arriving = if input is :received(_, :block(request)) { request.block / 3 } else { none }
+fn audited_run(
+  file: File,
+  unnamed: List<Group>,
+  neighbors: Size,
+  give_up_after: Duration,
+  seed: Int,
+) -> Outcome {
+  peers = List.filled_by(unnamed.size, id => Group { ..unnamed[id], name: "peer-{id}" })
+  layout = Layout {
+    file_bytes: file.bytes(),
+    block_bytes: 1000,
+    blocks_per_piece: file.blocks_per_piece,
   }
 
-  match traffic {
-    :input(:tick, _) => for neighbor in @heard_at.keys() {
-      if now - @heard_at[neighbor] < 30s { continue }
-      _ = @heard_at.swap_remove(neighbor)
-      _ = @adverts.swap_remove(neighbor)
-      _ = @slots.swap_remove(neighbor)
-    }
-    :input(:introduced(other), _) => @heard_at[other] = now
-    :input(:received(sender, message), _) => @hear(now, sender, message)
-    :output(envelope) => @check_sent(envelope.to, envelope.message)
-  }
-}
-
-fn Record.hear(edit self, now: Duration, sender: Int, message: Message) {
-  @heard_at[sender] = now
-  match message {
-    :status(pieces, _) => for piece in pieces.list() {
-      @adverts.get_or_insert(sender, Set()).add(piece)
-    }
-    :have(piece) => @adverts.get_or_insert(sender, Set()).add(piece)
-    :block(request) => if @first_supplier.has(request.block) {
-      @repeated_bytes += bytes_in(request.block)
-    } else {
-      @first_supplier[request.block] = sender
-      if @first_supplier.size == block_count { @finished_at = now }
-    }
-    :grant | :refuse(_) | :request(_) | :cancel(_) => {}
-  }
-}
-
-fn Record.check_sent(edit self, to: Int, message: Message) {
-  match message {
-    :status(pieces, has_slot) => {
-      // A peer greets a stranger before it stores the stranger's block.
-      for piece in 0..=piece_count {
-        expect if pieces.has(piece) {
-          @holds(piece)
-        } else {
-          not @holds(piece) or @arriving == piece
-        }
-      }
-
-      expect has_slot == @slots.has(to)
-    }
-    :have(piece) => expect @holds(piece)
-    :grant => expect @slots.add(to) and @slots.size <= @slot_limit
-    :refuse(_) => _ = @slots.swap_remove(to)
-    :request(request) => {
-      piece = request.block / 3
-      expect @adverts[to].has(piece) and not @had_file and not @first_supplier.has(request.block)
-      if @started.add(piece) {
-        for other in @adverts[to] {
-          expect @started.has(other) or @copies(piece) <= @copies(other)
-        }
-      }
-    }
-    :cancel(_) => {}
-    :block(request) => expect @slots.has(to) and @holds(request.block / 3)
-  }
-}
-
-fn audited_run(peers: List<Group>, neighbors: Size, seed: Int) -> Outcome {
-  layout = Layout { file_bytes, block_bytes: 1000, blocks_per_piece: 3 }
-  var records = peers.map(peer => Record { had_file: peer.has_file, slot_limit: peer.upload_slots })
+  var records = peers.map(peer => Record(file, peer.has_file, peer.upload_slots))
+  var active_at = List.filled(peers.size, 0s)
   outcome = swarm.run_watched(
-    Scenario { layout, neighbors, give_up_after: 30m, peers },
+    Scenario { layout, neighbors, give_up_after, peers },
     seed,
     (now, id, traffic) => {
-      if peers[id].leaves_at is some(departure) { expect now <= departure.duration }
+      active_at[id] = now
       records[id].watch(now, traffic)
     },
   )
 
   for id, record in records {
-    peer = outcome.peers[id]
-    expect peer.finished_at == if record.had_file { 0s } else { record.finished_at }
-    expect peer.bytes_repeated() == record.repeated_bytes
-
-    var earned = Map<Size, Size>()
-    for block, supplier in record.first_supplier {
-      earned.get_or_insert(supplier, 0) += bytes_in(block)
-    }
-
-    expect peer.storage.credit == earned
-
-    // No link beats its speed.
-    micros = outcome.ended_at.micros()
-    expect peer.bytes_sent * 8_000_000 <= peers[id].upload.bits_per_second * micros
-    expect peer.bytes_received * 8_000_000 <= peers[id].download.bits_per_second * micros
+    expect active_at[id] <= (planned_departure(peers[id], record) else outcome.ended_at)
+    check_peer(outcome.peers[id], peers[id], record, outcome.ended_at)
   }
 
-  var remaining = List<Record>()
+  var remaining = List<Record>(), lost = List<Size>()
   for id, record in records {
     if outcome.peers[id].left_at is none { remaining.push(record) }
   }
 
-  for piece in 0..piece_count {
+  for piece in 0..file.pieces() {
     holders = remaining.count(record => record.holds(piece))
-    expect outcome.disappeared().has(piece) == (holders == 0)
+    if holders == 0 { lost.push(piece) }
     if outcome.ending is :nothing_left_to_fetch { expect holders == 0 or holders == remaining.size }
   }
 
+  expect outcome.disappeared() == lost
+  if outcome.ending is :gave_up(after) {
+    drought = outcome.ended_at - (records.map(record => record.stored_at).max() else 0s)
+    expect after == give_up_after and after <= drought <= after + 1s
+  }
+
+  check_report(outcome, records, lost)
   outcome
+}
+
+fn check_peer(peer: PeerOutcome, settings: Group, record: Record, ended_at: Duration) {
+  expect peer.name == settings.name and peer.had_file == settings.has_file
+  expect peer.finished_at == record.finished_at()
+  expect peer.bytes_repeated() == record.repeated_bytes
+  expect peer.storage.credit == record.earned
+
+  // A departure or an upload that's due at the very end may or may not happen first.
+  departure = planned_departure(settings, record)
+  if peer.left_at is some(at) {
+    expect departure == at and at <= ended_at
+  } else {
+    expect (departure else ended_at) >= ended_at
+  }
+
+  end = peer.left_at else ended_at
+  sent = record.uploads.map(((at, bytes)) => (at + settings.upload.time_to_send(bytes), bytes))
+  expect sent.filter(each => each.0 < end).sum(each => each.1) <= peer.bytes_sent
+  expect sent.filter(each => each.0 <= end).sum(each => each.1) >= peer.bytes_sent
+
+  // No link beats its speed.
+  expect peer.bytes_sent * 8_000_000 <= settings.upload.bits_per_second * ended_at.micros()
+  expect peer.bytes_received * 8_000_000 <= settings.download.bits_per_second * ended_at.micros()
+}
+
+fn size(bytes: Int) -> Text { printf.format_size(bytes, :binary) }
+
+fn seconds(at: Duration) -> Text { "{at.float_seconds().to_fixed(2)}s" }
+
+// Of the outcome, this trusts only what `check_peer` has checked.
+fn check_report(outcome: Outcome, records: [Record], lost: [Size]) {
+  lines = report.render(outcome).lines().map(line => line.words().list().join(" "))
+  var downloads = 0, finishes = List<Duration>()
+  for id, record in records {
+    peer = outcome.peers[id]
+    finished = if peer.had_file { "had file" } else { record.finished_at().map(seconds) else "no" }
+    left = peer.left_at.map(seconds) else "-"
+    amounts = "{size(peer.bytes_sent)} {size(record.repeated_bytes)}"
+    expect lines[3 + id]
+      == "peer-{id} {finished} {left} {record.pieces_held().with_commas()} {amounts}"
+    if peer.had_file { continue }
+
+    downloads += 1
+    if record.finished_at() is some(at) { finishes.push(at) }
+    shares = record.earned.keys()
+      .sorted()
+      .sorted_by(supplier => -record.earned[supplier])
+      .map(supplier => "peer-{supplier} {size(record.earned[supplier])}")
+    suppliers = if shares.is_empty() { "nobody" } else { shares.join(", ") }
+    expect lines.has("peer-{id} was supplied by {suppliers}")
+  }
+
+  last = finishes.sorted().last().map(at => ", the last at {seconds(at)}") else ""
+  expect lines.has(
+    "{finishes.size} of {downloads.with_noun("download", "downloads")} finished{last}."
+  )
+  expect lines.has("No piece disappeared from the swarm.") == lost.is_empty()
+  expect lines.has("{lost.size.with_noun("piece", "pieces")} disappeared from the swarm:")
+    != lost.is_empty()
+
+  var listed = List<Size>()
+  for id, peer in outcome.peers {
+    at = peer.left_at else continue
+    for piece in pieces_after(lines, "with peer-{id} at {seconds(at)}: ") {
+      listed.push(piece)
+      expect records[id].holds(piece)
+      for other, record in records {
+        if record.holds(piece) {
+          expect outcome.peers[other].left_at is some(left) and left <= at
+        }
+      }
+    }
+  }
+
+  expect listed.sorted() == lost
+}
+
+// Reads a list such as "0, 2-4" from each line that has this prefix.
+fn pieces_after(lines: [Text], prefix: Str) -> List<Size> {
+  var pieces = List<Size>()
+  for line in lines {
+    list = line.strip_prefix(prefix) else continue
+    for range in list.split_text(", ") {
+      ends = range.split('-').map(end => end.to_int() else panic("not a piece"))
+      for piece in ends[0]..=ends[ends.size - 1] { pieces.push(piece) }
+    }
+  }
+
+  pieces
 }
 
 // At the slowest, a block takes four seconds, so its request stalls.
@@ -198,7 +211,7 @@ test "any swarm keeps the rules, and is reported as it happened" (
   seed: Int,
 ) {
   peers = [origin.settings(has_file: true)] + others.map(each => each.settings(has_file: false))
-  outcome = audited_run(peers, 1 + extra_neighbors, seed)
+  outcome = audited_run(eight_pieces, peers, 1 + extra_neighbors, 30m, seed)
 
   // Unless someone withholds it, every piece that survives reaches everyone who stays.
   if peers.all(peer => peer.upload_slots > 0) { expect outcome.ending == :nothing_left_to_fetch }
@@ -218,7 +231,7 @@ test "a crowded, lossy swarm keeps the rules while half of it leaves" {
     }.settings(has_file: id == 0),
   )
 
-  outcome = audited_run(peers, 4, seed: each(1..6))
+  outcome = audited_run(eight_pieces, peers, 4, 10m, seed: each(1..6))
   expect outcome.peers.all(peer => peer.finished_at is not none or peer.left_at is not none)
   expect outcome.peers.any(peer => peer.bytes_repeated() > 0)
 }
@@ -237,5 +250,5 @@ test "a slow, lossy supplier isn't waited on for ever longer" {
   lossy = Member { ..member, distance: :near, tenths_lost: 3 }
   visitor = Member { ..member, upload: :fast, download: :medium, distance: :far, leaves_at: 3 }
   peers = [member.settings(has_file: true), lossy.settings(false), visitor.settings(false)]
-  expect audited_run(peers, 2, seed: 6).ending == :nothing_left_to_fetch
+  expect audited_run(eight_pieces, peers, 2, 10m, seed: 6).ending == :nothing_left_to_fetch
 }

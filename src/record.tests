@@ -1,0 +1,126 @@
+// The audit's record of one peer, made from nothing but the traffic into and out of it. It checks
+// the rules as it goes, and calls none of the peers' code.
+import ./messages { Message }
+import ./swarm { Traffic }
+
+// Blocks have 1,000 bytes, except that the last may be short.
+pub data File { blocks: Int, blocks_per_piece: Int, last_block_bytes: Int }
+
+pub fn File.bytes(self) -> Int { (@blocks - 1) * 1000 + @last_block_bytes }
+
+pub fn File.piece_of(self, block: Int) -> Int { block / @blocks_per_piece }
+
+pub fn File.pieces(self) -> Int { @piece_of(@blocks - 1) + 1 }
+
+data Neighbor { heard_at: Duration, adverts: Set<Int> = Set() }
+
+pub type Record {
+  file: File,
+  slot_limit: Int,
+  missing: List<Set<Int>>,                       // blocks, by piece
+  pub readonly earned: Map<Size, Size> = Map(),  // bytes, by supplier
+  pub readonly repeated_bytes: Int = 0,
+  pub readonly uploads: List<(Duration, Int)> = [],  // when each began, and its bytes
+  pub readonly stored_at: Duration = 0s,
+  started: Set<Int> = Set(),
+  neighbors: Map<Int, Neighbor> = Map(),
+  slots: Set<Int> = Set(),
+  arriving: Int? = none,  // the piece of the block that's being handled
+}
+
+pub fn Record.new(file: File, has_file: Bool, slot_limit: Int) -> Record {
+  var missing = List.filled(file.pieces(), Set<Int>())
+  if not has_file {
+    for block in 0..file.blocks { missing[file.piece_of(block)].add(block) }
+  }
+
+  Record { file, slot_limit, missing }
+}
+
+pub fn Record.holds(self, piece: Int) -> Bool { @missing.get(piece)?.is_empty() else false }
+
+pub fn Record.pieces_held(self) -> Int { @missing.count(blocks => blocks.is_empty()) }
+
+pub fn Record.finished_at(self) -> Duration? {
+  if @pieces_held() == @missing.size { @stored_at } else { none }
+}
+
+fn Record.bytes_in(self, block: Int) -> Int {
+  if block == @file.blocks - 1 { @file.last_block_bytes } else { 1000 }
+}
+
+fn Record.lacks(self, block: Int) -> Bool { @missing[@file.piece_of(block)].has(block) }
+
+fn Record.copies(self, piece: Int) -> Int { @neighbors.count((_, each) => each.adverts.has(piece)) }
+
+pub fn Record.watch(edit self, now: Duration, traffic: Traffic) {
+  if traffic is :input(_, _) { @arriving = none }
+  match traffic {
+    :input(:tick, _) => @tick(now)
+    :input(:introduced(other), _) => @neighbors[other] = Neighbor { heard_at: now }
+    :input(:received(sender, message), _) => @hear(now, sender, message)
+    :output(envelope) => @check_sent(now, envelope.to, envelope.message)
+  }
+}
+
+fn Record.tick(edit self, now: Duration) {
+  @neighbors.retain((_, each) => now - each.heard_at < 30s)
+  @slots.retain(holder => @neighbors.has(holder))
+}
+
+fn Record.hear(edit self, now: Duration, sender: Size, message: Message) {
+  edit neighbor = @neighbors.get_or_insert(sender, Neighbor { heard_at: now })
+  neighbor.heard_at = now
+  match message {
+    :status(pieces, _) => for piece in pieces.list() { neighbor.adverts.add(piece) }
+    :have(piece) => neighbor.adverts.add(piece)
+    :block(request) => @store(now, sender, request.block)
+    :grant | :refuse(_) | :request(_) | :cancel(_) => {}
+  }
+}
+
+fn Record.store(edit self, now: Duration, sender: Size, block: Int) {
+  piece = @file.piece_of(block)
+  bytes = @bytes_in(block)
+  @arriving = piece
+  if @missing[piece].swap_remove(block) {
+    @earned.get_or_insert(sender, 0) += bytes
+    @stored_at = now
+  } else {
+    @repeated_bytes += bytes
+  }
+}
+
+fn Record.check_sent(edit self, now: Duration, to: Int, message: Message) {
+  match message {
+    :status(pieces, has_slot) => {
+      // A peer greets a stranger before it stores the stranger's block.
+      for piece in 0..=@file.pieces() {
+        expect if pieces.has(piece) {
+          @holds(piece)
+        } else {
+          not @holds(piece) or @arriving == piece
+        }
+      }
+
+      expect has_slot == @slots.has(to)
+    }
+    :have(piece) => expect @holds(piece)
+    :grant => expect @slots.add(to) and @slots.size <= @slot_limit
+    :refuse(_) => _ = @slots.swap_remove(to)
+    :request(request) => {
+      piece = @file.piece_of(request.block)
+      expect @neighbors[to].adverts.has(piece) and @lacks(request.block)
+      if @started.add(piece) {
+        for other in @neighbors[to].adverts {
+          expect @started.has(other) or @copies(piece) <= @copies(other)
+        }
+      }
+    }
+    :cancel(_) => {}
+    :block(request) => {
+      expect @slots.has(to) and @holds(@file.piece_of(request.block))
+      @uploads.push((now, @bytes_in(request.block)))
+    }
+  }
+}
