@@ -1,6 +1,6 @@
 // The audit's record of one peer, made from nothing but the traffic into and out of it. It checks
 // the rules as it goes, and calls none of the peers' code.
-import ./messages { Message }
+import ./messages { Message, Request }
 import ./swarm { Traffic }
 
 // Blocks have 1,000 bytes, except that the last may be short.
@@ -12,7 +12,15 @@ pub fn File.piece_of(self, block: Int) -> Int { block / @blocks_per_piece }
 
 pub fn File.pieces(self) -> Int { @piece_of(@blocks - 1) + 1 }
 
-data Neighbor { heard_at: Duration, adverts: Set<Int> = Set() }
+data Neighbor {
+  heard_at: Duration,
+  adverts: Set<Int> = Set(),
+  gives_slot: Bool = false,
+  open: List<Request> = [],
+  last_delay: Duration = 0s,
+  least_wait: Duration = 2s,
+  is_stalled: Bool = false,
+}
 
 pub type Record {
   file: File,
@@ -25,7 +33,8 @@ pub type Record {
   started: Set<Int> = Set(),
   neighbors: Map<Int, Neighbor> = Map(),
   slots: Set<Int> = Set(),
-  arriving: Int? = none,  // the piece of the block that's being handled
+  arriving: Int? = none,        // the piece of the block that's being handled
+  ticked_at: Duration? = none,  // if the latest input was a tick
 }
 
 pub fn Record.new(file: File, has_file: Bool, slot_limit: Int) -> Record {
@@ -54,28 +63,70 @@ fn Record.lacks(self, block: Int) -> Bool { @missing[@file.piece_of(block)].has(
 fn Record.copies(self, piece: Int) -> Int { @neighbors.count((_, each) => each.adverts.has(piece)) }
 
 pub fn Record.watch(edit self, now: Duration, traffic: Traffic) {
-  if traffic is :input(_, _) { @arriving = none }
+  if traffic is :input(_, _) {
+    // All that the peer did about its previous input has now been seen.
+    if @ticked_at.take() is not none { @check_requests() }
+    @arriving = none
+  }
+
   match traffic {
-    :input(:tick, _) => @tick(now)
+    :input(:tick, lag) => @tick(now, lag)
     :input(:introduced(other), _) => @neighbors[other] = Neighbor { heard_at: now }
-    :input(:received(sender, message), _) => @hear(now, sender, message)
+    :input(:received(sender, message), lag) => @hear(now, lag, sender, message)
     :output(envelope) => @check_sent(now, envelope.to, envelope.message)
   }
 }
 
-fn Record.tick(edit self, now: Duration) {
+fn Record.tick(edit self, now: Duration, lag: Duration) {
+  @ticked_at = now
   @neighbors.retain((_, each) => now - each.heard_at < 30s)
   @slots.retain(holder => @neighbors.has(holder))
+  for _, edit neighbor in @neighbors {
+    wait = max(neighbor.least_wait, neighbor.last_delay * 3)
+    if neighbor.open.any(request => request.asked_at + wait + lag <= now) {
+      neighbor.is_stalled = true
+      neighbor.least_wait = min(neighbor.least_wait * 2, 32s)
+    }
+  }
 }
 
-fn Record.hear(edit self, now: Duration, sender: Size, message: Message) {
+// After a tick, no stalled request is open, and no block waits while a neighbor could send it.
+fn Record.check_requests(self) {
+  for _, neighbor in @neighbors {
+    for request in neighbor.open { expect not neighbor.is_stalled and @lacks(request.block) }
+    if not neighbor.gives_slot or neighbor.is_stalled or neighbor.open.size >= 2 { continue }
+    for piece in neighbor.adverts {
+      for block in @missing[piece] { expect @is_asked_for(block) }
+    }
+  }
+}
+
+fn Record.is_asked_for(self, block: Int) -> Bool {
+  @neighbors.any((_, neighbor) => neighbor.open.any(request => request.block == block))
+}
+
+fn Record.hear(edit self, now: Duration, lag: Duration, sender: Size, message: Message) {
   edit neighbor = @neighbors.get_or_insert(sender, Neighbor { heard_at: now })
   neighbor.heard_at = now
+  neighbor.is_stalled = false
   match message {
-    :status(pieces, _) => for piece in pieces.list() { neighbor.adverts.add(piece) }
+    :status(pieces, has_slot) => {
+      for piece in pieces.list() { neighbor.adverts.add(piece) }
+      neighbor.gives_slot = has_slot
+    }
     :have(piece) => neighbor.adverts.add(piece)
-    :block(request) => @store(now, sender, request.block)
-    :grant | :refuse(_) | :request(_) | :cancel(_) => {}
+    :grant => neighbor.gives_slot = true
+    :refuse(refused) => {
+      neighbor.gives_slot = false
+      neighbor.open.retain(request => not refused.has(request))
+    }
+    :block(request) => {
+      neighbor.last_delay = now - lag - request.asked_at
+      neighbor.least_wait = 2s
+      if neighbor.open.find(request) is some(at) { neighbor.open.remove_range(0, at + 1) }
+      @store(now, sender, request.block)
+    }
+    :request(_) | :cancel(_) => {}
   }
 }
 
@@ -111,13 +162,20 @@ fn Record.check_sent(edit self, now: Duration, to: Int, message: Message) {
     :request(request) => {
       piece = @file.piece_of(request.block)
       expect @neighbors[to].adverts.has(piece) and @lacks(request.block)
+      expect @neighbors[to].gives_slot and not @neighbors[to].is_stalled
+      expect not @is_asked_for(request.block) and @neighbors[to].open.size < 64
+      expect request.asked_at == now
+      @neighbors[to].open.push(request)
       if @started.add(piece) {
         for other in @neighbors[to].adverts {
           expect @started.has(other) or @copies(piece) <= @copies(other)
         }
       }
     }
-    :cancel(_) => {}
+    :cancel(block) => {
+      expect @neighbors[to].is_stalled or not @lacks(block)
+      @neighbors[to].open.retain(request => request.block != block)
+    }
     :block(request) => {
       expect @slots.has(to) and @holds(@file.piece_of(request.block))
       @uploads.push((now, @bytes_in(request.block)))
