@@ -33,8 +33,13 @@ pub type Record {
   started: Set<Int> = Set(),
   neighbors: Map<Int, Neighbor> = Map(),
   slots: Set<Int> = Set(),
-  arriving: Int? = none,        // the piece of the block that's being handled
-  ticked_at: Duration? = none,  // if the latest input was a tick
+  arriving: Int? = none,                              // the piece of the block that's being handled
+  ticked_at: Duration? = none,                        // if the latest input was a tick
+  earned_at_ticks: Deque<Map<Size, Size>> = Deque(),  // for the last 20 s
+
+  // The traffic doesn't say in which second of every ten the slots are shared out. These are the
+  // seconds that could be the one, since the slots have always followed the gifts then.
+  review_seconds: Set<Int> = Set.of([0, 1, 2, 3, 4, 5, 6, 7, 8, 9]),
 }
 
 pub fn Record.new(file: File, has_file: Bool, slot_limit: Int) -> Record {
@@ -65,7 +70,11 @@ fn Record.copies(self, piece: Int) -> Int { @neighbors.count((_, each) => each.a
 pub fn Record.watch(edit self, now: Duration, traffic: Traffic) {
   if traffic is :input(_, _) {
     // All that the peer did about its previous input has now been seen.
-    if @ticked_at.take() is not none { @check_requests() }
+    if @ticked_at.take() is some(at) {
+      @check_requests()
+      @check_slots(at)
+    }
+
     @arriving = none
   }
 
@@ -103,6 +112,27 @@ fn Record.check_requests(self) {
 
 fn Record.is_asked_for(self, block: Int) -> Bool {
   @neighbors.any((_, neighbor) => neighbor.open.any(request => request.block == block))
+}
+
+// After a tick, no slot is wasted, and every ten seconds they follow the last 20 s of gifts.
+fn Record.check_slots(edit self, now: Duration) {
+  held = List.filled_by(@missing.size, piece => piece).filter(piece => @holds(piece))
+  wanting = @neighbors.keys().filter(id => held.any(piece => not @neighbors[id].adverts.has(piece)))
+  expect @slots.all(holder => wanting.has(holder)) and @slots.size == min(@slot_limit, wanting.size)
+
+  @earned_at_ticks.push_back(@earned)
+  if @earned_at_ticks.size > 21 { _ = @earned_at_ticks.pop_front() }
+
+  best_left_out = wanting.filter(id => not @slots.has(id)).map(id => @gift(id)).max() else return
+  if @slots.count(holder => @gift(holder) < best_left_out) > 1 {
+    _ = @review_seconds.swap_remove(now.seconds() % 10)
+  }
+
+  expect not @review_seconds.is_empty()
+}
+
+fn Record.gift(self, neighbor: Size) -> Int {
+  (@earned.get(neighbor) else 0) - (@earned_at_ticks[0].get(neighbor) else 0)
 }
 
 fn Record.hear(edit self, now: Duration, lag: Duration, sender: Size, message: Message) {
