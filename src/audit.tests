@@ -1,5 +1,6 @@
 // Checks the rules on whole runs, and the outcome and the report against each peer's traffic.
 import printf
+import random { Rng }
 import ./outcome { Outcome, PeerOutcome }
 import ./record { File, Record }
 import ./report
@@ -162,8 +163,10 @@ fn pieces_after(lines: [Text], prefix: Str) -> List<Size> {
   pieces
 }
 
-// At the slowest, a block takes four seconds, so its request stalls.
+// A slow block takes 4 s, so its request stalls. A crawling one takes 40 s, which outlasts a round
+// of slots and the longest backoff.
 table Pace | bits_per_second: Int {
+  crawling | 200
   slow     | 2000
   medium   | 20_000
   fast     | 1_000_000
@@ -204,17 +207,78 @@ fn Member.settings(self, has_file: Bool) -> Group {
   }
 }
 
+type BlockCount = Int where 1 <= it <= 40
+type BlockBytes = Int where 1 <= it <= 1000
+
+// Heavy loss can defeat many tries in a row, and each try on a crawling link takes minutes. Any
+// other swarm has to get by with the default.
+fn patience(members: [Member]) -> Duration {
+  is_lossy = members.any(each => each.tenths_lost > 0)
+  crawls = members.any(each => each.upload is :crawling)
+  if not is_lossy { 10m } else if crawls { 3h } else { 30m }
+}
+
 test "any swarm keeps the rules, and is reported as it happened" (
   origin: Member,
   others: Members,
+  extra_origins: Few,
   extra_neighbors: Few,
+  shape: (BlockCount, BlockCount, BlockBytes)?,
   seed: Int,
 ) {
-  peers = [origin.settings(has_file: true)] + others.map(each => each.settings(has_file: false))
-  outcome = audited_run(eight_pieces, peers, 1 + extra_neighbors, 30m, seed)
+  file = shape.map(((blocks, blocks_per_piece, last_block_bytes)) => {
+    File { blocks, blocks_per_piece, last_block_bytes }
+  }) else eight_pieces
+
+  members = [origin] + others
+  peers = List.filled_by(members.size, id => members[id].settings(has_file: id <= extra_origins))
 
   // Unless someone withholds it, every piece that survives reaches everyone who stays.
-  if peers.all(peer => peer.upload_slots > 0) { expect outcome.ending == :nothing_left_to_fetch }
+  is_withheld = peers.any(peer => peer.upload_slots == 0)
+  give_up_after = if is_withheld { 30m } else { patience(members) }
+  outcome = audited_run(file, peers, 1 + extra_neighbors, give_up_after, seed)
+  expect is_withheld or outcome.ending == :nothing_left_to_fetch
+}
+
+fn pick<T: Copy>(edit rng: Rng, choices: [T]) -> T { choices[rng.below(choices.size)] }
+
+// Generated lists are short, so larger swarms are drawn from a seed. A block takes up to 10 s, and
+// about half of the peers plan to leave.
+fn drawn_peer(edit rng: Rng, is_origin: Bool) -> Group {
+  speeds = [800, 8000, 20_000, 100_000, 1_000_000]
+  Group {
+    name: "peer",
+    has_file: is_origin or rng.chance(0.05),
+    upload: Speed { bits_per_second: pick(edit rng, speeds) },
+    download: Speed { bits_per_second: pick(edit rng, speeds) },
+    latency: Span { duration: pick(edit rng, Distance.all).latency },
+    loss: Loss { percent: pick(edit rng, [0.0, 1.0, 5.0]) },
+    upload_slots: pick(edit rng, [1, 2, 4, 8]),
+    leaves_at: if rng.chance(0.3) { Span { duration: rng.below(600_000) * 1ms } } else { none },
+    leaves_after_finishing: if rng.chance(0.3) {
+      Span { duration: rng.below(90) * 1s }
+    } else {
+      none
+    },
+  }
+}
+
+fn check_drawn_swarm(peer_count: Size, blocks: Size, seed: Int) {
+  var rng = random.new(seed)
+  file = File { blocks, blocks_per_piece: pick(edit rng, [1, 3, 16, 100]), last_block_bytes: 1 }
+  peers = List.filled_by(peer_count, id => drawn_peer(edit rng, is_origin: id == 0))
+  neighbors = pick(edit rng, [1, 3, 8])
+  expect audited_run(file, peers, neighbors, 10m, seed).ending == :nothing_left_to_fetch
+}
+
+test "a long download keeps the rules, and never gives up" (seed: Int) {
+  set_time_limit(120s)
+  check_drawn_swarm(peer_count: 4, blocks: 600, seed: seed)
+}
+
+test "a large swarm keeps the rules, and never gives up" (seed: Int) {
+  set_time_limit(120s)
+  check_drawn_swarm(peer_count: 40, blocks: 60, seed: seed)
 }
 
 test "a crowded, lossy swarm keeps the rules while half of it leaves" {
