@@ -45,9 +45,22 @@ pub fn Availability.add(edit self, neighbor: PeerId, piece: Piece) {
 }
 
 pub fn Availability.add_all(edit self, neighbor: PeerId, pieces: BitSet) {
+  claim every peer: PeerId, piece: Piece {
+    @holds(peer, piece)
+      == ((old self).holds(peer, piece) or (peer == neighbor and pieces.has(piece)))
+  }
+
   var news = copy pieces
   if @holdings.get(neighbor) is some(known) { news.remove_all(known) }
-  for piece in news.iter() { @add(neighbor, piece) }
+  added = news.list()
+  for at, piece in added {
+    invariant every peer: PeerId, other: Piece {
+      @holds(peer, other)
+        == ((old self).holds(peer, other) or (peer == neighbor and added[..at].has(other)))
+    }
+
+    @add(neighbor, piece)
+  }
 }
 
 pub fn Availability.forget(edit self, neighbor: PeerId) {

@@ -17,3 +17,11 @@ pub type Message =
   | block(Request)  // the block's bytes, in answer to this request
 
 pub data Envelope { to: PeerId, message: Message }
+
+pub spec fn advertises(message: Message, piece: Piece) -> Bool {
+  match message {
+    :status(pieces, _) => pieces.has(piece)
+    :have(completed) => completed == piece
+    :grant | :refuse(_) | :request(_) | :cancel(_) | :block(_) => false
+  }
+}

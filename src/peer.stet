@@ -2,8 +2,9 @@
 // it has been told, and acts only by returning messages.
 import random { Rng }
 import ./downloads { Downloads }
-import ./messages { Envelope, Message, PeerId, Request }
-import ./storage { Storage, has_all_blocks }
+import ./layout { Piece }
+import ./messages { Envelope, Message, PeerId, Request, advertises }
+import ./storage { Storage, has_all_blocks, is_first_delivery }
 import ./uploads { Uploads }
 
 pub const tick_interval = 1s
@@ -46,6 +47,40 @@ pub spec fn is_backed_by(storage: Storage, message: Message) -> Bool {
   }
 }
 
+// Only the first copy of a block changes what's stored or credited, and its sender earns it.
+pub spec fn accounts_for(
+  before: Storage,
+  after: Storage,
+  sender: PeerId,
+  message: Message,
+) -> Bool {
+  if message is :block(request) and before.stored.get(request.block) == false {
+    is_first_delivery(before, after, request.block, sender)
+  } else {
+    identical(after, before)
+  }
+}
+
+pub spec fn Peer.has_advert(self, neighbor: PeerId, piece: Piece) -> Bool {
+  @downloads.availability.holds(neighbor, piece)
+}
+
+pub spec fn Peer.heard_at(self, neighbor: PeerId) -> Duration? {
+  @neighbors.get(neighbor)?.heard_at
+}
+
+pub spec fn Peer.is_silent(self, neighbor: PeerId, now: Duration) -> Bool {
+  @heard_at(neighbor) is some(at) and now - at >= 30s
+}
+
+// The adverts of the neighbors that were silent are gone, and no others.
+spec fn Peer.has_dropped_silent(self, before: Peer, now: Duration) -> Bool {
+  every neighbor: PeerId, piece: Piece {
+    @has_advert(neighbor, piece)
+      == (before.has_advert(neighbor, piece) and not before.is_silent(neighbor, now))
+  }
+}
+
 pub fn Peer.new(take storage: Storage, upload_slots: Size, take rng: Rng) -> Peer {
   claim result.uploads.limit == upload_slots
 
@@ -67,6 +102,23 @@ pub fn Peer.introductions_wanted(self, target: Size, now: Duration) -> Size {
 pub fn Peer.handle(edit self, input: Input, now: Duration, lag: Duration = 0s) -> List<Envelope> {
   claim every envelope in result { is_backed_by(@downloads.storage, envelope.message) }
   claim @uploads.slots.size <= @uploads.limit == old @uploads.limit
+
+  claim if input is :received(sender, message) {
+    accounts_for(old @downloads.storage, @downloads.storage, sender, message)
+      and @heard_at(sender) == now
+  } else {
+    identical(@downloads.storage, old @downloads.storage)
+  }
+
+  // The adverts on record are just those received, until their sender falls silent.
+  claim every neighbor: PeerId, piece: Piece {
+    @has_advert(neighbor, piece)
+      == if (old self).has_advert(neighbor, piece) {
+        not (input is :tick and (old self).is_silent(neighbor, now))
+      } else {
+        input is :received(sender, message) and sender == neighbor and advertises(message, piece)
+      }
+  }
 
   match input {
     :tick => @tick(now, lag)
@@ -105,6 +157,14 @@ fn Peer.meet(edit self, other: PeerId, now: Duration) {
 }
 
 fn Peer.receive(edit self, sender: PeerId, message: Message, now: Duration, lag: Duration) {
+  claim accounts_for(old @downloads.storage, @downloads.storage, sender, message)
+  claim @heard_at(sender) == now
+  claim every neighbor: PeerId, piece: Piece {
+    @has_advert(neighbor, piece)
+      == ((old self).has_advert(neighbor, piece)
+        or (sender == neighbor and advertises(message, piece)))
+  }
+
   @meet(sender, now)
   @neighbors[sender].heard_at = now
   @neighbors[sender].is_stalled = false
@@ -203,8 +263,26 @@ fn Peer.cancel_stalled(edit self, neighbor: PeerId, as_of: Duration) {
   }
 }
 
-fn Peer.tick(edit self, now: Duration, lag: Duration) {
-  for neighbor in @neighbors.keys() {
+fn Peer.check_neighbors(edit self, now: Duration, lag: Duration) {
+  claim @has_dropped_silent(old self, now)
+
+  neighbors = @neighbors.keys()
+  for at, neighbor in neighbors {
+    invariant every peer: PeerId {
+      @heard_at(peer)
+        == if neighbors[..at].has(peer) and (old self).is_silent(peer, now) {
+          none
+        } else {
+          (old self).heard_at(peer)
+        }
+    }
+
+    invariant every peer: PeerId, piece: Piece {
+      @has_advert(peer, piece)
+        == ((old self).has_advert(peer, piece)
+          and not (neighbors[..at].has(peer) and (old self).is_silent(peer, now)))
+    }
+
     if now - @neighbors[neighbor].heard_at >= max_silence {
       @forget(neighbor)
     } else {
@@ -212,7 +290,13 @@ fn Peer.tick(edit self, now: Duration, lag: Duration) {
       @cancel_stalled(neighbor, as_of: now - lag)
     }
   }
+}
 
+fn Peer.tick(edit self, now: Duration, lag: Duration) {
+  claim identical(@downloads.storage, old @downloads.storage)
+  claim @has_dropped_silent(old self, now)
+
+  @check_neighbors(now, lag)
   if now >= @next_review {
     @next_review = now + review_interval
     @review_slots()

@@ -28,6 +28,23 @@ pub spec fn has_all_blocks(layout: Layout, stored: [Bool], piece: Int) -> Bool {
   0 <= first < end and not stored[first..end].has(false)
 }
 
+// The block has been added, its supplier has earned its size, and nobody else has earned anything.
+pub spec fn is_first_delivery(
+  before: Storage,
+  after: Storage,
+  block: Block,
+  supplier: PeerId,
+) -> Bool {
+  block < before.stored.size
+    and after.layout == before.layout
+    and after.stored == before.stored.with_item_at(block, true)
+    and after.credit.get(supplier)
+      == (before.credit.get(supplier) else 0) + before.layout.bytes_in(block)
+    and every other: PeerId {
+      other == supplier or after.credit.get(other) == before.credit.get(other)
+    }
+}
+
 pub type Stored = repeated | new_block | new_piece
 
 pub fn Storage.empty(layout: Layout) -> Storage {
