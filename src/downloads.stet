@@ -4,21 +4,27 @@ import random { Rng }
 import ./availability { Availability }
 import ./layout { Block, Layout, Piece }
 import ./messages { PeerId, Request }
-import ./pipeline { Pipeline }
+import ./pending { Pending }
 import ./storage { Storage, Stored }
 
-// Each block of a started piece is in exactly one place: stored, in one pipeline, in `reserved` or
-// in `unasked`. The last two keep the block that's next at the end.
 pub type Downloads {
   pub readonly storage: Storage,
   pub readonly availability: Availability,
   pub readonly started: BitSet,  // including the complete pieces
-  // the rest of the piece that each supplier is sending
-  reserved: Map<PeerId, List<Block>> = Map(),
-  unasked: List<Block> = [],  // what suppliers have failed to send
-  pipelines: Map<PeerId, Pipeline> = Map(),
+  pub readonly pending: Pending,
   rng: Rng,
 }
+  claim every block, is_stored in @storage.stored {
+    if is_stored { @started.has(@storage.layout.piece_of(block)) }
+  }
+
+  // No block is stranded or asked for twice: each missing block of a started piece waits in exactly
+  // one place, and no other block waits anywhere.
+  claim every block in 0..@storage.stored.size {
+    @pending.places(block)
+      == Int(@started.has(@storage.layout.piece_of(block)) and not @storage.stored[block])
+  }
+
   // A piece is only started when a neighbor offers none that's rarer.
   claim every method {
     every piece: Piece {
@@ -35,8 +41,10 @@ pub data Arrival {
 }
 
 pub fn Downloads.new(take storage: Storage, take rng: Rng) -> Downloads {
+  proved require storage.is_empty_or_full()
+
   availability = Availability(storage.layout.piece_count())
-  Downloads { started: storage.complete, storage, availability, rng }
+  Downloads { started: storage.complete, storage, availability, pending: Pending(), rng }
 }
 
 pub fn Downloads.note_piece(edit self, neighbor: PeerId, piece: Piece) {
@@ -49,43 +57,31 @@ pub fn Downloads.note_pieces(edit self, neighbor: PeerId, pieces: BitSet) {
 
 pub fn Downloads.forget(edit self, neighbor: PeerId) {
   @availability.forget(neighbor)
-  @release(neighbor)
-  if @pipelines.swap_remove(neighbor) is some(pipeline) { @ask_again(pipeline.requests) }
-}
-
-fn Downloads.ask_again(edit self, requests: [Request]) {
-  for request in reverse requests { @unasked.push(request.block) }
-}
-
-fn Downloads.release(edit self, supplier: PeerId) {
-  if @reserved.swap_remove(supplier) is some(blocks) { @unasked.append(blocks) }
+  @pending.forget(neighbor)
 }
 
 // Unfinished pieces come first, since a piece is of no use to the swarm until it's complete. But a
 // piece that another supplier is sending comes last, or the build server would spend its link on
 // pieces that the swarm already has.
-fn Downloads.next_block(edit self, supplier: PeerId) -> Block? {
-  layout = @storage.layout
-  held = try @availability.holdings.get(supplier)
-  if take_held(edit @unasked, held, layout) is some(block) { return block }
-  if edit @reserved.get(supplier) is some(own) and own.pop() is some(block) { return block }
+fn next_block(
+  edit pending: Pending,
+  edit started: BitSet,
+  edit rng: Rng,
+  availability: Availability,
+  layout: Layout,
+  supplier: PeerId,
+) -> Block? {
+  held = try availability.holdings.get(supplier)
+  if pending.take_unfinished(supplier, held, layout) is some(block) { return block }
 
-  if @availability.rarest(supplier, @started, edit @rng) is some(piece) {
-    @started.add(piece)
+  if availability.rarest(supplier, started, edit rng) is some(piece) {
+    started.add(piece)
     (first, end) = layout.blocks_of(piece)
-    @reserved[supplier] = List<Block>.filled_by(end - first - 1, at => end - 1 - at)
+    pending.reserve(supplier, first + 1, end)
     return first
   }
 
-  for _, edit blocks in @reserved {
-    if take_held(edit blocks, held, layout) is some(block) { return block }
-  }
-
-  none
-}
-
-fn take_held(edit blocks: List<Block>, held: BitSet, layout: Layout) -> Block? {
-  blocks.remove(try blocks.find_last_where(block => held.has(layout.piece_of(block))))
+  pending.take_reserved(held, layout)
 }
 
 // Opens one more request to this supplier, if there's room and it holds something to ask for.
@@ -100,9 +96,17 @@ pub fn Downloads.next_request(edit self, supplier: PeerId, now: Duration) -> Req
     }
   }
 
-  if not @pipelines.get_or_insert(supplier, Pipeline()).has_room() { return none }
-  request = Request { block: try @next_block(supplier), asked_at: now }
-  @pipelines[supplier].push(request)
+  if not @pending.has_room(supplier) { return none }
+  block = try next_block(
+    edit @pending,
+    edit @started,
+    edit @rng,
+    @availability,
+    @storage.layout,
+    supplier,
+  )
+  request = Request { block, asked_at: now }
+  @pending.open(supplier, request)
   request
 }
 
@@ -116,39 +120,18 @@ pub fn Downloads.receive(
 ) -> Arrival {
   require @started.has(@storage.layout.piece_of(request.block))
 
-  edit pipeline = @pipelines.get_or_insert(supplier, Pipeline())
-  was_open = pipeline.requests.has(request)
-  lost = pipeline.answer(request, now, lag)
-  @ask_again(lost)
-
+  answered = @pending.answer(supplier, request, now, lag)
   stored = @storage.put(request.block, supplier)
-  also_asked = if was_open or stored is :repeated { none } else { @withdraw(request.block) }
-  Arrival { stored, also_asked, revealed_loss: not lost.is_empty() }
-}
-
-// Stops asking for a block, and returns the neighbor that had been asked for it, if any.
-fn Downloads.withdraw(edit self, block: Block) -> PeerId? {
-  @unasked.retain(each => each != block)
-  for neighbor, edit pipeline in @pipelines {
-    if pipeline.remove(block) { return neighbor }
-  }
-
-  none
+  is_settled = answered.was_open or stored is :repeated
+  also_asked = if is_settled { none } else { @pending.withdraw(request.block) }
+  Arrival { stored, also_asked, revealed_loss: answered.revealed_loss }
 }
 
 pub fn Downloads.note_refused(edit self, supplier: PeerId, requests: [Request]) {
-  @release(supplier)
-  edit pipeline = @pipelines.get(supplier) else return
-  refused = requests.filter(request => pipeline.requests.has(request))
-  for request in refused { _ = pipeline.remove(request.block) }
-  @ask_again(refused)
+  @pending.note_refused(supplier, requests)
 }
 
 // Gives up on this supplier's requests if they're overdue, so that anyone may be asked instead.
 pub fn Downloads.drop_stalled(edit self, supplier: PeerId, now: Duration) -> List<Request> {
-  edit pipeline = @pipelines.get(supplier) else return []
-  stalled = pipeline.take_stalled(now)
-  if not stalled.is_empty() { @release(supplier) }
-  @ask_again(stalled)
-  stalled
+  @pending.drop_stalled(supplier, now)
 }

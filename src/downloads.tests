@@ -58,6 +58,15 @@ test "a lost or refused request is made again" {
   expect downloads.ask(1) == [5]
 }
 
+test "a block that arrives unasked isn't asked for, and one refused twice is asked for once" {
+  var downloads = two_suppliers()
+  expect downloads.ask(1) == [3, 4]
+  expect downloads.receive(2, first_request(5), 1s).stored == :new_block
+  downloads.note_refused(1, [first_request(3), first_request(3)])
+  downloads.note_piece(3, 1)
+  expect downloads.ask(3) == [3]
+}
+
 type Supplier = Int where 1 <= it <= 2
 
 // A u8 picks any request that was ever made, so answers come late, twice and out of order.
@@ -86,8 +95,9 @@ test "no block is ever stranded, or asked of two neighbors at once" (steps: List
       }
     }
 
-    open = downloads.pipelines.values().flat_map(pipeline => pipeline.requests)
-    waiting = downloads.unasked + downloads.reserved.values().flat_map(blocks => blocks)
+    open = downloads.pending.pipelines.values().flat_map(pipeline => pipeline.requests)
+    waiting =
+      downloads.pending.unasked + downloads.pending.reserved.values().flat_map(blocks => blocks)
     for block, is_stored in downloads.storage.stored {
       places = waiting.count(each => each == block) + open.count(request => request.block == block)
       expect places == if downloads.started.has(block / 3) and not is_stored { 1 } else { 0 }

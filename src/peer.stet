@@ -82,6 +82,7 @@ spec fn Peer.has_dropped_silent(self, before: Peer, now: Duration) -> Bool {
 }
 
 pub fn Peer.new(take storage: Storage, upload_slots: Size, take rng: Rng) -> Peer {
+  proved require storage.is_empty_or_full()
   claim result.uploads.limit == upload_slots
 
   // Peers review their slots at different times, or all their slots would change hands at once.

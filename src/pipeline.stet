@@ -21,6 +21,10 @@ pub type Pipeline {
   backoff: Int = 1,
 }
 
+pub spec fn requests_for(requests: [Request], block: Block) -> Int {
+  requests.count(request => request.block == block)
+}
+
 pub fn Pipeline.new() -> Pipeline { Pipeline {} }
 
 pub fn Pipeline.has_room(self) -> Bool { @requests.size < @window }
@@ -34,6 +38,18 @@ pub fn Pipeline.remove(edit self, block: Block) -> Bool {
   true
 }
 
+// Removes and returns those of these requests that are still open.
+pub fn Pipeline.take_refused(edit self, refused: [Request]) -> List<Request> {
+  claim every block: Block {
+    requests_for(@requests, block) + requests_for(result, block)
+      == requests_for(old @requests, block)
+  }
+
+  open = @requests.filter(request => refused.has(request))
+  @requests.retain(request => not refused.has(request))
+  open
+}
+
 // Closes an answered request. A neighbor answers in order, so any older ones were lost, and this
 // removes and returns them. An answer that we had given up on still tells how slow the link is.
 pub fn Pipeline.answer(
@@ -42,6 +58,12 @@ pub fn Pipeline.answer(
   now: Duration,
   lag: Duration = 0s,
 ) -> List<Request> {
+  claim every block: Block {
+    requests_for(@requests, block) + requests_for(result, block)
+      == requests_for(old @requests, block)
+        - Int((old @requests).has(request) and block == request.block)
+  }
+
   full_delay = now - request.asked_at
   @delay = full_delay - lag
   @backoff = 1

@@ -61,6 +61,10 @@ pub fn Storage.full(layout: Layout) -> Storage {
   Storage { layout, stored, complete: BitSet.new().complement(layout.piece_count()), credit: Map() }
 }
 
+pub spec fn Storage.is_empty_or_full(self) -> Bool {
+  not (@stored.has(true) and @stored.has(false))
+}
+
 pub fn Storage.has_file(self) -> Bool { @complete.count() == @layout.piece_count() }
 
 pub fn Storage.put(edit self, block: Block, supplier: PeerId) -> Stored {

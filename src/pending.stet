@@ -1,0 +1,191 @@
+// Where the blocks that a peer is fetching wait until they arrive.
+import bitset { BitSet }
+import ./layout { Block, Layout }
+import ./messages { PeerId, Request }
+import ./pipeline { Pipeline, requests_for }
+
+// `reserved` and `unasked` keep the block that's next at the end.
+pub type Pending {
+  pub readonly pipelines: Map<PeerId, Pipeline> = Map(),
+  // the rest of the piece that each supplier is sending
+  pub readonly reserved: Map<PeerId, List<Block>> = Map(),
+  pub readonly unasked: List<Block> = [],  // what suppliers have failed to send
+}
+
+pub spec fn Pending.places(self, block: Block) -> Int {
+  @pipelines.values().sum(pipeline => requests_for(pipeline.requests, block))
+    + @reserved.values().sum(blocks => blocks.count_of(block))
+    + @unasked.count_of(block)
+}
+
+pub fn Pending.new() -> Pending {
+  claim every block: Block { result.places(block) == 0 }
+
+  Pending {}
+}
+
+pub fn Pending.has_room(self, supplier: PeerId) -> Bool {
+  @pipelines.get(supplier)?.has_room() else true
+}
+
+pub fn Pending.reserve(edit self, supplier: PeerId, first: Block, end: Block) {
+  require first <= end
+  claim every block: Block {
+    @places(block) == (old self).places(block) + Int(first <= block < end)
+  }
+
+  var blocks = List<Block>()
+  for next in reverse first..end {
+    invariant every block: Block { blocks.count_of(block) == Int(next <= block < end) }
+
+    blocks.push(next)
+  }
+
+  @reserved.get_or_insert(supplier, []).append(blocks)
+}
+
+// Takes a block that was lost or refused, or else the next of this supplier's own piece.
+pub fn Pending.take_unfinished(
+  edit self,
+  supplier: PeerId,
+  held: BitSet,
+  layout: Layout,
+) -> Block? {
+  claim every block: Block {
+    @places(block) == (old self).places(block) - Int(result == block)
+  }
+
+  if take_held(edit @unasked, held, layout) is some(block) { return block }
+  edit own = @reserved.get(supplier) else return none
+  own.pop()
+}
+
+// Takes a block of any supplier's piece.
+pub fn Pending.take_reserved(edit self, held: BitSet, layout: Layout) -> Block? {
+  claim every block: Block {
+    @places(block) == (old self).places(block) - Int(result == block)
+  }
+
+  for _, edit blocks in @reserved {
+    if take_held(edit blocks, held, layout) is some(block) { return block }
+  }
+
+  none
+}
+
+fn take_held(edit blocks: List<Block>, held: BitSet, layout: Layout) -> Block? {
+  claim every block: Block {
+    blocks.count_of(block) == (old blocks).count_of(block) - Int(result == block)
+  }
+
+  claim if result is none { blocks == old blocks }
+
+  blocks.remove(try blocks.find_last_where(block => held.has(layout.piece_of(block))))
+}
+
+pub fn Pending.open(edit self, supplier: PeerId, request: Request) {
+  claim every block: Block {
+    @places(block) == (old self).places(block) + Int(block == request.block)
+  }
+
+  @pipelines.get_or_insert(supplier, Pipeline()).push(request)
+}
+
+pub data Answered { was_open: Bool, revealed_loss: Bool }
+
+pub fn Pending.answer(
+  edit self,
+  supplier: PeerId,
+  request: Request,
+  now: Duration,
+  lag: Duration,
+) -> Answered {
+  claim every block: Block {
+    @places(block) == (old self).places(block) - Int(result.was_open and block == request.block)
+  }
+
+  edit pipeline = @pipelines.get_or_insert(supplier, Pipeline())
+  was_open = pipeline.requests.has(request)
+  lost = pipeline.answer(request, now, lag)
+  ask_again(edit @unasked, lost)
+  Answered { was_open, revealed_loss: not lost.is_empty() }
+}
+
+// Stops asking for a block, and returns the neighbor that had been asked for it, if any.
+pub fn Pending.withdraw(edit self, unwanted: Block) -> PeerId? {
+  proved require @places(unwanted) == 1
+  claim every block: Block {
+    @places(block) == (old self).places(block) - Int(block == unwanted)
+  }
+
+  if remove(edit @unasked, unwanted) { return none }
+  for neighbor, edit pipeline in @pipelines {
+    invariant every block: Block { @places(block) == (old self).places(block) }
+    invariant every id, each in @pipelines {
+      _rest.has(id) or requests_for(each.requests, unwanted) == 0
+    }
+
+    if pipeline.remove(unwanted) { return neighbor }
+  }
+
+  for _, edit blocks in @reserved {
+    invariant every block: Block { @places(block) == (old self).places(block) }
+    invariant every id, each in @reserved { _rest.has(id) or each.count_of(unwanted) == 0 }
+
+    if remove(edit blocks, unwanted) { return none }
+  }
+
+  none
+}
+
+fn remove(edit blocks: List<Block>, unwanted: Block) -> Bool {
+  at = blocks.find(unwanted) else return false
+  _ = blocks.remove(at)
+  true
+}
+
+pub fn Pending.note_refused(edit self, supplier: PeerId, requests: [Request]) {
+  claim every block: Block { @places(block) == (old self).places(block) }
+
+  @release(supplier)
+  edit pipeline = @pipelines.get(supplier) else return
+  ask_again(edit @unasked, pipeline.take_refused(requests))
+}
+
+pub fn Pending.drop_stalled(edit self, supplier: PeerId, now: Duration) -> List<Request> {
+  claim every block: Block { @places(block) == (old self).places(block) }
+
+  edit pipeline = @pipelines.get(supplier) else return []
+  stalled = pipeline.take_stalled(now)
+  if not stalled.is_empty() { @release(supplier) }
+  ask_again(edit @unasked, stalled)
+  stalled
+}
+
+pub fn Pending.forget(edit self, neighbor: PeerId) {
+  claim every block: Block { @places(block) == (old self).places(block) }
+
+  @release(neighbor)
+  pipeline = @pipelines.swap_remove(neighbor) else return
+  ask_again(edit @unasked, pipeline.requests)
+}
+
+fn Pending.release(edit self, supplier: PeerId) {
+  claim every block: Block { @places(block) == (old self).places(block) }
+
+  if @reserved.swap_remove(supplier) is some(blocks) { @unasked.append(blocks) }
+}
+
+fn ask_again(edit unasked: List<Block>, requests: [Request]) {
+  claim every block: Block {
+    unasked.count_of(block) == (old unasked).count_of(block) + requests_for(requests, block)
+  }
+
+  for at, request in reverse requests {
+    invariant every block: Block {
+      unasked.count_of(block) == (old unasked).count_of(block) + requests_for(requests[at..], block)
+    }
+
+    unasked.push(request.block)
+  }
+}
