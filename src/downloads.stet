@@ -96,6 +96,17 @@ pub fn Downloads.next_request(edit self, supplier: PeerId, now: Duration) -> Req
     }
   }
 
+  claim @pending.has_none_newly_overdue(old @pending, now)
+
+  // A supplier with room is only left idle if each block that it offers is stored or asked for.
+  claim if result is none and (old @pending).has_room(supplier) {
+    every block in 0..@storage.stored.size {
+      if @availability.holds(supplier, @storage.layout.piece_of(block)) {
+        @started.has(@storage.layout.piece_of(block)) and not @pending.is_free(block)
+      }
+    }
+  }
+
   if not @pending.has_room(supplier) { return none }
   block = try next_block(
     edit @pending,

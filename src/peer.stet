@@ -36,6 +36,11 @@ pub type Peer {
 }
   claim every envelope in @outbox { is_backed_by(@downloads.storage, envelope.message) }
 
+  // No request stays open to a neighbor that has been forgotten.
+  claim every supplier: PeerId {
+    if @downloads.pending.pipelines.has(supplier) { @neighbors.has(supplier) }
+  }
+
 // Every block of every piece that the message advertises is in this storage.
 pub spec fn is_backed_by(storage: Storage, message: Message) -> Bool {
   match message {
@@ -121,6 +126,9 @@ pub fn Peer.handle(edit self, input: Input, now: Duration, lag: Duration = 0s) -
       }
   }
 
+  // A tick gives up on every request that's long overdue.
+  claim if input is :tick and lag >= 0s { @downloads.pending.has_none_overdue(now - lag) }
+
   match input {
     :tick => @tick(now, lag)
     :introduced(other) => @meet(other, now)
@@ -200,6 +208,10 @@ fn Peer.lose_slot(edit self, supplier: PeerId, refused: [Request], now: Duration
 }
 
 fn Peer.receive_block(edit self, supplier: PeerId, request: Request, now: Duration, lag: Duration) {
+  proved require @knows(supplier)
+  claim accounts_for(old @downloads.storage, @downloads.storage, supplier, :block(request))
+  claim identical(@downloads.availability, old @downloads.availability)
+
   arrival = @downloads.receive(supplier, request, now, lag)
   if arrival.stored is not :repeated { @stored_at = now }
   if arrival.also_asked is some(other) { @send(other, :cancel(request.block)) }
@@ -213,6 +225,8 @@ fn Peer.receive_block(edit self, supplier: PeerId, request: Request, now: Durati
 }
 
 fn Peer.ask(edit self, supplier: PeerId, now: Duration) {
+  claim @downloads.pending.has_none_newly_overdue(old @downloads.pending, now)
+
   if not @neighbors[supplier].gives_slot or @neighbors[supplier].is_stalled { return }
   while @downloads.next_request(supplier, now) is some(request) {
     @send(supplier, :request(request))
@@ -220,6 +234,8 @@ fn Peer.ask(edit self, supplier: PeerId, now: Duration) {
 }
 
 fn Peer.ask_everyone(edit self, now: Duration) {
+  claim @downloads.pending.has_none_newly_overdue(old @downloads.pending, now)
+
   for neighbor in @neighbors.keys() { @ask(neighbor, now) }
 }
 
@@ -266,9 +282,14 @@ fn Peer.cancel_stalled(edit self, neighbor: PeerId, as_of: Duration) {
 
 fn Peer.check_neighbors(edit self, now: Duration, lag: Duration) {
   claim @has_dropped_silent(old self, now)
+  claim @downloads.pending.has_none_overdue(now - lag)
 
   neighbors = @neighbors.keys()
   for at, neighbor in neighbors {
+    invariant every peer: PeerId {
+      neighbors[at..].has(peer) or not @downloads.pending.is_overdue(peer, now - lag)
+    }
+
     invariant every peer: PeerId {
       @heard_at(peer)
         == if neighbors[..at].has(peer) and (old self).is_silent(peer, now) {
@@ -296,6 +317,7 @@ fn Peer.check_neighbors(edit self, now: Duration, lag: Duration) {
 fn Peer.tick(edit self, now: Duration, lag: Duration) {
   claim identical(@downloads.storage, old @downloads.storage)
   claim @has_dropped_silent(old self, now)
+  claim if lag >= 0s { @downloads.pending.has_none_overdue(now - lag) }
 
   @check_neighbors(now, lag)
   if now >= @next_review {

@@ -18,6 +18,25 @@ pub spec fn Pending.places(self, block: Block) -> Int {
     + @unasked.count_of(block)
 }
 
+pub spec fn Pending.is_overdue(self, supplier: PeerId, now: Duration) -> Bool {
+  @pipelines.get(supplier) is some(pipeline) and pipeline.is_overdue(now)
+}
+
+pub spec fn Pending.has_none_overdue(self, now: Duration) -> Bool {
+  every supplier: PeerId { not @is_overdue(supplier, now) }
+}
+
+pub spec fn Pending.has_none_newly_overdue(self, before: Pending, now: Duration) -> Bool {
+  every supplier: PeerId, at: Duration {
+    if at <= now and @is_overdue(supplier, at) { before.is_overdue(supplier, at) }
+  }
+}
+
+// The block is waiting for a supplier to be asked for it.
+pub spec fn Pending.is_free(self, block: Block) -> Bool {
+  @unasked.has(block) or any _, blocks in @reserved { blocks.has(block) }
+}
+
 pub fn Pending.new() -> Pending {
   claim every block: Block { result.places(block) == 0 }
 
@@ -55,6 +74,11 @@ pub fn Pending.take_unfinished(
     @places(block) == (old self).places(block) - Int(result == block)
   }
 
+  claim if result is none {
+    every block: Block { @is_free(block) == (old self).is_free(block) }
+      and every block in @unasked { not held.has(layout.piece_of(block)) }
+  }
+
   if take_held(edit @unasked, held, layout) is some(block) { return block }
   edit own = @reserved.get(supplier) else return none
   own.pop()
@@ -64,6 +88,12 @@ pub fn Pending.take_unfinished(
 pub fn Pending.take_reserved(edit self, held: BitSet, layout: Layout) -> Block? {
   claim every block: Block {
     @places(block) == (old self).places(block) - Int(result == block)
+  }
+
+  claim if result is none {
+    identical(self, old self) and every _, blocks in @reserved {
+      every block in blocks { not held.has(layout.piece_of(block)) }
+    }
   }
 
   for _, edit blocks in @reserved {
@@ -154,6 +184,9 @@ pub fn Pending.note_refused(edit self, supplier: PeerId, requests: [Request]) {
 
 pub fn Pending.drop_stalled(edit self, supplier: PeerId, now: Duration) -> List<Request> {
   claim every block: Block { @places(block) == (old self).places(block) }
+  claim every peer: PeerId {
+    @is_overdue(peer, now) == (peer != supplier and (old self).is_overdue(peer, now))
+  }
 
   edit pipeline = @pipelines.get(supplier) else return []
   stalled = pipeline.take_stalled(now)

@@ -20,6 +20,12 @@ pub type Pipeline {
   least_delay: Duration? = none,
   backoff: Int = 1,
 }
+  claim 1 <= @backoff <= max_backoff
+
+// The oldest request has waited longer than any backoff allows.
+pub spec fn Pipeline.is_overdue(self, now: Duration) -> Bool {
+  @requests.first() is some(oldest) and now - oldest.asked_at >= max(32s, @delay * 3)
+}
 
 pub spec fn requests_for(requests: [Request], block: Block) -> Int {
   requests.count(request => request.block == block)
@@ -86,6 +92,7 @@ pub fn Pipeline.timeout(self) -> Duration { max(min_timeout * @backoff, @delay *
 pub fn Pipeline.take_stalled(edit self, now: Duration) -> List<Request> {
   // No request is forgotten: it's either still open or returned.
   claim result + @requests == old @requests
+  claim not @is_overdue(now)
 
   oldest = @requests.first() else return []
   if now - oldest.asked_at < @timeout() { return [] }
