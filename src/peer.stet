@@ -86,6 +86,34 @@ spec fn Peer.has_dropped_silent(self, before: Peer, now: Duration) -> Bool {
   }
 }
 
+pub spec fn Peer.could_serve(self, neighbor: PeerId) -> Bool {
+  @knows(neighbor) and any piece: Piece {
+    @downloads.storage.complete.has(piece) and not @has_advert(neighbor, piece)
+  }
+}
+
+// A round has begun, in which a neighbor only goes without a slot for those who gave as much.
+pub spec fn Peer.has_ranked_slots(self, before: Uploads) -> Bool {
+  @uploads.is_next_round(before, @downloads.storage.credit) and every other: PeerId {
+    if @could_serve(other) and not @uploads.has_slot(other) {
+      @uploads.outranks(other, before, @downloads.storage.credit)
+    }
+  }
+}
+
+// The round goes on, and no new holder of a slot gave less than a neighbor who still waits.
+pub spec fn Peer.has_filled_fairly(self, before: Uploads) -> Bool {
+  credit = @downloads.storage.credit
+  @uploads.is_same_round(before) and every holder: PeerId, other: PeerId {
+    if @uploads.has_slot(holder)
+        and not before.has_slot(holder)
+        and @could_serve(other)
+        and not @uploads.has_slot(other) {
+      before.gift(holder, credit) >= before.gift(other, credit)
+    }
+  }
+}
+
 pub fn Peer.new(take storage: Storage, upload_slots: Size, take rng: Rng) -> Peer {
   proved require storage.is_empty_or_full()
   claim result.uploads.limit == upload_slots
@@ -124,6 +152,13 @@ pub fn Peer.handle(edit self, input: Input, now: Duration, lag: Duration = 0s) -
       } else {
         input is :received(sender, message) and sender == neighbor and advertises(message, piece)
       }
+  }
+
+  // The slots follow the credit that neighbors earned, and are shared out again every ten seconds.
+  claim if input is :tick and now >= old @next_review {
+    @has_ranked_slots(old @uploads) and @next_review == now + 10s
+  } else {
+    @has_filled_fairly(old @uploads) and @next_review == old @next_review
   }
 
   // A tick gives up on every request that's long overdue.
@@ -168,6 +203,7 @@ fn Peer.meet(edit self, other: PeerId, now: Duration) {
 fn Peer.receive(edit self, sender: PeerId, message: Message, now: Duration, lag: Duration) {
   claim accounts_for(old @downloads.storage, @downloads.storage, sender, message)
   claim @heard_at(sender) == now
+  claim @has_filled_fairly(old @uploads)
   claim every neighbor: PeerId, piece: Piece {
     @has_advert(neighbor, piece)
       == ((old self).has_advert(neighbor, piece)
@@ -210,6 +246,7 @@ fn Peer.lose_slot(edit self, supplier: PeerId, refused: [Request], now: Duration
 fn Peer.receive_block(edit self, supplier: PeerId, request: Request, now: Duration, lag: Duration) {
   proved require @knows(supplier)
   claim accounts_for(old @downloads.storage, @downloads.storage, supplier, :block(request))
+  claim @has_filled_fairly(old @uploads)
   claim identical(@downloads.availability, old @downloads.availability)
 
   arrival = @downloads.receive(supplier, request, now, lag)
@@ -244,9 +281,17 @@ fn Peer.wants_slot(self, neighbor: PeerId) -> Bool {
   not @downloads.availability.holds_all(neighbor, @downloads.storage.complete)
 }
 
-fn Peer.wanting_slots(self) -> List<PeerId> { @neighbors.keys().filter(each => @wants_slot(each)) }
+fn Peer.wanting_slots(self) -> List<PeerId> {
+  claim every neighbor: PeerId {
+    if @could_serve(neighbor) { result.has(neighbor) }
+  }
+
+  @neighbors.keys().filter(each => @wants_slot(each))
+}
 
 fn Peer.reconsider_slot(edit self, neighbor: PeerId) {
+  claim @has_filled_fairly(old @uploads)
+
   if not @wants_slot(neighbor) {
     slot = @uploads.revoke(neighbor) else return
     @send(neighbor, :refuse(slot.queue))
@@ -256,12 +301,20 @@ fn Peer.reconsider_slot(edit self, neighbor: PeerId) {
 }
 
 fn Peer.fill_vacancies(edit self) {
+  claim @has_filled_fairly(old @uploads)
+  claim if not (old @uploads).has_vacancy() { identical(@uploads, old @uploads) }
+  claim every peer: PeerId {
+    if (old @uploads).has_slot(peer) { @uploads.has_slot(peer) }
+  }
+
   if not @uploads.has_vacancy() { return }
   granted = @uploads.fill_vacancies(@wanting_slots(), @downloads.storage.credit)
   for neighbor in granted { @send(neighbor, :grant) }
 }
 
 fn Peer.review_slots(edit self) {
+  claim @has_ranked_slots(old @uploads)
+
   review = @uploads.review(@wanting_slots(), @downloads.storage.credit)
   for slot in review.revoked { @send(slot.peer, :refuse(slot.queue)) }
   for neighbor in review.granted { @send(neighbor, :grant) }
@@ -283,6 +336,9 @@ fn Peer.cancel_stalled(edit self, neighbor: PeerId, as_of: Duration) {
 fn Peer.check_neighbors(edit self, now: Duration, lag: Duration) {
   claim @has_dropped_silent(old self, now)
   claim @downloads.pending.has_none_overdue(now - lag)
+  claim every peer: PeerId {
+    if @uploads.has_slot(peer) { (old @uploads).has_slot(peer) }
+  }
 
   neighbors = @neighbors.keys()
   for at, neighbor in neighbors {
@@ -317,6 +373,12 @@ fn Peer.check_neighbors(edit self, now: Duration, lag: Duration) {
 fn Peer.tick(edit self, now: Duration, lag: Duration) {
   claim identical(@downloads.storage, old @downloads.storage)
   claim @has_dropped_silent(old self, now)
+  claim if now >= old @next_review {
+    @has_ranked_slots(old @uploads) and @next_review == now + 10s
+  } else {
+    @has_filled_fairly(old @uploads) and @next_review == old @next_review
+  }
+
   claim if lag >= 0s { @downloads.pending.has_none_overdue(now - lag) }
 
   @check_neighbors(now, lag)

@@ -25,6 +25,10 @@ pub spec fn favors_givers(chosen: [Candidate], candidates: [Candidate], count: I
 pub fn choose(candidates: [Candidate], slots: Size, opens_one: Bool) -> List<Candidate> {
   claim result.size <= slots and every each in result { candidates.has(each) }
   claim favors_givers(result, candidates, if opens_one { slots - 1 } else { slots })
+  claim result.size == slots or every each in candidates { result.has(each) }
+  claim every other in candidates {
+    result.has(other) or result.count(each => each.gave < other.gave) <= Int(opens_one)
+  }
 
   if slots == 0 { return [] }
   var chosen = candidates.sorted_by(candidate => -candidate.gave)

@@ -4,16 +4,16 @@ import ./messages { PeerId, Request }
 import ./reciprocity { Candidate }
 
 // Bytes received since the start, by supplier.
-type Credit = Map<PeerId, Size>
+pub type Credit = Map<PeerId, Size>
 
 pub data Slot { peer: PeerId, queue: List<Request> = [] }
 
 pub type Uploads {
   pub readonly limit: Size,
   pub readonly slots: List<Slot> = [],  // the next to be served comes first
-  round: Size = 0,
-  credit_at_review: Credit = Map(),
-  credit_before: Credit = Map(),         // at the review before that one
+  pub readonly round: Size = 0,
+  pub readonly credit_at_review: Credit = Map(),
+  pub readonly credit_before: Credit = Map(),  // at the review before that one
   last_turn: Map<PeerId, Size> = Map(),  // higher for those who were given a slot more recently
   turns: Size = 0,
 }
@@ -31,8 +31,40 @@ pub fn Uploads.has_slot(self, peer: PeerId) -> Bool { @slots.any(slot => slot.pe
 
 pub fn Uploads.has_vacancy(self) -> Bool { @slots.size < @limit }
 
+// What this neighbor has given since the review before last.
+pub spec fn Uploads.gift(self, peer: PeerId, credit: Credit) -> Int {
+  (credit.get(peer) else 0) - (@credit_before.get(peer) else 0)
+}
+
+// All the slots are in use, and only an open one is held by someone who gave less than this peer.
+pub spec fn Uploads.outranks(self, peer: PeerId, before: Uploads, credit: Credit) -> Bool {
+  @slots.size == @limit
+    and @slots.count(slot => before.gift(slot.peer, credit) < before.gift(peer, credit))
+      <= Int(reciprocity.has_open_slot(@limit, @round))
+}
+
+pub spec fn Uploads.is_next_round(self, before: Uploads, credit: Credit) -> Bool {
+  @round == before.round + 1
+    and identical(@credit_before, before.credit_at_review)
+    and identical(@credit_at_review, credit)
+}
+
+pub spec fn Uploads.is_same_round(self, before: Uploads) -> Bool {
+  @round == before.round
+    and identical(@credit_before, before.credit_before)
+    and identical(@credit_at_review, before.credit_at_review)
+}
+
 // Gifts count for two rounds, so that a neighbor isn't judged on a moment.
 fn Uploads.candidates(self, peers: [PeerId], credit: Credit) -> List<Candidate> {
+  claim every each in result {
+    peers.has(each.peer) and each.gave == @gift(each.peer, credit)
+  }
+
+  claim every peer in peers {
+    any each in result { each.peer == peer }
+  }
+
   peers.sorted_by(peer => @last_turn.get(peer) else 0).map(peer => Candidate {
     peer,
     gave: (credit.get(peer) else 0) - (@credit_before.get(peer) else 0),
@@ -48,6 +80,9 @@ fn Uploads.note_turns(edit self, chosen: [Candidate]) {
 
 // Starts a round, in which all the slots are shared out again among the neighbors that want one.
 pub fn Uploads.review(edit self, wanting: [PeerId], credit: Credit) -> Review {
+  claim @is_next_round(old self, credit)
+  claim every peer in wanting { @has_slot(peer) or @outranks(peer, old self, credit) }
+
   @round += 1
   opens_one = reciprocity.has_open_slot(@limit, @round)
   chosen = reciprocity.choose(@candidates(wanting, credit), @limit, opens_one)
@@ -57,17 +92,40 @@ pub fn Uploads.review(edit self, wanting: [PeerId], credit: Credit) -> Review {
   granted = chosen.map(each => each.peer).filter(peer => not @has_slot(peer))
   revoked = @slots.filter(slot => not chosen.any(each => each.peer == slot.peer))
 
+  spec ranked = chosen
+
   // Those who stay keep their places in line, or a slow link would never get past the first few.
   line = chosen.sorted_by(each => @slots.find_where(slot => slot.peer == each.peer) else @limit)
   @slots = line.map(each => {
     @slots.first_where(slot => slot.peer == each.peer) else Slot { peer: each.peer }
   })
 
+  prove every each in ranked { line.has(each) and @has_slot(each.peer) }
+  prove every each in line { each.gave == (old self).gift(each.peer, credit) }
+  prove every at, slot in @slots { slot.peer == line[at].peer }
+  prove every peer in wanting {
+    if not @has_slot(peer) { @outranks(peer, old self, credit) }
+  } by {
+    gift = (old self).gift(peer, credit)
+    prove ranked.size == @limit and ranked.count(each => each.gave < gift) <= Int(opens_one)
+    prove line.count(each => each.gave < gift) == ranked.count(each => each.gave < gift)
+    prove @slots.count(slot => (old self).gift(slot.peer, credit) < gift)
+      == line.count(each => each.gave < gift)
+  }
+
   Review { granted, revoked }
 }
 
 // Gives away free slots between reviews, and returns who got them.
 pub fn Uploads.fill_vacancies(edit self, wanting: [PeerId], credit: Credit) -> List<PeerId> {
+  claim every peer: PeerId {
+    @has_slot(peer) == ((old self).has_slot(peer) or result.has(peer))
+  }
+
+  claim every other in wanting {
+    @has_slot(other) or every peer in result { @gift(peer, credit) >= @gift(other, credit) }
+  }
+
   waiting = @candidates(wanting.filter(peer => not @has_slot(peer)), credit)
   chosen = reciprocity.choose(waiting, @limit - @slots.size, opens_one: false)
   @note_turns(chosen)
