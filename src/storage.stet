@@ -8,8 +8,9 @@ pub type Storage {
   pub readonly stored: List<Bool>,         // by block
   pub readonly complete: BitSet,           // the pieces that may be advertised
   pub readonly credit: Map<PeerId, Size>,  // bytes, by supplier
+  blocks_missing: Size,
 }
-  claim @stored.size == @layout.block_count()
+  claim @stored.size == @layout.block_count() and @blocks_missing == @stored.count_of(false)
   claim every piece: Piece {
     @complete.has(piece) == has_all_blocks(@layout, @stored, piece)
   }
@@ -51,21 +52,37 @@ pub fn Storage.empty(layout: Layout) -> Storage {
   claim result.credit.is_empty() and not result.stored.has(true)
 
   stored = List.filled(layout.block_count(), false)
-  Storage { layout, stored, complete: BitSet.new(), credit: Map() }
+  Storage {
+    layout,
+    stored,
+    complete: BitSet.new(),
+    credit: Map(),
+    blocks_missing: layout.block_count(),
+  }
 }
 
 pub fn Storage.full(layout: Layout) -> Storage {
   claim result.credit.is_empty() and not result.stored.has(false)
 
   stored = List.filled(layout.block_count(), true)
-  Storage { layout, stored, complete: BitSet.new().complement(layout.piece_count()), credit: Map() }
+  Storage {
+    layout,
+    stored,
+    complete: BitSet.new().complement(layout.piece_count()),
+    credit: Map(),
+    blocks_missing: 0,
+  }
 }
 
 pub spec fn Storage.is_empty_or_full(self) -> Bool {
   not (@stored.has(true) and @stored.has(false))
 }
 
-pub fn Storage.has_file(self) -> Bool { @complete.count() == @layout.piece_count() }
+pub fn Storage.has_file(self) -> Bool {
+  claim result == not @stored.has(false)
+
+  @blocks_missing == 0
+}
 
 pub fn Storage.put(edit self, block: Block, supplier: PeerId) -> Stored {
   require block < @stored.size
@@ -86,6 +103,7 @@ pub fn Storage.put(edit self, block: Block, supplier: PeerId) -> Stored {
 
   if @stored[block] { return :repeated }
   @stored[block] = true
+  @blocks_missing -= 1
   @credit.get_or_insert(supplier, 0) += @layout.bytes_in(block)
 
   piece = @layout.piece_of(block)

@@ -20,16 +20,28 @@ type Swarm {
   rng: Rng,
   ending: Ending? = none,
 }
+  claim @finished_at.size == @peers.size
+  claim every id, at in @finished_at { at is none or @peers[id].downloads.storage.has_file() }
+
+pub spec fn finishers_have_every_block(outcome: Outcome) -> Bool {
+  every each in outcome.peers {
+    each.finished_at is none or not each.storage.stored.has(false)
+  }
+}
 
 // All that goes into a peer or comes out of it.
 pub type Traffic = input(Input, lag: Duration) | output(Envelope)
 
 // The same scenario and seed always give the same outcome.
 pub fn run(scenario: Scenario, seed: Int) -> Outcome {
+  claim finishers_have_every_block(result)
+
   run_watched(scenario, seed, (_, _, _) => {})
 }
 
 pub fn run_watched(scenario: Scenario, seed: Int, watch: fn(Duration, PeerId, Traffic)) -> Outcome {
+  claim finishers_have_every_block(result)
+
   var swarm = start(scenario, seed)
   loop {
     if swarm.ending is some(ending) { return swarm.outcome(ending) }
@@ -119,6 +131,8 @@ fn Swarm.upload(edit self, id: PeerId, watch: fn(Duration, PeerId, Traffic)) {
 }
 
 fn Swarm.note_finished(edit self, id: PeerId) {
+  proved require id < @peers.size and @peers[id].downloads.storage.has_file()
+
   @finished_at[id] = @network.now
   if @scenario.peers[id].leaves_after_finishing is some(stay) {
     @network.set_alarm(stay.duration, :departure(id))
