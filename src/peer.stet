@@ -250,6 +250,14 @@ fn Peer.receive_block(edit self, supplier: PeerId, request: Request, now: Durati
   claim identical(@downloads.availability, old @downloads.availability)
 
   arrival = @downloads.receive(supplier, request, now, lag)
+
+  // What was advertised before is still backed.
+  prove every piece: Piece {
+    if is_backed_by(old @downloads.storage, :have(piece)) {
+      is_backed_by(@downloads.storage, :have(piece))
+    }
+  }
+
   if arrival.stored is not :repeated { @stored_at = now }
   if arrival.also_asked is some(other) { @send(other, :cancel(request.block)) }
   if arrival.stored is :new_piece {
@@ -321,12 +329,26 @@ fn Peer.review_slots(edit self) {
 }
 
 fn Peer.forget(edit self, neighbor: PeerId) {
+  claim every peer: PeerId {
+    if @uploads.has_slot(peer) { (old @uploads).has_slot(peer) }
+  }
+
+  claim every peer: PeerId, at: Duration {
+    @downloads.pending.is_overdue(peer, at)
+      == (peer != neighbor and (old @downloads).pending.is_overdue(peer, at))
+  }
+
   _ = @neighbors.swap_remove(neighbor)
   _ = @uploads.revoke(neighbor)
   @downloads.forget(neighbor)
 }
 
 fn Peer.cancel_stalled(edit self, neighbor: PeerId, as_of: Duration) {
+  claim every peer: PeerId {
+    @downloads.pending.is_overdue(peer, as_of)
+      == (peer != neighbor and (old @downloads).pending.is_overdue(peer, as_of))
+  }
+
   for request in @downloads.drop_stalled(neighbor, as_of) {
     @neighbors[neighbor].is_stalled = true
     @send(neighbor, :cancel(request.block))

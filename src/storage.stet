@@ -89,6 +89,9 @@ pub fn Storage.put(edit self, block: Block, supplier: PeerId) -> Stored {
   claim @layout == old @layout and @stored == (old @stored).with_item_at(block, true)
   claim (result is :repeated) == (old @stored)[block]
   claim if result is :new_piece { @complete.has(@layout.piece_of(block)) }
+  claim every piece: Piece {
+    if (old @complete).has(piece) { @complete.has(piece) }
+  }
 
   // A repeated block earns nothing, and a new one earns its size for its supplier alone.
   claim if result is :repeated {

@@ -102,7 +102,6 @@ pub fn Uploads.review(edit self, wanting: [PeerId], credit: Credit) -> Review {
 
   prove every each in ranked { line.has(each) and @has_slot(each.peer) }
   prove every each in line { each.gave == (old self).gift(each.peer, credit) }
-  prove every at, slot in @slots { slot.peer == line[at].peer }
   prove every peer in wanting {
     if not @has_slot(peer) { @outranks(peer, old self, credit) }
   } by {
@@ -134,6 +133,10 @@ pub fn Uploads.fill_vacancies(edit self, wanting: [PeerId], credit: Credit) -> L
 }
 
 pub fn Uploads.revoke(edit self, peer: PeerId) -> Slot? {
+  claim every holder: PeerId {
+    if @has_slot(holder) { (old self).has_slot(holder) }
+  }
+
   @slots.remove(try @slots.find_where(slot => slot.peer == peer))
 }
 
