@@ -1,12 +1,13 @@
 // Checks the rules on whole runs, and the outcome and the report against each peer's traffic.
 import printf
 import random { Rng }
+import ./messages { Request }
 import ./outcome { Outcome, PeerOutcome }
 import ./record { File, Record }
 import ./report
 import ./scenario { Group, Scenario }
 import ./layout { Layout }
-import ./swarm
+import ./swarm { Traffic }
 import ./units { Loss, Span, Speed }
 
 // The last piece has one whole block and one short one.
@@ -20,6 +21,29 @@ fn planned_departure(settings: Group, record: Record) -> Duration? {
   }
 
   times.min()
+}
+
+// Matches each block that's received with one that was sent.
+data Transit {
+  file: File,
+  // when each block should reach its receiver's link, by sender, receiver and request
+  due: Set<(Size, Size, Request, Duration)> = Set(),
+  // when the next block reached each link, by the lag that a tick reported
+  queued_at: Map<Size, Duration> = Map(),
+}
+
+fn Transit.watch(edit self, peers: [Group], now: Duration, id: Size, traffic: Traffic) {
+  if traffic is :output(envelope) and envelope.message is :block(request) {
+    latency = peers[id].latency.duration + peers[envelope.to].latency.duration
+    sending = peers[id].upload.time_to_send(@file.bytes_in(request.block))
+    @due.add((id, envelope.to, request, now + sending + latency))
+  } else if traffic is :input(:received(sender, :block(request)), lag) {
+    expect @due.swap_remove((sender, id, request, now - lag))
+    expect lag >= peers[id].download.time_to_send(@file.bytes_in(request.block))
+    if @queued_at.swap_remove(id) is some(at) { expect at == now - lag }
+  } else if traffic is :input(:tick, lag) and lag != 0s {
+    expect @queued_at.get_or_insert(id, now - lag) == now - lag
+  }
 }
 
 fn audited_run(
@@ -37,12 +61,13 @@ fn audited_run(
   }
 
   var records = peers.map(peer => Record(file, peer.has_file, peer.upload_slots))
-  var active_at = List.filled(peers.size, 0s)
+  var active_at = List.filled(peers.size, 0s), transit = Transit { file }
   outcome = swarm.run_watched(
     Scenario { layout, neighbors, give_up_after, peers },
     seed,
     (now, id, traffic) => {
       active_at[id] = now
+      transit.watch(peers, now, id, traffic)
       records[id].watch(now, traffic)
     },
   )

@@ -12,6 +12,10 @@ pub fn File.piece_of(self, block: Int) -> Int { block / @blocks_per_piece }
 
 pub fn File.pieces(self) -> Int { @piece_of(@blocks - 1) + 1 }
 
+pub fn File.bytes_in(self, block: Int) -> Int {
+  if block == @blocks - 1 { @last_block_bytes } else { 1000 }
+}
+
 data Neighbor {
   heard_at: Duration,
   adverts: Set<Int> = Set(),
@@ -57,10 +61,6 @@ pub fn Record.pieces_held(self) -> Int { @missing.count(blocks => blocks.is_empt
 
 pub fn Record.finished_at(self) -> Duration? {
   if @pieces_held() == @missing.size { @stored_at } else { none }
-}
-
-fn Record.bytes_in(self, block: Int) -> Int {
-  if block == @file.blocks - 1 { @file.last_block_bytes } else { 1000 }
 }
 
 fn Record.lacks(self, block: Int) -> Bool { @missing[@file.piece_of(block)].has(block) }
@@ -162,7 +162,7 @@ fn Record.hear(edit self, now: Duration, lag: Duration, sender: Size, message: M
 
 fn Record.store(edit self, now: Duration, sender: Size, block: Int) {
   piece = @file.piece_of(block)
-  bytes = @bytes_in(block)
+  bytes = @file.bytes_in(block)
   @arriving = piece
   if @missing[piece].swap_remove(block) {
     @earned.get_or_insert(sender, 0) += bytes
@@ -208,7 +208,7 @@ fn Record.check_sent(edit self, now: Duration, to: Int, message: Message) {
     }
     :block(request) => {
       expect @slots.has(to) and @holds(@file.piece_of(request.block))
-      @uploads.push((now, @bytes_in(request.block)))
+      @uploads.push((now, @file.bytes_in(request.block)))
     }
   }
 }

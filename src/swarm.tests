@@ -75,6 +75,11 @@ test "a run gives up on a dead link, though no piece has disappeared" {
   expect outcome.peers[1].finished_at is none and outcome.disappeared().is_empty()
 }
 
+test "a dead link is only its own peer's" {
+  outcome = run_with(`"loss": "0%"`, `{"name": "a", "loss": "100%"}, {"name": "b"}`)
+  expect outcome.peers[1].bytes_received == 0 and outcome.peers[2].finished_at is not none
+}
+
 test "peers that leave at one moment leave together" {
   outcome = run_with(`"leaves_at": "1s"`, `{"name": "a", "leaves_at": "1s"}`)
   expect outcome.peers.all(each => each.left_at == 1s) and outcome.disappeared().size == 16
