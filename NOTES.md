@@ -7,6 +7,8 @@
   may advertise it, so nobody can fetch it.
 - **Do departures count once nobody has anything left to fetch?** We say no. The run ends there, so a
   swarm that finishes and then goes home has lost nothing.
+- **Should a run give up while blocks are still being sent?** We say yes, once nobody has stored a new
+  one for `give_up_after`. So a swarm whose blocks take tens of seconds may be cut short.
 
 ## Rules that must always hold
 1. A peer advertises a piece only after storing all of its blocks.

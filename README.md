@@ -15,17 +15,17 @@ The last of those prints:
 
     Peer    Finished    Left  Pieces     Sent  Repeats
     build   had file   6.00s      32  7.1 MiB      0 B
-    laptop        no  10.00s      22  1.1 MiB      0 B
-    web-1         no       -      21  3.8 MiB      0 B
-    web-2         no       -      21  4.2 MiB      0 B
+    laptop        no  10.00s      21  1.1 MiB      0 B
+    web-1         no       -      20  3.8 MiB      0 B
+    web-2         no       -      20  3.6 MiB      0 B
 
-    laptop was supplied by build 2.4 MiB, web-2 1.8 MiB, web-1 1.4 MiB
-    web-1 was supplied by web-2 2.4 MiB, build 2.3 MiB, laptop 560.0 KiB
-    web-2 was supplied by build 2.4 MiB, web-1 2.4 MiB, laptop 560.0 KiB
+    laptop was supplied by build 2.4 MiB, web-2 1.5 MiB, web-1 1.4 MiB
+    web-1 was supplied by build 2.4 MiB, web-2 2.1 MiB, laptop 560.0 KiB
+    web-2 was supplied by web-1 2.4 MiB, build 2.4 MiB, laptop 560.0 KiB
 
     0 of 3 downloads finished.
-    11 pieces disappeared from the swarm:
-      with build at 6.00s: 3-4, 6, 15-17, 19, 26, 29, 31
+    12 pieces disappeared from the swarm:
+      with build at 6.00s: 3-4, 6, 15-17, 19, 23, 26, 29, 31
       with laptop at 10.00s: 20
 
 A scenario and a seed always give the same report. The exit code is 0 however the swarm fared, 2 for
@@ -66,24 +66,60 @@ A scenario is a JSON file, or `-` for standard input. This is examples/early-exi
 | `leaves_after_finishing` | never | how long it stays once it has the file; the earlier departure wins |
 
 ## What's proved
-- Every piece that a peer advertises has all of its blocks in that peer's storage.
-- When a peer starts a piece, the supplier has no unstarted piece that fewer neighbors hold, by the
-  adverts that the peer has recorded. Recording the adverts as they arrive is only tested.
-- Storing a block again changes nobody's credit, a new block adds its size for just the supplier
-  named, and a peer's credits never add up to more than the file.
-- A peer never has more upload slots in use than its limit, and uploads only to their holders.
-- The choice of slots passes over nobody who gave more, except for one open slot, and in any three
-  rounds in a row the open ones are at most a third. Measuring the gifts and applying the choice are
-  only tested.
-- Given the peers' final states, the pieces found to have disappeared are exactly those that no
-  remaining peer has stored in full.
+For one peer, whatever it's told and in whatever order:
+- **Adverts.** Every piece that a peer advertises has all of its blocks in that peer's storage.
+- **Rarest first.** When a peer starts a piece, the supplier has no unstarted piece that fewer neighbors
+  hold, by the adverts on record. Those are exactly the adverts received, except that a tick drops a
+  neighbor's once the time at which it was last heard from is 30 s old.
+- **Credit.** The first copy of a block adds its size to its sender's credit alone. No other input
+  changes what's stored or credited, and a peer's credits never add up to more than the file.
+- **Slots.** A peer never has more upload slots in use than its limit, and uploads only to their holders.
+- **Giving back.** Once 10 s have passed, the next tick shares out the slots again. A neighbor that
+  lacks one of the peer's pieces then goes without only if every slot is taken, and each holder earned
+  at least as much credit in the last two rounds, except in one open slot. In any three rounds in a row
+  the open ones are at most a third. Between rounds, a free slot never passes over a better giver. That
+  holders lack a piece, have one slot each, and take turns is only tested.
+- **No stranded block.** Each missing block of a started piece is in exactly one place: in one open
+  request, or waiting to be asked for. When a peer looks for a request to make of a supplier whose
+  window has room, it finds one unless all that the supplier offers is stored or asked for. That it
+  looks when it should, and sends the request, is only tested.
+- **Stalls.** No request stays open to a forgotten neighbor. After a tick, no neighbor's oldest open
+  request has waited 32 s, or three times that neighbor's last delay if that's longer, leaving out the
+  lag on the peer's own link. The shorter timeouts and measuring the delay are only tested.
+
+For the report:
+- A run gives a peer a finishing time only if it has stored every block.
+- Given the peers' final states, a peer's suppliers are those that it credited, by name and amount,
+  and "the last" finish is the latest of the downloads'.
+- Given those states, the pieces that disappeared are exactly those that no remaining peer has stored
+  in full, and each is put down to the last of its holders to leave.
+
+The proofs are about calls that return, so they don't rule out a panic. They stop before the values
+are turned into text.
+
+## What's checked as it runs
+That a peer only uploads blocks that it has stored, and only receives blocks of pieces that it has
+started, is checked on every block.
 
 ## What's only tested
-That downloads make progress at all, that stalled and lost requests are replaced, the cutting of the
-file into blocks, the network, when a run ends, reading a scenario, and the report's times and text.
-src/audit.tests runs generated swarms with loss and departures, and checks the rules and the outcome
-against its own record of each peer's traffic. That a peer is only asked for blocks that it has stored
-is checked on every upload.
+That downloads finish, the cutting of the file into blocks, the network, when a run ends, reading a
+scenario, and the report's times and text.
+
+src/audit.tests runs generated swarms with loss and departures. From its own record of each peer's
+traffic, it checks adverts, rarity, timeouts, idle suppliers, slots and each block's journey, and then
+the report's times, suppliers and lost pieces. If every peer has a slot, the run mustn't give up.
+
+| Peers | Blocks | Slowest block | Loss on a link | `give_up_after` |
+|-|-|-|-|-|
+| up to 7 | up to 40 | 40 s | none | the default |
+| up to 7 | up to 40 | 40 s | up to 30% | 30m, or 3h if an upload takes 40 s |
+| 4 | 600 | 10 s | up to 5% | the default |
+| 40 | 60 | 10 s | up to 5% | the default |
+
+test/run.sh runs the built program on 1 GiB, on 1,000 peers, and on a modem among 100 fast peers.
+
+Where a block takes tens of seconds, a run of losses or repeats can outlast the default
+`give_up_after`, though the swarm would have finished. Raise it, or use smaller blocks.
 
 ## The code
 src/peer.stet has the rules that each node follows, built from src/downloads.stet and
