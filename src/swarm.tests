@@ -69,6 +69,10 @@ test "a slow link isn't flooded with repeats by its fast neighbors" {
   expect outcome.ended_at < (4 << 20) * 8 / bits_per_second * 1s + 2s
 }
 
+test "a build server whose round trip outlasts a round of slots still serves its neighbors" {
+  expect everyone_finished(run_with(`"latency": "5s"`, `{"name": "web", "count": 8}`))
+}
+
 test "a run gives up on a dead link, though no piece has disappeared" {
   outcome = run_with(`"loss": "0%"`, `{"name": "a", "loss": "100%"}`)
   expect outcome.ending == :gave_up(10m) and outcome.ended_at == 10m
