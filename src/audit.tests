@@ -306,6 +306,28 @@ test "a large swarm keeps the rules, and never gives up" (seed: Int) {
   check_drawn_swarm(peer_count: 40, blocks: 60, seed: seed)
 }
 
+type Latency = Int where 0 <= it <= 20_000  // in milliseconds
+type Downloaders = Int where 1 <= it <= 12
+
+test "over sound links of any length, everyone finishes" (
+  origin: Latency,
+  others: Latency,
+  downloaders: Downloaders,
+  extra_slots: Few,
+  seed: Int,
+) {
+  set_time_limit(120s)
+  peers = List.filled_by(1 + downloaders, id => Group {
+    name: "peer",
+    has_file: id == 0,
+    latency: Span { duration: (if id == 0 { origin } else { others }) * 1ms },
+    upload_slots: 1 + extra_slots,
+  })
+
+  outcome = audited_run(eight_pieces, peers, 8, 10m, seed)
+  expect outcome.peers.all(peer => peer.finished_at is not none)
+}
+
 test "a crowded, lossy swarm keeps the rules while half of it leaves" {
   peers = List.filled_by(
     24,
