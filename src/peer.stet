@@ -227,14 +227,21 @@ fn Peer.receive(edit self, sender: PeerId, message: Message, now: Duration, lag:
     }
     :grant => @neighbors[sender].gives_slot = true
     :refuse(requests) => @lose_slot(sender, requests, now)
-    :request(request) => if not @uploads.enqueue(sender, request) {
-      @send(sender, :refuse([request]))
+    :request(request) => {
+      @uploads.lengthen_turn(sender, rounds_in_turn(round_trip: (now - request.asked_at) * 2))
+      if not @uploads.enqueue(sender, request) { @send(sender, :refuse([request])) }
     }
     :cancel(block) => @uploads.cancel(sender, block)
     :block(request) => @receive_block(sender, request, now, lag)
   }
 
   @ask(sender, now)
+}
+
+// A slot is of no use until the grant has gone out and a request has come back, so a turn has to
+// last for half a round more than that.
+fn rounds_in_turn(round_trip: Duration) -> Int {
+  1 + (round_trip + review_interval / 2) / review_interval
 }
 
 fn Peer.lose_slot(edit self, supplier: PeerId, refused: [Request], now: Duration) {

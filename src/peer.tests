@@ -78,6 +78,14 @@ test "only a slot's holder is served, and it gives the slot up when it has every
   expect peer.hears(1, :have(1)) == "1: refuse [], 2: grant"
 }
 
+test rounds_in_turn {
+  0s     => 1
+  4999ms => 1
+  5s     => 2
+  10s    => 2
+  15s    => 3
+}
+
 test "a silent neighbor is forgotten, along with its pieces and its slot" {
   var peer = Peer(Storage.full(two_pieces), 1, random.new(1))
   _ = peer.hears(1, offer([0], has_slot: false))

@@ -6,7 +6,7 @@ import ./reciprocity { Candidate }
 // Bytes received since the start, by supplier.
 pub type Credit = Map<PeerId, Size>
 
-pub data Slot { peer: PeerId, queue: List<Request> = [] }
+pub data Slot { peer: PeerId, first_round: Size = 0, queue: List<Request> = [] }
 
 pub type Uploads {
   pub readonly limit: Size,
@@ -16,6 +16,7 @@ pub type Uploads {
   pub readonly credit_before: Credit = Map(),  // at the review before that one
   last_turn: Map<PeerId, Size> = Map(),  // higher for those who were given a slot more recently
   turns: Size = 0,
+  long_turns: Map<PeerId, Int> = Map(),  // in rounds, for those whose turn takes more than one
 }
   claim @slots.size <= @limit
 
@@ -55,6 +56,17 @@ pub spec fn Uploads.is_same_round(self, before: Uploads) -> Bool {
     and identical(@credit_at_review, before.credit_at_review)
 }
 
+pub fn Uploads.lengthen_turn(edit self, peer: PeerId, rounds: Int) {
+  if rounds > 1 { @long_turns[peer] = rounds }
+}
+
+// Those who have waited longest come first, after any holder whose turn isn't over yet.
+fn Uploads.place_in_line(self, peer: PeerId) -> Int {
+  is_mid_turn = @long_turns.get(peer) is some(rounds)
+    and @slots.any(slot => slot.peer == peer and @round - slot.first_round < rounds)
+  if is_mid_turn { -1 } else { @last_turn.get(peer) else 0 }
+}
+
 // Gifts count for two rounds, so that a neighbor isn't judged on a moment.
 fn Uploads.candidates(self, peers: [PeerId], credit: Credit) -> List<Candidate> {
   claim every each in result {
@@ -65,7 +77,7 @@ fn Uploads.candidates(self, peers: [PeerId], credit: Credit) -> List<Candidate> 
     any each in result { each.peer == peer }
   }
 
-  peers.sorted_by(peer => @last_turn.get(peer) else 0).map(peer => Candidate {
+  peers.sorted_by(peer => @place_in_line(peer)).map(peer => Candidate {
     peer,
     gave: (credit.get(peer) else 0) - (@credit_before.get(peer) else 0),
   })
@@ -97,7 +109,8 @@ pub fn Uploads.review(edit self, wanting: [PeerId], credit: Credit) -> Review {
   // Those who stay keep their places in line, or a slow link would never get past the first few.
   line = chosen.sorted_by(each => @slots.find_where(slot => slot.peer == each.peer) else @limit)
   @slots = line.map(each => {
-    @slots.first_where(slot => slot.peer == each.peer) else Slot { peer: each.peer }
+    @slots.first_where(slot => slot.peer == each.peer)
+      else Slot { peer: each.peer, first_round: @round }
   })
 
   prove every each in ranked { line.has(each) and @has_slot(each.peer) }
@@ -128,7 +141,7 @@ pub fn Uploads.fill_vacancies(edit self, wanting: [PeerId], credit: Credit) -> L
   waiting = @candidates(wanting.filter(peer => not @has_slot(peer)), credit)
   chosen = reciprocity.choose(waiting, @limit - @slots.size, opens_one: false)
   @note_turns(chosen)
-  @slots.append(chosen.map(each => Slot { peer: each.peer }))
+  @slots.append(chosen.map(each => Slot { peer: each.peer, first_round: @round }))
   chosen.map(each => each.peer)
 }
 

@@ -19,6 +19,17 @@ test "a peer that's given nothing serves everyone in turn" {
   }
 }
 
+test "a long turn lasts for its rounds, unless a better giver wants the slot" {
+  var uploads = Uploads(1)
+  uploads.lengthen_turn(1, rounds: 3)
+  for holder in [1, 1, 1, 2, 1, 1] {
+    _ = uploads.review([1, 2], Map())
+    expect uploads.holders() == [holder]
+  }
+
+  expect uploads.review([1, 2], Map.of_pairs([(2, 100)])).granted == [2]
+}
+
 test "a gift counts for two rounds" {
   var uploads = Uploads(1)
   _ = uploads.review([1, 2], Map())
