@@ -89,6 +89,19 @@ test "peers that leave at one moment leave together" {
   expect outcome.peers.all(each => each.left_at == 1s) and outcome.disappeared().size == 16
 }
 
+test "a departure after finishing isn't missed when it falls on a tick, with another" {
+  source = `
+    {"file_size": "4KiB", "piece_size": "1KiB", "block_size": "1KiB", "peers": [
+      {"name": "build", "has_file": true, "upload": "32768bit/s", "latency": "0s",
+        "leaves_at": "1100ms"},
+      {"name": "a", "download": "32768bit/s", "latency": "0s", "leaves_after_finishing": "750ms"},
+      {"name": "cut-off", "loss": "100%", "leaves_at": "2s"}]}
+    `
+  outcome = run(scenario.parse(source), 1)
+  expect outcome.peers[1].finished_at == 1250ms
+  expect outcome.peers[1].left_at == 2s and outcome.disappeared().size == 4
+}
+
 test "blocks on their way to a peer that has left don't keep a run going" {
   outcome = run_with(
     `"leaves_at": "1s"`,
