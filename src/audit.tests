@@ -104,14 +104,15 @@ fn check_peer(peer: PeerOutcome, settings: Group, record: Record, ended_at: Dura
   expect peer.bytes_repeated() == record.repeated_bytes
   expect peer.storage.credit == record.earned
 
-  // A departure or an upload that's due at the very end may or may not happen first.
+  // Whoever is due to leave by the end has left, unless it finished at that very moment.
   departure = planned_departure(settings, record)
   if peer.left_at is some(at) {
     expect departure == at and at <= ended_at
-  } else {
-    expect (departure else ended_at) >= ended_at
+  } else if departure is some(at) {
+    expect at > ended_at or (at == ended_at and not peer.had_file and peer.finished_at == at)
   }
 
+  // An upload that's due at the very end may or may not happen first.
   end = peer.left_at else ended_at
   sent = record.uploads.map(((at, bytes)) => (at + settings.upload.time_to_send(bytes), bytes))
   expect sent.filter(each => each.0 < end).sum(each => each.1) <= peer.bytes_sent
@@ -326,6 +327,26 @@ test "over sound links of any length, everyone finishes" (
 
   outcome = audited_run(eight_pieces, peers, 8, 10m, seed)
   expect outcome.peers.all(peer => peer.finished_at is not none)
+}
+
+// Everything here takes whole quarters of a second, so blocks, ticks and departures coincide.
+test "those who leave at one moment leave together, whatever else happens then" {
+  speed = Speed { bits_per_second: 32_000 }
+  quick = Group { name: "peer", upload: speed, download: speed, latency: Span { duration: 0s } }
+  stay = Span { duration: each(0..5) * 250ms }
+  peers: List<Group> = [
+    Group { ..quick, has_file: true },
+    Group { ..quick, leaves_after_finishing: stay },
+    Group { ..quick, leaves_after_finishing: stay, download: Speed { bits_per_second: 16_000 } },
+    Group {
+      ..quick,
+      loss: Loss { percent: 100.0 },
+      leaves_at: Span { duration: each(1..13) * 250ms },
+    },
+  ]
+
+  file = File { blocks: each(1..5), blocks_per_piece: 1, last_block_bytes: 1000 }
+  expect audited_run(file, peers, 3, 10m, seed: 1).ending == :nothing_left_to_fetch
 }
 
 test "a crowded, lossy swarm keeps the rules while half of it leaves" {
