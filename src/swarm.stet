@@ -93,9 +93,7 @@ fn Swarm.step(edit self, watch: fn(Duration, PeerId, Traffic)) {
     :alarm(:tick(number)) => @tick(number, watch)
     :alarm(:departure(id)) => {
       @network.disconnect(id)
-
-      // By an alarm, so that all who leave at this moment are gone first.
-      @network.set_alarm(0s, :check_ending)
+      @schedule_ending_check()
     }
     :alarm(:check_ending) => @check_ending()
   }
@@ -118,8 +116,10 @@ fn Swarm.deliver(
 
   if input is not :received(_, :block(_)) { return }
   has_just_finished = @finished_at[id] is none and @peers[id].downloads.storage.has_file()
+
+  // The check comes first, so that the last peer to finish loses nothing by leaving at once.
+  if has_just_finished or @network.blocks_in_flight == 0 { @schedule_ending_check() }
   if has_just_finished { @note_finished(id) }
-  if has_just_finished or @network.blocks_in_flight == 0 { @check_ending() }
 }
 
 fn Swarm.upload(edit self, id: PeerId, watch: fn(Duration, PeerId, Traffic)) {
@@ -152,7 +152,7 @@ fn Swarm.tick(edit self, number: Size, watch: fn(Duration, PeerId, Traffic)) {
     if number % ticks_per_tracker_visit == 0 { @introduce(id, present, watch) }
   }
 
-  @check_ending()
+  @schedule_ending_check()
   @network.set_alarm(tick_interval, :tick(number + 1))
 }
 
@@ -174,6 +174,9 @@ fn Swarm.has_nothing_left_to_fetch(self) -> Bool {
   for id in present { surviving.add_all(@peers[id].downloads.storage.complete) }
   present.all(id => @peers[id].downloads.storage.complete.has_all(surviving))
 }
+
+// By an alarm, so that all who are due to leave at this moment are gone first.
+fn Swarm.schedule_ending_check(edit self) { @network.set_alarm(0s, :check_ending) }
 
 fn Swarm.check_ending(edit self) {
   if @has_nothing_left_to_fetch() {

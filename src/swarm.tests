@@ -127,6 +127,11 @@ test "a peer can leave a while after it finishes" {
   expect outcome.peers[1].left_at == outcome.peers[1].finished_at.map(at => at + 2s)
 }
 
+test "the last peer to finish loses nothing by leaving at once" {
+  outcome = run_with(`"leaves_at": "1m"`, `{"name": "a", "leaves_after_finishing": "0s"}`)
+  expect everyone_finished(outcome) and outcome.peers[1].left_at is none
+}
+
 test "most uploads go to peers that give back, who finish sooner on average" {
   // A slow build server leaves the givers little to trade, so more of their slots are spare.
   (upload, least_percent) = each(("4Mbit/s", 50), ("12Mbit/s", 66))
