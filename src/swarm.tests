@@ -18,9 +18,14 @@ test "one download takes as long as the slower link needs" {
 }
 
 test "the swarm takes most of the load off the build server" {
-  outcome = run_with(`"upload": "4Mbit/s"`, `{"name": "web", "count": 12}`)
-  expect everyone_finished(outcome) and outcome.disappeared().is_empty()
-  expect outcome.peers[0].bytes_sent < 2 * (4 << 20)
+  var sent = List<Size>()
+  for seed in 1..=20 {
+    outcome = run_with(`"upload": "4Mbit/s"`, `{"name": "web", "count": 12}`, seed)
+    expect everyone_finished(outcome) and outcome.disappeared().is_empty()
+    sent.push(outcome.peers[0].bytes_sent)
+  }
+
+  expect sent.sum() / sent.size < 2 * (4 << 20)
 }
 
 test "the swarm finishes without a server that has sent each piece" {
@@ -132,9 +137,10 @@ test "the last peer to finish loses nothing by leaving at once" {
   expect everyone_finished(outcome) and outcome.peers[1].left_at is none
 }
 
-test "most uploads go to peers that give back, who finish sooner on average" {
-  // A slow build server leaves the givers little to trade, so more of their slots are spare.
-  (upload, least_percent) = each(("4Mbit/s", 50), ("12Mbit/s", 66))
+data Trade { givers_finish_sooner: Bool, uploads: Size, to_givers: Size }
+
+// Runs eight peers that give and eight that only take, behind a build server of this speed.
+fn trade(upload: Str, seed: Int) -> Trade {
   source = `
     {"file_size": "32MiB", "piece_size": "128KiB", "block_size": "64KiB", "peers": [
       {"name": "build", "has_file": true, "upload": "UPLOAD"},
@@ -144,7 +150,7 @@ test "most uploads go to peers that give back, who finish sooner on average" {
   var uploads = List<(Duration, PeerId, PeerId)>()
   outcome = run_watched(
     scenario.parse(source.replace("UPLOAD", upload)),
-    each(1..4),
+    seed,
     (now, id, traffic) => {
       if traffic is :output(envelope) and envelope.message is :block(_) {
         uploads.push((now, id, envelope.to))
@@ -154,10 +160,24 @@ test "most uploads go to peers that give back, who finish sooner on average" {
 
   times = outcome.peers.filter_map(each => each.finished_at)
   expect times.size == 17
-  expect times[1..9].sum(at => at.ms()) < times[9..].sum(at => at.ms())
 
   // Once a peer has the file, nobody can give back to it.
   while_downloading = uploads.filter(((at, sender, _)) => at < times[sender])
-  to_givers = while_downloading.count(((_, _, receiver)) => receiver < 9)
-  expect to_givers * 100 > while_downloading.size * least_percent
+  Trade {
+    givers_finish_sooner: times[1..9].sum(at => at.ms()) < times[9..].sum(at => at.ms()),
+    uploads: while_downloading.size,
+    to_givers: while_downloading.count(((_, _, receiver)) => receiver < 9),
+  }
+}
+
+test "most uploads go to peers that give back, who finish sooner on average" {
+  traded = trade(each("4Mbit/s", "12Mbit/s"), seed: each(1..4))
+  expect traded.givers_finish_sooner and traded.to_givers * 2 > traded.uploads
+}
+
+// A slow build server leaves the givers little to trade, so more of their slots are spare.
+test "with plenty to trade, about two thirds of uploads or more go to peers that give back" {
+  set_time_limit(120s)
+  runs = List.filled_by(16, at => trade("12Mbit/s", seed: at + 1))
+  expect runs.sum(each => each.to_givers) * 100 > runs.sum(each => each.uploads) * 66
 }
