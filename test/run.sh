@@ -1,5 +1,5 @@
 #!/bin/sh
-# Runs the built program, $PROGRAM, on a large file, a large swarm and a slow link in a crowd.
+# Runs the built program, $PROGRAM, on large files, a large swarm and a slow link in a crowd.
 set -eu
 
 expect_line() {
@@ -25,6 +25,11 @@ expect_line '^1,000 of 1,000 downloads finished'
   {"name": "web", "count": 100}, {"name": "modem", "download": "33.6kbit/s"}]}
 END
 expect_line '^101 of 101 downloads finished, the last at 99[89]\.'
+
+timeout 60 "$PROGRAM" - > out <<'END' || { echo "64 GiB failed, or took a minute"; exit 1; }
+{"file_size": "64GiB", "peers": [{"name": "build", "has_file": true}, {"name": "web"}]}
+END
+expect_line '^1 of 1 download finished'
 
 code=0
 "$PROGRAM" missing.json 2> out || code=$?
