@@ -1,12 +1,18 @@
-// What a peer's neighbors have advertised, and which of those pieces are the rarest.
+// What a peer's neighbors have advertised, and which of those pieces it should start next.
 import bitset { BitSet }
 import random { Rng }
 import ./layout { Piece }
 import ./messages { PeerId }
+import ./shelves { Shelves }
 
 pub type Availability {
   pub readonly holdings: Map<PeerId, BitSet>,
   pub readonly copies: List<Int>,  // by piece
+  pub readonly started: BitSet,    // including the complete pieces
+
+  // What each neighbor offers, shelved by its copies. A piece that has since gained copies or been
+  // started stays where it is until it's drawn.
+  shelved: Map<PeerId, Shelves>,
 }
   claim every piece in 0..@copies.size { @copies[piece] == holder_count(@holdings, piece) }
   claim every _, pieces in @holdings {
@@ -15,14 +21,26 @@ pub type Availability {
     }
   }
 
+  claim every neighbor: PeerId, piece: Piece {
+    if @offers(neighbor, piece) {
+      @shelved.get(neighbor) is some(shelves) and shelves.has_by(@copies[piece], piece)
+    }
+  }
+
+  claim every neighbor, shelves in @shelved {
+    every shelf: Int, piece: Piece {
+      if shelves.has_by(shelf, piece) { @holds(neighbor, piece) }
+    }
+  }
+
 pub spec fn holder_count(holdings: Map<PeerId, BitSet>, piece: Int) -> Int {
   holdings.values().count(pieces => pieces.has(piece))
 }
 
-pub fn Availability.new(piece_count: Size) -> Availability {
-  claim result.holdings.is_empty()
+pub fn Availability.new(piece_count: Size, take started: BitSet) -> Availability {
+  claim result.holdings.is_empty() and identical(result.started, started)
 
-  Availability { holdings: Map(), copies: List.filled(piece_count, 0) }
+  Availability { holdings: Map(), copies: List.filled(piece_count, 0), started, shelved: Map() }
 }
 
 pub fn Availability.holds(self, neighbor: PeerId, piece: Piece) -> Bool {
@@ -41,7 +59,10 @@ pub fn Availability.add(edit self, neighbor: PeerId, piece: Piece) {
     @holds(peer, other) == ((old self).holds(peer, other) or (peer, other) == (neighbor, piece))
   }
 
-  if @holdings.get_or_insert(neighbor, BitSet.new()).add(piece) { @copies[piece] += 1 }
+  if not @holdings.get_or_insert(neighbor, BitSet.new()).add(piece) { return }
+  @copies[piece] += 1
+  if @started.has(piece) { return }
+  @shelved.get_or_insert(neighbor, Shelves()).put(@copies[piece], piece)
 }
 
 pub fn Availability.add_all(edit self, neighbor: PeerId, pieces: BitSet) {
@@ -72,33 +93,45 @@ pub fn Availability.forget(edit self, neighbor: PeerId) {
   for piece in 0..@copies.size {
     if pieces.has(piece) { @copies[piece] -= 1 }
   }
+
+  _ = @shelved.swap_remove(neighbor)
+  for _, edit shelves in @shelved { shelves.lower() }
 }
 
-pub spec fn Availability.offers(self, supplier: PeerId, started: BitSet, piece: Piece) -> Bool {
-  @holds(supplier, piece) and not started.has(piece)
+pub spec fn Availability.offers(self, supplier: PeerId, piece: Piece) -> Bool {
+  @holds(supplier, piece) and not @started.has(piece)
 }
 
 // The supplier offers this piece, and offers none that fewer neighbors hold.
-pub spec fn Availability.is_rarest(self, supplier: PeerId, started: BitSet, piece: Piece) -> Bool {
-  @offers(supplier, started, piece) and every other: Piece {
-    if @offers(supplier, started, other) {
+pub spec fn Availability.is_rarest(self, supplier: PeerId, piece: Piece) -> Bool {
+  @offers(supplier, piece) and every other: Piece {
+    if @offers(supplier, other) {
       holder_count(@holdings, piece) <= holder_count(@holdings, other)
     }
   }
 }
 
 // Breaks ties at random, so that peers who see the same swarm ask for different pieces.
-pub fn Availability.rarest(self, supplier: PeerId, started: BitSet, edit rng: Rng) -> Piece? {
+pub fn Availability.start_rarest(edit self, supplier: PeerId, edit rng: Rng) -> Piece? {
   claim if result is some(piece) {
-    @is_rarest(supplier, started, piece)
+    (old self).is_rarest(supplier, piece)
   } else {
-    every piece: Piece { not @offers(supplier, started, piece) }
+    every piece: Piece { not (old self).offers(supplier, piece) }
   }
 
-  var offer = copy (try @holdings.get(supplier))
-  offer.remove_all(started)
+  claim every piece: Piece {
+    @started.has(piece) == ((old @started).has(piece) or result == piece)
+  }
 
-  pieces = offer.list()
-  fewest = @copies[try pieces.min_by(piece => @copies[piece])]
-  rng.choice(pieces.filter(piece => @copies[piece] == fewest))
+  edit shelves = @shelved.get(supplier) else return none
+  loop {
+    (shelf, piece) = try shelves.draw(edit rng)
+    if @started.has(piece) { continue }
+    if @copies[piece] == shelf {
+      @started.add(piece)
+      return piece
+    }
+
+    shelves.put(@copies[piece], piece)
+  }
 }

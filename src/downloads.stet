@@ -10,26 +10,26 @@ import ./storage { Storage, Stored }
 pub type Downloads {
   pub readonly storage: Storage,
   pub readonly availability: Availability,
-  pub readonly started: BitSet,  // including the complete pieces
   pub readonly pending: Pending,
   rng: Rng,
 }
   claim every block, is_stored in @storage.stored {
-    if is_stored { @started.has(@storage.layout.piece_of(block)) }
+    if is_stored { @availability.started.has(@storage.layout.piece_of(block)) }
   }
 
   // No block is stranded or asked for twice: each missing block of a started piece waits in exactly
   // one place, and no other block waits anywhere.
   claim every block in 0..@storage.stored.size {
-    @pending.places(block)
-      == Int(@started.has(@storage.layout.piece_of(block)) and not @storage.stored[block])
+    @pending.places(block) == Int(
+      @availability.started.has(@storage.layout.piece_of(block)) and not @storage.stored[block]
+    )
   }
 
   // A piece is only started when a neighbor offers none that's rarer.
   claim every method {
     every piece: Piece {
-      if @started.has(piece) and not (old @started).has(piece) {
-        any supplier: PeerId { (old @availability).is_rarest(supplier, old @started, piece) }
+      if @availability.started.has(piece) and not (old @availability).started.has(piece) {
+        any supplier: PeerId { (old @availability).is_rarest(supplier, piece) }
       }
     }
   }
@@ -43,8 +43,8 @@ pub data Arrival {
 pub fn Downloads.new(take storage: Storage, take rng: Rng) -> Downloads {
   proved require storage.is_empty_or_full()
 
-  availability = Availability(storage.layout.piece_count())
-  Downloads { started: storage.complete, storage, availability, pending: Pending(), rng }
+  availability = Availability(storage.layout.piece_count(), started: storage.complete)
+  Downloads { storage, availability, pending: Pending(), rng }
 }
 
 pub fn Downloads.note_piece(edit self, neighbor: PeerId, piece: Piece) {
@@ -65,23 +65,21 @@ pub fn Downloads.forget(edit self, neighbor: PeerId) {
 // pieces that the swarm already has.
 fn next_block(
   edit pending: Pending,
-  edit started: BitSet,
+  edit availability: Availability,
   edit rng: Rng,
-  availability: Availability,
   layout: Layout,
   supplier: PeerId,
 ) -> Block? {
   held = try availability.holdings.get(supplier)
   if pending.take_unfinished(supplier, held, layout) is some(block) { return block }
 
-  if availability.rarest(supplier, started, edit rng) is some(piece) {
-    started.add(piece)
+  if availability.start_rarest(supplier, edit rng) is some(piece) {
     (first, end) = layout.blocks_of(piece)
     pending.reserve(supplier, first + 1, end)
     return first
   }
 
-  pending.take_reserved(held, layout)
+  pending.take_reserved(availability.holdings[supplier], layout)
 }
 
 // Opens one more request to this supplier, if there's room and it holds something to ask for.
@@ -89,8 +87,8 @@ pub fn Downloads.next_request(edit self, supplier: PeerId, now: Duration) -> Req
   // Any piece that this starts is among the rarest that this supplier offers, and is the one asked
   // for.
   claim every piece: Piece {
-    if @started.has(piece) and not (old @started).has(piece) {
-      (old @availability).is_rarest(supplier, old @started, piece)
+    if @availability.started.has(piece) and not (old @availability).started.has(piece) {
+      (old @availability).is_rarest(supplier, piece)
         and result is some(request)
         and @storage.layout.piece_of(request.block) == piece
     }
@@ -102,20 +100,13 @@ pub fn Downloads.next_request(edit self, supplier: PeerId, now: Duration) -> Req
   claim if result is none and (old @pending).has_room(supplier) {
     every block in 0..@storage.stored.size {
       if @availability.holds(supplier, @storage.layout.piece_of(block)) {
-        @started.has(@storage.layout.piece_of(block)) and not @pending.is_free(block)
+        @availability.started.has(@storage.layout.piece_of(block)) and not @pending.is_free(block)
       }
     }
   }
 
   if not @pending.has_room(supplier) { return none }
-  block = try next_block(
-    edit @pending,
-    edit @started,
-    edit @rng,
-    @availability,
-    @storage.layout,
-    supplier,
-  )
+  block = try next_block(edit @pending, edit @availability, edit @rng, @storage.layout, supplier)
   request = Request { block, asked_at: now }
   @pending.open(supplier, request)
   request
@@ -129,7 +120,7 @@ pub fn Downloads.receive(
   now: Duration,
   lag: Duration = 0s,
 ) -> Arrival {
-  require @started.has(@storage.layout.piece_of(request.block))
+  require @availability.started.has(@storage.layout.piece_of(request.block))
 
   answered = @pending.answer(supplier, request, now, lag)
   stored = @storage.put(request.block, supplier)

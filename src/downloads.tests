@@ -100,7 +100,8 @@ test "no block is ever stranded, or asked of two neighbors at once" (steps: List
       downloads.pending.unasked + downloads.pending.reserved.values().flat_map(blocks => blocks)
     for block, is_stored in downloads.storage.stored {
       places = waiting.count(each => each == block) + open.count(request => request.block == block)
-      expect places == if downloads.started.has(block / 3) and not is_stored { 1 } else { 0 }
+      expect places
+        == if downloads.availability.started.has(block / 3) and not is_stored { 1 } else { 0 }
     }
   }
 }

@@ -125,6 +125,8 @@ pub fn Peer.new(take storage: Storage, upload_slots: Size, take rng: Rng) -> Pee
 
 pub fn Peer.knows(self, other: PeerId) -> Bool { @neighbors.has(other) }
 
+pub fn Peer.neighbor_count(self) -> Size { @neighbors.size }
+
 // Returns how many introductions the peer would like, if it aims to have `target` neighbors.
 pub fn Peer.introductions_wanted(self, target: Size, now: Duration) -> Size {
   is_starved = now - @stored_at >= max_drought and not @downloads.storage.has_file()
@@ -254,7 +256,7 @@ fn Peer.receive_block(edit self, supplier: PeerId, request: Request, now: Durati
   proved require @knows(supplier)
   claim accounts_for(old @downloads.storage, @downloads.storage, supplier, :block(request))
   claim @has_filled_fairly(old @uploads)
-  claim identical(@downloads.availability, old @downloads.availability)
+  claim identical(@downloads.availability.holdings, old @downloads.availability.holdings)
 
   arrival = @downloads.receive(supplier, request, now, lag)
 

@@ -111,7 +111,9 @@ pub fn Storage.put(edit self, block: Block, supplier: PeerId) -> Stored {
 
   piece = @layout.piece_of(block)
   (first, end) = @layout.blocks_of(piece)
-  if @stored[first..end].has(false) { return :new_block }
+
+  // Blocks mostly arrive in order, so a missing one is found soonest by looking ahead.
+  if @stored[block..end].has(false) or @stored[first..block].has(false) { return :new_block }
   @complete.add(piece)
   :new_piece
 }

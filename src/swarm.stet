@@ -159,20 +159,34 @@ fn Swarm.tick(edit self, number: Size, watch: fn(Duration, PeerId, Traffic)) {
 fn Swarm.introduce(edit self, id: PeerId, present: [PeerId], watch: fn(Duration, PeerId, Traffic)) {
   wanted = @peers[id].introductions_wanted(@scenario.neighbors, @network.now)
   if wanted == 0 { return }
-  strangers = present.filter(other => other != id and not @peers[id].knows(other))
-  for other in @rng.sample(strangers, wanted) { @deliver(id, :introduced(other), 0s, watch) }
+
+  // This many hold enough strangers, even if the peer and all of its neighbors are among them.
+  drawn = @rng.sample(present, min(wanted + 1 + @peers[id].neighbor_count(), present.size))
+  strangers = drawn.filter(other => other != id and not @peers[id].knows(other))
+  for other in strangers.first_items(wanted) { @deliver(id, :introduced(other), 0s, watch) }
 }
 
 // Every remaining peer holds every piece that's left, and no block on its way could complete
 // another.
 fn Swarm.has_nothing_left_to_fetch(self) -> Bool {
-  present = @present()
-  if present.all(id => @finished_at[id] is not none) { return true }
-  if @network.blocks_in_flight > 0 { return false }
+  for id, at in @finished_at {
+    if at is none and @network.is_present(id) {
+      return @network.blocks_in_flight == 0
+        and @all_hold_just(@peers[id].downloads.storage.complete)
+    }
+  }
 
-  var surviving = BitSet.new()
-  for id in present { surviving.add_all(@peers[id].downloads.storage.complete) }
-  present.all(id => @peers[id].downloads.storage.complete.has_all(surviving))
+  true
+}
+
+fn Swarm.all_hold_just(self, pieces: BitSet) -> Bool {
+  for id, each in @peers {
+    if @network.is_present(id) and each.downloads.storage.complete.key() != pieces.key() {
+      return false
+    }
+  }
+
+  true
 }
 
 // By an alarm, so that all who are due to leave at this moment are gone first.
