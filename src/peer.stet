@@ -35,6 +35,7 @@ pub type Peer {
   pub readonly stored_at: Duration = 0s,  // when it last stored a new block
 }
   claim every envelope in @outbox { is_backed_by(@downloads.storage, envelope.message) }
+  claim every envelope in @outbox { envelope.message is not :block(_) }
 
   // No request stays open to a neighbor that has been forgotten.
   claim every supplier: PeerId {
@@ -116,7 +117,7 @@ pub spec fn Peer.has_filled_fairly(self, before: Uploads) -> Bool {
 
 pub fn Peer.new(take storage: Storage, upload_slots: Size, take rng: Rng) -> Peer {
   proved require storage.is_empty_or_full()
-  claim result.uploads.limit == upload_slots
+  claim result.uploads.limit == upload_slots and result.next_review <= 10s
 
   // Peers review their slots at different times, or all their slots would change hands at once.
   next_review = tick_interval * rng.between(1, review_interval / tick_interval)
@@ -137,6 +138,7 @@ pub fn Peer.introductions_wanted(self, target: Size, now: Duration) -> Size {
 // `lag` is how long ago the block that the peer is receiving, if any, reached its link.
 pub fn Peer.handle(edit self, input: Input, now: Duration, lag: Duration = 0s) -> List<Envelope> {
   claim every envelope in result { is_backed_by(@downloads.storage, envelope.message) }
+  claim every envelope in result { envelope.message is not :block(_) }
   claim @uploads.slots.size <= @uploads.limit == old @uploads.limit
 
   claim if input is :received(sender, message) {
@@ -181,13 +183,16 @@ pub fn Peer.next_upload(edit self) -> Envelope? {
     envelope.message is :block(_) and (old @uploads).has_slot(envelope.to)
   }
 
+  claim identical(@downloads, old @downloads) and @uploads.limit == old @uploads.limit
+  claim every peer: PeerId { @uploads.has_slot(peer) == (old @uploads).has_slot(peer) }
+
   (to, request) = try @uploads.next()
   if not @downloads.storage.stored[request.block] { panic("only advertised pieces are requested") }
   Envelope { to, message: :block(request) }
 }
 
 fn Peer.send(edit self, to: PeerId, take message: Message) {
-  proved require is_backed_by(@downloads.storage, message)
+  proved require is_backed_by(@downloads.storage, message) and message is not :block(_)
 
   @outbox.push(Envelope { to, message })
 }
