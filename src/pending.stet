@@ -214,11 +214,5 @@ fn ask_again(edit unasked: List<Block>, requests: [Request]) {
     unasked.count_of(block) == (old unasked).count_of(block) + requests_for(requests, block)
   }
 
-  for at, request in reverse requests {
-    invariant every block: Block {
-      unasked.count_of(block) == (old unasked).count_of(block) + requests_for(requests[at..], block)
-    }
-
-    unasked.push(request.block)
-  }
+  for request in reverse requests { unasked.push(request.block) }
 }
