@@ -8,7 +8,24 @@
 - **Do departures count once nobody has anything left to fetch?** We say no. The run ends there, so a
   swarm that finishes and then goes home has lost nothing.
 - **Should a run give up while blocks are still being sent?** We say yes, once nobody has stored a new
-  one for `give_up_after`. So a swarm whose blocks take tens of seconds may be cut short.
+  one for `give_up_after`. So a swarm whose blocks take tens of seconds may be cut short. Or blocks
+  on a link could count as progress, but then a very lossy swarm might run for much longer.
+- **Should a peer that only takes finish later?** We only deny it contested slots. Where the build server
+  is the bottleneck, takers get the givers' pieces and keep their own, and finish first: six of each
+  with 256 MiB and default links did so for 20 seeds of 20. Or spare slots could stay empty.
+- **Should a waiting peer keep adding neighbors?** We say yes, without limit. Behind a slow build server
+  that spreads its turns so thin that no piece is completed for a long time: 1 MiB at 128 kbit/s
+  reaches 8 peers in 3 minutes, and 300 in 55. It's also slow to simulate. Or a peer could swap a
+  useless neighbor for the new one, and a slot could last until a piece is complete.
+- **Should a fast link always be filled?** We say no: a neighbor sends at most 64 blocks in a round trip.
+  By default that's 210 Mbit/s, so 1 GiB between two 1 Gbit/s peers takes 41 s, and not 9. A larger
+  `block_size` or a lower `latency` lifts it. Or the window could have no limit.
+- **Should the last blocks be asked of several neighbors?** We say no, which saves repeats. So a very
+  slow supplier holds others up: adding one at 9,600 bit/s took a swarm from 113 s to 191 s.
+- **Has a piece disappeared if only a peer with no upload slots holds it?** We say no. The run gives up,
+  and the report doesn't say why. Or it could list such pieces apart.
+- **Is there a largest swarm?** We set none, so millions of peers or billions of blocks run out of
+  memory. With a limit, they'd be refused as a bad scenario.
 
 ## Rules that must always hold
 1. A peer advertises a piece only after storing all of its blocks.
@@ -22,7 +39,7 @@
 ## Other rules
 - All peers are there from the start, and none comes back after leaving. Pieces are numbered from 0.
 - A run ends once every remaining peer has every piece that's left, and no block is on its way to
-  one of them. Later departures aren't shown.
+  one of them. Departures up to that moment are shown, unless the peer has only just finished.
 - A tracker that never fails introduces peers at random, every 5 s, to those with too few neighbors.
   A peer that has stored nothing for 30 s gets one more each time.
 - Only blocks use bandwidth, and a block is lost whole. Messages of one kind between two peers stay
@@ -32,8 +49,7 @@
   until then its pieces still count toward rarity.
 - A supplier is asked first for blocks that were lost or refused, then for the rest of its own piece,
   then for a new piece, and last to help with another supplier's. Ties in rarity are broken at random.
-- A block is asked of one neighbor at a time. Each neighbor has a window of 2 to 64 open requests, so
-  small blocks limit the speed of a distant link.
+- A block is asked of one neighbor at a time. Each neighbor has a window of 2 to 64 open requests.
 - A request stalls after 2 s, or three times that neighbor's last delay if that's longer. The 2 s
   doubles with each stall in a row, up to 32 s. That neighbor isn't asked again until it's heard from.
 - Time that blocks spend on the receiver's own link counts toward neither a stall nor that delay, so a
@@ -47,5 +63,5 @@
   than that. The round trip is judged from the time on its requests, so peers share one clock.
 - Slots take turns, a block at a time. Whoever keeps a slot keeps its turn, and a new holder goes last.
 - A neighbor that has all of a peer's pieces loses its slot at once. Spare slots go to anyone who
-  wants one, so a peer that only takes still finishes, usually later.
+  wants one, so a peer that only takes still finishes.
 - In the report, Sent includes blocks that were then lost, and Repeats are bytes received again.

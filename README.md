@@ -15,22 +15,23 @@ The last of those prints:
 
     Peer    Finished    Left  Pieces     Sent  Repeats
     build   had file   6.00s      32  7.1 MiB      0 B
-    laptop        no  10.00s      21  1.1 MiB      0 B
-    web-1         no       -      20  3.8 MiB      0 B
-    web-2         no       -      20  3.6 MiB      0 B
+    laptop        no  10.00s      22  1.1 MiB      0 B
+    web-1         no       -      19  3.5 MiB      0 B
+    web-2         no       -      19  3.4 MiB      0 B
 
-    laptop was supplied by build 2.4 MiB, web-2 1.5 MiB, web-1 1.4 MiB
-    web-1 was supplied by build 2.4 MiB, web-2 2.1 MiB, laptop 560.0 KiB
-    web-2 was supplied by web-1 2.4 MiB, build 2.4 MiB, laptop 560.0 KiB
+    laptop was supplied by build 2.4 MiB, web-1 1.6 MiB, web-2 1.5 MiB
+    web-1 was supplied by build 2.4 MiB, web-2 1.9 MiB, laptop 560.0 KiB
+    web-2 was supplied by build 2.4 MiB, web-1 1.9 MiB, laptop 560.0 KiB
 
     0 of 3 downloads finished.
-    12 pieces disappeared from the swarm:
-      with build at 6.00s: 3-4, 6, 15-17, 19, 23, 26, 29, 31
-      with laptop at 10.00s: 20
+    13 pieces disappeared from the swarm:
+      with build at 6.00s: 1, 4, 8, 13, 16, 18-20, 26, 31
+      with laptop at 10.00s: 21, 24-25
 
 A scenario and a seed always give the same report. The exit code is 0 however the swarm fared, 2 for
-a bad scenario or option, and 3 if the report couldn't be written. 1 GiB among 100 peers takes about
-15 seconds to simulate.
+a bad scenario or option, 3 if the report couldn't be written, and 102 if the swarm's peers or blocks
+don't fit in memory. 1 GiB among 100 peers takes about 15 seconds to simulate, and one download of
+1 TiB about four minutes. Hundreds of peers that all wait a long time for a block take minutes too.
 
 ## Scenarios
 A scenario is a JSON file, or `-` for standard input. This is examples/early-exit.json:
@@ -82,10 +83,13 @@ For one peer, whatever it's told and in whatever order:
 - **No stranded block.** Each missing block of a started piece is in exactly one place: in one open
   request, or waiting to be asked for. When a peer looks for a request to make of a supplier whose
   window has room, it finds one unless all that the supplier offers is stored or asked for. That it
-  looks when it should, and sends the request, is only tested.
+  looks when it should is only tested.
 - **Stalls.** No request stays open to a forgotten neighbor. After a tick, no neighbor's oldest open
   request has waited 32 s, or three times that neighbor's last delay if that's longer, leaving out the
   lag on the peer's own link. The shorter timeouts and measuring the delay are only tested.
+
+These are about a peer's own decisions. That it then sends each request, grant and refusal to the right
+neighbor is only tested.
 
 For the report:
 - A run gives a peer a finishing time only if it has stored every block.
@@ -116,7 +120,11 @@ the report's times, suppliers and lost pieces. If every peer has a slot, the run
 | 4 | 600 | 10 s | up to 5% | the default |
 | 40 | 60 | 10 s | up to 5% | the default |
 
-test/run.sh runs the built program on 1 GiB, on 1,000 peers, and on a modem among 100 fast peers.
+Those have latencies of up to 1.5 s. Swarms of up to 13 peers, with fast links and no loss, are also run
+with latencies of up to 20 s.
+
+test/run.sh runs the built program on 1 GiB among 20 peers, on 64 GiB, on 1,000 peers, and on a modem
+among 100 fast peers. test/growth.sh checks how its running time grows with the file and the peers.
 
 Where a block takes tens of seconds, a run of losses or repeats can outlast the default
 `give_up_after`, though the swarm would have finished. Raise it, or use smaller blocks.
