@@ -310,6 +310,18 @@ test "a large swarm keeps the rules, and never gives up" (seed: Int) {
 type Latency = Int where 0 <= it <= 20_000  // in milliseconds
 type Downloaders = Int where 1 <= it <= 12
 
+fn check_sound_swarm(origin: Latency, others: Latency, downloaders: Size, slots: Size, seed: Int) {
+  peers = List.filled_by(1 + downloaders, id => Group {
+    name: "peer",
+    has_file: id == 0,
+    latency: Span { duration: (if id == 0 { origin } else { others }) * 1ms },
+    upload_slots: slots,
+  })
+
+  outcome = audited_run(eight_pieces, peers, 8, 10m, seed)
+  expect outcome.peers.all(peer => peer.finished_at is not none)
+}
+
 test "over sound links of any length, everyone finishes" (
   origin: Latency,
   others: Latency,
@@ -318,15 +330,12 @@ test "over sound links of any length, everyone finishes" (
   seed: Int,
 ) {
   set_time_limit(120s)
-  peers = List.filled_by(1 + downloaders, id => Group {
-    name: "peer",
-    has_file: id == 0,
-    latency: Span { duration: (if id == 0 { origin } else { others }) * 1ms },
-    upload_slots: 1 + extra_slots,
-  })
+  check_sound_swarm(origin, others, downloaders, 1 + extra_slots, seed)
+}
 
-  outcome = audited_run(eight_pieces, peers, 8, 10m, seed)
-  expect outcome.peers.all(peer => peer.finished_at is not none)
+test "a distant peer doesn't ask each supplier for its last block just as its turn there ends" {
+  check_sound_swarm(5000, 5000, downloaders: 12, slots: 1, seed: 180)
+  check_sound_swarm(19_667, 20_000, downloaders: 10, slots: 1, seed: 29_999_993)
 }
 
 // Everything here takes whole quarters of a second, so blocks, ticks and departures coincide.
