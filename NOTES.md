@@ -59,8 +59,8 @@
 - Slots are shared out every 10 s, by the bytes given in the last 20 s. One goes to whoever has waited
   longest: every round with three slots or more, and every third round with one or two.
 - Ties for a slot go to the longest wait, so a peer that has the file serves its neighbors in turn.
-- A neighbor with a round trip of 5 s or more keeps winning ties until its turn has lasted 5 s longer
-  than that. The round trip is judged from the time on its requests, so peers share one clock.
+- A neighbor with a round trip of 5 s or more keeps its slot in a tie until it has asked for a block,
+  and for one more round. The round trip is judged from the time on its requests, so peers share a clock.
 - Slots take turns, a block at a time. Whoever keeps a slot keeps its turn, and a new holder goes last.
 - A neighbor that has all of a peer's pieces loses its slot at once. Spare slots go to anyone who
   wants one, so a peer that only takes still finishes.

@@ -11,6 +11,9 @@ pub const tick_interval = 1s
 const status_interval = 5s
 const review_interval = 10s
 
+// A neighbor this far away would spend half of a round or more just on asking.
+const distant_round_trip = 5s
+
 // A neighbor leaves without a word, so one that's silent for this long is taken to have left.
 const max_silence = 30s
 
@@ -235,7 +238,7 @@ fn Peer.receive(edit self, sender: PeerId, message: Message, now: Duration, lag:
     :grant => @neighbors[sender].gives_slot = true
     :refuse(requests) => @lose_slot(sender, requests, now)
     :request(request) => {
-      @uploads.lengthen_turn(sender, rounds_in_turn(round_trip: (now - request.asked_at) * 2))
+      if (now - request.asked_at) * 2 >= distant_round_trip { @uploads.note_distant(sender) }
       if not @uploads.enqueue(sender, request) { @send(sender, :refuse([request])) }
     }
     :cancel(block) => @uploads.cancel(sender, block)
@@ -243,12 +246,6 @@ fn Peer.receive(edit self, sender: PeerId, message: Message, now: Duration, lag:
   }
 
   @ask(sender, now)
-}
-
-// A slot is of no use until the grant has gone out and a request has come back, so a turn has to
-// last for half a round more than that.
-fn rounds_in_turn(round_trip: Duration) -> Int {
-  1 + (round_trip + review_interval / 2) / review_interval
 }
 
 fn Peer.lose_slot(edit self, supplier: PeerId, refused: [Request], now: Duration) {

@@ -78,12 +78,13 @@ test "only a slot's holder is served, and it gives the slot up when it has every
   expect peer.hears(1, :have(1)) == "1: refuse [], 2: grant"
 }
 
-test rounds_in_turn {
-  0s     => 1
-  4999ms => 1
-  5s     => 2
-  10s    => 2
-  15s    => 3
+test "only a neighbor with a round trip of 5 s or more keeps a slot that it has just used" {
+  (one_way, holder) = each((2499ms, 2), (2500ms, 1))
+  var peer = Peer(Storage.full(two_pieces), 1, random.new(1))
+  for neighbor in [1, 2] { _ = peer.hears(neighbor, offer([], has_slot: false)) }
+  _ = peer.hears(1, :request(request(0)), one_way)
+  _ = peer.ticks(10s)
+  expect peer.uploads.has_slot(holder)
 }
 
 test "a silent neighbor is forgotten, along with its pieces and its slot" {

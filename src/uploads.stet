@@ -6,7 +6,11 @@ import ./reciprocity { Candidate }
 // Bytes received since the start, by supplier.
 pub type Credit = Map<PeerId, Size>
 
-pub data Slot { peer: PeerId, first_round: Size = 0, queue: List<Request> = [] }
+pub data Slot {
+  peer: PeerId,
+  queue: List<Request> = [],
+  last_round: Size? = none,  // of a distant holder's turn, once that has begun
+}
 
 pub type Uploads {
   pub readonly limit: Size,
@@ -16,7 +20,7 @@ pub type Uploads {
   pub readonly credit_before: Credit = Map(),  // at the review before that one
   last_turn: Map<PeerId, Size> = Map(),  // higher for those who were given a slot more recently
   turns: Size = 0,
-  long_turns: Map<PeerId, Int> = Map(),  // in rounds, for those whose turn takes more than one
+  distant: Set<PeerId> = Set(),
 }
   claim @slots.size <= @limit
 
@@ -56,14 +60,14 @@ pub spec fn Uploads.is_same_round(self, before: Uploads) -> Bool {
     and identical(@credit_at_review, before.credit_at_review)
 }
 
-pub fn Uploads.lengthen_turn(edit self, peer: PeerId, rounds: Int) {
-  if rounds > 1 { @long_turns[peer] = rounds }
-}
+// A round could be over before this neighbor's request arrives. So its turn only begins with that
+// request, and lasts to the end of the next round.
+pub fn Uploads.note_distant(edit self, peer: PeerId) { @distant.add(peer) }
 
 // Those who have waited longest come first, after any holder whose turn isn't over yet.
 fn Uploads.place_in_line(self, peer: PeerId) -> Int {
-  is_mid_turn = @long_turns.get(peer) is some(rounds)
-    and @slots.any(slot => slot.peer == peer and @round - slot.first_round < rounds)
+  is_mid_turn = @distant.has(peer)
+    and @slots.any(slot => slot.peer == peer and @round <= (slot.last_round else @round))
   if is_mid_turn { -1 } else { @last_turn.get(peer) else 0 }
 }
 
@@ -109,8 +113,7 @@ pub fn Uploads.review(edit self, wanting: [PeerId], credit: Credit) -> Review {
   // Those who stay keep their places in line, or a slow link would never get past the first few.
   line = chosen.sorted_by(each => @slots.find_where(slot => slot.peer == each.peer) else @limit)
   @slots = line.map(each => {
-    @slots.first_where(slot => slot.peer == each.peer)
-      else Slot { peer: each.peer, first_round: @round }
+    @slots.first_where(slot => slot.peer == each.peer) else Slot { peer: each.peer }
   })
 
   prove every each in ranked { line.has(each) and @has_slot(each.peer) }
@@ -141,7 +144,7 @@ pub fn Uploads.fill_vacancies(edit self, wanting: [PeerId], credit: Credit) -> L
   waiting = @candidates(wanting.filter(peer => not @has_slot(peer)), credit)
   chosen = reciprocity.choose(waiting, @limit - @slots.size, opens_one: false)
   @note_turns(chosen)
-  @slots.append(chosen.map(each => Slot { peer: each.peer, first_round: @round }))
+  @slots.append(chosen.map(each => Slot { peer: each.peer }))
   chosen.map(each => each.peer)
 }
 
@@ -158,6 +161,7 @@ pub fn Uploads.enqueue(edit self, peer: PeerId, request: Request) -> Bool {
   edit slot = @slots.first_where(each => each.peer == peer) else return false
   slot.queue.retain(queued => queued.block != request.block)
   slot.queue.push(request)
+  if slot.last_round is none and @distant.has(peer) { slot.last_round = @round + 1 }
   true
 }
 

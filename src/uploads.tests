@@ -19,14 +19,21 @@ test "a peer that's given nothing serves everyone in turn" {
   }
 }
 
-test "a long turn lasts for its rounds, unless a better giver wants the slot" {
+test "a distant neighbor's turn begins when it asks, and yields to a better giver" {
   var uploads = Uploads(1)
-  uploads.lengthen_turn(1, rounds: 3)
-  for holder in [1, 1, 1, 2, 1, 1] {
+  uploads.note_distant(1)
+  for _ in 0..4 {
+    _ = uploads.review([1, 2], Map())
+    expect uploads.holders() == [1]
+  }
+
+  for holder in [1, 2] {
+    expect uploads.enqueue(1, request(10))
     _ = uploads.review([1, 2], Map())
     expect uploads.holders() == [holder]
   }
 
+  expect uploads.review([1, 2], Map()).granted == [1]
   expect uploads.review([1, 2], Map.of_pairs([(2, 100)])).granted == [2]
 }
 
