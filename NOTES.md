@@ -1,18 +1,6 @@
 # Notes
 
 ## Open questions
-- **Is a piece that a peer has already started still on offer?** We say no. A peer finishes its
-  started pieces first, and "the rarest" is judged among the pieces that it hasn't started.
-- **Has a piece disappeared if its blocks survive, scattered over several peers?** We say yes. Nobody
-  may advertise it, so nobody can fetch it.
-- **Do departures count once nobody has anything left to fetch?** We say no. The run ends there, so a
-  swarm that finishes and then goes home has lost nothing.
-- **Should a run give up while blocks are still being sent?** We say yes, once nobody has stored a new
-  one for `give_up_after`. So a swarm whose blocks take tens of seconds may be cut short. Or blocks
-  on a link could count as progress, but then a very lossy swarm might run for much longer.
-- **Should a peer that only takes finish later?** We only deny it contested slots. Where the build server
-  is the bottleneck, takers get the givers' pieces and keep their own, and finish first: six of each
-  with 256 MiB and default links did so for 20 seeds of 20. Or spare slots could stay empty.
 - **Should a waiting peer keep adding neighbors?** We say yes, without limit. Behind a slow build server
   that spreads its turns so thin that no piece is completed for a long time: 1 MiB at 128 kbit/s
   reaches 8 peers in 3 minutes, and 300 in 55. It's also slow to simulate. Or a peer could swap a
@@ -22,24 +10,26 @@
   `block_size` or a lower `latency` lifts it. Or the window could have no limit.
 - **Should the last blocks be asked of several neighbors?** We say no, which saves repeats. So a very
   slow supplier holds others up: adding one at 9,600 bit/s took a swarm from 113 s to 191 s.
-- **Has a piece disappeared if only a peer with no upload slots holds it?** We say no. The run gives up,
-  and the report doesn't say why. Or it could list such pieces apart.
-- **Is there a largest swarm?** We set none, so millions of peers or billions of blocks run out of
-  memory. With a limit, they'd be refused as a bad scenario.
 
 ## Rules that must always hold
 1. A peer advertises a piece only after storing all of its blocks.
-2. Each newly started piece is among the rarest that the supplying neighbor can offer.
+2. Each newly started piece is among the rarest that the supplying neighbor can offer, out of those
+   that the peer hasn't started.
 3. A repeated block never earns extra credit.
 4. A peer's upload slots never exceed their limit, and go mostly to those who give back.
 5. A request that stalls is replaced, so a lost message or a departed neighbor never strands a block.
 6. The report is true: a peer has finished only if it holds every piece, its suppliers add up to what
-   it stored, and a piece has disappeared exactly when no remaining peer holds it.
+   it stored, and a piece has disappeared exactly when no remaining peer holds it. One that survives
+   only as scattered blocks has disappeared.
 
 ## Other rules
 - All peers are there from the start, and none comes back after leaving. Pieces are numbered from 0.
 - A run ends once every remaining peer has every piece that's left, and no block is on its way to
-  one of them. Departures up to that moment are shown, unless the peer has only just finished.
+  one of them. Departures up to that moment are shown, unless the peer has only just finished. Later
+  ones don't count, so a swarm that finishes and then goes home has lost nothing.
+- `give_up_after` counts from the last stored block, even while blocks are being sent.
+- A piece is stuck if a remaining peer lacks it, a remaining peer holds it, and none of its remaining
+  holders has an upload slot. It hasn't disappeared, and it doesn't end the run any sooner.
 - A tracker that never fails introduces peers at random, every 5 s, to those with too few neighbors.
   A peer that has stored nothing for 30 s gets one more each time.
 - Only blocks use bandwidth, and a block is lost whole. Messages of one kind between two peers stay
@@ -63,5 +53,5 @@
   and for one more round. The round trip is judged from the time on its requests, so peers share a clock.
 - Slots take turns, a block at a time. Whoever keeps a slot keeps its turn, and a new holder goes last.
 - A neighbor that has all of a peer's pieces loses its slot at once. Spare slots go to anyone who
-  wants one, so a peer that only takes still finishes.
+  wants one, so a peer that only takes still finishes, and may even finish first.
 - In the report, Sent includes blocks that were then lost, and Repeats are bytes received again.
