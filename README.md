@@ -28,6 +28,11 @@ The last of those prints:
       with build at 6.00s: 1, 4, 8, 13, 16, 18-20, 26, 31
       with laptop at 10.00s: 21, 24-25
 
+If a run gives up because the only copies of some pieces are with peers whose `upload_slots` is 0, the
+line after "Gave up" names those stuck pieces:
+
+    4 pieces are held only by peers with no upload slots: 0-3
+
 A scenario and a seed always give the same report. The exit code is 0 however the swarm fared, 2 for
 a bad scenario or option, 3 if the report couldn't be written, and 102 if the swarm's peers or blocks
 don't fit in memory. 1 GiB among 100 peers takes about 15 seconds to simulate, and one download of
@@ -97,6 +102,8 @@ For the report:
   and "the last" finish is the latest of the downloads'.
 - Given those states, the pieces that disappeared are exactly those that no remaining peer has stored
   in full, and each is put down to the last of its holders to leave.
+- Given those states, the stuck pieces are exactly those that one remaining peer lacks and another has
+  stored in full, where no remaining holder has an upload slot.
 
 The proofs are about calls that return, so they don't rule out a panic. They stop before the values
 are turned into text.
@@ -111,7 +118,8 @@ scenario, and the report's times and text.
 
 src/audit.tests runs generated swarms with loss and departures. From its own record of each peer's
 traffic, it checks adverts, rarity, timeouts, idle suppliers, slots and each block's journey, and then
-the report's times, suppliers and lost pieces. If every peer has a slot, the run mustn't give up.
+the report's times, suppliers, and lost and stuck pieces. If every peer has a slot, the run mustn't
+give up.
 
 | Peers | Blocks | Slowest block | Loss on a link | `give_up_after` |
 |-|-|-|-|-|

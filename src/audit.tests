@@ -100,6 +100,7 @@ fn audited_run(
 
 fn check_peer(peer: PeerOutcome, settings: Group, record: Record, ended_at: Duration) {
   expect peer.name == settings.name and peer.had_file == settings.has_file
+  expect peer.upload_slots == settings.upload_slots
   expect peer.finished_at == record.finished_at()
   expect peer.bytes_repeated() == record.repeated_bytes
   expect peer.storage.credit == record.earned
@@ -173,6 +174,30 @@ fn check_report(outcome: Outcome, records: [Record], lost: [Size]) {
   }
 
   expect listed.sorted() == lost
+  check_stuck_line(lines, outcome, records)
+}
+
+fn check_stuck_line(lines: [Text], outcome: Outcome, records: [Record]) {
+  var lacked = Set<Size>(), withheld = Set<Size>(), offered = Set<Size>()
+  for id, peer in outcome.peers {
+    if peer.left_at is not none { continue }
+    for piece in 0..outcome.layout.piece_count() {
+      if not records[id].holds(piece) {
+        lacked.add(piece)
+      } else if peer.upload_slots == 0 {
+        withheld.add(piece)
+      } else {
+        offered.add(piece)
+      }
+    }
+  }
+
+  stuck = lacked.intersection(withheld).difference(offered).keys().sorted()
+  expect lines.count(line => line.contains("held only")) == Int(not stuck.is_empty())
+  gave_up = lines.find_where(line => line.starts_with("Gave up")) else return
+  subject = if stuck.size == 1 { "1 piece is" } else { "{stuck.size} pieces are" }
+  prefix = "{subject} held only by peers with no upload slots: "
+  expect pieces_after([lines[gave_up + 1]], prefix) == stuck
 }
 
 // Reads a list such as "0, 2-4" from each line that has this prefix.

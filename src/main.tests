@@ -75,6 +75,127 @@ test "the report says when a run gave up" with scenarios {
   })
 }
 
+fn expect_report(input: Str, expected: Str) {
+  with_tool(() => expect run_command("-", input: input) == CommandResult { stdout: expected })
+}
+
+test "the report names the pieces that are stuck" with scenarios {
+  input = `
+    {"file_size": "1MiB", "peers": [
+      {"name": "build", "has_file": true, "upload_slots": 0},
+      {"name": "web"}]}
+    `
+  expect_report(input, """
+    1.0 MiB in 4 pieces
+
+    Peer   Finished  Left  Pieces  Sent  Repeats
+    build  had file     -       4   0 B      0 B
+    web          no     -       0   0 B      0 B
+
+    web was supplied by nobody
+
+    0 of 1 download finished.
+    Gave up at 600.00s: nobody had stored a block for 600.00s.
+    4 pieces are held only by peers with no upload slots: 0-3
+    No piece disappeared from the swarm.
+
+    """)
+}
+
+test "one stuck piece is named in the singular" with scenarios {
+  input = `
+    {"file_size": "100B", "give_up_after": "30s", "peers": [
+      {"name": "build", "has_file": true, "upload_slots": 0},
+      {"name": "web"}]}
+    `
+  expect_report(input, """
+    100 B in 1 piece
+
+    Peer   Finished  Left  Pieces  Sent  Repeats
+    build  had file     -       1   0 B      0 B
+    web          no     -       0   0 B      0 B
+
+    web was supplied by nobody
+
+    0 of 1 download finished.
+    Gave up at 30.00s: nobody had stored a block for 30.00s.
+    1 piece is held only by peers with no upload slots: 0
+    No piece disappeared from the swarm.
+
+    """)
+}
+
+test "pieces are stuck once their last holder with slots has left" with scenarios {
+  input = `
+    {"file_size": "256MiB", "peers": [
+      {"name": "build", "has_file": true, "leaves_at": "0s"},
+      {"name": "archive", "has_file": true, "upload_slots": 0},
+      {"name": "web"}]}
+    `
+  expect_report(input, """
+    256.0 MiB in 1,024 pieces
+
+    Peer     Finished   Left  Pieces  Sent  Repeats
+    build    had file  0.00s   1,024   0 B      0 B
+    archive  had file      -   1,024   0 B      0 B
+    web            no      -       0   0 B      0 B
+
+    web was supplied by nobody
+
+    0 of 1 download finished.
+    Gave up at 600.00s: nobody had stored a block for 600.00s.
+    1,024 pieces are held only by peers with no upload slots: 0-1023
+    No piece disappeared from the swarm.
+
+    """)
+}
+
+test "a piece isn't stuck if a holder has slots, even on a dead link" with scenarios {
+  input = `
+    {"file_size": "1MiB", "peers": [
+      {"name": "build", "has_file": true, "loss": "100%"},
+      {"name": "archive", "has_file": true, "upload_slots": 0},
+      {"name": "web"}]}
+    `
+  expect_report(input, """
+    1.0 MiB in 4 pieces
+
+    Peer     Finished  Left  Pieces  Sent  Repeats
+    build    had file     -       4   0 B      0 B
+    archive  had file     -       4   0 B      0 B
+    web            no     -       0   0 B      0 B
+
+    web was supplied by nobody
+
+    0 of 1 download finished.
+    Gave up at 600.00s: nobody had stored a block for 600.00s.
+    No piece disappeared from the swarm.
+
+    """)
+}
+
+test "a piece that has disappeared isn't stuck" with scenarios {
+  input = `
+    {"file_size": "1MiB", "peers": [
+      {"name": "build", "has_file": true, "upload_slots": 0, "leaves_at": "5s"},
+      {"name": "web"}]}
+    `
+  expect_report(input, """
+    1.0 MiB in 4 pieces
+
+    Peer   Finished   Left  Pieces  Sent  Repeats
+    build  had file  5.00s       4   0 B      0 B
+    web          no      -       0   0 B      0 B
+
+    web was supplied by nobody
+
+    0 of 1 download finished.
+    4 pieces disappeared from the swarm:
+      with build at 5.00s: 0-3
+
+    """)
+}
+
 test "a seed repeats its run, and another gives a different one" with scenarios {
   lossy = pair("", `, "loss": "40%"`)
   with_tool(() => {

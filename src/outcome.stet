@@ -1,4 +1,4 @@
-// How a run ended, and which pieces had disappeared by then.
+// How a run ended, and which pieces had disappeared or were stuck by then.
 import ./layout { Layout, Piece }
 import ./messages { PeerId }
 import ./storage { Storage }
@@ -6,6 +6,7 @@ import ./storage { Storage }
 pub data PeerOutcome {
   name: Text,
   had_file: Bool,
+  upload_slots: Size,
   storage: Storage,
   finished_at: Duration?,
   left_at: Duration?,
@@ -45,6 +46,10 @@ pub fn Outcome.last_finish(self) -> Duration? {
   @peers.filter_map(peer => if peer.had_file { none } else { peer.finished_at }).max()
 }
 
+fn PeerOutcome.remains_with(self, piece: Piece) -> Bool {
+  @left_at is none and @storage.complete.has(piece)
+}
+
 // Returns the pieces that none of the remaining peers has stored in full.
 pub fn Outcome.disappeared(self) -> List<Piece> {
   claim every piece: Piece {
@@ -55,8 +60,31 @@ pub fn Outcome.disappeared(self) -> List<Piece> {
       })
   }
 
+  List<Piece>
+    .filled_by(@layout.piece_count(), piece => piece)
+    .filter(piece => { not @peers.any(peer => peer.remains_with(piece)) })
+}
+
+pub spec fn PeerOutcome.has_stored(self, piece: Piece) -> Bool {
+  storage.has_all_blocks(@storage.layout, @storage.stored, piece)
+}
+
+// Returns the pieces that a remaining peer lacks, and that remain only with peers who never upload.
+pub fn Outcome.stuck(self) -> List<Piece> {
+  claim every piece: Piece {
+    result.has(piece)
+      == (piece < @layout.piece_count()
+        and (any peer in @peers { peer.left_at is none and not peer.has_stored(piece) })
+        and (any peer in @peers { peer.left_at is none and peer.has_stored(piece) })
+        and every peer in @peers {
+          if peer.left_at is none and peer.has_stored(piece) { peer.upload_slots == 0 }
+        })
+  }
+
   List<Piece>.filled_by(@layout.piece_count(), piece => piece).filter(piece => {
-    not @peers.any(peer => peer.left_at is none and peer.storage.complete.has(piece))
+    @peers.any(peer => peer.left_at is none and not peer.storage.complete.has(piece))
+      and @peers.any(peer => peer.remains_with(piece))
+      and not @peers.any(peer => peer.remains_with(piece) and peer.upload_slots > 0)
   })
 }
 

@@ -58,10 +58,18 @@ fn finishes(outcome: Outcome) -> Text {
     :nothing_left_to_fetch => {}
     :gave_up(duration) => text.add(
       "Gave up at {seconds(outcome.ended_at)}: nobody had stored a block for {seconds(duration)}.\n"
+        + stuck_pieces(outcome)
     )
   }
 
   text
+}
+
+fn stuck_pieces(outcome: Outcome) -> Text {
+  pieces = outcome.stuck()
+  if pieces.is_empty() { return "" }
+  subject = pieces.size.with_noun("piece is", "pieces are")
+  "{subject} held only by peers with no upload slots: {ranges(pieces)}\n"
 }
 
 fn losses(outcome: Outcome) -> Text {

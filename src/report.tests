@@ -1,4 +1,5 @@
 import ./layout { Layout }
+import ./outcome { Ending }
 import ./storage { Storage }
 
 const five_pieces = Layout { file_bytes: 450, block_bytes: 100, blocks_per_piece: 1 }
@@ -10,6 +11,7 @@ fn downloader(name: Str, deliveries: [(Size, Size)]) -> PeerOutcome {
   PeerOutcome {
     name,
     had_file: false,
+    upload_slots: 4,
     storage,
     finished_at: none,
     left_at: none,
@@ -23,8 +25,8 @@ fn origin(name: Str) -> PeerOutcome {
   PeerOutcome { ..downloader(name, []), had_file: true, storage, finished_at: 0s }
 }
 
-fn report_of(peers: List<PeerOutcome>) -> Text {
-  render(Outcome { layout: five_pieces, peers, ended_at: 20s, ending: :nothing_left_to_fetch })
+fn report_of(peers: List<PeerOutcome>, ending: Ending = :nothing_left_to_fetch) -> Text {
+  render(Outcome { layout: five_pieces, peers, ended_at: 20s, ending })
 }
 
 test "each peer has its own time and suppliers, and the last finish is the latest" {
@@ -70,6 +72,23 @@ test "a lost piece is put down to the last of its holders to leave" {
     4 pieces disappeared from the swarm:
       with build at 6.00s: 0, 2-3
       with late at 9.00s: 1
+
+    """)
+}
+
+test "only the remaining peers decide whether a piece is stuck" {
+  peers: List<PeerOutcome> = [
+    PeerOutcome { ..origin("build"), left_at: 6s },
+    PeerOutcome { ..downloader("taker", [(0, 0), (1, 0), (2, 0), (3, 0)]), upload_slots: 0 },
+    PeerOutcome { ..downloader("other", [(1, 0)]), upload_slots: each(0, 4) },
+    PeerOutcome { ..downloader("gone", []), left_at: 1s },
+  ]
+
+  expect report_of(peers, :gave_up(10s)).ends_with("""
+    Gave up at 20.00s: nobody had stored a block for 10.00s.
+    3 pieces are held only by peers with no upload slots: 0, 2-3
+    1 piece disappeared from the swarm:
+      with build at 6.00s: 4
 
     """)
 }

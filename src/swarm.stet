@@ -204,6 +204,7 @@ fn Swarm.outcome(self, ending: Ending) -> Outcome {
   peers = List.filled_by(@peers.size, id => PeerOutcome {
     name: @scenario.peers[id].name,
     had_file: @scenario.peers[id].has_file,
+    upload_slots: @scenario.peers[id].upload_slots,
     storage: @peers[id].downloads.storage,
     finished_at: @finished_at[id],
     left_at: @network.links[id].left_at,
