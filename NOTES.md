@@ -1,10 +1,6 @@
 # Notes
 
 ## Open questions
-- **Should a waiting peer keep adding neighbors?** We say yes, without limit. Behind a slow build server
-  that spreads its turns so thin that no piece is completed for a long time: 1 MiB at 128 kbit/s
-  reaches 8 peers in 3 minutes, and 300 in 55. It's also slow to simulate. Or a peer could swap a
-  useless neighbor for the new one, and a slot could last until a piece is complete.
 - **Should a fast link always be filled?** We say no: a neighbor sends at most 64 blocks in a round trip.
   By default that's 210 Mbit/s, so 1 GiB between two 1 Gbit/s peers takes 41 s, and not 9. A larger
   `block_size` or a lower `latency` lifts it. Or the window could have no limit.
@@ -49,6 +45,8 @@
 - Slots are shared out every 10 s, by the bytes given in the last 20 s. One goes to whoever has waited
   longest: every round with three slots or more, and every third round with one or two.
 - Ties for a slot go to the longest wait, so a peer that has the file serves its neighbors in turn.
+- A holder keeps its slot in a tie while a request is queued there for the first piece that it asked
+  for, unless the slot has already sent it two pieces' worth of blocks.
 - A neighbor with a round trip of 5 s or more keeps its slot in a tie until it has asked for a block,
   and for one more round. The round trip is judged from the time on its requests, so peers share a clock.
 - Slots take turns, a block at a time. Whoever keeps a slot keeps its turn, and a new holder goes last.

@@ -124,7 +124,8 @@ pub fn Peer.new(take storage: Storage, upload_slots: Size, take rng: Rng) -> Pee
 
   // Peers review their slots at different times, or all their slots would change hands at once.
   next_review = tick_interval * rng.between(1, review_interval / tick_interval)
-  Peer { downloads: Downloads(storage, rng), uploads: Uploads(upload_slots), next_review }
+  uploads = Uploads(upload_slots, storage.layout)
+  Peer { downloads: Downloads(storage, rng), uploads, next_review }
 }
 
 pub fn Peer.knows(self, other: PeerId) -> Bool { @neighbors.has(other) }

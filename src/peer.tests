@@ -83,6 +83,7 @@ test "only a neighbor with a round trip of 5 s or more keeps a slot that it has 
   var peer = Peer(Storage.full(two_pieces), 1, random.new(1))
   for neighbor in [1, 2] { _ = peer.hears(neighbor, offer([], has_slot: false)) }
   _ = peer.hears(1, :request(request(0)), one_way)
+  expect peer.next_upload().map(describe) == "1: block 0"
   _ = peer.ticks(10s)
   expect peer.uploads.has_slot(holder)
 }

@@ -1,5 +1,5 @@
 // One peer's upload slots, and the requests that wait in them.
-import ./layout { Block }
+import ./layout { Block, Layout, Piece }
 import ./messages { PeerId, Request }
 import ./reciprocity { Candidate }
 
@@ -9,11 +9,14 @@ pub type Credit = Map<PeerId, Size>
 pub data Slot {
   peer: PeerId,
   queue: List<Request> = [],
-  last_round: Size? = none,  // of a distant holder's turn, once that has begun
+  last_round: Size? = none,    // of a distant holder's turn, once that has begun
+  first_piece: Piece? = none,  // that the holder asked for
+  blocks_sent: Size = 0,
 }
 
 pub type Uploads {
   pub readonly limit: Size,
+  layout: Layout,
   pub readonly slots: List<Slot> = [],  // the next to be served comes first
   pub readonly round: Size = 0,
   pub readonly credit_at_review: Credit = Map(),
@@ -26,10 +29,10 @@ pub type Uploads {
 
 pub data Review { granted: List<PeerId>, revoked: List<Slot> }
 
-pub fn Uploads.new(limit: Size) -> Uploads {
+pub fn Uploads.new(limit: Size, layout: Layout) -> Uploads {
   claim result.limit == limit
 
-  Uploads { limit }
+  Uploads { limit, layout }
 }
 
 pub fn Uploads.has_slot(self, peer: PeerId) -> Bool { @slots.any(slot => slot.peer == peer) }
@@ -64,10 +67,22 @@ pub spec fn Uploads.is_same_round(self, before: Uploads) -> Bool {
 // request, and lasts to the end of the next round.
 pub fn Uploads.note_distant(edit self, peer: PeerId) { @distant.add(peer) }
 
+fn Uploads.allows_for_distance(self, slot: Slot) -> Bool {
+  @distant.has(slot.peer) and @round <= (slot.last_round else @round)
+}
+
+// Part of a piece can't be passed on, so a turn lasts until its first piece has been sent. That's
+// only while the holder waits for our link, and not its own, and allows for sending each block
+// twice.
+fn Uploads.is_mid_piece(self, slot: Slot) -> Bool {
+  slot.blocks_sent < 2 * @layout.blocks_per_piece
+    and slot.queue.any(request => slot.first_piece == @layout.piece_of(request.block))
+}
+
 // Those who have waited longest come first, after any holder whose turn isn't over yet.
 fn Uploads.place_in_line(self, peer: PeerId) -> Int {
-  is_mid_turn = @distant.has(peer)
-    and @slots.any(slot => slot.peer == peer and @round <= (slot.last_round else @round))
+  is_mid_turn = @slots.first_where(each => each.peer == peer) is some(slot)
+    and (@allows_for_distance(slot) or @is_mid_piece(slot))
   if is_mid_turn { -1 } else { @last_turn.get(peer) else 0 }
 }
 
@@ -161,6 +176,7 @@ pub fn Uploads.enqueue(edit self, peer: PeerId, request: Request) -> Bool {
   edit slot = @slots.first_where(each => each.peer == peer) else return false
   slot.queue.retain(queued => queued.block != request.block)
   slot.queue.push(request)
+  if slot.first_piece is none { slot.first_piece = @layout.piece_of(request.block) }
   if slot.last_round is none and @distant.has(peer) { slot.last_round = @round + 1 }
   true
 }
@@ -176,6 +192,7 @@ pub fn Uploads.next(edit self) -> (PeerId, Request)? {
 
   var slot = @slots.remove(try @slots.find_where(each => not each.queue.is_empty()))
   turn = (slot.peer, slot.queue.remove(0))
+  slot.blocks_sent += 1
   @slots.push(slot)
   turn
 }

@@ -1,9 +1,11 @@
+const pairs = Layout { file_bytes: 400, block_bytes: 10, blocks_per_piece: 2 }
+
 fn Uploads.holders(self) -> List<PeerId> { @slots.map(slot => slot.peer).sorted() }
 
 fn request(block: Block) -> Request { Request { block, asked_at: 0s } }
 
 test "givers keep their slots while the open slot goes round the others" {
-  var uploads = Uploads(3), credit = Map<PeerId, Size>()
+  var uploads = Uploads(3, pairs), credit = Map<PeerId, Size>()
   for lucky in [1, 2, 3, 1] {
     for giver in [4, 5] { credit.get_or_insert(giver, 0) += 100 }
     _ = uploads.review([1, 2, 3, 4, 5], credit)
@@ -12,7 +14,7 @@ test "givers keep their slots while the open slot goes round the others" {
 }
 
 test "a peer that's given nothing serves everyone in turn" {
-  var uploads = Uploads(2)
+  var uploads = Uploads(2, pairs)
   for holders in [[1, 2], [1, 3], [2, 3]] {
     _ = uploads.review([1, 2, 3], Map())
     expect uploads.holders() == holders
@@ -20,7 +22,7 @@ test "a peer that's given nothing serves everyone in turn" {
 }
 
 test "a distant neighbor's turn begins when it asks, and yields to a better giver" {
-  var uploads = Uploads(1)
+  var uploads = Uploads(1, pairs)
   uploads.note_distant(1)
   for _ in 0..4 {
     _ = uploads.review([1, 2], Map())
@@ -29,6 +31,7 @@ test "a distant neighbor's turn begins when it asks, and yields to a better give
 
   for holder in [1, 2] {
     expect uploads.enqueue(1, request(10))
+    expect uploads.next() == (1, request(10))
     _ = uploads.review([1, 2], Map())
     expect uploads.holders() == [holder]
   }
@@ -37,8 +40,48 @@ test "a distant neighbor's turn begins when it asks, and yields to a better give
   expect uploads.review([1, 2], Map.of_pairs([(2, 100)])).granted == [2]
 }
 
+// Neighbor 1 has the only slot and has asked for these blocks, and neighbor 2 is waiting.
+fn asked_for(blocks: [Block]) -> Uploads {
+  var uploads = Uploads(1, pairs)
+  expect uploads.fill_vacancies([1, 2], Map()) == [1]
+  for block in blocks { expect uploads.enqueue(1, request(block)) }
+  uploads
+}
+
+test "a turn lasts until its first piece has been sent, and not its second" {
+  var uploads = asked_for([10, 11, 12, 13])
+  for block in [10, 11] {
+    expect uploads.review([1, 2], Map()).granted.is_empty()
+    expect uploads.next() == (1, request(block))
+  }
+
+  expect uploads.review([1, 2], Map()).granted == [2]
+}
+
+test "a turn ends in the middle of a piece for a better giver" {
+  var uploads = asked_for([10, 11])
+  expect uploads.review([1, 2], Map.of_pairs([(2, 1)])).granted == [2]
+}
+
+test "a turn ends in the middle of a piece if its holder isn't waiting for a block" {
+  var uploads = asked_for([10])
+  expect uploads.next() == (1, request(10))
+  expect uploads.review([1, 2], Map()).granted == [2]
+}
+
+test "a turn ends in the middle of a piece once it could have been sent twice" {
+  var uploads = asked_for([10])
+  for _ in 0..4 {
+    expect uploads.review([1, 2], Map()).granted.is_empty()
+    expect uploads.next() == (1, request(10))
+    expect uploads.enqueue(1, request(10))
+  }
+
+  expect uploads.review([1, 2], Map()).granted == [2]
+}
+
 test "a gift counts for two rounds" {
-  var uploads = Uploads(1)
+  var uploads = Uploads(1, pairs)
   _ = uploads.review([1, 2], Map())
   _ = uploads.review([1, 2], Map())
   _ = uploads.review([1, 2], Map())
@@ -51,26 +94,26 @@ test "a gift counts for two rounds" {
 }
 
 test "a review keeps the requests of those who stay, and hands back the rest" {
-  var uploads = Uploads(2)
+  var uploads = Uploads(2, pairs)
   expect uploads.fill_vacancies([1, 2, 3], Map()) == [1, 2]
   expect uploads.enqueue(1, request(10)) and uploads.enqueue(2, request(20))
   expect not uploads.enqueue(3, request(30))
 
   expect uploads.review([1, 2, 3], Map.of_pairs([(2, 100), (3, 100)]))
-    == Review { granted: [3], revoked: [Slot { peer: 1, queue: [request(10)] }] }
+    == Review { granted: [3], revoked: [Slot { peer: 1, queue: [request(10)], first_piece: 5 }] }
   expect uploads.next() == (2, request(20))
   expect uploads.next() is none
 }
 
 test "a freed slot goes to the best giver who has none" {
-  var uploads = Uploads(2)
+  var uploads = Uploads(2, pairs)
   _ = uploads.fill_vacancies([1, 2], Map())
   expect uploads.revoke(1) == Slot { peer: 1 }
   expect uploads.fill_vacancies([2, 3, 4], Map.of_pairs([(2, 9), (4, 1)])) == [4]
 }
 
 test "slots take turns, and skip what's repeated or canceled" {
-  var uploads = Uploads(2)
+  var uploads = Uploads(2, pairs)
   _ = uploads.fill_vacancies([1, 2], Map())
   for block in [10, 10, 11, 12] { expect uploads.enqueue(1, request(block)) }
   expect uploads.enqueue(2, request(20))
@@ -84,7 +127,7 @@ test "slots take turns, and skip what's repeated or canceled" {
 }
 
 test "slots still take turns if only one block is sent in each round" {
-  var uploads = Uploads(3)
+  var uploads = Uploads(3, pairs)
   for block, holder in [1, 2, 3, 1, 2, 3] {
     _ = uploads.review([1, 2, 3], Map())
     for peer in [1, 2, 3] { expect uploads.enqueue(peer, request(block)) }
