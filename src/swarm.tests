@@ -78,6 +78,15 @@ test "a build server whose round trip outlasts a round of slots still serves its
   expect everyone_finished(run_with(`"latency": "5s"`, `{"name": "web", "count": 8}`))
 }
 
+test "a neighbor that's both slow and distant doesn't keep the only slot" {
+  outcome = run_with(
+    `"upload": "256kbit/s", "upload_slots": 1`,
+    `{"name": "web"}, {"name": "far", "download": "100bit/s", "latency": "3s"}`,
+  )
+
+  expect outcome.peers[1].finished_at is not none
+}
+
 test "a run gives up on a dead link, though no piece has disappeared" {
   outcome = run_with(`"loss": "0%"`, `{"name": "a", "loss": "100%"}`)
   expect outcome.ending == :gave_up(10m) and outcome.ended_at == 10m
