@@ -4,7 +4,7 @@ import ./layout { Layout }
 import ./outcome { Outcome }
 import ./scenario { Group, Scenario }
 import ./swarm
-import ./units { Loss, Speed }
+import ./units { Loss, Span, Speed }
 
 // Every download finishes within the limit, and repeats are under 2% of the bytes stored.
 fn check_rollout(outcome: Outcome, limit: Duration) {
@@ -26,8 +26,8 @@ fn layout_of(pieces: Size, blocks_per_piece: Size, block_bytes: Size = 16_384) -
   Layout { file_bytes: pieces * blocks_per_piece * block_bytes, block_bytes, blocks_per_piece }
 }
 
-fn roll_out(layout: Layout, peers: List<Group>, seed: Int) -> Outcome {
-  swarm.run(Scenario { layout, neighbors: 8, give_up_after: 10m, peers }, seed)
+fn scenario_of(layout: Layout, peers: List<Group>) -> Scenario {
+  Scenario { layout, neighbors: 8, give_up_after: 10m, peers }
 }
 
 test "a crowd behind a slow build server gets large pieces in good time" {
@@ -59,5 +59,33 @@ test "any crowd finishes before its build server could have sent the file two an
   web = Group { name: "web", loss: Loss { percent: pick(edit rng, [0.0, 2.0]) } }
   var peers = List.filled(rng.between(20, 100), web)
   peers.push(Group { name: "build", has_file: true, upload, upload_slots })
-  check_rollout(roll_out(layout, peers, seed), upload.time_to_send(layout.file_bytes) * 5 / 2)
+  outcome = swarm.run(scenario_of(layout, peers), seed)
+  check_rollout(outcome, upload.time_to_send(layout.file_bytes) * 5 / 2)
+}
+
+test "a peer's turn comes round, however slow, distant, lossy or gone its rival is" {
+  layout = each(layout_of(16, 16), layout_of(2, 256))
+  upload = Speed { bits_per_second: 500_000 }
+  rival = Group {
+    name: "rival",
+    upload_slots: 0,
+    download: Speed { bits_per_second: each(100, 9600, 400_000, 100_000_000) },
+    latency: Span { duration: each(10ms, 3s, 20s) },
+    loss: Loss { percent: each(0.0, 30.0, 80.0) },
+    leaves_at: Span { duration: each(25s, 1h) },
+  }
+
+  build = Group { name: "build", has_file: true, upload, upload_slots: 1 }
+  piece_time = upload.time_to_send(layout.blocks_per_piece * layout.block_bytes)
+  longest_wait = piece_time * 2 + rival.latency.duration * 6 + 40s
+  var served_at = 0s
+  described = scenario_of(layout, [build, Group { name: "web" }, rival])
+  outcome = swarm.run_watched(described, 1, (now, id, traffic) => {
+    if id == 1 and traffic is :input(:received(_, :block(_)), _) {
+      expect now - served_at <= longest_wait
+      served_at = now
+    }
+  })
+
+  expect outcome.peers[1].finished_at is not none
 }
