@@ -48,7 +48,8 @@
 - A holder keeps its slot in a tie while a request is queued there for the first piece that it asked
   for, unless the slot has already sent it two pieces' worth of blocks.
 - A neighbor with a round trip of 5 s or more keeps its slot in a tie until it has asked for a block,
-  and for one more round. The round trip is judged from the time on its requests, so peers share a clock.
+  and for one more round. It has three round trips, rounded up to whole rounds, in which to ask. The
+  round trip is judged from the time on its requests, so peers share a clock.
 - Slots take turns, a block at a time. Whoever keeps a slot keeps its turn, and a new holder goes last.
 - A neighbor that has all of a peer's pieces loses its slot at once. Spare slots go to anyone who
   wants one, so a peer that only takes still finishes, and may even finish first.

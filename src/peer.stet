@@ -239,7 +239,11 @@ fn Peer.receive(edit self, sender: PeerId, message: Message, now: Duration, lag:
     :grant => @neighbors[sender].gives_slot = true
     :refuse(requests) => @lose_slot(sender, requests, now)
     :request(request) => {
-      if (now - request.asked_at) * 2 >= distant_round_trip { @uploads.note_distant(sender) }
+      round_trip = (now - request.asked_at) * 2
+      if round_trip >= distant_round_trip {
+        @uploads.note_distant(sender, rounds_to_ask(round_trip))
+      }
+
       if not @uploads.enqueue(sender, request) { @send(sender, :refuse([request])) }
     }
     :cancel(block) => @uploads.cancel(sender, block)
@@ -248,6 +252,9 @@ fn Peer.receive(edit self, sender: PeerId, message: Message, now: Duration, lag:
 
   @ask(sender, now)
 }
+
+// A neighbor needs one round trip to ask, and may first have to wait for a refusal from elsewhere.
+fn rounds_to_ask(round_trip: Duration) -> Size { round_trip * 3 / review_interval + 1 }
 
 fn Peer.lose_slot(edit self, supplier: PeerId, refused: [Request], now: Duration) {
   @neighbors[supplier].gives_slot = false

@@ -9,7 +9,7 @@ pub type Credit = Map<PeerId, Size>
 pub data Slot {
   peer: PeerId,
   queue: List<Request> = [],
-  last_round: Size? = none,    // of a distant holder's turn, once that has begun
+  last_round: Size? = none,    // of a distant holder's turn
   first_piece: Piece? = none,  // that the holder asked for
   blocks_sent: Size = 0,
 }
@@ -23,7 +23,7 @@ pub type Uploads {
   pub readonly credit_before: Credit = Map(),  // at the review before that one
   last_turn: Map<PeerId, Size> = Map(),  // higher for those who were given a slot more recently
   turns: Size = 0,
-  distant: Set<PeerId> = Set(),
+  distant: Map<PeerId, Size> = Map(),  // the rounds that each has in which to ask for a block
 }
   claim @slots.size <= @limit
 
@@ -64,11 +64,18 @@ pub spec fn Uploads.is_same_round(self, before: Uploads) -> Bool {
 }
 
 // A round could be over before this neighbor's request arrives. So its turn only begins with that
-// request, and lasts to the end of the next round.
-pub fn Uploads.note_distant(edit self, peer: PeerId) { @distant.add(peer) }
+// request, if it comes within `rounds_to_ask`, and lasts to the end of the next round.
+pub fn Uploads.note_distant(edit self, peer: PeerId, rounds_to_ask: Size) {
+  @distant[peer] = rounds_to_ask
+}
+
+fn Uploads.new_slot(self, peer: PeerId) -> Slot {
+  rounds_to_ask = @distant.get(peer) else return Slot { peer }
+  Slot { peer, last_round: @round + rounds_to_ask }
+}
 
 fn Uploads.allows_for_distance(self, slot: Slot) -> Bool {
-  @distant.has(slot.peer) and @round <= (slot.last_round else @round)
+  slot.last_round is some(last) and @round <= last
 }
 
 // Part of a piece can't be passed on, so a turn lasts until its first piece has been sent. That's
@@ -128,7 +135,7 @@ pub fn Uploads.review(edit self, wanting: [PeerId], credit: Credit) -> Review {
   // Those who stay keep their places in line, or a slow link would never get past the first few.
   line = chosen.sorted_by(each => @slots.find_where(slot => slot.peer == each.peer) else @limit)
   @slots = line.map(each => {
-    @slots.first_where(slot => slot.peer == each.peer) else Slot { peer: each.peer }
+    @slots.first_where(slot => slot.peer == each.peer) else @new_slot(each.peer)
   })
 
   prove every each in ranked { line.has(each) and @has_slot(each.peer) }
@@ -159,7 +166,7 @@ pub fn Uploads.fill_vacancies(edit self, wanting: [PeerId], credit: Credit) -> L
   waiting = @candidates(wanting.filter(peer => not @has_slot(peer)), credit)
   chosen = reciprocity.choose(waiting, @limit - @slots.size, opens_one: false)
   @note_turns(chosen)
-  @slots.append(chosen.map(each => Slot { peer: each.peer }))
+  @slots.append(chosen.map(each => @new_slot(each.peer)))
   chosen.map(each => each.peer)
 }
 
@@ -176,8 +183,11 @@ pub fn Uploads.enqueue(edit self, peer: PeerId, request: Request) -> Bool {
   edit slot = @slots.first_where(each => each.peer == peer) else return false
   slot.queue.retain(queued => queued.block != request.block)
   slot.queue.push(request)
-  if slot.first_piece is none { slot.first_piece = @layout.piece_of(request.block) }
-  if slot.last_round is none and @distant.has(peer) { slot.last_round = @round + 1 }
+  if slot.first_piece is none {
+    slot.first_piece = @layout.piece_of(request.block)
+    if @distant.has(peer) { slot.last_round = @round + 1 }
+  }
+
   true
 }
 

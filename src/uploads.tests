@@ -23,7 +23,7 @@ test "a peer that's given nothing serves everyone in turn" {
 
 test "a distant neighbor's turn begins when it asks, and yields to a better giver" {
   var uploads = Uploads(1, pairs)
-  uploads.note_distant(1)
+  uploads.note_distant(1, rounds_to_ask: 3)
   for _ in 0..4 {
     _ = uploads.review([1, 2], Map())
     expect uploads.holders() == [1]
@@ -38,6 +38,15 @@ test "a distant neighbor's turn begins when it asks, and yields to a better give
 
   expect uploads.review([1, 2], Map()).granted == [1]
   expect uploads.review([1, 2], Map.of_pairs([(2, 100)])).granted == [2]
+}
+
+test "a distant neighbor that doesn't ask in time loses its turn" {
+  var uploads = Uploads(1, pairs)
+  uploads.note_distant(1, rounds_to_ask: 2)
+  for holder in [1, 1, 1, 2, 1] {
+    _ = uploads.review([1, 2], Map())
+    expect uploads.holders() == [holder]
+  }
 }
 
 // Neighbor 1 has the only slot and has asked for these blocks, and neighbor 2 is waiting.
