@@ -89,3 +89,13 @@ test "a peer's turn comes round, however slow, distant, lossy or gone its rival 
 
   expect outcome.peers[1].finished_at is not none
 }
+
+test "a gigabit link is filled" {
+  (latency, limit) = each(("10ms", 11s), ("75ms", 14s))
+  source = `
+    {"file_size": "1GiB", "peers": [
+      {"name": "build", "has_file": true, "upload": "1Gbit/s"},
+      {"name": "web", "download": "1Gbit/s", "latency": "LATENCY"}]}
+    `
+  check_five_seeds(source.replace("LATENCY", latency), limit)
+}
