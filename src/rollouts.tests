@@ -99,3 +99,21 @@ test "a gigabit link is filled" {
     `
   check_five_seeds(source.replace("LATENCY", latency), limit)
 }
+
+// A window that doubles in each round trip can hold all of these blocks after 14 of them.
+test "any link is filled, after some round trips to get going" {
+  set_time_limit(120s)
+  layout = layout_of(2048, 16)
+  speed = Speed { bits_per_second: each(30, 300, 1000, 10_000, 100_000) * 1_000_000 }
+  faster = Speed { bits_per_second: speed.bits_per_second * 10 }
+  (upload, download) = each((speed, speed), (speed, faster), (faster, speed))
+  latency = Span { duration: each(1ms, 10ms, 150ms, 1s) }
+  peers: List<Group> = [
+    Group { name: "build", has_file: true, upload, latency },
+    Group { name: "web", download, latency },
+  ]
+
+  round_trip = latency.duration * 4
+  limit = speed.time_to_send(layout.block_bytes) * layout.block_count() + round_trip * 20
+  check_rollout(swarm.run(scenario_of(layout, peers), 1), limit)
+}
