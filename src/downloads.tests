@@ -95,7 +95,7 @@ test "no block is ever stranded, or asked of two neighbors at once" (steps: List
       }
     }
 
-    open = downloads.pending.pipelines.values().flat_map(pipeline => pipeline.requests)
+    open = downloads.pending.pipelines.values().flat_map(pipeline => pipeline.requests.into_list())
     waiting =
       downloads.pending.unasked + downloads.pending.reserved.values().flat_map(blocks => blocks)
     for block, is_stored in downloads.storage.stored {

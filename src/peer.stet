@@ -321,7 +321,7 @@ fn Peer.reconsider_slot(edit self, neighbor: PeerId) {
 
   if not @wants_slot(neighbor) {
     slot = @uploads.revoke(neighbor) else return
-    @send(neighbor, :refuse(slot.queue))
+    @send(neighbor, :refuse(slot.queue.requests.into_list()))
   }
 
   @fill_vacancies()
@@ -343,7 +343,7 @@ fn Peer.review_slots(edit self) {
   claim @has_ranked_slots(old @uploads)
 
   review = @uploads.review(@wanting_slots(), @downloads.storage.credit)
-  for slot in review.revoked { @send(slot.peer, :refuse(slot.queue)) }
+  for slot in review.revoked { @send(slot.peer, :refuse(slot.queue.requests.into_list())) }
   for neighbor in review.granted { @send(neighbor, :grant) }
 }
 

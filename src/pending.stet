@@ -13,7 +13,7 @@ pub type Pending {
 }
 
 pub spec fn Pending.places(self, block: Block) -> Int {
-  @pipelines.values().sum(pipeline => requests_for(pipeline.requests, block))
+  @pipelines.values().sum(pipeline => requests_for(pipeline.requests.items(), block))
     + @reserved.values().sum(blocks => blocks.count_of(block))
     + @unasked.count_of(block)
 }
@@ -152,7 +152,7 @@ pub fn Pending.withdraw(edit self, unwanted: Block) -> PeerId? {
   for neighbor, edit pipeline in @pipelines {
     invariant every block: Block { @places(block) == (old self).places(block) }
     invariant every id, each in @pipelines {
-      _rest.has(id) or requests_for(each.requests, unwanted) == 0
+      _rest.has(id) or requests_for(each.requests.items(), unwanted) == 0
     }
 
     if pipeline.remove(unwanted) { return neighbor }
@@ -200,7 +200,7 @@ pub fn Pending.forget(edit self, neighbor: PeerId) {
 
   @release(neighbor)
   pipeline = @pipelines.swap_remove(neighbor) else return
-  ask_again(edit @unasked, pipeline.requests)
+  ask_again(edit @unasked, pipeline.requests.into_list())
 }
 
 fn Pending.release(edit self, supplier: PeerId) {

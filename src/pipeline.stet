@@ -14,7 +14,7 @@ const min_timeout = 2s
 const max_backoff = 16
 
 pub type Pipeline {
-  pub readonly requests: List<Request> = [],  // oldest first
+  pub readonly requests: Deque<Request> = Deque(),  // oldest first
   window: Int = min_window,
   delay: Duration = 0s,  // of the latest answer, until it reached our link
   least_delay: Duration? = none,
@@ -35,11 +35,19 @@ pub fn Pipeline.new() -> Pipeline { Pipeline {} }
 
 pub fn Pipeline.has_room(self) -> Bool { @requests.size < @window }
 
-pub fn Pipeline.push(edit self, request: Request) { @requests.push(request) }
+pub fn Pipeline.push(edit self, request: Request) { @requests.push_back(request) }
+
+fn Pipeline.find_where(self, is_wanted: fn(Request) -> Bool) -> Size? {
+  for at, request in @requests {
+    if is_wanted(request) { return at }
+  }
+
+  none
+}
 
 // Returns whether the block had been requested.
 pub fn Pipeline.remove(edit self, block: Block) -> Bool {
-  at = @requests.find_where(request => request.block == block) else return false
+  at = @find_where(request => request.block == block) else return false
   _ = @requests.remove(at)
   true
 }
@@ -47,12 +55,15 @@ pub fn Pipeline.remove(edit self, block: Block) -> Bool {
 // Removes and returns those of these requests that are still open.
 pub fn Pipeline.take_refused(edit self, refused: [Request]) -> List<Request> {
   claim every block: Block {
-    requests_for(@requests, block) + requests_for(result, block)
-      == requests_for(old @requests, block)
+    requests_for(@requests.items(), block) + requests_for(result, block)
+      == requests_for(old @requests.items(), block)
   }
 
-  open = @requests.filter(request => refused.has(request))
-  @requests.retain(request => not refused.has(request))
+  var open = List<Request>()
+  for request in refused {
+    if @find_where(each => each == request) is some(at) { open.push(@requests.remove(at)) }
+  }
+
   open
 }
 
@@ -65,8 +76,8 @@ pub fn Pipeline.answer(
   lag: Duration = 0s,
 ) -> List<Request> {
   claim every block: Block {
-    requests_for(@requests, block) + requests_for(result, block)
-      == requests_for(old @requests, block)
+    requests_for(@requests.items(), block) + requests_for(result, block)
+      == requests_for(old @requests.items(), block)
         - Int((old @requests).has(request) and block == request.block)
   }
 
@@ -78,9 +89,10 @@ pub fn Pipeline.answer(
   step = if full_delay - least_delay < target_queueing { 1 } else { -1 }
   @window = (@window + step).clamp(min_window, max_window)
 
-  at = @requests.find(request) else return []
-  lost = copy @requests[..at]
-  @requests.remove_range(0, at + 1)
+  if not @requests.has(request) { return [] }
+  var lost = List<Request>()
+  while @requests[0] != request { lost.push(@requests.remove(0)) }
+  @requests.remove(0)
   lost
 }
 
@@ -91,12 +103,12 @@ pub fn Pipeline.timeout(self) -> Duration { max(min_timeout * @backoff, @delay *
 // If the oldest request is overdue, removes and returns it and all those that wait behind it.
 pub fn Pipeline.take_stalled(edit self, now: Duration) -> List<Request> {
   // No request is forgotten: it's either still open or returned.
-  claim result + @requests == old @requests
+  claim result + @requests.items() == old @requests.items()
   claim not @is_overdue(now)
 
   oldest = @requests.first() else return []
   if now - oldest.asked_at < @timeout() { return [] }
   @window = min_window
   @backoff = min(@backoff * 2, max_backoff)
-  replace(edit @requests, [])
+  replace(edit @requests, Deque()).into_list()
 }

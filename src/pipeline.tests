@@ -10,7 +10,7 @@ test "an answer reveals that the requests before it were lost" {
   second = pipeline.ask(2, 0s)
   third = pipeline.ask(3, 0s)
   expect pipeline.answer(second, 50ms) == [first]
-  expect pipeline.requests == [third]
+  expect pipeline.requests.into_list() == [third]
 }
 
 test "a late answer says nothing about the requests made since" {
@@ -21,7 +21,7 @@ test "a late answer says nothing about the requests made since" {
   other = pipeline.ask(2, 2s)
   again = pipeline.ask(1, 2s)
   expect pipeline.answer(first, 3s).is_empty()
-  expect pipeline.requests == [other, again]
+  expect pipeline.requests.into_list() == [other, again]
 }
 
 test "each stall doubles the wait, up to a limit" {

@@ -1,4 +1,5 @@
 // One peer's upload slots, and the requests that wait in them.
+import ./backlog { Backlog }
 import ./layout { Block, Layout, Piece }
 import ./messages { PeerId, Request }
 import ./reciprocity { Candidate }
@@ -8,7 +9,7 @@ pub type Credit = Map<PeerId, Size>
 
 pub data Slot {
   peer: PeerId,
-  queue: List<Request> = [],
+  queue: Backlog = Backlog(),
   last_round: Size? = none,    // of a distant holder's turn
   first_piece: Piece? = none,  // that the holder asked for
   blocks_sent: Size = 0,
@@ -83,7 +84,7 @@ fn Uploads.allows_for_distance(self, slot: Slot) -> Bool {
 // twice.
 fn Uploads.is_mid_piece(self, slot: Slot) -> Bool {
   slot.blocks_sent < 2 * @layout.blocks_per_piece
-    and slot.queue.any(request => slot.first_piece == @layout.piece_of(request.block))
+    and slot.queue.requests.any(request => slot.first_piece == @layout.piece_of(request.block))
 }
 
 // Those who have waited longest come first, after any holder whose turn isn't over yet.
@@ -178,10 +179,9 @@ pub fn Uploads.revoke(edit self, peer: PeerId) -> Slot? {
   @slots.remove(try @slots.find_where(slot => slot.peer == peer))
 }
 
-// Returns false if the peer has no slot. A request replaces any earlier one for the same block.
+// Returns false if the peer has no slot.
 pub fn Uploads.enqueue(edit self, peer: PeerId, request: Request) -> Bool {
   edit slot = @slots.first_where(each => each.peer == peer) else return false
-  slot.queue.retain(queued => queued.block != request.block)
   slot.queue.push(request)
   if slot.first_piece is none {
     slot.first_piece = @layout.piece_of(request.block)
@@ -193,15 +193,15 @@ pub fn Uploads.enqueue(edit self, peer: PeerId, request: Request) -> Bool {
 
 pub fn Uploads.cancel(edit self, peer: PeerId, block: Block) {
   edit slot = @slots.first_where(each => each.peer == peer) else return
-  slot.queue.retain(queued => queued.block != block)
+  slot.queue.cancel(block)
 }
 
 // The slots take turns, a block at a time, and each is served in the order that it asked.
 pub fn Uploads.next(edit self) -> (PeerId, Request)? {
   claim if result is some((peer, _)) { (old self).has_slot(peer) }
 
-  var slot = @slots.remove(try @slots.find_where(each => not each.queue.is_empty()))
-  turn = (slot.peer, slot.queue.remove(0))
+  var slot = @slots.remove(try @slots.find_where(each => not each.queue.requests.is_empty()))
+  turn = (slot.peer, slot.queue.pop())
   slot.blocks_sent += 1
   @slots.push(slot)
   turn

@@ -108,8 +108,9 @@ test "a review keeps the requests of those who stay, and hands back the rest" {
   expect uploads.enqueue(1, request(10)) and uploads.enqueue(2, request(20))
   expect not uploads.enqueue(3, request(30))
 
-  expect uploads.review([1, 2, 3], Map.of_pairs([(2, 100), (3, 100)]))
-    == Review { granted: [3], revoked: [Slot { peer: 1, queue: [request(10)], first_piece: 5 }] }
+  review = uploads.review([1, 2, 3], Map.of_pairs([(2, 100), (3, 100)]))
+  expect review.granted == [3] and review.revoked.map(slot => slot.peer) == [1]
+  expect review.revoked[0].queue.requests.into_list() == [request(10)]
   expect uploads.next() == (2, request(20))
   expect uploads.next() is none
 }
