@@ -1,9 +1,6 @@
 # Notes
 
 ## Open questions
-- **Should a fast link always be filled?** We say no: a neighbor sends at most 64 blocks in a round trip.
-  By default that's 210 Mbit/s, so 1 GiB between two 1 Gbit/s peers takes 41 s, and not 9. A larger
-  `block_size` or a lower `latency` lifts it. Or the window could have no limit.
 - **Should the last blocks be asked of several neighbors?** We say no, which saves repeats. So a very
   slow supplier holds others up: adding one at 9,600 bit/s took a swarm from 113 s to 191 s.
 
@@ -35,7 +32,9 @@
   until then its pieces still count toward rarity.
 - A supplier is asked first for blocks that were lost or refused, then for the rest of its own piece,
   then for a new piece, and last to help with another supplier's. Ties in rarity are broken at random.
-- A block is asked of one neighbor at a time. Each neighbor has a window of 2 to 64 open requests.
+- A block is asked of one neighbor at a time. Each neighbor has a window of 2 to 64 open requests, or
+  of one to two times the blocks that it has just sent in its quickest round trip, where that's more.
+  A window starts at 2, and doubles in each round trip until answers queue for a second.
 - A request stalls after 2 s, or three times that neighbor's last delay if that's longer. The 2 s
   doubles with each stall in a row, up to 32 s. That neighbor isn't asked again until it's heard from.
 - Time that blocks spend on the receiver's own link counts toward neither a stall nor that delay, so a

@@ -332,6 +332,14 @@ test "a large swarm keeps the rules, and never gives up" (seed: Int) {
   check_drawn_swarm(peer_count: 40, blocks: 60, seed: seed)
 }
 
+test "a swarm with windows of hundreds of blocks keeps the rules" {
+  set_time_limit(120s)
+  far = Group { name: "peer", latency: Span { duration: 400ms }, loss: Loss { percent: 1.0 } }
+  peers: List<Group> = [Group { ..far, has_file: true, upload_slots: 1 }, far, far]
+  file = File { blocks: 3000, blocks_per_piece: 100, last_block_bytes: 1 }
+  expect audited_run(file, peers, 8, 10m, seed: each(1..4)).ending == :nothing_left_to_fetch
+}
+
 type Latency = Int where 0 <= it <= 20_000  // in milliseconds
 type Downloaders = Int where 1 <= it <= 12
 

@@ -4,7 +4,10 @@ import ./messages { Request }
 
 // Two are the fewest for one answer to reveal the loss of another.
 const min_window = 2
-const max_window = 64
+
+// A window is only wider than this if the link needs it to be, since a wide one commits a peer to
+// pieces that may no longer be rare when they're sent.
+const ordinary_window = 64
 
 // The window grows until answers take this much longer than the quickest did, which fills a fast or
 // distant link without flooding a slow one.
@@ -16,8 +19,10 @@ const max_backoff = 16
 pub type Pipeline {
   pub readonly requests: Deque<Request> = Deque(),  // oldest first
   window: Int = min_window,
-  delay: Duration = 0s,  // of the latest answer, until it reached our link
-  least_delay: Duration? = none,
+  delay: Duration = 0s,                    // of the latest answer, until it reached our link
+  least_delay: Duration? = none,           // of any answer, until it was received
+  round_trip: Duration? = none,            // the least `delay` so far
+  answered_at: Deque<Duration> = Deque(),  // for the round trip that ended with the latest answer
   backoff: Int = 1,
 }
   claim 1 <= @backoff <= max_backoff
@@ -84,16 +89,28 @@ pub fn Pipeline.answer(
   full_delay = now - request.asked_at
   @delay = full_delay - lag
   @backoff = 1
-  least_delay = min(full_delay, @least_delay else full_delay)
-  @least_delay = least_delay
-  step = if full_delay - least_delay < target_queueing { 1 } else { -1 }
-  @window = (@window + step).clamp(min_window, max_window)
+  @resize_window(full_delay, now)
 
   if not @requests.has(request) { return [] }
   var lost = List<Request>()
   while @requests[0] != request { lost.push(@requests.remove(0)) }
   @requests.remove(0)
   lost
+}
+
+fn Pipeline.resize_window(edit self, full_delay: Duration, now: Duration) {
+  least_delay = min(full_delay, @least_delay else full_delay)
+  @least_delay = least_delay
+  step = if full_delay - least_delay < target_queueing { 1 } else { -1 }
+
+  round_trip = min(@delay, @round_trip else @delay)
+  @round_trip = round_trip
+  while @answered_at.first() is some(at) and now - at > round_trip { @answered_at.pop_front() }
+  @answered_at.push_back(now)
+
+  // It takes this many requests to keep up the pace, and twice as many let it double.
+  pace = @answered_at.size
+  @window = (@window + step).clamp(max(min_window, pace), max(ordinary_window, 2 * pace))
 }
 
 // The backoff is for a link that's slower than we've measured. It doesn't multiply the measured

@@ -4,6 +4,20 @@ fn Pipeline.ask(edit self, block: Block, now: Duration) -> Request {
   request
 }
 
+// Each request is made as the one before it is answered. Returns the time of the last answer.
+fn Pipeline.answer_in_turn(
+  edit self,
+  count: Size,
+  delay: Duration,
+  start: Duration = 0s,
+) -> Duration {
+  for at in 0..count {
+    _ = @answer(@ask(1, start + delay * at), start + delay * (at + 1))
+  }
+
+  start + delay * count
+}
+
 test "an answer reveals that the requests before it were lost" {
   var pipeline = Pipeline()
   first = pipeline.ask(1, 0s)
@@ -41,21 +55,33 @@ test "a slow neighbor is given longer" {
 
 test "quick answers widen the window, and slow ones narrow it" {
   var pipeline = Pipeline()
-  for _ in 0..100 { _ = pipeline.answer(pipeline.ask(1, 0s), 10ms) }
+  now = pipeline.answer_in_turn(100, 10ms)
   expect pipeline.window == 64
-  for _ in 0..100 { _ = pipeline.answer(pipeline.ask(1, 0s), 1010ms) }
+  _ = pipeline.answer_in_turn(100, 1010ms, start: now)
   expect pipeline.window == 2
 }
 
 test "a neighbor that's merely far away gets a wide window" {
   var pipeline = Pipeline()
-  for _ in 0..100 { _ = pipeline.answer(pipeline.ask(1, 0s), 3s) }
+  _ = pipeline.answer_in_turn(100, 3s)
   expect pipeline.window == 64
+}
+
+test "a wide window holds one to two round trips' worth of answers" {
+  var pipeline = Pipeline(), now = 2s
+  for (delay, gap, window) in [(99ms, 1ms, 200), (1100ms, 1ms, 100), (99ms, 10ms, 64)] {
+    for _ in 0..300 {
+      now += gap
+      _ = pipeline.answer(pipeline.ask(1, now - delay), now)
+    }
+
+    expect pipeline.window == window
+  }
 }
 
 test "a queue on our own link narrows the window, but gives the neighbor no longer" {
   var pipeline = Pipeline()
-  for _ in 0..3 { _ = pipeline.answer(pipeline.ask(1, 0s), 1s) }
+  _ = pipeline.answer_in_turn(3, 1s)
   _ = pipeline.answer(pipeline.ask(1, 0s), 60s, lag: 59s)
   expect pipeline.window == 4 and pipeline.timeout() == 3s
 }

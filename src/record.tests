@@ -24,6 +24,13 @@ data Neighbor {
   last_delay: Duration = 0s,
   least_wait: Duration = 2s,
   is_stalled: Bool = false,
+  answers: List<(Duration, Duration)> = [],  // when each was received, and its delay
+}
+
+fn Neighbor.widest_window(self) -> Int {
+  (latest, _) = @answers.last() else return 2
+  round_trip = @answers.map(((_, delay)) => delay).min() else panic("there's an answer")
+  max(64, 2 * @answers.count(((at, _)) => at + round_trip >= latest))
 }
 
 pub type Record {
@@ -152,6 +159,7 @@ fn Record.hear(edit self, now: Duration, lag: Duration, sender: Size, message: M
     }
     :block(request) => {
       neighbor.last_delay = now - lag - request.asked_at
+      neighbor.answers.push((now, neighbor.last_delay))
       neighbor.least_wait = 2s
       if neighbor.open.find(request) is some(at) { neighbor.open.remove_range(0, at + 1) }
       @store(now, sender, request.block)
@@ -193,7 +201,8 @@ fn Record.check_sent(edit self, now: Duration, to: Int, message: Message) {
       piece = @file.piece_of(request.block)
       expect @neighbors[to].adverts.has(piece) and @lacks(request.block)
       expect @neighbors[to].gives_slot and not @neighbors[to].is_stalled
-      expect not @is_asked_for(request.block) and @neighbors[to].open.size < 64
+      expect not @is_asked_for(request.block)
+      expect @neighbors[to].open.size < @neighbors[to].widest_window()
       expect request.asked_at == now
       @neighbors[to].open.push(request)
       if @started.add(piece) {
