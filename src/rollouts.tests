@@ -117,3 +117,11 @@ test "any link is filled, after some round trips to get going" {
   limit = speed.time_to_send(layout.block_bytes) * layout.block_count() + round_trip * 20
   check_rollout(swarm.run(scenario_of(layout, peers), 1), limit)
 }
+
+test "a modem doesn't hold the others up" {
+  source = `
+    {"file_size": "64MiB", "peers": [{"name": "build", "has_file": true},
+      {"name": "web", "count": 8}, {"name": "modem", "upload": "UPLOAD"}]}
+    `
+  check_five_seeds(source.replace("UPLOAD", each("9600bit/s", "64kbit/s")), 48s)
+}
