@@ -125,3 +125,22 @@ test "a modem doesn't hold the others up" {
     `
   check_five_seeds(source.replace("UPLOAD", each("9600bit/s", "64kbit/s")), 48s)
 }
+
+test "any slow uploaders cost a swarm little more than if they didn't upload at all" {
+  set_time_limit(120s)
+  seed = each(1..41)
+  var rng = random.new(seed)
+  blocks_per_piece = pick(edit rng, [1, 16, 64])
+  layout = layout_of(2048 / blocks_per_piece, blocks_per_piece)
+  var others = List.filled(rng.between(2, 16), Group { name: "web" })
+  others.push(Group { name: "build", has_file: true })
+  slow = List.filled_by(rng.between(1, 3), _ => Group {
+    name: "slow",
+    has_file: rng.chance(0.2),
+    upload: Speed { bits_per_second: pick(edit rng, [2400, 9600, 33_600, 64_000, 256_000]) },
+  })
+
+  takers = slow.map(peer => Group { ..peer, upload_slots: 0 })
+  without = swarm.run(scenario_of(layout, others + takers), seed).ended_at
+  check_rollout(swarm.run(scenario_of(layout, others + slow), seed), without * 5 / 4 + 5s)
+}
