@@ -1,8 +1,7 @@
 # Notes
 
 ## Open questions
-- **Should the last blocks be asked of several neighbors?** We say no, which saves repeats. So a very
-  slow supplier holds others up: adding one at 9,600 bit/s took a swarm from 113 s to 191 s.
+None.
 
 ## Rules that must always hold
 1. A peer advertises a piece only after storing all of its blocks.
@@ -39,6 +38,9 @@
   doubles with each stall in a row, up to 32 s. That neighbor isn't asked again until it's heard from.
 - Time that blocks spend on the receiver's own link counts toward neither a stall nor that delay, so a
   request only stalls once the blocks that reached the link in time have been received.
+- Each second, if the peer's own link is idle, a neighbor with nothing else to send takes over requests
+  that have waited as long as its own would take to stall. It needs room in its window for all of the
+  slower neighbor's requests. The first request is canceled, and is a repeat if it's answered anyway.
 - A request is replaced at once if a later one to the same neighbor is answered first.
 - The first copy of a block to arrive earns the credit, even if its request was given up on.
 - Slots are shared out every 10 s, by the bytes given in the last 20 s. One goes to whoever has waited

@@ -137,3 +137,11 @@ pub fn Downloads.note_refused(edit self, supplier: PeerId, requests: [Request]) 
 pub fn Downloads.drop_stalled(edit self, supplier: PeerId, now: Duration) -> List<Request> {
   @pending.drop_stalled(supplier, now)
 }
+
+// Gives up on one request that the helper should answer sooner, and returns it with its supplier.
+pub fn Downloads.drop_late(edit self, helper: PeerId, now: Duration) -> (PeerId, Request)? {
+  held = try @availability.holdings.get(helper)
+  (supplier, request) = try @pending.late_request(helper, held, @storage.layout, now)
+  @pending.take_back(supplier, [request])
+  (supplier, request)
+}

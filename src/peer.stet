@@ -28,6 +28,8 @@ data Neighbor {
   is_stalled: Bool = false,  // If so, it isn't asked for anything until we hear from it again.
 }
 
+fn Neighbor.can_be_asked(self) -> Bool { @gives_slot and not @is_stalled }
+
 pub type Peer {
   pub readonly downloads: Downloads,
   pub readonly uploads: Uploads,
@@ -291,7 +293,7 @@ fn Peer.receive_block(edit self, supplier: PeerId, request: Request, now: Durati
 fn Peer.ask(edit self, supplier: PeerId, now: Duration) {
   claim @downloads.pending.has_none_newly_overdue(old @downloads.pending, now)
 
-  if not @neighbors[supplier].gives_slot or @neighbors[supplier].is_stalled { return }
+  if not @neighbors[supplier].can_be_asked() { return }
   while @downloads.next_request(supplier, now) is some(request) {
     @send(supplier, :request(request))
   }
@@ -301,6 +303,20 @@ fn Peer.ask_everyone(edit self, now: Duration) {
   claim @downloads.pending.has_none_newly_overdue(old @downloads.pending, now)
 
   for neighbor in @neighbors.keys() { @ask(neighbor, now) }
+}
+
+// A neighbor that has nothing else to send takes over what slower ones have kept waiting.
+fn Peer.move_late_requests(edit self, now: Duration) {
+  claim @downloads.pending.has_none_newly_overdue(old @downloads.pending, now)
+
+  for helper in @neighbors.keys() {
+    if not @neighbors[helper].can_be_asked() { continue }
+    while @downloads.drop_late(helper, now) is some((supplier, request)) {
+      @send(supplier, :cancel(request.block))
+      @ask(helper, now)
+      @ask(supplier, now)
+    }
+  }
 }
 
 // A neighbor needn't ask for a slot, since its adverts show whether it lacks a piece of ours.
@@ -435,4 +451,7 @@ fn Peer.tick(edit self, now: Duration, lag: Duration) {
   }
 
   @ask_everyone(now)
+
+  // While our own link is busy, a late answer may be queued on it.
+  if lag == 0s { @move_late_requests(now) }
 }

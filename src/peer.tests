@@ -66,6 +66,43 @@ test "a request doesn't stall while its answer may be queued on the peer's own l
   expect peer.handle(:tick, 4s, lag: 2s).map(describe).join(", ") == "1: cancel 0, 1: cancel 1"
 }
 
+// Neighbor 1 took 10 s to send block 0, so its requests, for blocks 1 to 3, are given 30 s.
+fn behind_slow_supplier() -> Peer {
+  var peer = empty_peer()
+  _ = peer.ticks(10s)
+  _ = peer.hears(1, offer([0], has_slot: true), 10s)
+  _ = peer.hears(1, :block(request(0, 10s)), 20s)
+  expect peer.hears(1, :have(1), 20s) == "1: request 2, 1: request 3"
+  _ = peer.ticks(20s)
+  peer
+}
+
+test "an idle neighbor takes over a slow one's requests once they've waited as long as it would" {
+  var peer = behind_slow_supplier()
+  _ = peer.hears(1, :block(request(1, 10s)), 20s)
+  _ = peer.hears(2, offer([0, 1], has_slot: true), 20s)
+  expect peer.ticks(21s) == ""
+  expect peer.handle(:tick, 22s, lag: 1ms).is_empty()
+  expect peer.ticks(22s) == "1: cancel 2, 2: request 2, 1: cancel 3, 2: request 3"
+
+  // If the helper is no better, they go back.
+  expect peer.ticks(23s) == ""
+  expect peer.ticks(24s) == "2: cancel 2, 2: cancel 3, 1: request 2, 1: request 3"
+}
+
+test "a neighbor only takes over if it gives a slot and holds the piece" {
+  var peer = behind_slow_supplier()
+  _ = peer.hears(1, :block(request(1, 10s)), 20s)
+  _ = peer.hears(2, each(offer([0, 1], has_slot: false), offer([0], has_slot: true)), 20s)
+  expect peer.ticks(22s) == ""
+}
+
+test "a neighbor only takes over if it has room for all of the other's requests" {
+  var peer = behind_slow_supplier()
+  _ = peer.hears(2, offer([0, 1], has_slot: true), 20s)
+  expect peer.ticks(22s) == ""
+}
+
 test "only a slot's holder is served, and it gives the slot up when it has everything" {
   var peer = Peer(Storage.full(two_pieces), 1, random.new(1))
   expect peer.hears(1, offer([0], has_slot: false)) == "1: status [0, 1] false, 1: grant"

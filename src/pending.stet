@@ -178,8 +178,38 @@ pub fn Pending.note_refused(edit self, supplier: PeerId, requests: [Request]) {
   claim every block: Block { @places(block) == (old self).places(block) }
 
   @release(supplier)
+  @take_back(supplier, requests)
+}
+
+// Finds a request that the helper could answer, and that has waited longer than the helper would be
+// given. A supplier with more requests than the helper has room for is distant rather than slow.
+pub fn Pending.late_request(
+  self,
+  helper: PeerId,
+  held: BitSet,
+  layout: Layout,
+  now: Duration,
+) -> (PeerId, Request)? {
+  untried = Pipeline()
+  own = @pipelines.get(helper) else untried
+  for supplier, pipeline in @pipelines {
+    if not own.has_room(pipeline.requests.size) { continue }
+    for request in pipeline.requests {
+      if now - request.asked_at >= own.timeout() and held.has(layout.piece_of(request.block)) {
+        return (supplier, request)
+      }
+    }
+  }
+
+  none
+}
+
+// Closes those of these requests that are still open, so that anyone may be asked instead.
+pub fn Pending.take_back(edit self, supplier: PeerId, requests: [Request]) {
+  claim every block: Block { @places(block) == (old self).places(block) }
+
   edit pipeline = @pipelines.get(supplier) else return
-  ask_again(edit @unasked, pipeline.take_refused(requests))
+  ask_again(edit @unasked, pipeline.take_open(requests))
 }
 
 pub fn Pending.drop_stalled(edit self, supplier: PeerId, now: Duration) -> List<Request> {

@@ -27,9 +27,9 @@ pub type Pipeline {
 }
   claim 1 <= @backoff <= max_backoff
 
-// The oldest request has waited longer than any backoff allows.
+// A request has waited longer than any backoff allows.
 pub spec fn Pipeline.is_overdue(self, now: Duration) -> Bool {
-  @requests.first() is some(oldest) and now - oldest.asked_at >= max(32s, @delay * 3)
+  any request in @requests.items() { now - request.asked_at >= max(32s, @delay * 3) }
 }
 
 pub spec fn requests_for(requests: [Request], block: Block) -> Int {
@@ -38,7 +38,7 @@ pub spec fn requests_for(requests: [Request], block: Block) -> Int {
 
 pub fn Pipeline.new() -> Pipeline { Pipeline {} }
 
-pub fn Pipeline.has_room(self) -> Bool { @requests.size < @window }
+pub fn Pipeline.has_room(self, count: Size = 1) -> Bool { @requests.size + count <= @window }
 
 pub fn Pipeline.push(edit self, request: Request) { @requests.push_back(request) }
 
@@ -58,14 +58,14 @@ pub fn Pipeline.remove(edit self, block: Block) -> Bool {
 }
 
 // Removes and returns those of these requests that are still open.
-pub fn Pipeline.take_refused(edit self, refused: [Request]) -> List<Request> {
+pub fn Pipeline.take_open(edit self, requests: [Request]) -> List<Request> {
   claim every block: Block {
     requests_for(@requests.items(), block) + requests_for(result, block)
       == requests_for(old @requests.items(), block)
   }
 
   var open = List<Request>()
-  for request in refused {
+  for request in requests {
     if @find_where(each => each == request) is some(at) { open.push(@requests.remove(at)) }
   }
 
@@ -117,14 +117,13 @@ fn Pipeline.resize_window(edit self, full_delay: Duration, now: Duration) {
 // delay, or a few losses in a row on a slow link would leave a block waiting for many minutes.
 pub fn Pipeline.timeout(self) -> Duration { max(min_timeout * @backoff, @delay * 3) }
 
-// If the oldest request is overdue, removes and returns it and all those that wait behind it.
+// If any request is overdue, removes and returns them all.
 pub fn Pipeline.take_stalled(edit self, now: Duration) -> List<Request> {
   // No request is forgotten: it's either still open or returned.
   claim result + @requests.items() == old @requests.items()
   claim not @is_overdue(now)
 
-  oldest = @requests.first() else return []
-  if now - oldest.asked_at < @timeout() { return [] }
+  if not @requests.any(request => now - request.asked_at >= @timeout()) { return [] }
   @window = min_window
   @backoff = min(@backoff * 2, max_backoff)
   replace(edit @requests, Deque()).into_list()

@@ -27,6 +27,8 @@ data Neighbor {
   answers: List<(Duration, Duration)> = [],  // when each was received, and its delay
 }
 
+fn Neighbor.wait(self) -> Duration { max(@least_wait, @last_delay * 3) }
+
 fn Neighbor.widest_window(self) -> Int {
   (latest, _) = @answers.last() else return 2
   round_trip = @answers.map(((_, delay)) => delay).min() else panic("there's an answer")
@@ -44,8 +46,10 @@ pub type Record {
   started: Set<Int> = Set(),
   neighbors: Map<Int, Neighbor> = Map(),
   slots: Set<Int> = Set(),
-  arriving: Int? = none,                              // the piece of the block that's being handled
-  ticked_at: Duration? = none,                        // if the latest input was a tick
+  arriving: Int? = none,        // the piece of the block that's being handled
+  ticked_at: Duration? = none,  // if the latest input was a tick
+  lag_at_tick: Duration = 0s,
+  moving: Request? = none,                            // just canceled, to ask a faster neighbor
   earned_at_ticks: Deque<Map<Size, Size>> = Deque(),  // for the last 20 s
 
   // The traffic doesn't say in which second of every ten the slots are shared out. These are the
@@ -75,6 +79,14 @@ fn Record.lacks(self, block: Int) -> Bool { @missing[@file.piece_of(block)].has(
 fn Record.copies(self, piece: Int) -> Int { @neighbors.count((_, each) => each.adverts.has(piece)) }
 
 pub fn Record.watch(edit self, now: Duration, traffic: Traffic) {
+  // A request that hasn't stalled is only canceled to be made at once of a neighbor that's quicker.
+  if @moving.take() is some(late) {
+    expect traffic is :output(envelope)
+      and envelope.message is :request(request)
+      and request.block == late.block
+      and late.asked_at + @neighbors[envelope.to].wait() <= now
+  }
+
   if traffic is :input(_, _) {
     // All that the peer did about its previous input has now been seen.
     if @ticked_at.take() is some(at) {
@@ -95,11 +107,11 @@ pub fn Record.watch(edit self, now: Duration, traffic: Traffic) {
 
 fn Record.tick(edit self, now: Duration, lag: Duration) {
   @ticked_at = now
+  @lag_at_tick = lag
   @neighbors.retain((_, each) => now - each.heard_at < 30s)
   @slots.retain(holder => @neighbors.has(holder))
   for _, edit neighbor in @neighbors {
-    wait = max(neighbor.least_wait, neighbor.last_delay * 3)
-    if neighbor.open.any(request => request.asked_at + wait + lag <= now) {
+    if neighbor.open.any(request => request.asked_at + neighbor.wait() + lag <= now) {
       neighbor.is_stalled = true
       neighbor.least_wait = min(neighbor.least_wait * 2, 32s)
     }
@@ -212,7 +224,12 @@ fn Record.check_sent(edit self, now: Duration, to: Int, message: Message) {
       }
     }
     :cancel(block) => {
-      expect @neighbors[to].is_stalled or not @lacks(block)
+      if @lacks(block) and not @neighbors[to].is_stalled {
+        expect @ticked_at == now and @lag_at_tick == 0s
+        @moving = @neighbors[to].open.first_where(request => request.block == block)
+        expect @moving is not none
+      }
+
       @neighbors[to].open.retain(request => request.block != block)
     }
     :block(request) => {
