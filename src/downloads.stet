@@ -140,6 +140,8 @@ pub fn Downloads.drop_stalled(edit self, supplier: PeerId, now: Duration) -> Lis
 
 // Gives up on one request that the helper should answer sooner, and returns it with its supplier.
 pub fn Downloads.drop_late(edit self, helper: PeerId, now: Duration) -> (PeerId, Request)? {
+  claim @pending.has_none_newly_overdue(old @pending, now)
+
   held = try @availability.holdings.get(helper)
   (supplier, request) = try @pending.late_request(helper, held, @storage.layout, now)
   @pending.take_back(supplier, [request])

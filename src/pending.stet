@@ -207,6 +207,9 @@ pub fn Pending.late_request(
 // Closes those of these requests that are still open, so that anyone may be asked instead.
 pub fn Pending.take_back(edit self, supplier: PeerId, requests: [Request]) {
   claim every block: Block { @places(block) == (old self).places(block) }
+  claim every peer: PeerId, at: Duration {
+    if @is_overdue(peer, at) { (old self).is_overdue(peer, at) }
+  }
 
   edit pipeline = @pipelines.get(supplier) else return
   ask_again(edit @unasked, pipeline.take_open(requests))

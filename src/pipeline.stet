@@ -52,6 +52,8 @@ fn Pipeline.find_where(self, is_wanted: fn(Request) -> Bool) -> Size? {
 
 // Returns whether the block had been requested.
 pub fn Pipeline.remove(edit self, block: Block) -> Bool {
+  claim result or requests_for(@requests.items(), block) == 0
+
   at = @find_where(request => request.block == block) else return false
   _ = @requests.remove(at)
   true
@@ -63,6 +65,8 @@ pub fn Pipeline.take_open(edit self, requests: [Request]) -> List<Request> {
     requests_for(@requests.items(), block) + requests_for(result, block)
       == requests_for(old @requests.items(), block)
   }
+
+  claim every request in @requests.items() { (old @requests.items()).has(request) }
 
   var open = List<Request>()
   for request in requests {
@@ -93,7 +97,12 @@ pub fn Pipeline.answer(
 
   if not @requests.has(request) { return [] }
   var lost = List<Request>()
-  while @requests[0] != request { lost.push(@requests.remove(0)) }
+  while @requests[0] != request {
+    invariant lost + @requests.items() == old @requests.items()
+
+    lost.push(@requests.remove(0))
+  }
+
   @requests.remove(0)
   lost
 }

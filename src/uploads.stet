@@ -71,6 +71,8 @@ pub fn Uploads.note_distant(edit self, peer: PeerId, rounds_to_ask: Size) {
 }
 
 fn Uploads.new_slot(self, peer: PeerId) -> Slot {
+  claim result.peer == peer
+
   rounds_to_ask = @distant.get(peer) else return Slot { peer }
   Slot { peer, last_round: @round + rounds_to_ask }
 }
@@ -139,6 +141,7 @@ pub fn Uploads.review(edit self, wanting: [PeerId], credit: Credit) -> Review {
     @slots.first_where(slot => slot.peer == each.peer) else @new_slot(each.peer)
   })
 
+  prove every at, slot in @slots { (old self).gift(slot.peer, credit) == line[at].gave }
   prove every each in ranked { line.has(each) and @has_slot(each.peer) }
   prove every each in line { each.gave == (old self).gift(each.peer, credit) }
   prove every peer in wanting {
