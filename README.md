@@ -37,6 +37,8 @@ A scenario and a seed always give the same report. The exit code is 0 however th
 a bad scenario or option, 3 if the report couldn't be written, and 102 if the swarm's peers or blocks
 don't fit in memory. 1 GiB among 100 peers takes about 15 seconds to simulate, and one download of
 1 TiB about four minutes. Hundreds of peers that all wait a long time for a block take minutes too.
+Swarms on long, very fast links cost more for each block: 16 GiB among six peers at 10 Gbit/s with 75 ms
+of latency takes about a minute.
 
 ## Scenarios
 A scenario is a JSON file, or `-` for standard input. This is examples/early-exit.json:
@@ -89,9 +91,10 @@ For one peer, whatever it's told and in whatever order:
   request, or waiting to be asked for. When a peer looks for a request to make of a supplier whose
   window has room, it finds one unless all that the supplier offers is stored or asked for. That it
   looks when it should is only tested.
-- **Stalls.** No request stays open to a forgotten neighbor. After a tick, no neighbor's oldest open
-  request has waited 32 s, or three times that neighbor's last delay if that's longer, leaving out the
-  lag on the peer's own link. The shorter timeouts and measuring the delay are only tested.
+- **Stalls.** No request stays open to a forgotten neighbor. After a tick, no open request has waited
+  32 s, or three times its neighbor's last delay if that's longer, leaving out the lag on the peer's own
+  link. The shorter timeouts, measuring the delay, and when a quicker neighbor takes over a request are
+  only tested.
 
 These are about a peer's own decisions. That it then sends each request, grant and refusal to the right
 neighbor is only tested.
@@ -113,8 +116,8 @@ That a peer only uploads blocks that it has stored, and only receives blocks of 
 started, is checked on every block.
 
 ## What's only tested
-That downloads finish, the cutting of the file into blocks, the network, when a run ends, reading a
-scenario, and the report's times and text.
+That downloads finish, and how soon, the cutting of the file into blocks, the network, when a run ends,
+reading a scenario, and the report's times and text.
 
 src/audit.tests runs generated swarms with loss and departures. From its own record of each peer's
 traffic, it checks adverts, rarity, timeouts, idle suppliers, slots and each block's journey, and then
@@ -131,11 +134,21 @@ give up.
 Those have latencies of up to 1.5 s. Swarms of up to 13 peers, with fast links and no loss, are also run
 with latencies of up to 20 s.
 
-test/run.sh runs the built program on 1 GiB among 20 peers, on 64 GiB, on 1,000 peers, and on a modem
-among 100 fast peers. test/growth.sh checks how its running time grows with the file and the peers.
+src/rollouts.tests checks finishing times on a fixed set of swarms, in which repeats have to stay under 2%
+of the bytes stored:
+- Up to 100 peers behind a slow build server get 16 to 32 pieces before it could have sent them 2.5 times.
+- One download over a link of 30 Mbit/s to 100 Gbit/s takes what the link needs, and up to 20 round trips.
+- With up to three slow uploaders, a swarm takes at most a quarter and 5 s longer than if they only took.
 
-Where a block takes tens of seconds, a run of losses or repeats can outlast the default
-`give_up_after`, though the swarm would have finished. Raise it, or use smaller blocks.
+It also checks that a peer's turn at a slot comes round, however slow, distant, lossy or gone its rival is.
+
+test/run.sh runs the built program on 1 GiB among 20 peers, on 64 GiB, on 1,000 peers, and on a modem
+among 100 fast peers. test/growth.sh checks how its running time grows with the file, the peers and
+the links' speed.
+
+`give_up_after` counts from the last stored block, even while blocks are being sent. So where a block
+takes tens of seconds, a run of losses or repeats can outlast the default, though the swarm would have
+finished. Raise it, or use smaller blocks.
 
 ## The code
 src/peer.stet has the rules that each node follows, built from src/downloads.stet and
