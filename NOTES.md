@@ -1,7 +1,10 @@
 # Notes
 
 ## Open questions
-None.
+- A peer with the file and a `leaves_after_finishing` of 0s leaves at the moment that it joins. Does
+  that departure come before its own join? Its stay counts from being online, so for now it's shown
+  as having joined, though it meets nobody. A `leaves_at` at that moment, even 0s, does come first.
+- Is a join shown if the run ends at that very moment? For now it is, as a departure would be.
 
 ## Rules that must always hold
 1. A peer advertises a piece only after storing all of its blocks.
@@ -10,23 +13,44 @@ None.
 3. A repeated block never earns extra credit.
 4. A peer's upload slots never exceed their limit, and go mostly to those who give back.
 5. A request that stalls is replaced, so a lost message or a departed neighbor never strands a block.
+   However short an outage is, nobody waits for good on a request or slot that it wiped out.
 6. The report is true: a peer has finished only if it holds every piece, its suppliers add up to what
    it stored, and a piece has disappeared exactly when no remaining peer holds it. One that survives
    only as scattered blocks has disappeared.
+7. An offline peer sends and receives nothing, and comes back with exactly what it had stored.
+
+All of them hold across joins and outages.
 
 ## Other rules
-- All peers are there from the start, and none comes back after leaving. Pieces are numbered from 0.
+- Pieces are numbered from 0.
+- A peer is offline before `joins_at` and in its outages. Those that touch or overlap are one absence.
+  Until it leaves, an offline peer is a remaining peer, even before it joins.
+- A departure is for good, and happens on time even if the peer is offline. At one moment, departures
+  come first, then outages, joins and returns, and then the tracker's introductions. The exception is
+  a peer that finishes at that moment and leaves at once.
+- For a peer that starts with the file, `leaves_after_finishing` counts from when it's first online.
+- The clock ends after about 36,000 years, so a join or return later than 30,000 is a bad scenario.
 - A run ends once every remaining peer has every piece that's left, and no block is on its way to
   one of them. Departures up to that moment are shown, unless the peer has only just finished. Later
   ones don't count, so a swarm that finishes and then goes home has lost nothing.
-- `give_up_after` counts from the last stored block, even while blocks are being sent.
+- `give_up_after` counts from the last stored block, even while blocks are being sent, or from when a
+  peer last came online if that's later. A run never gives up while a remaining peer is offline.
 - A piece is stuck if a remaining peer lacks it, a remaining peer holds it, and none of its remaining
   holders has an upload slot. It hasn't disappeared, and it doesn't end the run any sooner.
 - A tracker that never fails introduces peers at random, every 5 s, to those with too few neighbors.
-  A peer that has stored nothing for 30 s gets one more each time.
+  A peer that has stored nothing for 30 s gets one more each time. It also introduces a peer as soon
+  as it comes online, and introduces nobody to or from an offline peer.
 - Only blocks use bandwidth, and a block is lost whole. Messages of one kind between two peers stay
   in order, but small messages overtake blocks. The file's contents aren't simulated.
-- A peer leaves without warning. The block that it's sending is lost, and those already sent arrive.
+- A peer leaves or goes offline without warning. The block that it's sending is lost, and those already
+  sent arrive. What's on its way to it is lost, and so is what's sent while it's offline, even if it's
+  back before that would arrive. A block is on its way from when its sender starts on it.
+- A peer comes back with its blocks and who supplied them, and no neighbors, requests or slots. Gifts
+  of the last 20 s still count toward slots, and its rounds keep their times.
+- Neighbors aren't told of an outage. So one that still knows the peer doesn't greet it again, and the
+  peer may wait up to 5 s to hear its pieces. Requests that the outage wiped out stall as usual.
+- While a peer is offline and the online ones have nothing to fetch from each other, a long wait is
+  skipped, up to its last 30 s. The online peers then find their neighbors afresh.
 - Every 5 s a peer repeats its pieces to its neighbors. One that's silent for 30 s is forgotten, and
   until then its pieces still count toward rarity.
 - A supplier is asked first for blocks that were lost or refused, then for the rest of its own piece,
@@ -55,3 +79,7 @@ None.
 - A neighbor that has all of a peer's pieces loses its slot at once. Spare slots go to anyone who
   wants one, so a peer that only takes still finishes, and may even finish first.
 - In the report, Sent includes blocks that were then lost, and Repeats are bytes received again.
+- If any peer is set to join late or has an outage, the report has Joined and Offline, even if the run
+  ended first. Offline counts from when the peer was first online, to its departure or the run's end.
+- "Peers waited" is the time in which somebody was online, and some piece was held by a remaining peer
+  but by no online one. It's left out only if that's exactly zero.
