@@ -14,6 +14,7 @@ pub type Link {
   pub readonly left_at: Duration? = none,
   pub readonly bytes_sent: Size = 0,
   pub readonly bytes_received: Size = 0,
+  online_after: Order? = none,  // the last that was scheduled before it came online, while it is
   blocks_coming: Size = 0,
   receiving_until: Duration = 0s,
   queued_at: Deque<Duration> = Deque(),  // for each block that's waiting or being received
@@ -34,21 +35,24 @@ type Stage<Alarm> =
   | alarm_rings(Alarm)
 
 // Things that are due at the same time happen in the order that they were scheduled.
-data Entry<Alarm> { at: Duration, order: Int, stage: Stage<Alarm> }
+type Order = Int
+data Entry<Alarm> { at: Duration, order: Order, stage: Stage<Alarm> }
 
 fn is_earlier<Alarm>(a: Entry<Alarm>, b: Entry<Alarm>) -> Bool { (a.at, a.order) < (b.at, b.order) }
 
 pub type Network<Alarm> {
   pub readonly now: Duration = 0s,
   pub readonly links: List<Link>,
-  pub readonly blocks_in_flight: Size = 0,  // which have left their senders, for peers still here
+  pub readonly blocks_in_flight: Size = 0,  // which have left their senders, and will arrive
+  pub readonly offline_count: Size,         // of the peers that haven't left
   agenda: Heap<Entry<Alarm>> = Heap(),
-  scheduled: Int = 0,
+  scheduled: Order = 0,
   rng: Rng,
 }
 
+// Every peer starts offline.
 pub fn new<Alarm>(links: [LinkSettings], take rng: Rng) -> Network<Alarm> {
-  Network { links: links.map(settings => Link { settings }), rng }
+  Network { links: links.map(settings => Link { settings }), offline_count: links.size, rng }
 }
 
 fn Network.schedule(edit self, at: Duration, take stage: Stage<Alarm>) {
@@ -62,18 +66,48 @@ pub fn Network.set_alarm(edit self, delay: Duration, take alarm: Alarm) {
   @schedule(@now + delay, :alarm_rings(alarm))
 }
 
-pub fn Network.is_present(self, peer: PeerId) -> Bool { @links[peer].left_at is none }
+pub fn Network.remains(self, peer: PeerId) -> Bool { @links[peer].left_at is none }
+
+pub fn Network.is_online(self, peer: PeerId) -> Bool { @links[peer].online_after is not none }
+
+// The peer was online when this entry was scheduled, and has been ever since.
+fn Network.has_stayed_online(self, peer: PeerId, order: Order) -> Bool {
+  @links[peer].online_after is some(last) and order > last
+}
 
 // Returns how long ago the block that the peer is now receiving reached its link.
 pub fn Network.lag(self, peer: PeerId) -> Duration {
   @now - (@links[peer].queued_at.first() else @now)
 }
 
-// The block that the peer is sending is lost. What it has already sent still arrives.
-pub fn Network.disconnect(edit self, peer: PeerId) {
-  if not @is_present(peer) { return }
-  @links[peer].left_at = @now
+pub fn Network.go_online(edit self, peer: PeerId) {
+  require @remains(peer) and not @is_online(peer)
+
+  @offline_count -= 1
+  @links[peer].online_after = @scheduled
+}
+
+// The block that the peer is sending is lost, and so is all that's on its way to the peer. What it
+// has already sent still arrives.
+pub fn Network.go_offline(edit self, peer: PeerId) {
+  require @is_online(peer)
+
+  @offline_count += 1
   @blocks_in_flight -= @links[peer].blocks_coming
+  edit link = @links[peer]
+  link.online_after = none
+  link.is_sending = false
+  link.blocks_coming = 0
+  link.receiving_until = @now
+  link.queued_at.clear()
+}
+
+// The peer goes offline for good.
+pub fn Network.leave(edit self, peer: PeerId) {
+  if not @remains(peer) { return }
+  if @is_online(peer) { @go_offline(peer) }
+  @offline_count -= 1
+  @links[peer].left_at = @now
 }
 
 // Returns when something that's sent now gets across, or none if either link loses it.
@@ -86,46 +120,50 @@ fn Network.cross(edit self, sender: PeerId, receiver: PeerId) -> Duration? {
 }
 
 pub fn Network.send(edit self, sender: PeerId, take envelope: Envelope) {
+  require @is_online(sender)
+
   at = @cross(sender, envelope.to) else return
   @schedule(at, :message_arrives(sender, envelope))
 }
 
 pub fn Network.send_block(edit self, sender: PeerId, take envelope: Envelope, bytes: ByteCount) {
-  require not @links[sender].is_sending
+  require @is_online(sender) and not @links[sender].is_sending
 
   @links[sender].is_sending = true
   at = @now + @links[sender].settings.upload.time_to_send(bytes)
   @schedule(at, :block_leaves(Transfer { sender, envelope, bytes }))
 }
 
-// Moves the clock on to the next event. Nothing happens to a peer that has left.
+// Moves the clock on to the next event. Nothing happens to a peer that's offline or has left.
 pub fn Network.next(edit self) -> Event<Alarm>? {
   loop {
     entry = try @agenda.pop(is_earlier)
     @now = entry.at
-    if @advance(take entry.stage) is some(event) { return event }
+    if @advance(take entry.stage, entry.order) is some(event) { return event }
   }
 }
 
-fn Network.advance(edit self, take stage: Stage<Alarm>) -> Event<Alarm>? {
+fn Network.advance(edit self, take stage: Stage<Alarm>, order: Order) -> Event<Alarm>? {
   match take stage {
     :message_arrives(sender, envelope) => {
-      if @is_present(envelope.to) { :delivered(sender, envelope, 0s) } else { none }
+      if @has_stayed_online(envelope.to, order) { :delivered(sender, envelope, 0s) } else { none }
     }
     :block_leaves(transfer) => {
       sender = transfer.sender
-      if not @is_present(sender) { return none }
+      if not @has_stayed_online(sender, order) { return none }
       @links[sender].is_sending = false
       @links[sender].bytes_sent += transfer.bytes
-      if @cross(sender, transfer.envelope.to) is some(at) and @is_present(transfer.envelope.to) {
+      receiver = transfer.envelope.to
+      if @cross(sender, receiver) is some(at) and @has_stayed_online(receiver, order) {
         @blocks_in_flight += 1
-        @links[transfer.envelope.to].blocks_coming += 1
+        @links[receiver].blocks_coming += 1
         @schedule(at, :block_reaches_link(transfer))
       }
 
       :uplink_free(sender)
     }
     :block_reaches_link(transfer) => {
+      if not @has_stayed_online(transfer.envelope.to, order) { return none }
       edit link = @links[transfer.envelope.to]
       at = max(@now, link.receiving_until) + link.settings.download.time_to_send(transfer.bytes)
       link.receiving_until = at
@@ -134,7 +172,7 @@ fn Network.advance(edit self, take stage: Stage<Alarm>) -> Event<Alarm>? {
       none
     }
     :block_arrives(transfer) => {
-      if not @is_present(transfer.envelope.to) { return none }
+      if not @has_stayed_online(transfer.envelope.to, order) { return none }
       lag = @lag(transfer.envelope.to)
       @blocks_in_flight -= 1
       edit link = @links[transfer.envelope.to]

@@ -10,21 +10,26 @@ fn three_links(loss_percent: F64 = 0.0) -> Network<Int> {
     loss: Loss { percent },
   })
 
-  new(links, random.new(1))
+  var network = new<Int>(links, random.new(1))
+  for peer in 0..3 { network.go_online(peer) }
+  network
 }
 
 fn block_for(to: PeerId) -> Envelope {
   Envelope { to, message: :block(Request { block: 0, asked_at: 0s }) }
 }
 
-// Runs until nothing more happens. An alarm disconnects the peer that it names.
-fn play(edit network: Network<Int>) -> List<Text> {
+// Runs until nothing more happens. An alarm names a peer that leaves, or with `outages`, one that
+// goes offline or comes back.
+fn play(edit network: Network<Int>, outages: Bool = false) -> List<Text> {
   var log = List<Text>()
   while network.next() is some(event) {
     match event {
       :delivered(sender, envelope, _) => log.push("{network.now}: {sender} to {envelope.to}")
       :uplink_free(peer) => log.push("{network.now}: {peer} free")
-      :alarm(peer) => network.disconnect(peer)
+      :alarm(peer) if not outages => network.leave(peer)
+      :alarm(peer) if network.is_online(peer) => network.go_offline(peer)
+      :alarm(peer) => network.go_online(peer)
     }
   }
 
@@ -73,6 +78,52 @@ test "nothing reaches a peer that has left" {
   network.send(0, Envelope { to: 2, message: :grant })
   network.set_alarm(10ms, 2)
   expect play(edit network).join(", ") == "1s: 0 free"
+}
+
+test "an outage loses what's on its way to the peer, however soon it's back" {
+  // The block is being sent until 1 s, crosses until 1.1 s, and is being received until 3.1 s.
+  from = each(0s, 500ms, 1050ms, 2s, 3099ms)
+  var network = three_links()
+  network.send_block(0, block_for(2), 1000)
+  network.send(0, Envelope { to: 2, message: :grant })
+  for at in [from, from + 1us] { network.set_alarm(at, 2) }
+  expect play(edit network, outages: true).join(", ")
+    == if from == 0s { "1s: 0 free" } else { "100ms: 0 to 2, 1s: 0 free" }
+  expect network.links[0].bytes_sent == 1000 and network.links[2].bytes_received == 0
+}
+
+test "what's sent to an offline peer is lost, even if it's back in time" {
+  var network = three_links()
+  network.go_offline(2)
+  network.send_block(0, block_for(2), 1000)
+  network.send(0, Envelope { to: 2, message: :grant })
+  network.go_online(2)
+  network.send(1, Envelope { to: 2, message: :grant })
+  expect play(edit network).join(", ") == "100ms: 1 to 2, 1s: 0 free"
+}
+
+test "a peer comes back with both directions of its link free" {
+  var network = three_links()
+  network.send_block(0, block_for(2), 1000)
+  network.send_block(2, block_for(0), 5000)
+  network.set_alarm(1200ms, 2)
+  while network.next() is not some(:alarm(_)) {}
+  network.go_offline(2)
+  network.go_online(2)
+  expect network.lag(2) == 0s
+
+  network.send_block(1, block_for(2), 100)
+  network.send_block(2, block_for(1), 1000)
+  expect play(edit network).join(", ") == "1.3s: 1 free, 1.6s: 1 to 2, 2.2s: 2 free, 4.3s: 2 to 1"
+  expect network.links[2].bytes_sent == 1000
+}
+
+test "an offline peer remains until it leaves" {
+  var network = three_links()
+  network.go_offline(1)
+  expect network.offline_count == 1 and network.remains(1)
+  for peer in [1, 2, 2] { network.leave(peer) }
+  expect network.offline_count == 0 and not network.remains(1) and not network.is_online(2)
 }
 
 test "a lossy link loses its share, in either direction" {

@@ -77,6 +77,7 @@ fn start(scenario: Scenario, seed: Int) -> Swarm {
   }
 
   for id, settings in scenario.peers {
+    swarm.network.go_online(id)
     if settings.leaves_at is some(at) { swarm.network.set_alarm(at.duration, :departure(id)) }
     if settings.has_file { swarm.note_finished(id) }
   }
@@ -92,7 +93,7 @@ fn Swarm.step(edit self, watch: fn(Duration, PeerId, Traffic)) {
     :uplink_free(id) => @upload(id, watch)
     :alarm(:tick(number)) => @tick(number, watch)
     :alarm(:departure(id)) => {
-      @network.disconnect(id)
+      @network.leave(id)
       @schedule_ending_check()
     }
     :alarm(:check_ending) => @check_ending()
@@ -140,7 +141,7 @@ fn Swarm.note_finished(edit self, id: PeerId) {
 }
 
 fn Swarm.present(self) -> List<PeerId> {
-  List<PeerId>.filled_by(@peers.size, id => id).filter(id => @network.is_present(id))
+  List<PeerId>.filled_by(@peers.size, id => id).filter(id => @network.remains(id))
 }
 
 fn Swarm.tick(edit self, number: Size, watch: fn(Duration, PeerId, Traffic)) {
@@ -170,7 +171,7 @@ fn Swarm.introduce(edit self, id: PeerId, present: [PeerId], watch: fn(Duration,
 // another.
 fn Swarm.has_nothing_left_to_fetch(self) -> Bool {
   for id, at in @finished_at {
-    if at is none and @network.is_present(id) {
+    if at is none and @network.remains(id) {
       return @network.blocks_in_flight == 0
         and @all_hold_just(@peers[id].downloads.storage.complete)
     }
@@ -181,7 +182,7 @@ fn Swarm.has_nothing_left_to_fetch(self) -> Bool {
 
 fn Swarm.all_hold_just(self, pieces: BitSet) -> Bool {
   for id, each in @peers {
-    if @network.is_present(id) and each.downloads.storage.complete.key() != pieces.key() {
+    if @network.remains(id) and each.downloads.storage.complete.key() != pieces.key() {
       return false
     }
   }
