@@ -20,7 +20,11 @@ const max_silence = 30s
 // A peer that has stored nothing for this long looks for more neighbors.
 const max_drought = 30s
 
-pub type Input = tick | introduced(PeerId) | received(from: PeerId, Message)
+pub type Input =
+  | tick
+  | introduced(PeerId)
+  | received(from: PeerId, Message)
+  | restart  // The peer has been away, and has had no ticks meanwhile.
 
 data Neighbor {
   heard_at: Duration,
@@ -45,6 +49,11 @@ pub type Peer {
   // No request stays open to a neighbor that has been forgotten.
   claim every supplier: PeerId {
     if @downloads.pending.pipelines.has(supplier) { @neighbors.has(supplier) }
+  }
+
+  // Nor do its adverts stay on record.
+  claim every neighbor: PeerId, piece: Piece {
+    if @has_advert(neighbor, piece) { @neighbors.has(neighbor) }
   }
 
 // Every block of every piece that the message advertises is in this storage.
@@ -120,6 +129,12 @@ pub spec fn Peer.has_filled_fairly(self, before: Uploads) -> Bool {
   }
 }
 
+pub spec fn Peer.is_alone(self) -> Bool {
+  @uploads.slots.is_empty() and every other: PeerId {
+    not @knows(other) and not @downloads.pending.pipelines.has(other)
+  }
+}
+
 pub fn Peer.new(take storage: Storage, upload_slots: Size, take rng: Rng) -> Peer {
   proved require storage.is_empty_or_full()
   claim result.uploads.limit == upload_slots and result.next_review <= 10s
@@ -154,11 +169,11 @@ pub fn Peer.handle(edit self, input: Input, now: Duration, lag: Duration = 0s) -
     identical(@downloads.storage, old @downloads.storage)
   }
 
-  // The adverts on record are just those received, until their sender falls silent.
+  // The adverts on record are just those received, until their sender falls silent or we restart.
   claim every neighbor: PeerId, piece: Piece {
     @has_advert(neighbor, piece)
       == if (old self).has_advert(neighbor, piece) {
-        not (input is :tick and (old self).is_silent(neighbor, now))
+        input is not :restart and not (input is :tick and (old self).is_silent(neighbor, now))
       } else {
         input is :received(sender, message) and sender == neighbor and advertises(message, piece)
       }
@@ -167,6 +182,10 @@ pub fn Peer.handle(edit self, input: Input, now: Duration, lag: Duration = 0s) -
   // The slots follow the credit that neighbors earned, and are shared out again every ten seconds.
   claim if input is :tick and now >= old @next_review {
     @has_ranked_slots(old @uploads) and @next_review == now + 10s
+  } else if input is :restart {
+    @is_alone()
+      and @uploads.round == old @uploads.round
+      and @next_review <= max(old @next_review, now + 10s)
   } else {
     @has_filled_fairly(old @uploads) and @next_review == old @next_review
   }
@@ -178,6 +197,7 @@ pub fn Peer.handle(edit self, input: Input, now: Duration, lag: Duration = 0s) -
     :tick => @tick(now, lag)
     :introduced(other) => @meet(other, now)
     :received(sender, message) => @receive(sender, message, now, lag)
+    :restart => @restart(now)
   }
 
   replace(edit @outbox, [])
@@ -376,6 +396,15 @@ fn Peer.forget(edit self, neighbor: PeerId) {
   _ = @neighbors.swap_remove(neighbor)
   _ = @uploads.revoke(neighbor)
   @downloads.forget(neighbor)
+}
+
+// The reviews keep their times, or peers that came back together would all hold them at once.
+fn Peer.restart(edit self, now: Duration) {
+  for neighbor in @neighbors.keys() { @forget(neighbor) }
+
+  missed = if now > @next_review { (now - @next_review - 1us) / review_interval + 1 } else { 0 }
+  @next_review += review_interval * missed
+  @uploads.restart(missed, @downloads.storage.credit)
 }
 
 fn Peer.cancel_stalled(edit self, neighbor: PeerId, as_of: Duration) {

@@ -141,3 +141,36 @@ test "a peer looks for neighbors when it has too few, or they give it nothing" {
   expect peer.introductions_wanted(1, 29s) == 0
   expect peer.introductions_wanted(1, 30s) == 1
 }
+
+test "a peer restarts with its blocks and their suppliers, and nothing else" {
+  var peer = empty_peer()
+  _ = peer.hears(1, offer([0], has_slot: true))
+  for block in [0, 1] { _ = peer.hears(1, :block(request(block))) }
+  _ = peer.hears(2, offer([1], has_slot: true))
+  _ = peer.hears(2, :block(request(2)))
+  _ = peer.hears(2, :request(request(0)))
+  stored = peer.downloads.storage
+
+  expect peer.handle(:restart, 1ms).is_empty()
+  expect peer.downloads.storage.stored == [true, true, true, false]
+  expect peer.downloads.storage.credit == stored.credit
+  expect peer.neighbor_count() == 0 and peer.downloads.availability.copies == [0, 0]
+  expect peer.uploads.slots.is_empty() and peer.next_upload() is none
+  expect peer.hears(3, offer([0, 1], has_slot: true), 2ms) == "3: status [0] false, 3: request 3"
+}
+
+test "a block that was asked for before a restart is still welcome" {
+  var peer = empty_peer()
+  expect peer.hears(1, offer([0], has_slot: true)).ends_with("1: request 0, 1: request 1")
+  _ = peer.handle(:restart, 1s)
+  expect peer.hears(1, :block(request(0)), 2s) == "1: status [] false"
+  expect peer.hears(1, offer([0], has_slot: true), 3s) == "1: request 1"
+}
+
+test "a restart doesn't move the times of a peer's reviews" {
+  var peer = empty_peer()
+  first = peer.next_review
+  (late_by, moved_by) = each((-1s, 0s), (0s, 0s), (1us, 10s), (10s, 10s), (24h + 1s, 24h + 10s))
+  _ = peer.handle(:restart, first + late_by)
+  expect peer.next_review == first + moved_by
+}

@@ -101,6 +101,7 @@ pub fn Record.watch(edit self, now: Duration, traffic: Traffic) {
     :input(:tick, lag) => @tick(now, lag)
     :input(:introduced(other), _) => @neighbors[other] = Neighbor { heard_at: now }
     :input(:received(sender, message), lag) => @hear(now, lag, sender, message)
+    :input(:restart, _) => panic("nobody goes offline yet")
     :output(envelope) => @check_sent(now, envelope.to, envelope.message)
   }
 }

@@ -102,6 +102,16 @@ test "a gift counts for two rounds" {
   }
 }
 
+test "a gift still counts after a restart, unless two reviews were missed" {
+  (missed_reviews, holder) = each((0, 2), (1, 2), (2, 1), (1000, 1))
+  var uploads = Uploads(1, pairs)
+  credit = Map<PeerId, Size>.of_pairs([(2, 100)])
+  expect uploads.fill_vacancies([1, 2], Map()) == [1] and uploads.enqueue(1, request(10))
+  uploads.restart(missed_reviews, credit)
+  expect uploads.next() is none
+  expect uploads.fill_vacancies([1, 2], credit) == [holder]
+}
+
 test "a review keeps the requests of those who stay, and hands back the rest" {
   var uploads = Uploads(2, pairs)
   expect uploads.fill_vacancies([1, 2, 3], Map()) == [1, 2]
