@@ -11,6 +11,7 @@ pub data LinkSettings { upload: Speed, download: Speed, latency: Duration, loss:
 pub type Link {
   settings: LinkSettings,
   pub readonly is_sending: Bool = false,
+  pub readonly joined_at: Duration? = none,
   pub readonly left_at: Duration? = none,
   pub readonly bytes_sent: Size = 0,
   pub readonly bytes_received: Size = 0,
@@ -84,7 +85,9 @@ pub fn Network.go_online(edit self, peer: PeerId) {
   require @remains(peer) and not @is_online(peer)
 
   @offline_count -= 1
-  @links[peer].online_after = @scheduled
+  edit link = @links[peer]
+  link.online_after = @scheduled
+  if link.joined_at is none { link.joined_at = @now }
 }
 
 // The block that the peer is sending is lost, and so is all that's on its way to the peer. What it

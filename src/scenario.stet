@@ -1,5 +1,6 @@
 // The user's description of a swarm.
 import json { Json }
+import ./absences { Absence }
 import ./layout { Layout }
 import ./units { Amount, Loss, Span, Speed }
 
@@ -9,6 +10,12 @@ type Count = Size where it >= 1
 fn is_name(text: Str) -> Bool {
   not text.is_empty() and not text.chars.any(c => c.is_space() or c.is_unsafe_to_print())
 }
+
+// The clock ends after about 36,000 years, and a run needs time to go on after its last return.
+const latest_return = 24h * 365 * 30_000
+
+pub data Outage { from: Span, until: Span, stagger: Span = Span { duration: 0s } }
+  where from.duration < until.duration, "must end after it starts"
 
 // One peer, or `count` that are alike.
 pub data Group {
@@ -22,6 +29,16 @@ pub data Group {
   upload_slots: Size = 4,
   leaves_at: Span? = none,
   leaves_after_finishing: Span? = none,
+  joins_at: Span = Span { duration: 0s },
+  join_stagger: Span = Span { duration: 0s },
+  outages: List<Outage> = [],
+}
+
+// Returns when a single peer is offline, in order, including the time before it joins.
+pub fn Group.absences(self) -> List<Absence> {
+  var all = @outages.map(each => Absence { from: each.from.duration, until: each.until.duration })
+  if @joins_at.duration > 0s { all.push(Absence { from: 0s, until: @joins_at.duration }) }
+  absences.merge(all)
 }
 
 data Document {
@@ -81,6 +98,23 @@ fn layout_of(document: Document) -> Layout {
 }
 
 fn members(group: Group) -> List<Group> {
-  if group.count == 1 { return [group] }
-  List.filled_by(group.count, at => Group { ..group, name: "{group.name}-{at + 1}", count: 1 })
+  List.filled_by(group.count, at => Group {
+    ..group,
+    name: if group.count == 1 { group.name } else { "{group.name}-{at + 1}" },
+    count: 1,
+    joins_at: staggered(group.joins_at, group.join_stagger, at, "joins_at"),
+    outages: group.outages.map(outage => Outage {
+      from: staggered(outage.from, outage.stagger, at, "outages"),
+      until: staggered(outage.until, outage.stagger, at, "outages"),
+    }),
+  })
+}
+
+fn staggered(first: Span, stagger: Span, position: Size, setting: Str) -> Span {
+  duration = first.duration + stagger.duration * position
+  if duration > latest_return {
+    fail Invalid { message: "{setting} must be within 30,000 years, with any stagger" }
+  }
+
+  Span { duration }
 }

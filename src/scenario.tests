@@ -40,3 +40,30 @@ test "a swarm needs the file, in pieces of whole blocks" {
   expect refusal(`{"file_size": "1MiB", "piece_size": "1KiB", "peers": [` + "{origin}]}")
     == "piece_size (1024 bytes) must be a multiple of block_size (16384)"
 }
+
+test "each member of a group joins later than the one before, and has its outages later" {
+  scenario = parse(`
+    {"file_size": "1MiB", "peers": [
+      {"name": "web", "has_file": true, "count": 3, "joins_at": "1s", "join_stagger": "10s",
+        "outages": [{"from": "50s", "until": "55s"}, {"from": "9s", "until": "12s", "stagger": "2s"}]}]}
+    `)
+
+  listed = scenario.peers.map(peer => peer.absences().map(each => "{each.from}-{each.until}"))
+  expect listed.map(each => each.join(" "))
+    == ["0s-1s 9s-12s 50s-55s", "0s-14s 50s-55s", "0s-21s 50s-55s"]
+}
+
+test "an outage has to end after it starts" {
+  until = each("20s", "19s")
+  expect refusal_of_peer(`{"name": "a", "outages": [{"from": "20s", "until": "` + until + `"}]}`)
+    == `"peers[1].outages[0]": must end after it starts`
+}
+
+test "a join or an outage that's too late for the clock is refused" {
+  expect refusal_of_peer(`{"name": "a", "joins_at": "30000y"}`) == "accepted"
+  expect refusal_of_peer(`{"name": "a", "count": 9, "join_stagger": "30000y"}`)
+    == "joins_at must be within 30,000 years, with any stagger"
+  expect refusal_of_peer(
+    `{"name": "a", "count": 3, "outages": [{"from": "1s", "until": "2s", "stagger": "20000y"}]}`
+  ) == "outages must be within 30,000 years, with any stagger"
+}

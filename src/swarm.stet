@@ -1,6 +1,7 @@
 // Runs the peers on the simulated network. It also plays the tracker, which introduces peers.
 import bitset { BitSet }
 import random { Rng }
+import ./absences { Absence }
 import ./messages { Envelope, PeerId }
 import ./network { LinkSettings, Network }
 import ./outcome { Ending, Outcome, PeerOutcome }
@@ -10,12 +11,19 @@ import ./storage { Storage }
 
 const ticks_per_tracker_visit = 5
 
-type Alarm = tick(number: Size) | departure(PeerId) | check_ending
+type Alarm =
+  | tick(number: Size)
+  | departure(PeerId)
+  | roll_call  // Some peer's absence begins or ends.
+  | check_ending
 
 type Swarm {
   scenario: Scenario,
   peers: List<Peer>,
   finished_at: List<Duration?>,
+  leaves_at: List<Duration?>,
+  absences: List<Deque<Absence>>,  // that aren't over yet
+  came_online_at: Duration = 0s,   // the last time that any peer did
   network: Network<Alarm>,
   rng: Rng,
   ending: Ending? = none,
@@ -71,17 +79,27 @@ fn start(scenario: Scenario, seed: Int) -> Swarm {
   var swarm = Swarm {
     scenario,
     finished_at: List<Duration?>.filled(peers.size, none),
+    leaves_at: List<Duration?>.filled(peers.size, none),
+    absences: scenario.peers.map(each => Deque.of(each.absences())),
     peers,
     network: network.new<Alarm>(links, random.stream(seed, 0)),
     rng: random.stream(seed, 1),
   }
 
+  var changes_at = Set<Duration>()
   for id, settings in scenario.peers {
-    swarm.network.go_online(id)
-    if settings.leaves_at is some(at) { swarm.network.set_alarm(at.duration, :departure(id)) }
-    if settings.has_file { swarm.note_finished(id) }
+    if settings.leaves_at is some(at) { swarm.plan_departure(id, at.duration) }
+    if settings.has_file { swarm.finished_at[id] = 0s }
+    for absence in swarm.absences[id] { changes_at.extend([absence.from, absence.until]) }
   }
 
+  // These are set now, so that each comes before any traffic or tick at its moment.
+  for at in changes_at {
+    if at > 0s { swarm.network.set_alarm(at, :roll_call) }
+  }
+
+  // The first tick introduces those who are there from the start.
+  _ = swarm.update_presence()
   swarm.network.set_alarm(0s, :tick(0))
   swarm
 }
@@ -96,6 +114,7 @@ fn Swarm.step(edit self, watch: fn(Duration, PeerId, Traffic)) {
       @network.leave(id)
       @schedule_ending_check()
     }
+    :alarm(:roll_call) => @call_roll(watch)
     :alarm(:check_ending) => @check_ending()
   }
 }
@@ -107,6 +126,8 @@ fn Swarm.deliver(
   lag: Duration,
   watch: fn(Duration, PeerId, Traffic),
 ) {
+  require @network.is_online(id)
+
   watch(@network.now, id, :input(input, lag))
   for envelope in take @peers[id].handle(input, @network.now, lag) {
     watch(@network.now, id, :output(envelope))
@@ -135,34 +156,90 @@ fn Swarm.note_finished(edit self, id: PeerId) {
   proved require id < @peers.size and @peers[id].downloads.storage.has_file()
 
   @finished_at[id] = @network.now
-  if @scenario.peers[id].leaves_after_finishing is some(stay) {
-    @network.set_alarm(stay.duration, :departure(id))
+  @begin_stay(id)
+}
+
+fn Swarm.begin_stay(edit self, id: PeerId) {
+  if @scenario.peers[id].leaves_after_finishing is some(stay) { @plan_departure(id, stay.duration) }
+}
+
+fn Swarm.plan_departure(edit self, id: PeerId, delay: Duration) {
+  at = @network.now + delay
+  @leaves_at[id] = min(at, @leaves_at[id] else at)
+  @network.set_alarm(delay, :departure(id))
+}
+
+// A departure comes before a join or return at the same moment, even if its alarm rings later.
+fn Swarm.leave_if_due(edit self, id: PeerId) {
+  if @leaves_at[id] is some(at) and at <= @network.now { @network.leave(id) }
+}
+
+// Puts each peer online or offline as its absences say, and returns those that came online.
+fn Swarm.update_presence(edit self) -> List<PeerId> {
+  now = @network.now
+  var arrivals = List<PeerId>()
+  for id in 0..@peers.size {
+    @leave_if_due(id)
+    if not @network.remains(id) { continue }
+
+    if @absences[id].first()?.until == now { @absences[id].pop_front() }
+    is_absent = @absences[id].first() is some(absence) and absence.from <= now
+    if is_absent and @network.is_online(id) {
+      @network.go_offline(id)
+    } else if not is_absent and not @network.is_online(id) {
+      @come_online(id)
+      if @network.remains(id) { arrivals.push(id) }
+    }
+  }
+
+  arrivals
+}
+
+fn Swarm.come_online(edit self, id: PeerId) {
+  is_joining = @network.links[id].joined_at is none
+  @network.go_online(id)
+  @came_online_at = @network.now
+  if is_joining and @scenario.peers[id].has_file {
+    @begin_stay(id)
+    @leave_if_due(id)
   }
 }
 
-fn Swarm.present(self) -> List<PeerId> {
-  List<PeerId>.filled_by(@peers.size, id => id).filter(id => @network.remains(id))
+fn Swarm.call_roll(edit self, watch: fn(Duration, PeerId, Traffic)) {
+  var arrivals = @update_presence()
+  @rng.shuffle(edit arrivals)
+  online = @online()
+  for id in arrivals {
+    @deliver(id, :restart, 0s, watch)
+    @introduce(id, online, watch)
+  }
+
+  @schedule_ending_check()
+}
+
+fn Swarm.online(self) -> List<PeerId> {
+  List<PeerId>.filled_by(@peers.size, id => id).filter(id => @network.is_online(id))
 }
 
 fn Swarm.tick(edit self, number: Size, watch: fn(Duration, PeerId, Traffic)) {
   // Shuffled, so that a peer gains nothing by being listed first.
-  var present = @present()
-  @rng.shuffle(edit present)
-  for id in present {
+  var online = @online()
+  @rng.shuffle(edit online)
+  for id in online {
     @deliver(id, :tick, @network.lag(id), watch)
-    if number % ticks_per_tracker_visit == 0 { @introduce(id, present, watch) }
+    if number % ticks_per_tracker_visit == 0 { @introduce(id, online, watch) }
   }
 
   @schedule_ending_check()
   @network.set_alarm(tick_interval, :tick(number + 1))
 }
 
-fn Swarm.introduce(edit self, id: PeerId, present: [PeerId], watch: fn(Duration, PeerId, Traffic)) {
+fn Swarm.introduce(edit self, id: PeerId, online: [PeerId], watch: fn(Duration, PeerId, Traffic)) {
   wanted = @peers[id].introductions_wanted(@scenario.neighbors, @network.now)
   if wanted == 0 { return }
 
   // This many hold enough strangers, even if the peer and all of its neighbors are among them.
-  drawn = @rng.sample(present, min(wanted + 1 + @peers[id].neighbor_count(), present.size))
+  drawn = @rng.sample(online, min(wanted + 1 + @peers[id].neighbor_count(), online.size))
   strangers = drawn.filter(other => other != id and not @peers[id].knows(other))
   for other in strangers.first_items(wanted) { @deliver(id, :introduced(other), 0s, watch) }
 }
@@ -196,9 +273,15 @@ fn Swarm.schedule_ending_check(edit self) { @network.set_alarm(0s, :check_ending
 fn Swarm.check_ending(edit self) {
   if @has_nothing_left_to_fetch() {
     @ending = :nothing_left_to_fetch
-  } else if @peers.all(each => @network.now - each.stored_at >= @scenario.give_up_after) {
+  } else if @is_out_of_patience() {
     @ending = :gave_up(@scenario.give_up_after)
   }
+}
+
+fn Swarm.is_out_of_patience(self) -> Bool {
+  @network.offline_count == 0
+    and @network.now - @came_online_at >= @scenario.give_up_after
+    and @peers.all(each => @network.now - each.stored_at >= @scenario.give_up_after)
 }
 
 fn Swarm.outcome(self, ending: Ending) -> Outcome {

@@ -1,0 +1,88 @@
+// Whole runs in which peers join late, or go offline for a while.
+import ./outcome { Outcome }
+import ./scenario
+import ./swarm
+
+// Each of the three pieces takes 0.25s to leave a peer, and as long to arrive.
+fn small(peers: [Str], settings: Str = "") -> scenario.Scenario {
+  link = `{"upload": "32768bit/s", "download": "32768bit/s", "latency": "0s", `
+  scenario.parse(
+    `{"file_size": "3KiB", "piece_size": "1KiB", "block_size": "1KiB", `
+      + settings
+      + `"peers": [`
+      + peers.map(peer => link + peer + "}").join(", ")
+      + "]}"
+  )
+}
+
+fn run(peers: [Str], settings: Str = "") -> Outcome { swarm.run(small(peers, settings), 1) }
+
+const build = `"name": "build", "has_file": true`
+const web = `"name": "web"`
+
+fn outage(from: Duration, until: Duration) -> Text {
+  `, "outages": [{"from": "FROM", "until": "UNTIL"}]`
+    .replace("FROM", "{from.micros()}us")
+    .replace("UNTIL", "{until.micros()}us")
+}
+
+test "a late peer is introduced at once, and the run waits for it" {
+  outcome = run([build, web + `, "joins_at": "20m2500ms"`])
+  expect outcome.peers[1].finished_at == 20m + 3500ms
+}
+
+test "peers that join together are introduced to each other" {
+  late = `, "joins_at": "2s"`
+  expect run([build + late, web + late]).peers[1].finished_at == 3s
+}
+
+test "a run doesn't wait for an offline peer that lacks nothing" {
+  outcome = run([build, web, `"name": "mirror", "has_file": true, "joins_at": "1h"`])
+  expect outcome.ended_at == 1s
+}
+
+test "a run ends when an outage loses the last block that was on its way" {
+  outcome = run([build + `, "leaves_at": "300ms"`, web + outage(400ms, 1h)])
+  expect outcome.ended_at == 400ms and outcome.disappeared().size == 3
+}
+
+test "a peer that starts with the file stays for its time after it's first online" {
+  stay = each(0s, 100ms, 20s)
+  late = build + `, "joins_at": "5s", "leaves_after_finishing": "` + "{stay.ms()}ms\""
+  outcome = run([late + outage(5s, 7s), web, `"name": "laptop", "joins_at": "1m"`])
+  expect outcome.peers[0].left_at == 7s + stay
+}
+
+test "a departure comes before a return at the same moment" {
+  leaving = web + each(`, "leaves_at": "21s"`, `, "leaves_after_finishing": "20s"`)
+  described = small([build, leaving + outage(5s, 21s), `"name": "laptop", "joins_at": "21s"`])
+  outcome = swarm.run_watched(described, 1, (now, id, traffic) => {
+    if now >= 5s { expect id != 1 and traffic is not :input(:introduced(1), _) }
+  })
+
+  expect outcome.peers[1].left_at == 21s and outcome.peers[2].finished_at == 22s
+}
+
+test "a run gives up as soon as its last offline peer leaves, if the count has run out" {
+  (patience, ended_at) = each(("30s", 1h + 500ms), ("2h", 2h))
+  outcome = run(
+    [
+      build + `, "upload_slots": 0`,
+      web,
+      `"name": "laptop", "joins_at": "9h", "leaves_at": "1h500ms"`,
+    ],
+    `"give_up_after": "` + patience + `", `,
+  )
+
+  expect outcome.ending is :gave_up(_) and outcome.ended_at == ended_at
+}
+
+// The next status comes within 5 s, and the whole download takes 1 s.
+test "however short an outage is, the download soon goes on" {
+  from = each(0..20) * 50ms
+  until = from + each(1us, 10ms, 300ms, 4s, 29s, 31s)
+  away = outage(from, until)
+  (at_build, at_web) = each((true, false), (false, true), (true, true))
+  outcome = run([build + if at_build { away } else { "" }, web + if at_web { away } else { "" }])
+  expect outcome.peers[1].finished_at is some(at) and at <= until + 6s
+}
