@@ -217,3 +217,108 @@ test "a scenario that's missing or wrong exits with 2" with scenarios {
     expect run_command("").exit_code == 2
   })
 }
+
+// Each of the three blocks takes 0.25s to leave a peer, and as long to arrive.
+fn small_swarm(peers: [Str], piece_size: Str = "1KiB", give_up_after: Str = "10m") -> Text {
+  link = `{"upload": "32768bit/s", "download": "32768bit/s", "latency": "0s", `
+  source = `
+    {"file_size": "3KiB", "block_size": "1KiB", "piece_size": "PIECE", "give_up_after": "PATIENCE",
+      "peers": [PEERS]}
+    `
+  source
+    .replace("PIECE", piece_size)
+    .replace("PATIENCE", give_up_after)
+    .replace("PEERS", peers.map(peer => link + peer + "}").join(", "))
+}
+
+test "a run ends before a peer joins, if nothing is left for it" with scenarios {
+  peers: List<Str> = [
+    `"name": "build", "has_file": true, "leaves_at": "10s"`,
+    `"name": "web", "leaves_after_finishing": "20s"`,
+    `"name": "laptop", "joins_at": "60s"`,
+  ]
+
+  expect_report(small_swarm(peers), """
+    3.0 KiB in 3 pieces
+
+    Peer    Joined  Finished    Left  Offline  Pieces     Sent  Repeats
+    build    0.00s  had file  10.00s    0.00s       3  3.0 KiB      0 B
+    web      0.00s     1.00s  21.00s    0.00s       3      0 B      0 B
+    laptop       -        no       -    0.00s       0      0 B      0 B
+
+    web was supplied by build 3.0 KiB
+    laptop was supplied by nobody
+
+    1 of 2 downloads finished, the last at 1.00s.
+    3 pieces disappeared from the swarm:
+      with web at 21.00s: 0-2
+
+    """)
+}
+
+test "a peer comes back with the blocks of its unfinished piece" with scenarios {
+  peers: List<Str> = [
+    `"name": "build", "has_file": true`,
+    `"name": "web", "outages": [{"from": "600ms", "until": "62s"}]`,
+  ]
+
+  expect_report(small_swarm(peers, piece_size: "3KiB"), """
+    3.0 KiB in 1 piece
+
+    Peer   Joined  Finished  Left  Offline  Pieces     Sent  Repeats
+    build   0.00s  had file     -    0.00s       1  5.0 KiB      0 B
+    web     0.00s    62.75s     -   61.40s       1      0 B      0 B
+
+    web was supplied by build 3.0 KiB
+
+    1 of 1 download finished, the last at 62.75s.
+    No piece disappeared from the swarm.
+
+    """)
+}
+
+test "joins and outages are staggered, and a run gives up only after the last" with scenarios {
+  peers: List<Str> = [
+    `"name": "build", "has_file": true, "upload_slots": 0`,
+    `"name": "web", "count": 2, "joins_at": "10s", "join_stagger": "60s", `
+      + `"outages": [{"from": "20s", "until": "25s", "stagger": "48s"}]`,
+  ]
+
+  expect_report(small_swarm(peers, give_up_after: "30s"), """
+    3.0 KiB in 3 pieces
+
+    Peer   Joined  Finished  Left  Offline  Pieces  Sent  Repeats
+    build   0.00s  had file     -    0.00s       3   0 B      0 B
+    web-1  10.00s        no     -    5.00s       0   0 B      0 B
+    web-2  73.00s        no     -    0.00s       0   0 B      0 B
+
+    web-1 was supplied by nobody
+    web-2 was supplied by nobody
+
+    0 of 2 downloads finished.
+    Gave up at 103.00s: nobody had stored a block for 30.00s.
+    3 pieces are held only by peers with no upload slots: 0-2
+    No piece disappeared from the swarm.
+
+    """)
+}
+
+test "an outage that doesn't end after it starts exits with 2" with scenarios {
+  input = pair("", `, "outages": [{"from": "20s", "until": "20s"}]`)
+  stderr = `swarm: "peers[1].outages[0]": must end after it starts` + "\n"
+  with_tool(() => expect run_command("-", input: input) == CommandResult { exit_code: 2, stderr })
+}
+
+test "the table has Joined and Offline just if somebody is set to be absent" with scenarios {
+  (settings, has_columns) = each(
+    (`, "joins_at": "0s", "join_stagger": "5s", "outages": []`, false),
+    (`, "count": 2, "join_stagger": "5s"`, true),
+    (`, "outages": [{"from": "1h", "until": "2h"}]`, true),
+  )
+
+  with_tool(() => {
+    output = run_command("-", input: pair("", settings)).stdout
+    expect output.contains("Finished") and output.contains("Joined") == has_columns
+    expect output.contains("Offline") == has_columns
+  })
+}

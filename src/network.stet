@@ -16,9 +16,15 @@ pub type Link {
   pub readonly bytes_sent: Size = 0,
   pub readonly bytes_received: Size = 0,
   online_after: Order? = none,  // the last that was scheduled before it came online, while it is
+  offline_since: Duration? = none,  // in an outage
+  past_outages: Duration = 0s,  // their total length
   blocks_coming: Size = 0,
   receiving_until: Duration = 0s,
   queued_at: Deque<Duration> = Deque(),  // for each block that's waiting or being received
+}
+
+fn Link.end_outage(edit self, now: Duration) {
+  if @offline_since.take() is some(since) { @past_outages += now - since }
 }
 
 pub type Event<Alarm> =
@@ -87,6 +93,7 @@ pub fn Network.go_online(edit self, peer: PeerId) {
   @offline_count -= 1
   edit link = @links[peer]
   link.online_after = @scheduled
+  link.end_outage(@now)
   if link.joined_at is none { link.joined_at = @now }
 }
 
@@ -99,6 +106,7 @@ pub fn Network.go_offline(edit self, peer: PeerId) {
   @blocks_in_flight -= @links[peer].blocks_coming
   edit link = @links[peer]
   link.online_after = none
+  link.offline_since = @now
   link.is_sending = false
   link.blocks_coming = 0
   link.receiving_until = @now
@@ -110,7 +118,13 @@ pub fn Network.leave(edit self, peer: PeerId) {
   if not @remains(peer) { return }
   if @is_online(peer) { @go_offline(peer) }
   @offline_count -= 1
+  @links[peer].end_outage(@now)
   @links[peer].left_at = @now
+}
+
+// Counts from when the peer was first online, until now or until it left.
+pub fn Network.time_offline(self, peer: PeerId) -> Duration {
+  @links[peer].past_outages + (@now - (@links[peer].offline_since else @now))
 }
 
 // Returns when something that's sent now gets across, or none if either link loses it.

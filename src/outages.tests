@@ -39,6 +39,7 @@ test "peers that join together are introduced to each other" {
 test "a run doesn't wait for an offline peer that lacks nothing" {
   outcome = run([build, web, `"name": "mirror", "has_file": true, "joins_at": "1h"`])
   expect outcome.ended_at == 1s
+  expect outcome.peers[2].joined_at is none and outcome.peers[2].time_offline == 0s
 }
 
 test "a run ends when an outage loses the last block that was on its way" {
@@ -50,7 +51,7 @@ test "a peer that starts with the file stays for its time after it's first onlin
   stay = each(0s, 100ms, 20s)
   late = build + `, "joins_at": "5s", "leaves_after_finishing": "` + "{stay.ms()}ms\""
   outcome = run([late + outage(5s, 7s), web, `"name": "laptop", "joins_at": "1m"`])
-  expect outcome.peers[0].left_at == 7s + stay
+  expect outcome.peers[0].joined_at == 7s and outcome.peers[0].left_at == 7s + stay
 }
 
 test "a departure comes before a return at the same moment" {
@@ -61,6 +62,17 @@ test "a departure comes before a return at the same moment" {
   })
 
   expect outcome.peers[1].left_at == 21s and outcome.peers[2].finished_at == 22s
+}
+
+test "a peer that leaves when it's due to join never joins" {
+  at = each("0s", "5s")
+  visitor = `"name": "visitor", "joins_at": "AT", "leaves_at": "AT"`.replace("AT", at)
+  expect run([build, web, visitor]).peers[2].joined_at is none
+}
+
+test "time offline stops at the run's end" {
+  outcome = run([build + outage(800ms, 1h), web])
+  expect outcome.ended_at == 1s and outcome.peers[0].time_offline == 200ms
 }
 
 test "a run gives up as soon as its last offline peer leaves, if the count has run out" {

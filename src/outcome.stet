@@ -8,8 +8,11 @@ pub data PeerOutcome {
   had_file: Bool,
   upload_slots: Size,
   storage: Storage,
+  has_absences: Bool,  // It was set to join late or have an outage, whether or not it came to that.
+  joined_at: Duration?,
   finished_at: Duration?,
   left_at: Duration?,
+  time_offline: Duration,
   bytes_sent: Size,
   bytes_received: Size,
 }

@@ -16,19 +16,31 @@ fn size(bytes: Int) -> Text { printf.format_size(bytes, :binary) }
 fn seconds(at: Duration) -> Text { "{at.float_seconds().to_fixed(2)}s" }
 
 fn peer_table(outcome: Outcome) -> Text {
-  var rows: List<List<Text>> = [["Peer", "Finished", "Left", "Pieces", "Sent", "Repeats"]]
+  var rows: List<List<Text>> = [
+    ["Peer", "Joined", "Finished", "Left", "Offline", "Pieces", "Sent", "Repeats"],
+  ]
+
   for peer in outcome.peers {
     rows.push([
       peer.name,
+      peer.joined_at.map(seconds) else "-",
       if peer.had_file { "had file" } else { peer.finished_at.map(seconds) else "no" },
       peer.left_at.map(seconds) else "-",
+      seconds(peer.time_offline),
       peer.storage.complete.count().with_commas(),
       size(peer.bytes_sent),
       size(peer.bytes_repeated()),
     ])
   }
 
-  unicode.format_table(rows, [:left, :right, :right, :right, :right, :right])
+  if not outcome.peers.any(peer => peer.has_absences) {
+    for title in ["Joined", "Offline"] {
+      column = rows[0].find(title) else panic("it's in the first row")
+      for edit row in rows { _ = row.remove(column) }
+    }
+  }
+
+  unicode.format_table(rows, [:left, :right, :right, :right, :right, :right, :right, :right])
 }
 
 fn downloaders(outcome: Outcome) -> List<PeerOutcome> {

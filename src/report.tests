@@ -13,8 +13,11 @@ fn downloader(name: Str, deliveries: [(Size, Size)]) -> PeerOutcome {
     had_file: false,
     upload_slots: 4,
     storage,
+    has_absences: false,
+    joined_at: 0s,
     finished_at: none,
     left_at: none,
+    time_offline: 0s,
     bytes_sent: 0,
     bytes_received: deliveries.sum(((piece, _)) => five_pieces.bytes_in(piece)),
   }

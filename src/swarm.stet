@@ -290,8 +290,11 @@ fn Swarm.outcome(self, ending: Ending) -> Outcome {
     had_file: @scenario.peers[id].has_file,
     upload_slots: @scenario.peers[id].upload_slots,
     storage: @peers[id].downloads.storage,
+    has_absences: not @scenario.peers[id].absences().is_empty(),
+    joined_at: @network.links[id].joined_at,
     finished_at: @finished_at[id],
     left_at: @network.links[id].left_at,
+    time_offline: @network.time_offline(id),
     bytes_sent: @network.links[id].bytes_sent,
     bytes_received: @network.links[id].bytes_received,
   })
