@@ -322,3 +322,108 @@ test "the table has Joined and Offline just if somebody is set to be absent" wit
     expect output.contains("Offline") == has_columns
   })
 }
+
+test "the report says how long peers waited for a late build server" with scenarios {
+  peers: List<Str> = [
+    `"name": "build", "has_file": true, "joins_at": "20m2s", "leaves_after_finishing": "5s"`,
+    `"name": "web"`,
+  ]
+
+  expect_report(small_swarm(peers), """
+    3.0 KiB in 3 pieces
+
+    Peer     Joined  Finished  Left  Offline  Pieces     Sent  Repeats
+    build  1202.00s  had file     -    0.00s       3  3.0 KiB      0 B
+    web       0.00s  1203.00s     -    0.00s       3      0 B      0 B
+
+    web was supplied by build 3.0 KiB
+
+    1 of 1 download finished, the last at 1203.00s.
+    Peers waited 1202.00s for pieces that only offline peers held.
+    No piece disappeared from the swarm.
+
+    """)
+}
+
+test "a wait for an offline peer counts only while somebody is online" with scenarios {
+  peers: List<Str> = [
+    `"name": "build", "has_file": true, "leaves_at": "10s"`,
+    `"name": "web", `
+      + `"outages": [{"from": "50s", "until": "102s"}, {"from": "5s", "until": "70s"}]`,
+    `"name": "laptop", "joins_at": "62s"`,
+  ]
+
+  expect_report(small_swarm(peers), """
+    3.0 KiB in 3 pieces
+
+    Peer    Joined  Finished    Left  Offline  Pieces     Sent  Repeats
+    build    0.00s  had file  10.00s    0.00s       3  3.0 KiB      0 B
+    web      0.00s     1.00s       -   97.00s       3  3.0 KiB      0 B
+    laptop  62.00s   103.00s       -    0.00s       3      0 B      0 B
+
+    web was supplied by build 3.0 KiB
+    laptop was supplied by web 3.0 KiB
+
+    2 of 2 downloads finished, the last at 103.00s.
+    Peers waited 40.00s for pieces that only offline peers held.
+    No piece disappeared from the swarm.
+
+    """)
+}
+
+test "a run doesn't give up during an outage" with scenarios {
+  peers: List<Str> = [
+    `"name": "build", "has_file": true, "outages": [{"from": "300ms", "until": "62s"}]`,
+    `"name": "web"`,
+  ]
+
+  expect_report(small_swarm(peers, give_up_after: "30s"), """
+    3.0 KiB in 3 pieces
+
+    Peer   Joined  Finished  Left  Offline  Pieces     Sent  Repeats
+    build   0.00s  had file     -   61.70s       3  3.0 KiB      0 B
+    web     0.00s    62.75s     -    0.00s       3      0 B      0 B
+
+    web was supplied by build 3.0 KiB
+
+    1 of 1 download finished, the last at 62.75s.
+    Peers waited 61.70s for pieces that only offline peers held.
+    No piece disappeared from the swarm.
+
+    """)
+}
+
+test "pieces disappear when their offline holder leaves, and not before" with scenarios {
+  peers: List<Str> = [
+    `"name": "build", "has_file": true, `
+      + `"outages": [{"from": "200ms", "until": "100s"}], "leaves_at": "40s"`,
+    `"name": "web"`,
+  ]
+
+  expect_report(small_swarm(peers), """
+    3.0 KiB in 3 pieces
+
+    Peer   Joined  Finished    Left  Offline  Pieces  Sent  Repeats
+    build   0.00s  had file  40.00s   39.80s       3   0 B      0 B
+    web     0.00s        no       -    0.00s       0   0 B      0 B
+
+    web was supplied by nobody
+
+    0 of 1 download finished.
+    Peers waited 39.80s for pieces that only offline peers held.
+    3 pieces disappeared from the swarm:
+      with build at 40.00s: 0-2
+
+    """)
+}
+
+test "the wait comes before the line that says a run gave up" with scenarios {
+  input = pair(`, "upload_slots": 0, "joins_at": "7s"`, "")
+  with_tool(() => {
+    expect run_command("-", input: input).stdout.contains("""
+      0 of 1 download finished.
+      Peers waited 7.00s for pieces that only offline peers held.
+      Gave up at 607.00s
+      """)
+  })
+}

@@ -75,6 +75,11 @@ test "time offline stops at the run's end" {
   expect outcome.ended_at == 1s and outcome.peers[0].time_offline == 200ms
 }
 
+test "a wait ends when a block that was on its way completes the last piece" {
+  outcome = run([build + outage(800ms, 1h), web, `"name": "laptop", "joins_at": "1m"`])
+  expect outcome.ended_at == 61s and outcome.waited == 200ms
+}
+
 test "a run gives up as soon as its last offline peer leaves, if the count has run out" {
   (patience, ended_at) = each(("30s", 1h + 500ms), ("2h", 2h))
   outcome = run(

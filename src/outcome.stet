@@ -19,7 +19,13 @@ pub data PeerOutcome {
 
 pub type Ending = nothing_left_to_fetch | gave_up(after: Duration)
 
-pub data Outcome { layout: Layout, peers: List<PeerOutcome>, ended_at: Duration, ending: Ending }
+pub data Outcome {
+  layout: Layout,
+  peers: List<PeerOutcome>,
+  ended_at: Duration,
+  ending: Ending,
+  waited: Duration,  // for pieces that only offline peers held
+}
 
 pub fn PeerOutcome.bytes_repeated(self) -> Size { @bytes_received - @storage.credit.values().sum() }
 

@@ -65,6 +65,9 @@ fn finishes(outcome: Outcome) -> Text {
   var text = "{finished.with_commas()} of {peers.size.with_noun("download", "downloads")} finished"
   if outcome.last_finish() is some(last) { text.add(", the last at {seconds(last)}") }
   text.add(".\n")
+  if outcome.waited > 0s {
+    text.add("Peers waited {seconds(outcome.waited)} for pieces that only offline peers held.\n")
+  }
 
   match outcome.ending {
     :nothing_left_to_fetch => {}

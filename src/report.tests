@@ -29,7 +29,7 @@ fn origin(name: Str) -> PeerOutcome {
 }
 
 fn report_of(peers: List<PeerOutcome>, ending: Ending = :nothing_left_to_fetch) -> Text {
-  render(Outcome { layout: five_pieces, peers, ended_at: 20s, ending })
+  render(Outcome { layout: five_pieces, peers, ended_at: 20s, ending, waited: 0s })
 }
 
 test "each peer has its own time and suppliers, and the last finish is the latest" {

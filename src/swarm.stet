@@ -8,6 +8,7 @@ import ./outcome { Ending, Outcome, PeerOutcome }
 import ./peer { Input, Peer, tick_interval }
 import ./scenario { Scenario }
 import ./storage { Storage }
+import ./waits { Holder, Waits }
 
 const ticks_per_tracker_visit = 5
 
@@ -24,6 +25,7 @@ type Swarm {
   leaves_at: List<Duration?>,
   absences: List<Deque<Absence>>,  // that aren't over yet
   came_online_at: Duration = 0s,   // the last time that any peer did
+  waits: Waits = Waits(),
   network: Network<Alarm>,
   rng: Rng,
   ending: Ending? = none,
@@ -112,6 +114,7 @@ fn Swarm.step(edit self, watch: fn(Duration, PeerId, Traffic)) {
     :alarm(:tick(number)) => @tick(number, watch)
     :alarm(:departure(id)) => {
       @network.leave(id)
+      @update_waits()
       @schedule_ending_check()
     }
     :alarm(:roll_call) => @call_roll(watch)
@@ -136,7 +139,10 @@ fn Swarm.deliver(
 
   @upload(id, watch)
 
-  if input is not :received(_, :block(_)) { return }
+  :received(_, :block(request)) = input else return
+  piece = @scenario.layout.piece_of(request.block)
+  if @peers[id].downloads.storage.complete.has(piece) { @waits.note_held(piece, @network.now) }
+
   has_just_finished = @finished_at[id] is none and @peers[id].downloads.storage.has_file()
 
   // The check comes first, so that the last peer to finish loses nothing by leaving at once.
@@ -192,7 +198,21 @@ fn Swarm.update_presence(edit self) -> List<PeerId> {
     }
   }
 
+  @update_waits()
   arrivals
+}
+
+fn Swarm.update_waits(edit self) {
+  awaited = if @network.offline_count == 0 {
+    BitSet.new()
+  } else {
+    waits.awaited(@remaining().map(id => Holder {
+      is_online: @network.is_online(id),
+      pieces: @peers[id].downloads.storage.complete,
+    }))
+  }
+
+  @waits.wait_for(awaited, @network.now)
 }
 
 fn Swarm.come_online(edit self, id: PeerId) {
@@ -215,6 +235,10 @@ fn Swarm.call_roll(edit self, watch: fn(Duration, PeerId, Traffic)) {
   }
 
   @schedule_ending_check()
+}
+
+fn Swarm.remaining(self) -> List<PeerId> {
+  List<PeerId>.filled_by(@peers.size, id => id).filter(id => @network.remains(id))
 }
 
 fn Swarm.online(self) -> List<PeerId> {
@@ -299,5 +323,6 @@ fn Swarm.outcome(self, ending: Ending) -> Outcome {
     bytes_received: @network.links[id].bytes_received,
   })
 
-  Outcome { layout: @scenario.layout, peers, ended_at: @network.now, ending }
+  ended_at = @network.now
+  Outcome { layout: @scenario.layout, peers, ended_at, ending, waited: @waits.total(ended_at) }
 }
