@@ -5,9 +5,10 @@ import ./messages { Request }
 import ./outcome { Outcome, PeerOutcome }
 import ./record { File, Record }
 import ./report
-import ./scenario { Group, Scenario }
+import ./scenario { Group, Outage, Scenario }
 import ./layout { Layout }
 import ./swarm { Traffic }
+import ./timetable { Timetable, arrivals, is_away, is_ever_away }
 import ./units { Loss, Span, Speed }
 
 // The last piece has one whole block and one short one.
@@ -17,7 +18,7 @@ fn planned_departure(settings: Group, record: Record) -> Duration? {
   var times = List<Duration>()
   if settings.leaves_at is some(at) { times.push(at.duration) }
   if settings.leaves_after_finishing is some(stay) and record.finished_at() is some(at) {
-    times.push(at + stay.duration)
+    times.push(max(at, arrivals(settings)[0]) + stay.duration)
   }
 
   times.min()
@@ -33,6 +34,7 @@ data Transit {
 }
 
 fn Transit.watch(edit self, peers: [Group], now: Duration, id: Size, traffic: Traffic) {
+  check_online(peers, @file, now, id, traffic)
   if traffic is :output(envelope) and envelope.message is :block(request) {
     latency = peers[id].latency.duration + peers[envelope.to].latency.duration
     sending = peers[id].upload.time_to_send(@file.bytes_in(request.block))
@@ -43,7 +45,26 @@ fn Transit.watch(edit self, peers: [Group], now: Duration, id: Size, traffic: Tr
     if @queued_at.swap_remove(id) is some(at) { expect at == now - lag }
   } else if traffic is :input(:tick, lag) and lag != 0s {
     expect @queued_at.get_or_insert(id, now - lag) == now - lag
+  } else if traffic is :input(:restart, _) {
+    _ = @queued_at.swap_remove(id)
   }
+}
+
+// Nothing goes into or out of an offline peer, and nothing gets through an outage at either end.
+fn check_online(peers: [Group], file: File, now: Duration, id: Size, traffic: Traffic) {
+  expect not is_away(peers[id], now)
+  if traffic is :input(:introduced(other), _) { expect not is_away(peers[other], now) }
+
+  :input(:received(sender, message), lag) = traffic else return
+  left_sender_at = now - lag - peers[id].latency.duration - peers[sender].latency.duration
+  sent_at = if message is :block(request) {
+    left_sender_at - peers[sender].upload.time_to_send(file.bytes_in(request.block))
+  } else {
+    left_sender_at
+  }
+
+  expect not is_ever_away(peers[sender], sent_at, left_sender_at)
+  expect not is_ever_away(peers[id], sent_at, now)
 }
 
 fn audited_run(
@@ -89,13 +110,58 @@ fn audited_run(
   }
 
   expect outcome.disappeared() == lost
+  left_at = outcome.peers.map(peer => peer.left_at)
+  times = Timetable { peers, left_at, ended_at: outcome.ended_at }
+  for id, record in records {
+    check_attendance(outcome.peers[id], id, record, times, neighbors)
+  }
+
+  expect outcome.waited == times.waited(records, file.pieces())
+
   if outcome.ending is :gave_up(after) {
-    drought = outcome.ended_at - (records.map(record => record.stored_at).max() else 0s)
-    expect after == give_up_after and after <= drought <= after + 1s
+    expect after == give_up_after
+    check_giving_up(after, records, times)
   }
 
   check_report(outcome, records, lost)
   outcome
+}
+
+fn check_attendance(
+  peer: PeerOutcome,
+  id: Size,
+  record: Record,
+  times: Timetable,
+  neighbors: Size,
+) {
+  settings = times.peers[id]
+  expect peer.has_absences == (settings.joins_at.duration > 0s or not settings.outages.is_empty())
+  expect peer.joined_at == times.came_online(id).first()
+  expect peer.time_offline == times.time_offline(id)
+
+  // Each time it comes online, it restarts and is introduced at once.
+  returns = times.came_online(id).filter(at => at > 0s)
+  expect record.restarts.all(at => returns.has(at))
+  for at in returns.filter(each => times.remains(id, each)) {
+    others = times.ids().count(other => other != id and times.is_online(other, at))
+    expect record.restarts.has(at)
+    expect record.introductions.count(each => each.0 == at) >= min(neighbors, others)
+  }
+
+  for (at, other) in record.introductions { expect times.remains(other, at - 1us) }
+}
+
+fn check_giving_up(after: Duration, records: [Record], times: Timetable) {
+  end = times.ended_at
+  expect times.ids().all(id => times.is_online(id, end) or not times.remains(id, end))
+
+  stored = records.map(record => record.stored_at)
+  drought = end - ((stored + times.ids().flat_map(id => times.came_online(id))).max() else 0s)
+  was_kept_waiting = times.ids().any(id => {
+    times.left_at[id] == end and is_away(times.peers[id], end - 1us)
+  })
+
+  expect after <= drought and (drought <= after + 1s or was_kept_waiting)
 }
 
 fn check_peer(peer: PeerOutcome, settings: Group, record: Record, ended_at: Duration) {
@@ -115,7 +181,11 @@ fn check_peer(peer: PeerOutcome, settings: Group, record: Record, ended_at: Dura
 
   // An upload that's due at the very end may or may not happen first.
   end = peer.left_at else ended_at
-  sent = record.uploads.map(((at, bytes)) => (at + settings.upload.time_to_send(bytes), bytes))
+  sent = record.uploads.filter_map(((at, bytes)) => {
+    done_at = at + settings.upload.time_to_send(bytes)
+    if is_ever_away(settings, at, done_at) { none } else { (done_at, bytes) }
+  })
+
   expect sent.filter(each => each.0 < end).sum(each => each.1) <= peer.bytes_sent
   expect sent.filter(each => each.0 <= end).sum(each => each.1) >= peer.bytes_sent
 
@@ -128,7 +198,7 @@ fn size(bytes: Int) -> Text { printf.format_size(bytes, :binary) }
 
 fn seconds(at: Duration) -> Text { "{at.float_seconds().to_fixed(2)}s" }
 
-// Of the outcome, this trusts only what `check_peer` has checked.
+// Of the outcome, this trusts only what `audited_run` has checked.
 fn check_report(outcome: Outcome, records: [Record], lost: [Size]) {
   lines = report.render(outcome).lines().map(line => line.words().list().join(" "))
   var downloads = 0, finishes = List<Duration>()
@@ -136,9 +206,14 @@ fn check_report(outcome: Outcome, records: [Record], lost: [Size]) {
     peer = outcome.peers[id]
     finished = if peer.had_file { "had file" } else { record.finished_at().map(seconds) else "no" }
     left = peer.left_at.map(seconds) else "-"
+    times = if outcome.peers.any(each => each.has_absences) {
+      "{peer.joined_at.map(seconds) else "-"} {finished} {left} {seconds(peer.time_offline)}"
+    } else {
+      "{finished} {left}"
+    }
+
     amounts = "{size(peer.bytes_sent)} {size(record.repeated_bytes)}"
-    expect lines[3 + id]
-      == "peer-{id} {finished} {left} {record.pieces_held().with_commas()} {amounts}"
+    expect lines[3 + id] == "peer-{id} {times} {record.pieces_held().with_commas()} {amounts}"
     if peer.had_file { continue }
 
     downloads += 1
@@ -155,6 +230,9 @@ fn check_report(outcome: Outcome, records: [Record], lost: [Size]) {
   expect lines.has(
     "{finishes.size} of {downloads.with_noun("download", "downloads")} finished{last}."
   )
+  expect lines.has(
+    "Peers waited {seconds(outcome.waited)} for pieces that only offline peers held."
+  ) == (outcome.waited > 0s)
   expect lines.has("No piece disappeared from the swarm.") == lost.is_empty()
   expect lines.has("{lost.size.with_noun("piece", "pieces")} disappeared from the swarm:")
     != lost.is_empty()
@@ -277,12 +355,56 @@ test "any swarm keeps the rules, and is reported as it happened" (
   shape: (BlockCount, BlockCount, BlockBytes)?,
   seed: Int,
 ) {
+  check_any_swarm([origin] + others, [], extra_origins, extra_neighbors, shape, seed)
+}
+
+table Unit       | length: Duration {
+  quarter_second | 250ms
+  second         | 1s
+  five_seconds   | 5s
+  microsecond    | 1us
+}
+
+data Gap { member: u8, from: Seconds, from_unit: Unit, extra_length: Seconds, length_unit: Unit }
+type Gaps = List<Gap> where it.size <= 12
+
+// One that's from 0s becomes a late join.
+fn Gap.add_to(self, edit peer: Group) {
+  from = Span { duration: @from_unit.length * @from }
+  until = Span { duration: from.duration + @length_unit.length * (1 + @extra_length) }
+  if @from == 0 { peer.joins_at = until } else { peer.outages.push(Outage { from, until }) }
+}
+
+test "any swarm keeps the rules across joins and outages, and is reported as it happened" (
+  origin: Member,
+  second: Member,
+  others: Members,
+  gap: Gap,
+  gaps: Gaps,
+  extra_origins: Few,
+  extra_neighbors: Few,
+  shape: (BlockCount, BlockCount, BlockBytes)?,
+  seed: Int,
+) {
+  set_time_limit(120s)
+  members = [origin, second] + others.first_items(5)
+  check_any_swarm(members, [gap] + gaps, extra_origins, extra_neighbors, shape, seed)
+}
+
+fn check_any_swarm(
+  members: [Member],
+  gaps: [Gap],
+  extra_origins: Few,
+  extra_neighbors: Few,
+  shape: (BlockCount, BlockCount, BlockBytes)?,
+  seed: Int,
+) {
   file = shape.map(((blocks, blocks_per_piece, last_block_bytes)) => {
     File { blocks, blocks_per_piece, last_block_bytes }
   }) else eight_pieces
 
-  members = [origin] + others
-  peers = List.filled_by(members.size, id => members[id].settings(has_file: id <= extra_origins))
+  var peers = List.filled_by(members.size, id => members[id].settings(id <= extra_origins))
+  for gap in gaps { gap.add_to(edit peers[gap.member % members.size]) }
 
   // Unless someone withholds it, every piece that survives reaches everyone who stays.
   is_withheld = peers.any(peer => peer.upload_slots == 0)
@@ -314,10 +436,24 @@ fn drawn_peer(edit rng: Rng, is_origin: Bool) -> Group {
   }
 }
 
-fn check_drawn_swarm(peer_count: Size, blocks: Size, seed: Int) {
+// Half of the peers join late, and each has up to four outages of 1 us to ten minutes.
+fn draw_absences(edit rng: Rng, edit peer: Group) {
+  if rng.chance(0.5) { peer.joins_at = Span { duration: rng.below(1200) * 250ms } }
+  for _ in 0..rng.below(5) {
+    from = rng.below(1600) * 250ms
+    until = from + pick(edit rng, [1us, 250ms, 3s, 12s, 29s, 45s, 10m])
+    peer.outages.push(Outage { from: Span { duration: from }, until: Span { duration: until } })
+  }
+}
+
+fn check_drawn_swarm(peer_count: Size, blocks: Size, seed: Int, has_absences: Bool = false) {
   var rng = random.new(seed)
   file = File { blocks, blocks_per_piece: pick(edit rng, [1, 3, 16, 100]), last_block_bytes: 1 }
-  peers = List.filled_by(peer_count, id => drawn_peer(edit rng, is_origin: id == 0))
+  var peers = List.filled_by(peer_count, id => drawn_peer(edit rng, is_origin: id == 0))
+  if has_absences {
+    for edit peer in peers { draw_absences(edit rng, edit peer) }
+  }
+
   neighbors = pick(edit rng, [1, 3, 8])
   expect audited_run(file, peers, neighbors, 10m, seed).ending == :nothing_left_to_fetch
 }
@@ -332,6 +468,16 @@ test "a large swarm keeps the rules, and never gives up" (seed: Int) {
   check_drawn_swarm(peer_count: 40, blocks: 60, seed: seed)
 }
 
+test "a long download keeps the rules across joins and outages" (seed: Int) {
+  set_time_limit(120s)
+  check_drawn_swarm(peer_count: 4, blocks: 600, seed: seed, has_absences: true)
+}
+
+test "a large swarm keeps the rules across joins and outages" (seed: Int) {
+  set_time_limit(120s)
+  check_drawn_swarm(peer_count: 40, blocks: 60, seed: seed, has_absences: true)
+}
+
 test "a swarm with windows of hundreds of blocks keeps the rules" {
   set_time_limit(120s)
   far = Group { name: "peer", latency: Span { duration: 400ms }, loss: Loss { percent: 1.0 } }
@@ -340,17 +486,35 @@ test "a swarm with windows of hundreds of blocks keeps the rules" {
   expect audited_run(file, peers, 8, 10m, seed: each(1..4)).ending == :nothing_left_to_fetch
 }
 
+test "outages that wipe out hundreds of requests keep the rules" {
+  set_time_limit(120s)
+  far = Group { name: "peer", latency: Span { duration: 400ms }, loss: Loss { percent: 1.0 } }
+  var peers: List<Group> = [Group { ..far, has_file: true, upload_slots: 1 }, far, far]
+  until = Span { duration: 14s + each(1us, 2s) }
+  peers[each(0..3)].outages.push(Outage { from: Span { duration: 14s }, until })
+  file = File { blocks: 3000, blocks_per_piece: 100, last_block_bytes: 1 }
+  expect audited_run(file, peers, 8, 10m, seed: 1).ending == :nothing_left_to_fetch
+}
+
 type Latency = Int where 0 <= it <= 20_000  // in milliseconds
 type Downloaders = Int where 1 <= it <= 12
 
-fn check_sound_swarm(origin: Latency, others: Latency, downloaders: Size, slots: Size, seed: Int) {
-  peers = List.filled_by(1 + downloaders, id => Group {
+fn check_sound_swarm(
+  origin: Latency,
+  others: Latency,
+  downloaders: Size,
+  slots: Size,
+  seed: Int,
+  gaps: [Gap] = [],
+) {
+  var peers = List.filled_by(1 + downloaders, id => Group {
     name: "peer",
     has_file: id == 0,
     latency: Span { duration: (if id == 0 { origin } else { others }) * 1ms },
     upload_slots: slots,
   })
 
+  for gap in gaps { gap.add_to(edit peers[gap.member % (1 + downloaders)]) }
   outcome = audited_run(eight_pieces, peers, 8, 10m, seed)
   expect outcome.peers.all(peer => peer.finished_at is not none)
 }
@@ -364,6 +528,19 @@ test "over sound links of any length, everyone finishes" (
 ) {
   set_time_limit(120s)
   check_sound_swarm(origin, others, downloaders, 1 + extra_slots, seed)
+}
+
+test "over sound links of any length, everyone finishes despite joins and outages" (
+  origin: Latency,
+  others: Latency,
+  downloaders: Downloaders,
+  extra_slots: Few,
+  gap: Gap,
+  gaps: Gaps,
+  seed: Int,
+) {
+  set_time_limit(120s)
+  check_sound_swarm(origin, others, downloaders, 1 + extra_slots, seed, [gap] + gaps)
 }
 
 test "a distant peer doesn't ask each supplier for its last block just as its turn there ends" {
@@ -388,6 +565,26 @@ test "those who leave at one moment leave together, whatever else happens then" 
   ]
 
   file = File { blocks: each(1..5), blocks_per_piece: 1, last_block_bytes: 1000 }
+  expect audited_run(file, peers, 3, 10m, seed: 1).ending == :nothing_left_to_fetch
+}
+
+test "joins, outages and departures keep the rules when they coincide with anything else" {
+  speed = Speed { bits_per_second: 32_000 }
+  quick = Group { name: "peer", upload: speed, download: speed, latency: Span { duration: 0s } }
+  stay = Span { duration: each(0s, 500ms, 1s) }
+  joins_at = Span { duration: each(0..4) * 500ms }
+  from = each(0..6) * 250ms
+  until = from + each(250ms, 1s)
+  var peers: List<Group> = [
+    Group { ..quick, has_file: true },
+    Group { ..quick, has_file: true, joins_at, leaves_after_finishing: stay },
+    Group { ..quick, leaves_after_finishing: stay },
+    Group { ..quick, joins_at },
+  ]
+
+  outage = Outage { from: Span { duration: from }, until: Span { duration: until } }
+  peers[each(0..4)].outages.push(outage)
+  file = File { blocks: 3, blocks_per_piece: 1, last_block_bytes: 1000 }
   expect audited_run(file, peers, 3, 10m, seed: 1).ending == :nothing_left_to_fetch
 }
 

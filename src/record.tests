@@ -43,6 +43,9 @@ pub type Record {
   pub readonly repeated_bytes: Int = 0,
   pub readonly uploads: List<(Duration, Int)> = [],  // when each began, and its bytes
   pub readonly stored_at: Duration = 0s,
+  pub readonly completed_at: Map<Int, Duration> = Map(),  // by piece, for those that it fetched
+  pub readonly restarts: List<Duration> = [],
+  pub readonly introductions: List<(Duration, Size)> = [],
   started: Set<Int> = Set(),
   neighbors: Map<Int, Neighbor> = Map(),
   slots: Set<Int> = Set(),
@@ -51,6 +54,7 @@ pub type Record {
   lag_at_tick: Duration = 0s,
   moving: Request? = none,                            // just canceled, to ask a faster neighbor
   earned_at_ticks: Deque<Map<Size, Size>> = Deque(),  // for the last 20 s
+  next_tick: Duration = 0s,
 
   // The traffic doesn't say in which second of every ten the slots are shared out. These are the
   // seconds that could be the one, since the slots have always followed the gifts then.
@@ -67,6 +71,10 @@ pub fn Record.new(file: File, has_file: Bool, slot_limit: Int) -> Record {
 }
 
 pub fn Record.holds(self, piece: Int) -> Bool { @missing.get(piece)?.is_empty() else false }
+
+pub fn Record.held(self, piece: Int, at: Duration) -> Bool {
+  @holds(piece) and (@completed_at.get(piece) else 0s) <= at
+}
 
 pub fn Record.pieces_held(self) -> Int { @missing.count(blocks => blocks.is_empty()) }
 
@@ -99,14 +107,35 @@ pub fn Record.watch(edit self, now: Duration, traffic: Traffic) {
 
   match traffic {
     :input(:tick, lag) => @tick(now, lag)
-    :input(:introduced(other), _) => @neighbors[other] = Neighbor { heard_at: now }
+    :input(:introduced(other), _) => {
+      @neighbors[other] = Neighbor { heard_at: now }
+      @introductions.push((now, other))
+    }
     :input(:received(sender, message), lag) => @hear(now, lag, sender, message)
-    :input(:restart, _) => panic("nobody goes offline yet")
+    :input(:restart, _) => @restart(now)
     :output(envelope) => @check_sent(now, envelope.to, envelope.message)
   }
 }
 
+// What's missing, started and earned stays as it was, so the peer is held to all of that.
+fn Record.restart(edit self, now: Duration) {
+  @restarts.push(now)
+  @neighbors.clear()
+  @slots.clear()
+
+  next_tick = now.micros().round_up(1_000_000) * 1us
+  for _ in 0..min((next_tick - @next_tick) / 1s, 21) { @note_earnings() }
+  @next_tick = next_tick
+}
+
+fn Record.note_earnings(edit self) {
+  @earned_at_ticks.push_back(@earned)
+  if @earned_at_ticks.size > 21 { _ = @earned_at_ticks.pop_front() }
+}
+
 fn Record.tick(edit self, now: Duration, lag: Duration) {
+  expect now == @next_tick
+  @next_tick = now + 1s
   @ticked_at = now
   @lag_at_tick = lag
   @neighbors.retain((_, each) => now - each.heard_at < 30s)
@@ -140,8 +169,7 @@ fn Record.check_slots(edit self, now: Duration) {
   wanting = @neighbors.keys().filter(id => held.any(piece => not @neighbors[id].adverts.has(piece)))
   expect @slots.all(holder => wanting.has(holder)) and @slots.size == min(@slot_limit, wanting.size)
 
-  @earned_at_ticks.push_back(@earned)
-  if @earned_at_ticks.size > 21 { _ = @earned_at_ticks.pop_front() }
+  @note_earnings()
 
   best_left_out = wanting.filter(id => not @slots.has(id)).map(id => @gift(id)).max() else return
   if @slots.count(holder => @gift(holder) < best_left_out) > 1 {
@@ -188,6 +216,7 @@ fn Record.store(edit self, now: Duration, sender: Size, block: Int) {
   if @missing[piece].swap_remove(block) {
     @earned.get_or_insert(sender, 0) += bytes
     @stored_at = now
+    if @holds(piece) { @completed_at[piece] = now }
   } else {
     @repeated_bytes += bytes
   }
