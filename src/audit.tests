@@ -118,6 +118,13 @@ fn audited_run(
 
   expect outcome.waited == times.waited(records, file.pieces())
 
+  // Only in a lull does a peer that stays online miss a tick, or restart.
+  expect times.time_neglected(records, file.pieces()) == 0s
+  for id, record in records {
+    returns = times.came_online(id)
+    expect record.restarts.all(at => returns.has(at) or times.is_lull(records, file.pieces(), at))
+  }
+
   if outcome.ending is :gave_up(after) {
     expect after == give_up_after
     check_giving_up(after, records, times)
@@ -141,7 +148,6 @@ fn check_attendance(
 
   // Each time it comes online, it restarts and is introduced at once.
   returns = times.came_online(id).filter(at => at > 0s)
-  expect record.restarts.all(at => returns.has(at))
   for at in returns.filter(each => times.remains(id, each)) {
     others = times.ids().count(other => other != id and times.is_online(other, at))
     expect record.restarts.has(at)
@@ -190,8 +196,9 @@ fn check_peer(peer: PeerOutcome, settings: Group, record: Record, ended_at: Dura
   expect sent.filter(each => each.0 <= end).sum(each => each.1) >= peer.bytes_sent
 
   // No link beats its speed.
-  expect peer.bytes_sent * 8_000_000 <= settings.upload.bits_per_second * ended_at.micros()
-  expect peer.bytes_received * 8_000_000 <= settings.download.bits_per_second * ended_at.micros()
+  micros = i128(ended_at.micros())
+  expect peer.bytes_sent * 8_000_000 <= settings.upload.bits_per_second * micros
+  expect peer.bytes_received * 8_000_000 <= settings.download.bits_per_second * micros
 }
 
 fn size(bytes: Int) -> Text { printf.format_size(bytes, :binary) }
@@ -586,6 +593,25 @@ test "joins, outages and departures keep the rules when they coincide with anyth
   peers[each(0..4)].outages.push(outage)
   file = File { blocks: 3, blocks_per_piece: 1, last_block_bytes: 1000 }
   expect audited_run(file, peers, 3, 10m, seed: 1).ending == :nothing_left_to_fetch
+}
+
+test "a wait of years keeps the rules, whoever comes and goes in it" {
+  year = 24h * 365
+  web = Group { name: "peer" }
+  reboot = Outage { from: Span { duration: year }, until: Span { duration: year + 90s } }
+  away = Outage { from: Span { duration: each(1ms, 20s) }, until: Span { duration: year * 2 } }
+  peers: List<Group> = [
+    Group { ..web, has_file: true, outages: [away] },
+    Group { ..web, has_file: true, upload_slots: 0 },
+    Group { ..web, outages: [reboot] },
+    Group { ..web, leaves_at: Span { duration: year + 1h } },
+    Group { ..web, loss: Loss { percent: 100.0 }, leaves_at: Span { duration: year * 3 + 5s } },
+    Group { ..web, joins_at: Span { duration: year * 3 } },
+  ]
+
+  outcome = audited_run(eight_pieces, peers, 8, 10m, seed: each(1..4))
+  expect outcome.ending == :nothing_left_to_fetch and outcome.ended_at < year * 3 + 1m
+  expect outcome.peers[5].finished_at is not none
 }
 
 test "a crowded, lossy swarm keeps the rules while half of it leaves" {

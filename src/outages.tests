@@ -80,6 +80,21 @@ test "a wait ends when a block that was on its way completes the last piece" {
   expect outcome.ended_at == 61s and outcome.waited == 200ms
 }
 
+test "a peer can join as late as the limit allows" {
+  outcome = run([build, web + `, "joins_at": "30000y"`])
+  expect outcome.peers[1].finished_at == 24h * 365 * 30_000 + 1s
+}
+
+test "peers have neighbors again by the end of a skipped wait" {
+  described = small([build + `, "joins_at": "1h"`, web + `, "count": 2`])
+  var last_greeted_at = 0s
+  _ = swarm.run_watched(described, 1, (now, id, traffic) => {
+    if now < 1h and id == 1 and traffic is :input(:received(2, _), _) { last_greeted_at = now }
+  })
+
+  expect last_greeted_at == 1h - 5s
+}
+
 test "a run gives up as soon as its last offline peer leaves, if the count has run out" {
   (patience, ended_at) = each(("30s", 1h + 500ms), ("2h", 2h))
   outcome = run(

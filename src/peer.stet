@@ -24,7 +24,7 @@ pub type Input =
   | tick
   | introduced(PeerId)
   | received(from: PeerId, Message)
-  | restart  // The peer has been away, and has had no ticks meanwhile.
+  | restart  // The peer has had no ticks, since it was offline or a lull was skipped.
 
 data Neighbor {
   heard_at: Duration,

@@ -55,6 +55,7 @@ pub type Record {
   moving: Request? = none,                            // just canceled, to ask a faster neighbor
   earned_at_ticks: Deque<Map<Size, Size>> = Deque(),  // for the last 20 s
   next_tick: Duration = 0s,
+  missed_ticks: List<(Duration, Duration)> = [],  // from the first of them until the restart
 
   // The traffic doesn't say in which second of every ten the slots are shared out. These are the
   // seconds that could be the one, since the slots have always followed the gifts then.
@@ -80,6 +81,11 @@ pub fn Record.pieces_held(self) -> Int { @missing.count(blocks => blocks.is_empt
 
 pub fn Record.finished_at(self) -> Duration? {
   if @pieces_held() == @missing.size { @stored_at } else { none }
+}
+
+// Returns the times in which the peer had no ticks.
+pub fn Record.pauses(self, ended_at: Duration) -> List<(Duration, Duration)> {
+  @missed_ticks + [(@next_tick, ended_at)]
 }
 
 fn Record.lacks(self, block: Int) -> Bool { @missing[@file.piece_of(block)].has(block) }
@@ -120,6 +126,7 @@ pub fn Record.watch(edit self, now: Duration, traffic: Traffic) {
 // What's missing, started and earned stays as it was, so the peer is held to all of that.
 fn Record.restart(edit self, now: Duration) {
   @restarts.push(now)
+  @missed_ticks.push((@next_tick, now))
   @neighbors.clear()
   @slots.clear()
 

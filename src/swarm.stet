@@ -2,6 +2,7 @@
 import bitset { BitSet }
 import random { Rng }
 import ./absences { Absence }
+import ./lulls { Member }
 import ./messages { Envelope, PeerId }
 import ./network { LinkSettings, Network }
 import ./outcome { Ending, Outcome, PeerOutcome }
@@ -12,8 +13,13 @@ import ./waits { Holder, Waits }
 
 const ticks_per_tracker_visit = 5
 
+// The ticks of a lull are skipped but for these, in which the online peers find neighbors again.
+const ticks_after_lull = 30
+const min_ticks_skipped = 30
+
 type Alarm =
   | tick(number: Size)
+  | tick_after_lull(number: Size)
   | departure(PeerId)
   | roll_call  // Some peer's absence begins or ends.
   | check_ending
@@ -112,6 +118,10 @@ fn Swarm.step(edit self, watch: fn(Duration, PeerId, Traffic)) {
       @deliver(envelope.to, :received(sender, envelope.message), lag, watch)
     :uplink_free(id) => @upload(id, watch)
     :alarm(:tick(number)) => @tick(number, watch)
+    :alarm(:tick_after_lull(number)) => {
+      for id in @online() { @deliver(id, :restart, 0s, watch) }
+      @tick(number, watch)
+    }
     :alarm(:departure(id)) => {
       @network.leave(id)
       @update_waits()
@@ -255,7 +265,42 @@ fn Swarm.tick(edit self, number: Size, watch: fn(Duration, PeerId, Traffic)) {
   }
 
   @schedule_ending_check()
+  @schedule_tick_after(number)
+}
+
+fn Swarm.schedule_tick_after(edit self, number: Size) {
+  if @end_of_lull() is some(end) {
+    visit = (end / tick_interval - ticks_after_lull) / ticks_per_tracker_visit
+    next = visit * ticks_per_tracker_visit
+    if next - number > min_ticks_skipped {
+      @network.set_alarm(tick_interval * (next - number), :tick_after_lull(next))
+      return
+    }
+  }
+
   @network.set_alarm(tick_interval, :tick(number + 1))
+}
+
+// Until then no block can be stored, and somebody is offline, so the run can't give up either.
+fn Swarm.end_of_lull(self) -> Duration? {
+  if @network.offline_count == 0 or @network.blocks_in_flight > 0 { return none }
+  if @network.links.any(link => link.is_sending) { return none }
+
+  lulls.end_of_lull(@remaining().map(id => {
+    settings = @scenario.peers[id]
+    has_link = settings.loss.percent < 100.0
+    Member {
+      due_at: if @network.is_online(id) { @network.now } else { @offline_until(id) },
+      can_send: has_link and settings.upload_slots > 0,
+      can_receive: has_link,
+      pieces: @peers[id].downloads.storage.complete,
+    }
+  }))
+}
+
+fn Swarm.offline_until(self, id: PeerId) -> Duration {
+  back_at = @absences[id][0].until
+  min(back_at, @leaves_at[id] else back_at)
 }
 
 fn Swarm.introduce(edit self, id: PeerId, online: [PeerId], watch: fn(Duration, PeerId, Traffic)) {

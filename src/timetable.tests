@@ -73,3 +73,23 @@ pub fn Timetable.waited(self, records: [Record], pieces: Size) -> Duration {
     })
   })
 }
+
+// Somebody is offline, and the online peers have nothing to fetch from each other.
+pub fn Timetable.is_lull(self, records: [Record], pieces: Size, at: Duration) -> Bool {
+  linked = @ids().filter(id => @is_online(id, at) and @peers[id].loss.percent < 100.0)
+  @ids().any(id => @remains(id, at) and not @is_online(id, at))
+    and List.filled_by(pieces, piece => piece).all(piece => {
+      linked.all(id => records[id].held(piece, at))
+        or not linked.any(id => @peers[id].upload_slots > 0 and records[id].held(piece, at))
+    })
+}
+
+// Returns how long some online peer went without its ticks, other than in a lull.
+pub fn Timetable.time_neglected(self, records: [Record], pieces: Size) -> Duration {
+  pauses = records.map(record => record.pauses(@ended_at))
+  ends = pauses.flat_map(each => each.flat_map(((from, until)) => [from, until]))
+  @time_when(ends + records.flat_map(record => record.completed_at.values()), at => {
+    @ids().any(id => pauses[id].any(((from, until)) => from <= at < until) and @is_online(id, at))
+      and not @is_lull(records, pieces, at)
+  })
+}

@@ -1,5 +1,6 @@
 #!/bin/sh
-# Runs the built program, $PROGRAM, on large files, a large swarm and a slow link in a crowd.
+# Runs the built program, $PROGRAM, on large files, a large swarm, a slow link in a crowd and long
+# waits.
 set -eu
 
 expect_line() {
@@ -30,6 +31,20 @@ timeout 60 "$PROGRAM" - > out <<'END' || { echo "64 GiB failed, or took a minute
 {"file_size": "64GiB", "peers": [{"name": "build", "has_file": true}, {"name": "web"}]}
 END
 expect_line '^1 of 1 download finished'
+
+# Given the settings of the build server and of the 100 others
+wait_for_laptop() {
+  timeout 10 "$PROGRAM" - > out <<END || { echo "a day's wait failed, or took 10 s: $*"; exit 1; }
+{"file_size": "8MiB", "peers": [{"name": "build", "has_file": true$1},
+  {"name": "web", "count": 100$2}, {"name": "laptop", "joins_at": "24h"}]}
+END
+  expect_line '^101 of 101 downloads finished, the last at 864[0-9][0-9]\.'
+}
+
+wait_for_laptop '' ''
+wait_for_laptop '' ', "outages": [{"from": "1h", "until": "61m", "stagger": "10m"}]'
+wait_for_laptop ', "joins_at": "23h"' ', "join_stagger": "10m"'
+expect_line '^Peers waited 82800.00s'
 
 code=0
 "$PROGRAM" missing.json 2> out || code=$?
