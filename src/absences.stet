@@ -12,8 +12,15 @@ pub fn merge(absences: [Absence]) -> List<Absence> {
   claim every at: Duration { covers(result, at) == covers(absences, at) }
   claim every i in 1..result.size { result[i - 1].until < result[i].from }
 
+  in_order = absences.sorted_by(each => each.from)
   var merged = List<Absence>()
-  for absence in absences.sorted_by(each => each.from) {
+  for done, absence in in_order {
+    invariant every at: Duration { covers(merged, at) == covers(in_order[..done], at) }
+    invariant every i in 1..merged.size { merged[i - 1].until < merged[i].from }
+    invariant if merged.last() is some(last) {
+      every later in in_order[done..] { last.from <= later.from }
+    }
+
     if edit merged.last() is some(last) and absence.from <= last.until {
       last.until = max(last.until, absence.until)
     } else {

@@ -26,7 +26,21 @@ pub fn end_of_lull(members: [Member]) -> Duration? {
 
   in_order = members.sorted_by(member => member.due_at)
   var offered = BitSet.new(), held_by_all: BitSet? = none
-  for member in in_order {
+  for at, member in in_order {
+    invariant every each in in_order[..at], piece: Size {
+      if each.can_send and each.pieces.has(piece) { offered.has(piece) }
+    }
+
+    invariant every each in in_order[..at] {
+      if each.can_receive {
+        held_by_all is some(held) and every piece: Size {
+          if held.has(piece) { each.pieces.has(piece) }
+        }
+      }
+    }
+
+    invariant if held_by_all is some(held) { held.has_all(offered) }
+
     if member.can_send { offered.add_all(member.pieces) }
     if member.can_receive {
       if edit held_by_all is some(held) {

@@ -153,6 +153,9 @@ pub fn Network.send_block(edit self, sender: PeerId, take envelope: Envelope, by
 
 // Moves the clock on to the next event. Nothing happens to a peer that's offline or has left.
 pub fn Network.next(edit self) -> Event<Alarm>? {
+  claim if result is some(:delivered(_, envelope, _)) { @is_online(envelope.to) }
+  claim if result is some(:uplink_free(peer)) { @is_online(peer) }
+
   loop {
     entry = try @agenda.pop(is_earlier)
     @now = entry.at

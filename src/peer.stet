@@ -135,6 +135,13 @@ pub spec fn Peer.is_alone(self) -> Bool {
   }
 }
 
+// Gifts outlast a restart that misses no review, and none outlasts one that misses two.
+pub spec fn Peer.has_aged_gifts(self, before: Peer, now: Duration) -> Bool {
+  (now > before.next_review or @uploads.is_same_round(before.uploads))
+    and (now <= before.next_review + 10s
+      or identical(@uploads.credit_before, @downloads.storage.credit))
+}
+
 pub fn Peer.new(take storage: Storage, upload_slots: Size, take rng: Rng) -> Peer {
   proved require storage.is_empty_or_full()
   claim result.uploads.limit == upload_slots and result.next_review <= 10s
@@ -184,6 +191,7 @@ pub fn Peer.handle(edit self, input: Input, now: Duration, lag: Duration = 0s) -
     @has_ranked_slots(old @uploads) and @next_review == now + 10s
   } else if input is :restart {
     @is_alone()
+      and @has_aged_gifts(old self, now)
       and @uploads.round == old @uploads.round
       and @next_review <= max(old @next_review, now + 10s)
   } else {
@@ -400,7 +408,15 @@ fn Peer.forget(edit self, neighbor: PeerId) {
 
 // The reviews keep their times, or peers that came back together would all hold them at once.
 fn Peer.restart(edit self, now: Duration) {
-  for neighbor in @neighbors.keys() { @forget(neighbor) }
+  claim @is_alone() and @has_aged_gifts(old self, now) and @uploads.round == old @uploads.round
+  claim @next_review <= max(old @next_review, now + 10s)
+
+  neighbors = @neighbors.keys()
+  for at, neighbor in neighbors {
+    invariant every peer: PeerId { neighbors[at..].has(peer) or not @knows(peer) }
+
+    @forget(neighbor)
+  }
 
   missed = if now > @next_review { (now - @next_review - 1us) / review_interval + 1 } else { 0 }
   @next_review += review_interval * missed

@@ -160,7 +160,8 @@ pub fn Uploads.review(edit self, wanting: [PeerId], credit: Credit) -> Review {
 // Forgets the slots and whose turn it was. Gifts age by the reviews that were missed, but those
 // don't count as rounds, or absences could make every round one with an open slot.
 pub fn Uploads.restart(edit self, missed_reviews: Size, credit: Credit) {
-  for _ in 0..min(missed_reviews, 2) { @credit_before = replace(edit @credit_at_review, credit) }
+  if missed_reviews >= 1 { @credit_before = replace(edit @credit_at_review, credit) }
+  if missed_reviews >= 2 { @credit_before = credit }
   @slots.clear()
   @last_turn.clear()
   @distant.clear()

@@ -16,11 +16,22 @@ pub fn awaited(peers: [Holder]) -> BitSet {
 
   var pieces = BitSet.new()
   if not peers.any(peer => peer.is_online) { return pieces }
-  for peer in peers {
+  for at, peer in peers {
+    invariant every piece: Piece {
+      pieces.has(piece) == any each in peers[..at] { not each.is_online and each.pieces.has(piece) }
+    }
+
     if not peer.is_online { pieces.add_all(peer.pieces) }
   }
 
-  for peer in peers {
+  spec held_offline = pieces
+  for at, peer in peers {
+    invariant every piece: Piece {
+      pieces.has(piece)
+        == (held_offline.has(piece)
+          and not any each in peers[..at] { each.is_online and each.pieces.has(piece) })
+    }
+
     if peer.is_online { pieces.remove_all(peer.pieces) }
   }
 
