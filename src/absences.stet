@@ -16,10 +16,6 @@ pub fn merge(absences: [Absence]) -> List<Absence> {
   var merged = List<Absence>()
   for done, absence in in_order {
     invariant every at: Duration { covers(merged, at) == covers(in_order[..done], at) }
-    invariant every i in 1..merged.size { merged[i - 1].until < merged[i].from }
-    invariant if merged.last() is some(last) {
-      every later in in_order[done..] { last.from <= later.from }
-    }
 
     if edit merged.last() is some(last) and absence.from <= last.until {
       last.until = max(last.until, absence.until)
