@@ -7,6 +7,7 @@ The report says when each peer finished, who supplied it, and whether any piece 
     stet build -o tmp/swarm
     tmp/swarm examples/release.json             # the build server leaves, and everyone still finishes
     tmp/swarm examples/release.json --seed 2    # another run of the same swarm
+    tmp/swarm examples/next-morning.json        # a laptop turns up while its suppliers are down
     tmp/swarm examples/early-exit.json          # the build server leaves too soon
 
 The last of those prints:
@@ -33,12 +34,22 @@ line after "Gave up" names those stuck pieces:
 
     4 pieces are held only by peers with no upload slots: 0-3
 
+If any peer is set to join late or has an outage, the table also has `Joined`, which is when the peer
+was first online, and `Offline`, which is its time offline since then. A line says how long somebody
+was online while only offline peers held some piece, unless that never happened:
+
+    Peers waited 3600.00s for pieces that only offline peers held.
+
 A scenario and a seed always give the same report. The exit code is 0 however the swarm fared, 2 for
 a bad scenario or option, 3 if the report couldn't be written, and 102 if the swarm's peers or blocks
 don't fit in memory. 1 GiB among 100 peers takes about 15 seconds to simulate, and one download of
 1 TiB about four minutes. Hundreds of peers that all wait a long time for a block take minutes too.
 Swarms on long, very fast links cost more for each block: 16 GiB among six peers at 10 Gbit/s with 75 ms
 of latency takes about a minute.
+
+A long wait for an offline peer is skipped if nobody has anything to fetch, so 100 peers, 8 MiB and a
+laptop that joins a day later take under a second. Up to a minute before each peer that brings work is
+still simulated: 1,000 peers that join a minute apart take about a minute and a half.
 
 ## Scenarios
 A scenario is a JSON file, or `-` for standard input. This is examples/early-exit.json:
@@ -58,7 +69,7 @@ A scenario is a JSON file, or `-` for standard input. This is examples/early-exi
 | `piece_size` | `"256KiB"` | what a peer advertises; a multiple of `block_size` |
 | `block_size` | `"16KiB"` | what a peer requests and sends |
 | `neighbors` | `8` | how many each peer looks for; others may add it too |
-| `give_up_after` | `"10m"` | the run ends if nobody stores a block for this long |
+| `give_up_after` | `"10m"` | the run ends if nobody stores a block or comes online for this long, and nobody is offline |
 | `peers` | required | at least one has to have the file |
 
 | For each peer | Default | |
@@ -71,14 +82,22 @@ A scenario is a JSON file, or `-` for standard input. This is examples/early-exi
 | `loss` | `"0%"` | the share of blocks and other messages lost, in each direction |
 | `upload_slots` | `4` | `0` makes a peer that only takes |
 | `leaves_at` | never | its departure time, from the start of the run |
-| `leaves_after_finishing` | never | how long it stays once it has the file; the earlier departure wins |
+| `leaves_after_finishing` | never | how long it stays once it has joined and has the file; the earlier departure wins |
+| `joins_at` | `"0s"` | it's offline until then |
+| `outages` | none | when it's offline, as in `[{"from": "20s", "until": "50s"}]`; they may overlap |
+| `join_stagger` | `"0s"` | each member of a group joins this much later than the one before |
+
+An outage may have a `stagger`, which shifts it likewise for each member, as in a rolling reboot. All
+times count from the start of the run, and joins and outages have to be within 30,000 years of it.
+An offline peer keeps its blocks, and its pieces haven't disappeared. The run waits for it if it lacks
+a piece that's left.
 
 ## What's proved
 For one peer, whatever it's told and in whatever order:
 - **Adverts.** Every piece that a peer advertises has all of its blocks in that peer's storage.
 - **Rarest first.** When a peer starts a piece, the supplier has no unstarted piece that fewer neighbors
   hold, by the adverts on record. Those are exactly the adverts received, except that a tick drops a
-  neighbor's once the time at which it was last heard from is 30 s old.
+  neighbor's once the time at which it was last heard from is 30 s old, and a restart drops them all.
 - **Credit.** The first copy of a block adds its size to its sender's credit alone. No other input
   changes what's stored or credited, and a peer's credits never add up to more than the file.
 - **Slots.** A peer never has more upload slots in use than its limit, and uploads only to their holders.
@@ -95,9 +114,22 @@ For one peer, whatever it's told and in whatever order:
   32 s, or three times its neighbor's last delay if that's longer, leaving out the lag on the peer's own
   link. The shorter timeouts, measuring the delay, and when a quicker neighbor takes over a request are
   only tested.
+- **Coming back.** A peer restarts when it comes online, and after a skipped wait. That leaves its blocks
+  and credits exactly as they were, and it has no neighbors, adverts, open requests or slots. A round
+  that it missed is due within 10 s. Recent gifts still count if it missed no round, and none do if it
+  missed two. That it's told to restart at the right times is only tested.
 
 These are about a peer's own decisions. That it then sends each request, grant and refusal to the right
 neighbor is only tested.
+
+For joins and outages:
+- The network never delivers anything to a peer that's offline at that moment. That an outage also
+  loses what was on its way is only tested.
+- Merging a peer's absences leaves it offline at just the same times.
+- Given the remaining peers' pieces and who's online, the pieces that peers wait for are exactly those
+  that only offline peers hold, if anybody is online. Adding up the time is only tested.
+- Given their pieces, and when each offline one is next due, a skipped wait ends no later than when two
+  peers could first trade a piece. Gathering those, and that waits are skipped at all, is only tested.
 
 For the report:
 - A run gives a peer a finishing time only if it has stored every block.
@@ -113,7 +145,8 @@ are turned into text.
 
 ## What's checked as it runs
 That a peer only uploads blocks that it has stored, and only receives blocks of pieces that it has
-started, is checked on every block.
+started, is checked on every block. That an offline peer is told nothing and sends nothing is checked on
+every input, message and block.
 
 ## What's only tested
 That downloads finish, and how soon, the cutting of the file into blocks, the network, when a run ends,
@@ -134,6 +167,12 @@ give up.
 Those have latencies of up to 1.5 s. Swarms of up to 13 peers, with fast links and no loss, are also run
 with latencies of up to 20 s.
 
+Each of those kinds of swarm is also run with late joins, and with outages from a microsecond to minutes,
+under the same checks. The audit then also checks that nothing gets through an outage, that a peer is
+introduced as soon as it's online, that ticks are only skipped while there's nothing to fetch, and the
+times joined, offline and waited. src/outages.tests checks that a download of one second is done within
+6 s of an outage's end, however short the outage was.
+
 src/rollouts.tests checks finishing times on a fixed set of swarms, in which repeats have to stay under 2%
 of the bytes stored:
 - Up to 100 peers behind a slow build server get 16 to 32 pieces before it could have sent them 2.5 times.
@@ -142,9 +181,9 @@ of the bytes stored:
 
 It also checks that a peer's turn at a slot comes round, however slow, distant, lossy or gone its rival is.
 
-test/run.sh runs the built program on 1 GiB among 20 peers, on 64 GiB, on 1,000 peers, and on a modem
-among 100 fast peers. test/growth.sh checks how its running time grows with the file, the peers and
-the links' speed.
+test/run.sh runs the built program on 1 GiB among 20 peers, on 64 GiB, on 1,000 peers, on a modem
+among 100 fast peers, and on waits of a day, which have to take under 10 s. test/growth.sh checks how its
+running time grows with the file, the peers and the links' speed.
 
 `give_up_after` counts from the last stored block, even while blocks are being sent. So where a block
 takes tens of seconds, a run of losses or repeats can outlast the default, though the swarm would have
@@ -152,4 +191,5 @@ finished. Raise it, or use smaller blocks.
 
 ## The code
 src/peer.stet has the rules that each node follows, built from src/downloads.stet and
-src/uploads.stet. src/swarm.stet runs the peers on src/network.stet.
+src/uploads.stet. src/swarm.stet runs the peers on src/network.stet. It takes them offline by
+src/absences.stet, times their waits by src/waits.stet, and skips idle time by src/lulls.stet.
