@@ -1,10 +1,9 @@
 # Notes
 
 ## Open questions
-- A peer with the file and a `leaves_after_finishing` of 0s leaves at the moment that it joins. Does
-  that departure come before its own join? Its stay counts from being online, so for now it's shown
-  as having joined, though it meets nobody. A `leaves_at` at that moment, even 0s, does come first.
-- Is a join shown if the run ends at that very moment? For now it is, as a departure would be.
+- What becomes of a `starts_with` that ends inside a block? Blocks are stored and sent whole, so for now
+  that part of a block is dropped, and the whole block is fetched and credited. The report shows what
+  was kept: with 1 KiB blocks, `"1500B"` is "started with 1.0 KiB", and `"500B"` is the same as `"0B"`.
 
 ## Rules that must always hold
 1. A peer advertises a piece only after storing all of its blocks.
@@ -14,10 +13,11 @@
 4. A peer's upload slots never exceed their limit, and go mostly to those who give back.
 5. A request that stalls is replaced, so a lost message or a departed neighbor never strands a block.
    However short an outage is, nobody waits for good on a request or slot that it wiped out.
-6. The report is true: a peer has finished only if it holds every piece, its suppliers add up to what
-   it stored, and a piece has disappeared exactly when no remaining peer holds it. One that survives
-   only as scattered blocks has disappeared.
+6. The report is true: a peer has finished only if it holds every piece, its suppliers and what it
+   started with add up to what it stored, and a piece has disappeared exactly when no remaining peer
+   holds it. One that survives only as scattered blocks has disappeared.
 7. An offline peer sends and receives nothing, and comes back with exactly what it had stored.
+8. What a peer started with is never credited to a supplier, and outlasts its outages.
 
 All of them hold across joins and outages.
 
@@ -29,10 +29,17 @@ All of them hold across joins and outages.
   come first, then outages, joins and returns, and then the tracker's introductions. The exception is
   a peer that finishes at that moment and leaves at once.
 - For a peer that starts with the file, `leaves_after_finishing` counts from when it's first online.
+  With a stay of 0s it's shown as having joined, though it meets nobody. A `leaves_at` at that moment,
+  even 0s, comes before the join.
+- A `starts_with` of the file's whole size is `"has_file": true`, and so is refused beside it, like any
+  other above 0. A peer that starts with less is a download.
+- If `starts_with` ends inside a piece, the peer keeps that piece's whole blocks. The piece counts as
+  started, so the rest of it is asked for first, however common it is, as after an outage.
 - The clock ends after about 36,000 years, so a join or return later than 30,000 is a bad scenario.
 - A run ends once every remaining peer has every piece that's left, and no block is on its way to
   one of them. Departures up to that moment are shown, unless the peer has only just finished. Later
-  ones don't count, so a swarm that finishes and then goes home has lost nothing.
+  ones don't count, so a swarm that finishes and then goes home has lost nothing. A join at that
+  very moment is shown.
 - `give_up_after` counts from the last stored block, even while blocks are being sent, or from when a
   peer last came online if that's later. A run never gives up while a remaining peer is offline.
 - A piece is stuck if a remaining peer lacks it, a remaining peer holds it, and none of its remaining
