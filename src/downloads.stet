@@ -41,10 +41,22 @@ pub data Arrival {
 }
 
 pub fn Downloads.new(take storage: Storage, take rng: Rng) -> Downloads {
-  proved require storage.is_empty_or_full()
+  proved require storage.is_as_it_started()
 
-  availability = Availability(storage.layout.piece_count(), started: storage.complete)
-  Downloads { storage, availability, pending: Pending(), rng }
+  layout = storage.layout
+  var started = storage.complete, pending = Pending()
+
+  // A piece that was cut off is left as an outage would leave it: started, and with no supplier.
+  if not storage.has_file() {
+    piece = layout.piece_of(storage.initial_blocks)
+    (first, end) = layout.blocks_of(piece)
+    if first < storage.initial_blocks {
+      started.add(piece)
+      pending.add_unasked(storage.initial_blocks, end)
+    }
+  }
+
+  Downloads { storage, availability: Availability(layout.piece_count(), started), pending, rng }
 }
 
 pub fn Downloads.note_piece(edit self, neighbor: PeerId, piece: Piece) {

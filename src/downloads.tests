@@ -5,7 +5,7 @@ const three_pieces = Layout { file_bytes: 90, block_bytes: 10, blocks_per_piece:
 
 // Neighbor 1 holds every piece, and neighbor 2 all but piece 1, which has blocks 3 to 5.
 fn two_suppliers() -> Downloads {
-  var downloads = Downloads(Storage.empty(three_pieces), random.new(1))
+  var downloads = Downloads(Storage(three_pieces), random.new(1))
   downloads.note_pieces(1, BitSet.of([0, 1, 2]))
   downloads.note_pieces(2, BitSet.of([0, 2]))
   downloads
@@ -26,6 +26,22 @@ test "the rarest piece is started first, and if it's dropped, finished before a 
   downloads.note_pieces(3, BitSet.of([0, 1]))
   downloads.note_pieces(4, BitSet.of([1]))
   expect downloads.ask(3) == [5, 0]
+}
+
+test "a piece that was cut off is finished before a rarer one, by whoever holds it" {
+  var downloads = Downloads(Storage(three_pieces, starts_with: 50), random.new(1))
+  downloads.note_pieces(1, BitSet.of([0, 1, 2]))
+  downloads.note_pieces(2, BitSet.of([0, 1]))
+  downloads.note_pieces(3, BitSet.of([0]))
+  expect downloads.ask(3).is_empty()
+  expect downloads.ask(1) == [5, 6]
+}
+
+test "a download that was cut off between pieces goes on with the rarest" {
+  var downloads = Downloads(Storage(three_pieces, starts_with: each(30, 39)), random.new(1))
+  downloads.note_pieces(1, BitSet.of([0, 1, 2]))
+  downloads.note_pieces(2, BitSet.of([0, 1]))
+  expect downloads.ask(1) == [6, 7]
 }
 
 test "a supplier only helps with another's piece if it has no new one to offer" {

@@ -34,6 +34,13 @@ pub fn Layout.bytes_in(self, block: Block) -> ByteCount {
   min(@block_bytes, @file_bytes - block * @block_bytes)
 }
 
+// Returns how many blocks lie wholly within the file's first bytes.
+pub fn Layout.blocks_within(self, bytes: Size) -> Size {
+  require bytes <= @file_bytes
+
+  if bytes == @file_bytes { @block_count() } else { bytes / @block_bytes }
+}
+
 test "the last piece and the last block may be short" {
   layout = Layout { file_bytes: 45, block_bytes: 10, blocks_per_piece: 2 }
   expect layout.block_count() == 5 and layout.piece_count() == 3

@@ -143,7 +143,8 @@ pub spec fn Peer.has_aged_gifts(self, before: Peer, now: Duration) -> Bool {
 }
 
 pub fn Peer.new(take storage: Storage, upload_slots: Size, take rng: Rng) -> Peer {
-  proved require storage.is_empty_or_full()
+  proved require storage.is_as_it_started()
+  claim identical(result.downloads.storage, storage)
   claim result.uploads.limit == upload_slots and result.next_review <= 10s
 
   // Peers review their slots at different times, or all their slots would change hands at once.

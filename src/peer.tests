@@ -4,7 +4,7 @@ import ./layout { Block, Layout }
 
 const two_pieces = Layout { file_bytes: 40, block_bytes: 10, blocks_per_piece: 2 }
 
-fn empty_peer() -> Peer { Peer(Storage.empty(two_pieces), 4, random.new(1)) }
+fn empty_peer() -> Peer { Peer(Storage(two_pieces), 4, random.new(1)) }
 
 fn offer(pieces: [Size], has_slot: Bool) -> Message { :status(BitSet.of(pieces), has_slot) }
 
@@ -104,7 +104,7 @@ test "a neighbor only takes over if it has room for all of the other's requests"
 }
 
 test "only a slot's holder is served, and it gives the slot up when it has everything" {
-  var peer = Peer(Storage.full(two_pieces), 1, random.new(1))
+  var peer = Peer(Storage(two_pieces, starts_with: 40), 1, random.new(1))
   expect peer.hears(1, offer([0], has_slot: false)) == "1: status [0, 1] false, 1: grant"
   expect peer.hears(2, offer([], has_slot: false)) == "2: status [0, 1] false"
   expect peer.hears(2, :request(request(0))) == "2: refuse [0]"
@@ -117,7 +117,7 @@ test "only a slot's holder is served, and it gives the slot up when it has every
 
 test "only a neighbor with a round trip of 5 s or more keeps a slot that it has just used" {
   (one_way, holder) = each((2499ms, 2), (2500ms, 1))
-  var peer = Peer(Storage.full(two_pieces), 1, random.new(1))
+  var peer = Peer(Storage(two_pieces, starts_with: 40), 1, random.new(1))
   for neighbor in [1, 2] { _ = peer.hears(neighbor, offer([], has_slot: false)) }
   _ = peer.hears(1, :request(request(0)), one_way)
   expect peer.next_upload().map(describe) == "1: block 0"
@@ -126,7 +126,7 @@ test "only a neighbor with a round trip of 5 s or more keeps a slot that it has 
 }
 
 test "a silent neighbor is forgotten, along with its pieces and its slot" {
-  var peer = Peer(Storage.full(two_pieces), 1, random.new(1))
+  var peer = Peer(Storage(two_pieces, starts_with: 40), 1, random.new(1))
   _ = peer.hears(1, offer([0], has_slot: false))
   expect peer.ticks(29s) == "1: status [0, 1] true"
   _ = peer.ticks(30s)
@@ -173,4 +173,13 @@ test "a restart doesn't move the times of a peer's reviews" {
   (late_by, moved_by) = each((-1s, 0s), (0s, 0s), (1us, 10s), (10s, 10s), (24h + 1s, 24h + 10s))
   _ = peer.handle(:restart, first + late_by)
   expect peer.next_review == first + moved_by
+}
+
+test "a peer shares the whole pieces that it started with, and keeps the rest across a restart" {
+  var peer = Peer(Storage(two_pieces, starts_with: 30), 4, random.new(1))
+  expect peer.hears(1, offer([], has_slot: false)) == "1: status [0] false, 1: grant"
+  _ = peer.handle(:restart, 1s)
+  expect peer.hears(2, offer([0, 1], has_slot: true), 2s) == "2: status [0] false, 2: request 3"
+  expect peer.hears(2, :block(request(3, 2s)), 3s) == "2: have 1"
+  expect peer.downloads.storage.has_file() and peer.downloads.storage.credit.get(2) == 10
 }

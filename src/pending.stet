@@ -9,7 +9,7 @@ pub type Pending {
   pub readonly pipelines: Map<PeerId, Pipeline> = Map(),
   // the rest of the piece that each supplier is sending
   pub readonly reserved: Map<PeerId, List<Block>> = Map(),
-  pub readonly unasked: List<Block> = [],  // what suppliers have failed to send
+  pub readonly unasked: List<Block> = [],  // what suppliers have failed to send, or was cut off
 }
 
 pub spec fn Pending.places(self, block: Block) -> Int {
@@ -53,6 +53,22 @@ pub fn Pending.reserve(edit self, supplier: PeerId, first: Block, end: Block) {
     @places(block) == (old self).places(block) + Int(first <= block < end)
   }
 
+  @reserved.get_or_insert(supplier, []).append(last_to_first(first, end))
+}
+
+pub fn Pending.add_unasked(edit self, first: Block, end: Block) {
+  require first <= end
+  claim every block: Block {
+    @places(block) == (old self).places(block) + Int(first <= block < end)
+  }
+
+  @unasked.append(last_to_first(first, end))
+}
+
+fn last_to_first(first: Block, end: Block) -> List<Block> {
+  require first <= end
+  claim every block: Block { result.count_of(block) == Int(first <= block < end) }
+
   var blocks = List<Block>()
   for next in reverse first..end {
     invariant every block: Block { blocks.count_of(block) == Int(next <= block < end) }
@@ -60,7 +76,7 @@ pub fn Pending.reserve(edit self, supplier: PeerId, first: Block, end: Block) {
     blocks.push(next)
   }
 
-  @reserved.get_or_insert(supplier, []).append(blocks)
+  blocks
 }
 
 // Takes a block that was lost or refused, or else the next of this supplier's own piece.

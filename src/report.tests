@@ -6,7 +6,7 @@ const five_pieces = Layout { file_bytes: 450, block_bytes: 100, blocks_per_piece
 
 // Each delivery is a piece and its supplier.
 fn downloader(name: Str, deliveries: [(Size, Size)]) -> PeerOutcome {
-  var storage = Storage.empty(five_pieces)
+  var storage = Storage(five_pieces)
   for (piece, supplier) in deliveries { _ = storage.put(piece, supplier) }
   PeerOutcome {
     name,
@@ -24,7 +24,7 @@ fn downloader(name: Str, deliveries: [(Size, Size)]) -> PeerOutcome {
 }
 
 fn origin(name: Str) -> PeerOutcome {
-  storage = Storage.full(five_pieces)
+  storage = Storage(five_pieces, starts_with: 450)
   PeerOutcome { ..downloader(name, []), had_file: true, storage, finished_at: 0s }
 }
 

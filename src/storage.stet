@@ -8,6 +8,7 @@ pub type Storage {
   pub readonly stored: List<Bool>,         // by block
   pub readonly complete: BitSet,           // the pieces that may be advertised
   pub readonly credit: Map<PeerId, Size>,  // bytes, by supplier
+  pub readonly initial_blocks: Size,       // how many of the first blocks the peer started with
   blocks_missing: Size,
 }
   claim @stored.size == @layout.block_count() and @blocks_missing == @stored.count_of(false)
@@ -15,8 +16,12 @@ pub type Storage {
     @complete.has(piece) == has_all_blocks(@layout, @stored, piece)
   }
 
-  // However often blocks are repeated, the suppliers are never paid for more than the file.
-  claim @credit.values().sum() <= bytes_stored(@layout, @stored) <= @layout.file_bytes
+  // What the peer started with is never lost.
+  claim @initial_blocks <= @stored.size and every block in 0..@initial_blocks { @stored[block] }
+
+  // However often blocks are repeated, the suppliers are paid for just what has been stored since.
+  claim @initial_bytes() + @credit.values().sum() == bytes_stored(@layout, @stored)
+  claim bytes_stored(@layout, @stored) <= @layout.file_bytes
 
 spec fn bytes_stored(layout: Layout, stored: [Bool]) -> Int {
   shortfall = stored.size * layout.block_bytes - layout.file_bytes
@@ -38,6 +43,7 @@ pub spec fn is_first_delivery(
 ) -> Bool {
   block < before.stored.size
     and after.layout == before.layout
+    and after.initial_blocks == before.initial_blocks
     and after.stored == before.stored.with_item_at(block, true)
     and after.credit.get(supplier)
       == (before.credit.get(supplier) else 0) + before.layout.bytes_in(block)
@@ -48,34 +54,30 @@ pub spec fn is_first_delivery(
 
 pub type Stored = repeated | new_block | new_piece
 
-pub fn Storage.empty(layout: Layout) -> Storage {
-  claim result.credit.is_empty() and not result.stored.has(true)
-
-  stored = List.filled(layout.block_count(), false)
-  Storage {
-    layout,
-    stored,
-    complete: BitSet.new(),
-    credit: Map(),
-    blocks_missing: layout.block_count(),
+// Starts with the file's first bytes, apart from any that don't make up a whole block.
+pub fn Storage.new(layout: Layout, starts_with: Size = 0) -> Storage {
+  require starts_with <= layout.file_bytes
+  claim result.layout == layout and result.credit.is_empty() and result.is_as_it_started()
+  claim every block, is_stored in result.stored {
+    is_stored == (min((block + 1) * layout.block_bytes, layout.file_bytes) <= starts_with)
   }
+
+  initial_blocks = layout.blocks_within(starts_with)
+  blocks_missing = layout.block_count() - initial_blocks
+  var stored = List.filled(layout.block_count(), false)
+  stored[..initial_blocks].fill(true)
+
+  pieces = if blocks_missing == 0 { layout.piece_count() } else { layout.piece_of(initial_blocks) }
+  complete = BitSet.new().complement(pieces)
+  Storage { layout, stored, complete, credit: Map(), initial_blocks, blocks_missing }
 }
 
-pub fn Storage.full(layout: Layout) -> Storage {
-  claim result.credit.is_empty() and not result.stored.has(false)
-
-  stored = List.filled(layout.block_count(), true)
-  Storage {
-    layout,
-    stored,
-    complete: BitSet.new().complement(layout.piece_count()),
-    credit: Map(),
-    blocks_missing: 0,
-  }
+pub spec fn Storage.is_as_it_started(self) -> Bool {
+  every block, is_stored in @stored { is_stored == (block < @initial_blocks) }
 }
 
-pub spec fn Storage.is_empty_or_full(self) -> Bool {
-  not (@stored.has(true) and @stored.has(false))
+pub fn Storage.initial_bytes(self) -> Size {
+  min(@initial_blocks * @layout.block_bytes, @layout.file_bytes)
 }
 
 pub fn Storage.has_file(self) -> Bool {

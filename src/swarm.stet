@@ -68,13 +68,8 @@ pub fn run_watched(scenario: Scenario, seed: Int, watch: fn(Duration, PeerId, Tr
 fn start(scenario: Scenario, seed: Int) -> Swarm {
   peers = List.filled_by(scenario.peers.size, id => {
     settings = scenario.peers[id]
-    storage = if settings.has_file {
-      Storage.full(scenario.layout)
-    } else {
-      Storage.empty(scenario.layout)
-    }
-
-    Peer(storage, settings.upload_slots, random.stream(seed, id + 2))
+    starts_with = if settings.has_file { scenario.layout.file_bytes } else { 0 }
+    Peer(Storage(scenario.layout, starts_with), settings.upload_slots, random.stream(seed, id + 2))
   })
 
   links = scenario.peers.map(each => LinkSettings {
