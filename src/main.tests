@@ -427,3 +427,206 @@ test "the wait comes before the line that says a run gave up" with scenarios {
       """)
   })
 }
+
+test "a peer that resumes only fetches the rest" with scenarios {
+  peers: List<Str> = [
+    `"name": "build", "has_file": true`,
+    `"name": "laptop", "starts_with": "1KiB"`,
+  ]
+
+  expect_report(small_swarm(peers), """
+    3.0 KiB in 3 pieces
+
+    Peer    Finished  Left  Pieces     Sent  Repeats
+    build   had file     -       3  2.0 KiB      0 B
+    laptop     0.75s     -       3      0 B      0 B
+
+    laptop was supplied by build 2.0 KiB, and started with 1.0 KiB
+
+    1 of 1 download finished, the last at 0.75s.
+    No piece disappeared from the swarm.
+
+    """)
+}
+
+test "what a peer started with outlasts an outage" with scenarios {
+  peers: List<Str> = [
+    `"name": "build", "has_file": true`,
+    `"name": "laptop", "starts_with": "2KiB", "outages": [{"from": "0s", "until": "10s"}]`,
+  ]
+
+  expect_report(small_swarm(peers, piece_size: "2KiB").replace("3KiB", "2560B"), """
+    2.5 KiB in 2 pieces
+
+    Peer    Joined  Finished  Left  Offline  Pieces   Sent  Repeats
+    build    0.00s  had file     -    0.00s       2  512 B      0 B
+    laptop  10.00s    10.25s     -    0.00s       2    0 B      0 B
+
+    laptop was supplied by build 512 B, and started with 2.0 KiB
+
+    1 of 1 download finished, the last at 10.25s.
+    No piece disappeared from the swarm.
+
+    """)
+}
+
+test "a peer shares what it started with" with scenarios {
+  peers: List<Str> = [
+    `"name": "build", "has_file": true, "leaves_at": "0s"`,
+    `"name": "laptop", "starts_with": "2KiB"`,
+    `"name": "web"`,
+  ]
+
+  expect_report(small_swarm(peers), """
+    3.0 KiB in 3 pieces
+
+    Peer    Finished   Left  Pieces     Sent  Repeats
+    build   had file  0.00s       3      0 B      0 B
+    laptop        no      -       2  2.0 KiB      0 B
+    web           no      -       2      0 B      0 B
+
+    laptop was supplied by nobody, and started with 2.0 KiB
+    web was supplied by laptop 2.0 KiB
+
+    0 of 2 downloads finished.
+    1 piece disappeared from the swarm:
+      with build at 0.00s: 2
+
+    """)
+}
+
+test "peers wait for what an offline peer started with" with scenarios {
+  peers: List<Str> = [
+    `"name": "build", "has_file": true, "upload_slots": 0, "leaves_at": "10s"`,
+    `"name": "laptop", "starts_with": "2KiB", "joins_at": "40s"`,
+    `"name": "web"`,
+  ]
+
+  expect_report(small_swarm(peers), """
+    3.0 KiB in 3 pieces
+
+    Peer    Joined  Finished    Left  Offline  Pieces     Sent  Repeats
+    build    0.00s  had file  10.00s    0.00s       3      0 B      0 B
+    laptop  40.00s        no       -    0.00s       2  2.0 KiB      0 B
+    web      0.00s        no       -    0.00s       2      0 B      0 B
+
+    laptop was supplied by nobody, and started with 2.0 KiB
+    web was supplied by laptop 2.0 KiB
+
+    0 of 2 downloads finished.
+    Peers waited 30.00s for pieces that only offline peers held.
+    1 piece disappeared from the swarm:
+      with build at 10.00s: 2
+
+    """)
+}
+
+test "each member of a group starts with as much, and pieces disappear with those who started with them"
+    with scenarios {
+  peers: List<Str> = [
+    `"name": "build", "has_file": true, "upload_slots": 0, "leaves_at": "1s"`,
+    `"name": "laptop", "starts_with": "2KiB", "upload_slots": 0, "leaves_at": "2s"`,
+    `"name": "web", "count": 2, "starts_with": "1KiB"`,
+  ]
+
+  expect_report(small_swarm(peers), """
+    3.0 KiB in 3 pieces
+
+    Peer    Finished   Left  Pieces  Sent  Repeats
+    build   had file  1.00s       3   0 B      0 B
+    laptop        no  2.00s       2   0 B      0 B
+    web-1         no      -       1   0 B      0 B
+    web-2         no      -       1   0 B      0 B
+
+    laptop was supplied by nobody, and started with 2.0 KiB
+    web-1 was supplied by nobody, and started with 1.0 KiB
+    web-2 was supplied by nobody, and started with 1.0 KiB
+
+    0 of 3 downloads finished.
+    2 pieces disappeared from the swarm:
+      with build at 1.00s: 2
+      with laptop at 2.00s: 1
+
+    """)
+}
+
+test "starting with the file's whole size is having the file" with scenarios {
+  peers: List<Str> = [
+    `"name": "build", "starts_with": "3KiB"`,
+    `"name": "laptop", "starts_with": "0B"`,
+  ]
+
+  expect_report(small_swarm(peers), """
+    3.0 KiB in 3 pieces
+
+    Peer    Finished  Left  Pieces     Sent  Repeats
+    build   had file     -       3  3.0 KiB      0 B
+    laptop     1.00s     -       3      0 B      0 B
+
+    laptop was supplied by build 3.0 KiB
+
+    1 of 1 download finished, the last at 1.00s.
+    No piece disappeared from the swarm.
+
+    """)
+}
+
+test "a peer keeps the whole blocks of a piece that was cut off, and fetches the block that was cut"
+    with scenarios {
+  peers: List<Str> = [
+    `"name": "build", "has_file": true`,
+    `"name": "laptop", "starts_with": "1500B"`,
+  ]
+
+  expect_report(small_swarm(peers, piece_size: "3KiB"), """
+    3.0 KiB in 1 piece
+
+    Peer    Finished  Left  Pieces     Sent  Repeats
+    build   had file     -       1  2.0 KiB      0 B
+    laptop     0.75s     -       1      0 B      0 B
+
+    laptop was supplied by build 2.0 KiB, and started with 1.0 KiB
+
+    1 of 1 download finished, the last at 0.75s.
+    No piece disappeared from the swarm.
+
+    """)
+}
+
+test "the start of a piece doesn't keep it from disappearing" with scenarios {
+  peers: List<Str> = [
+    `"name": "build", "has_file": true, "leaves_at": "0s"`,
+    `"name": "laptop", "starts_with": "1KiB"`,
+  ]
+
+  expect_report(small_swarm(peers, piece_size: "2KiB"), """
+    3.0 KiB in 2 pieces
+
+    Peer    Finished   Left  Pieces  Sent  Repeats
+    build   had file  0.00s       2   0 B      0 B
+    laptop        no      -       0   0 B      0 B
+
+    laptop was supplied by nobody, and started with 1.0 KiB
+
+    0 of 1 download finished.
+    2 pieces disappeared from the swarm:
+      with build at 0.00s: 0-1
+
+    """)
+}
+
+test "less than a block is as good as nothing" with scenarios {
+  with_tool(() => {
+    expect run_command("-", input: pair("", `, "starts_with": "1023B"`)) == run_command("pair.json")
+  })
+}
+
+test "a starts_with that's too large, or beside has_file, exits with 2" with scenarios {
+  input = each(pair("", `, "starts_with": "4KiB"`), pair(`, "starts_with": "1KiB"`, ""))
+  with_tool(() => {
+    refused = run_command("-", input: input)
+    expect refused.exit_code == 2
+      and refused.stdout == ""
+      and refused.stderr.contains("starts_with")
+  })
+}

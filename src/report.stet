@@ -52,8 +52,12 @@ fn suppliers(outcome: Outcome) -> Text {
   for peer in downloaders(outcome) {
     shares = outcome.shares(peer).map(share => "{share.supplier} {size(share.bytes)}")
     text.add(
-      "{peer.name} was supplied by {if shares.is_empty() { "nobody" } else { shares.join(", ") }}\n"
+      "{peer.name} was supplied by {if shares.is_empty() { "nobody" } else { shares.join(", ") }}"
     )
+
+    initial_bytes = peer.storage.initial_bytes()
+    if initial_bytes > 0 { text.add(", and started with {size(initial_bytes)}") }
+    text.add("\n")
   }
 
   text

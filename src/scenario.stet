@@ -2,7 +2,7 @@
 import json { Json }
 import ./absences { Absence }
 import ./layout { Layout }
-import ./units { Amount, Loss, Span, Speed }
+import ./units { Amount, Loss, Portion, Span, Speed }
 
 type Name = Text where is_name(it), "must be one printable word"
 type Count = Size where it >= 1
@@ -22,6 +22,7 @@ pub data Group {
   name: Name,
   count: Count = 1,
   has_file: Bool = false,
+  starts_with: Portion = Portion { bytes: 0 },
   upload: Speed = Speed { bits_per_second: 20_000_000 },
   download: Speed = Speed { bits_per_second: 100_000_000 },
   latency: Span = Span { duration: 10ms },
@@ -63,7 +64,7 @@ pub data Invalid { message: Text }
 
 pub fn parse(source: [u8]) -> Scenario {
   document = json.decode_strict<Document>(source) catch e { fail Invalid { message: "{e}" } }
-  peers = document.peers.flat_map(members)
+  peers = document.peers.flat_map(group => members(with_start_settled(group, document.file_size)))
   if not peers.any(peer => peer.has_file) {
     fail Invalid { message: `some peer must have "has_file": true` }
   }
@@ -95,6 +96,23 @@ fn layout_of(document: Document) -> Layout {
     block_bytes,
     blocks_per_piece: piece_bytes / block_bytes,
   }
+}
+
+// Starting with the file's whole size is just another way to write `has_file`.
+fn with_start_settled(group: Group, file_size: Amount) -> Group {
+  bytes = group.starts_with.bytes
+  if bytes > file_size.bytes {
+    fail Invalid {
+      message: "{group.name}'s starts_with ({bytes} bytes) is more than file_size ({file_size.bytes})",
+    }
+  }
+
+  if group.has_file and bytes > 0 {
+    fail Invalid { message: "{group.name} can't have both starts_with and \"has_file\": true" }
+  }
+
+  if bytes < file_size.bytes { return group }
+  Group { ..group, has_file: true, starts_with: Portion { bytes: 0 } }
 }
 
 fn members(group: Group) -> List<Group> {

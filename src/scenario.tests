@@ -67,3 +67,30 @@ test "a join or an outage that's too late for the clock is refused" {
     `{"name": "a", "count": 3, "outages": [{"from": "1s", "until": "2s", "stagger": "20000y"}]}`
   ) == "outages must be within 30,000 years, with any stagger"
 }
+
+test "a peer can't start with more than the file, or with any of it beside has_file" {
+  expect refusal_of_peer(`{"name": "a", "count": 2, "starts_with": "1048577B"}`)
+    == "a's starts_with (1048577 bytes) is more than file_size (1048576)"
+  expect refusal_of_peer(`{"name": "a", "starts_with": "` + each("-1B", "half", "9000PiB") + `"}`)
+    == `"peers[1].starts_with": must be a size, such as "300MiB"`
+
+  both = `{"name": "a", "has_file": true, "starts_with": "SIZE"}`
+  expect refusal_of_peer(both.replace("SIZE", each("1B", "1MiB")))
+    == `a can't have both starts_with and "has_file": true`
+  expect refusal_of_peer(both.replace("SIZE", "0B")) == "accepted"
+}
+
+test "starting with nothing is the default, and with everything is having the file" {
+  source =
+    `{"file_size": "1000kB", "peers": [{"name": "a", "count": 2, FIRST}, {"name": "b"SECOND}]}`
+  spelled_out = source
+    .replace("FIRST", `"starts_with": "1MB"` + each("", `, "has_file": false`))
+    .replace("SECOND", `, "starts_with": "0B"`)
+  expect parse(spelled_out)
+    == parse(source.replace("FIRST", `"has_file": true`).replace("SECOND", ""))
+}
+
+test "some peer still has to start with the whole file" {
+  expect refusal(`{"file_size": "1MiB", "peers": [{"name": "a", "starts_with": "1048575B"}]}`)
+    == `some peer must have "has_file": true`
+}

@@ -68,7 +68,12 @@ pub fn run_watched(scenario: Scenario, seed: Int, watch: fn(Duration, PeerId, Tr
 fn start(scenario: Scenario, seed: Int) -> Swarm {
   peers = List.filled_by(scenario.peers.size, id => {
     settings = scenario.peers[id]
-    starts_with = if settings.has_file { scenario.layout.file_bytes } else { 0 }
+    starts_with = if settings.has_file {
+      scenario.layout.file_bytes
+    } else {
+      settings.starts_with.bytes
+    }
+
     Peer(Storage(scenario.layout, starts_with), settings.upload_slots, random.stream(seed, id + 2))
   })
 

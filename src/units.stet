@@ -18,6 +18,21 @@ pub Amount is FromText {
   }
 }
 
+// An amount that may be nothing.
+pub data Portion { bytes: Size }
+
+pub Portion is Shown {
+  fn text(self) -> Text { printf.format_size(@bytes, :binary) }
+}
+
+pub Portion is FromText {
+  misfit = `must be a size, such as "300MiB"`
+
+  fn read(text: Str) -> Portion? {
+    Portion { bytes: try Size.of(try settings.SizeBase.decimal.parse_size(text)) }
+  }
+}
+
 type Positive = Int where it >= 1
 
 pub data Speed { bits_per_second: Positive }
@@ -73,6 +88,10 @@ pub Loss is FromText {
 expect Amount.read("256KiB") == Amount { bytes: 262_144 }
 expect Amount.read("1.5MB") == Amount { bytes: 1_500_000 }
 expect Amount.read(each("0", "-1", "2TiB", "large", "")) is none
+
+expect Portion.read("1.5MB") == Portion { bytes: 1_500_000 }
+expect Portion.read(each("0B", "0", "0MiB")) == Portion { bytes: 0 }
+expect Portion.read(each("-1B", "half", "")) is none
 
 expect Speed.read("2.5Mbit/s") == Speed { bits_per_second: 2_500_000 }
 expect Speed.read(each("0bit/s", "100", "10MB/s", "bit/s")) is none
