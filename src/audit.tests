@@ -9,7 +9,7 @@ import ./scenario { Group, Outage, Scenario }
 import ./layout { Layout }
 import ./swarm { Traffic }
 import ./timetable { Timetable, arrivals, is_away, is_ever_away }
-import ./units { Loss, Span, Speed }
+import ./units { Loss, Portion, Span, Speed }
 
 // The last piece has one whole block and one short one.
 const eight_pieces = File { blocks: 23, blocks_per_piece: 3, last_block_bytes: 500 }
@@ -81,7 +81,14 @@ fn audited_run(
     blocks_per_piece: file.blocks_per_piece,
   }
 
-  var records = peers.map(peer => Record(file, peer.has_file, peer.upload_slots))
+  var records = peers.map(peer => {
+    Record(
+      file,
+      if peer.has_file { file.bytes() } else { peer.starts_with.bytes },
+      peer.upload_slots,
+    )
+  })
+
   var active_at = List.filled(peers.size, 0s), transit = Transit { file }
   outcome = swarm.run_watched(
     Scenario { layout, neighbors, give_up_after, peers },
@@ -176,6 +183,9 @@ fn check_peer(peer: PeerOutcome, settings: Group, record: Record, ended_at: Dura
   expect peer.finished_at == record.finished_at()
   expect peer.bytes_repeated() == record.repeated_bytes
   expect peer.storage.credit == record.earned
+  if peer.finished_at is not none {
+    expect record.initial_bytes + record.earned.values().sum() == peer.storage.layout.file_bytes
+  }
 
   // Whoever is due to leave by the end has left, unless it finished at that very moment.
   departure = planned_departure(settings, record)
@@ -230,7 +240,13 @@ fn check_report(outcome: Outcome, records: [Record], lost: [Size]) {
       .sorted_by(supplier => -record.earned[supplier])
       .map(supplier => "peer-{supplier} {size(record.earned[supplier])}")
     suppliers = if shares.is_empty() { "nobody" } else { shares.join(", ") }
-    expect lines.has("peer-{id} was supplied by {suppliers}")
+    start = if record.initial_bytes == 0 {
+      ""
+    } else {
+      ", and started with {size(record.initial_bytes)}"
+    }
+
+    expect lines.has("peer-{id} was supplied by {suppliers}{start}")
   }
 
   last = finishes.sorted().last().map(at => ", the last at {seconds(at)}") else ""
@@ -398,6 +414,24 @@ test "any swarm keeps the rules across joins and outages, and is reported as it 
   check_any_swarm(members, [gap] + gaps, extra_origins, extra_neighbors, shape, seed)
 }
 
+// It's in half blocks, and wraps around to stay short of the file.
+type Start = Int where 0 <= it < 80
+
+test "any swarm keeps the rules when peers resume, and is reported as it happened" (
+  origin: Member,
+  second: Member,
+  others: Members,
+  starts: [Start; 7],
+  gaps: Gaps,
+  extra_neighbors: Few,
+  shape: (BlockCount, BlockCount, BlockBytes)?,
+  seed: Int,
+) {
+  set_time_limit(120s)
+  members = [origin, second] + others.first_items(5)
+  check_any_swarm(members, gaps, 0, extra_neighbors, shape, seed, starts)
+}
+
 fn check_any_swarm(
   members: [Member],
   gaps: [Gap],
@@ -405,6 +439,7 @@ fn check_any_swarm(
   extra_neighbors: Few,
   shape: (BlockCount, BlockCount, BlockBytes)?,
   seed: Int,
+  starts: [Start] = [],
 ) {
   file = shape.map(((blocks, blocks_per_piece, last_block_bytes)) => {
     File { blocks, blocks_per_piece, last_block_bytes }
@@ -412,6 +447,11 @@ fn check_any_swarm(
 
   var peers = List.filled_by(members.size, id => members[id].settings(id <= extra_origins))
   for gap in gaps { gap.add_to(edit peers[gap.member % members.size]) }
+  for id, edit peer in peers {
+    if not peer.has_file and starts.get(id) is some(start) {
+      peer.starts_with = Portion { bytes: start * 500 % file.bytes() }
+    }
+  }
 
   // Unless someone withholds it, every piece that survives reaches everyone who stays.
   is_withheld = peers.any(peer => peer.upload_slots == 0)
@@ -453,12 +493,24 @@ fn draw_absences(edit rng: Rng, edit peer: Group) {
   }
 }
 
-fn check_drawn_swarm(peer_count: Size, blocks: Size, seed: Int, has_absences: Bool = false) {
+fn check_drawn_swarm(
+  peer_count: Size,
+  blocks: Size,
+  seed: Int,
+  has_absences: Bool = false,
+  resumes: Bool = false,
+) {
   var rng = random.new(seed)
   file = File { blocks, blocks_per_piece: pick(edit rng, [1, 3, 16, 100]), last_block_bytes: 1 }
   var peers = List.filled_by(peer_count, id => drawn_peer(edit rng, is_origin: id == 0))
   if has_absences {
     for edit peer in peers { draw_absences(edit rng, edit peer) }
+  }
+
+  for edit peer in peers {
+    if resumes and not peer.has_file and rng.chance(0.7) {
+      peer.starts_with = Portion { bytes: rng.below(file.bytes()) }
+    }
   }
 
   neighbors = pick(edit rng, [1, 3, 8])
@@ -483,6 +535,16 @@ test "a long download keeps the rules across joins and outages" (seed: Int) {
 test "a large swarm keeps the rules across joins and outages" (seed: Int) {
   set_time_limit(120s)
   check_drawn_swarm(peer_count: 40, blocks: 60, seed: seed, has_absences: true)
+}
+
+test "a long download keeps the rules when peers resume" (has_absences: Bool, seed: Int) {
+  set_time_limit(120s)
+  check_drawn_swarm(4, blocks: 600, seed: seed, has_absences: has_absences, resumes: true)
+}
+
+test "a large swarm keeps the rules when peers resume" (has_absences: Bool, seed: Int) {
+  set_time_limit(120s)
+  check_drawn_swarm(40, blocks: 60, seed: seed, has_absences: has_absences, resumes: true)
 }
 
 test "a swarm with windows of hundreds of blocks keeps the rules" {

@@ -38,7 +38,8 @@ fn Neighbor.widest_window(self) -> Int {
 pub type Record {
   file: File,
   slot_limit: Int,
-  missing: List<Set<Int>>,                       // blocks, by piece
+  missing: List<Set<Int>>,  // blocks, by piece
+  pub readonly initial_bytes: Int,
   pub readonly earned: Map<Size, Size> = Map(),  // bytes, by supplier
   pub readonly repeated_bytes: Int = 0,
   pub readonly uploads: List<(Duration, Int)> = [],  // when each began, and its bytes
@@ -46,7 +47,7 @@ pub type Record {
   pub readonly completed_at: Map<Int, Duration> = Map(),  // by piece, for those that it fetched
   pub readonly restarts: List<Duration> = [],
   pub readonly introductions: List<(Duration, Size)> = [],
-  started: Set<Int> = Set(),
+  started: Set<Int>,
   neighbors: Map<Int, Neighbor> = Map(),
   slots: Set<Int> = Set(),
   arriving: Int? = none,        // the piece of the block that's being handled
@@ -62,13 +63,18 @@ pub type Record {
   review_seconds: Set<Int> = Set.of([0, 1, 2, 3, 4, 5, 6, 7, 8, 9]),
 }
 
-pub fn Record.new(file: File, has_file: Bool, slot_limit: Int) -> Record {
-  var missing = List.filled(file.pieces(), Set<Int>())
-  if not has_file {
-    for block in 0..file.blocks { missing[file.piece_of(block)].add(block) }
+pub fn Record.new(file: File, starts_with: Int, slot_limit: Int) -> Record {
+  var missing = List.filled(file.pieces(), Set<Int>()), started = Set<Int>(), initial_bytes = 0
+  for block in 0..file.blocks {
+    if block * 1000 + file.bytes_in(block) <= starts_with {
+      started.add(file.piece_of(block))
+      initial_bytes += file.bytes_in(block)
+    } else {
+      missing[file.piece_of(block)].add(block)
+    }
   }
 
-  Record { file, slot_limit, missing }
+  Record { file, slot_limit, missing, started, initial_bytes }
 }
 
 pub fn Record.holds(self, piece: Int) -> Bool { @missing.get(piece)?.is_empty() else false }
