@@ -5,8 +5,9 @@ import ./messages { PeerId }
 
 pub type Storage {
   pub readonly layout: Layout,
-  pub readonly stored: List<Bool>,         // by block
-  pub readonly complete: BitSet,           // the pieces that may be advertised
+  pub readonly stored: List<Bool>,  // by block
+  pub readonly complete: BitSet,    // the pieces that may be advertised
+  pub readonly complete_count: Size,
   pub readonly credit: Map<PeerId, Size>,  // bytes, by supplier
   pub readonly initial_blocks: Size,       // how many of the first blocks the peer started with
   blocks_missing: Size,
@@ -69,7 +70,15 @@ pub fn Storage.new(layout: Layout, starts_with: Size = 0) -> Storage {
 
   pieces = if blocks_missing == 0 { layout.piece_count() } else { layout.piece_of(initial_blocks) }
   complete = BitSet.new().complement(pieces)
-  Storage { layout, stored, complete, credit: Map(), initial_blocks, blocks_missing }
+  Storage {
+    layout,
+    stored,
+    complete,
+    complete_count: pieces,
+    credit: Map(),
+    initial_blocks,
+    blocks_missing,
+  }
 }
 
 pub spec fn Storage.is_as_it_started(self) -> Bool {
@@ -117,5 +126,6 @@ pub fn Storage.put(edit self, block: Block, supplier: PeerId) -> Stored {
   // Blocks mostly arrive in order, so a missing one is found soonest by looking ahead.
   if @stored[block..end].has(false) or @stored[first..block].has(false) { return :new_block }
   @complete.add(piece)
+  @complete_count += 1
   :new_piece
 }

@@ -56,3 +56,11 @@ test "only the first to deliver a block earns its bytes" (deliveries: List<(FewB
   for supplier, bytes in earned { expect (storage.credit.get(supplier) else 0) == bytes }
   expect storage.has_file() == (earned.sum() == 45)
 }
+
+type FewBytes = Int where 0 <= it <= 45
+
+test "the complete pieces are counted" (starts_with: FewBytes, deliveries: List<FewBlocks>) {
+  var storage = Storage(five_blocks, starts_with)
+  for block in deliveries { _ = storage.put(block, supplier: 0) }
+  expect storage.complete_count == storage.complete.count()
+}

@@ -318,17 +318,20 @@ fn Swarm.introduce(edit self, id: PeerId, online: [PeerId], watch: fn(Duration, 
 fn Swarm.has_nothing_left_to_fetch(self) -> Bool {
   for id, at in @finished_at {
     if at is none and @network.remains(id) {
-      return @network.blocks_in_flight == 0
-        and @all_hold_just(@peers[id].downloads.storage.complete)
+      return @network.blocks_in_flight == 0 and @all_hold_same_pieces_as(id)
     }
   }
 
   true
 }
 
-fn Swarm.all_hold_just(self, pieces: BitSet) -> Bool {
-  for id, each in @peers {
-    if @network.remains(id) and each.downloads.storage.complete.key() != pieces.key() {
+// The counts are compared first, since the sets of peers that resumed are alike for a long way.
+fn Swarm.all_hold_same_pieces_as(self, id: PeerId) -> Bool {
+  own = @peers[id].downloads.storage
+  for other, each in @peers {
+    if other == id or not @network.remains(other) { continue }
+    theirs = each.downloads.storage
+    if theirs.complete_count != own.complete_count or theirs.complete.key() != own.complete.key() {
       return false
     }
   }

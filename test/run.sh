@@ -1,6 +1,6 @@
 #!/bin/sh
-# Runs the built program, $PROGRAM, on large files, a large swarm, a slow link in a crowd and long
-# waits.
+# Runs the built program, $PROGRAM, on large files, a large swarm, a slow link in a crowd, resumed
+# downloads and long waits.
 set -eu
 
 expect_line() {
@@ -30,6 +30,13 @@ expect_line '^101 of 101 downloads finished, the last at 99[89]\.'
 timeout 60 "$PROGRAM" - > out <<'END' || { echo "64 GiB failed, or took a minute"; exit 1; }
 {"file_size": "64GiB", "peers": [{"name": "build", "has_file": true}, {"name": "web"}]}
 END
+expect_line '^1 of 1 download finished'
+
+timeout 60 "$PROGRAM" - > out <<'END' || { echo "resuming 1 TiB failed, or took a minute"; exit 1; }
+{"file_size": "1TiB", "peers": [{"name": "build", "starts_with": "1TiB"},
+  {"name": "web", "starts_with": "1099GB"}]}
+END
+expect_line '^web was supplied by build 487.9 MiB, and started with 1023.5 GiB$'
 expect_line '^1 of 1 download finished'
 
 # Given the settings of the build server and of the 100 others
