@@ -43,6 +43,12 @@ pub data Arrival {
 pub fn Downloads.new(take storage: Storage, take rng: Rng) -> Downloads {
   proved require storage.is_as_it_started()
 
+  // A piece of which the peer has nothing is left to be chosen by its rarity.
+  claim every piece: Piece {
+    result.availability.started.has(piece)
+      == (piece * storage.layout.blocks_per_piece < storage.initial_blocks)
+  }
+
   layout = storage.layout
   var started = storage.complete, pending = Pending()
 

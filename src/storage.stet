@@ -65,8 +65,8 @@ pub fn Storage.new(layout: Layout, starts_with: Size = 0) -> Storage {
 
   initial_blocks = layout.blocks_within(starts_with)
   blocks_missing = layout.block_count() - initial_blocks
-  var stored = List.filled(layout.block_count(), false)
-  stored[..initial_blocks].fill(true)
+  var stored = List.filled(initial_blocks, true)
+  stored.grow_by(blocks_missing, false)
 
   pieces = if blocks_missing == 0 { layout.piece_count() } else { layout.piece_of(initial_blocks) }
   complete = BitSet.new().complement(pieces)
