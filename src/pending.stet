@@ -70,11 +70,7 @@ fn last_to_first(first: Block, end: Block) -> List<Block> {
   claim every block: Block { result.count_of(block) == Int(first <= block < end) }
 
   var blocks = List<Block>()
-  for next in reverse first..end {
-    invariant every block: Block { blocks.count_of(block) == Int(next <= block < end) }
-
-    blocks.push(next)
-  }
+  for next in reverse first..end { blocks.push(next) }
 
   blocks
 }
