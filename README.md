@@ -40,12 +40,18 @@ was online while only offline peers held some piece, unless that never happened:
 
     Peers waited 3600.00s for pieces that only offline peers held.
 
+A peer that resumes an interrupted download counts as a download, and its line of suppliers ends with how
+much it had stored at the start:
+
+    laptop was supplied by build 2.0 KiB, and started with 1.0 KiB
+
 A scenario and a seed always give the same report. The exit code is 0 however the swarm fared, 2 for
 a bad scenario or option, 3 if the report couldn't be written, and 102 if the swarm's peers or blocks
 don't fit in memory. 1 GiB among 100 peers takes about 15 seconds to simulate, and one download of
 1 TiB about four minutes. Hundreds of peers that all wait a long time for a block take minutes too.
 Swarms on long, very fast links cost more for each block: 16 GiB among six peers at 10 Gbit/s with 75 ms
-of latency takes about a minute.
+of latency takes about a minute. A very large file costs more for each block too, however much of it a
+peer starts with: fetching the last 93 GiB of 1 TiB takes about a minute and a half.
 
 A long wait for an offline peer is skipped if nobody has anything to fetch, so 100 peers, 8 MiB and a
 laptop that joins a day later take under a second. Up to a minute before each peer that brings work is
@@ -70,13 +76,14 @@ A scenario is a JSON file, or `-` for standard input. This is examples/early-exi
 | `block_size` | `"16KiB"` | what a peer requests and sends |
 | `neighbors` | `8` | how many each peer looks for; others may add it too |
 | `give_up_after` | `"10m"` | the run ends if nobody stores a block or comes online for this long, and nobody is offline |
-| `peers` | required | at least one has to have the file |
+| `peers` | required | at least one has to start with the whole file |
 
 | For each peer | Default | |
 |-|-|-|
 | `name` | required | one word |
 | `count` | `1` | makes that many alike, named `web-1`, `web-2` and so on |
 | `has_file` | `false` | starts with the whole file |
+| `starts_with` | `"0B"` | how much of the file it starts with, from the first byte, such as `"300MiB"` |
 | `upload`, `download` | `"20Mbit/s"`, `"100Mbit/s"` | its link's speeds |
 | `latency` | `"10ms"` | one way; a message takes the sender's plus the receiver's |
 | `loss` | `"0%"` | the share of blocks and other messages lost, in each direction |
@@ -86,6 +93,11 @@ A scenario is a JSON file, or `-` for standard input. This is examples/early-exi
 | `joins_at` | `"0s"` | it's offline until then |
 | `outages` | none | when it's offline, as in `[{"from": "20s", "until": "50s"}]`; they may overlap |
 | `join_stagger` | `"0s"` | each member of a group joins this much later than the one before |
+
+Each member of a group gets the whole `starts_with`. It's rounded down to whole blocks, and the peer
+shares the whole pieces among them from when it's first online. If it has part of a piece, it asks for
+the rest of that piece first. The file's whole size is the same as `"has_file": true`. More than that
+is a bad scenario, and so is more than `"0B"` beside `"has_file": true`.
 
 An outage may have a `stagger`, which shifts it likewise for each member, as in a rolling reboot. All
 times count from the start of the run, and joins and outages have to be within 30,000 years of it.
@@ -99,7 +111,11 @@ For one peer, whatever it's told and in whatever order:
   hold, by the adverts on record. Those are exactly the adverts received, except that a tick drops a
   neighbor's once the time at which it was last heard from is 30 s old, and a restart drops them all.
 - **Credit.** The first copy of a block adds its size to its sender's credit alone. No other input
-  changes what's stored or credited, and a peer's credits never add up to more than the file.
+  changes what's stored or credited, and a peer's credits add up to exactly what it has stored, less
+  what it started with.
+- **Resuming.** Given how many bytes it starts with, a peer has just the blocks that lie wholly within
+  them, and never loses those. Only the pieces of which it has a block count as started. That it's given
+  the scenario's `starts_with`, and asks first for a piece that was cut off, is only tested.
 - **Slots.** A peer never has more upload slots in use than its limit, and uploads only to their holders.
 - **Giving back.** Once 10 s have passed, the next tick shares out the slots again. A neighbor that
   lacks one of the peer's pieces then goes without only if every slot is taken, and each holder earned
@@ -173,6 +189,10 @@ introduced as soon as it's online, that ticks are only skipped while there's not
 times joined, offline and waited. src/outages.tests checks that a download of one second is done within
 6 s of an outage's end, however short the outage was.
 
+The kinds in the table are also run with peers that resume from anywhere in the file, with and without
+joins and outages. The audit then checks that none asks for a block that it started with, and that the
+report says how much that was.
+
 src/rollouts.tests checks finishing times on a fixed set of swarms, in which repeats have to stay under 2%
 of the bytes stored:
 - Up to 100 peers behind a slow build server get 16 to 32 pieces before it could have sent them 2.5 times.
@@ -182,8 +202,8 @@ of the bytes stored:
 It also checks that a peer's turn at a slot comes round, however slow, distant, lossy or gone its rival is.
 
 test/run.sh runs the built program on 1 GiB among 20 peers, on 64 GiB, on 1,000 peers, on a modem
-among 100 fast peers, and on waits of a day, which have to take under 10 s. test/growth.sh checks how its
-running time grows with the file, the peers and the links' speed.
+among 100 fast peers, on resuming near the end of 1 TiB, and on waits of a day, which have to take under
+10 s. test/growth.sh checks how its running time grows with the file, the peers and the links' speed.
 
 `give_up_after` counts from the last stored block, even while blocks are being sent. So where a block
 takes tens of seconds, a run of losses or repeats can outlast the default, though the swarm would have
