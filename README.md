@@ -105,59 +105,60 @@ An offline peer keeps its blocks, and its pieces haven't disappeared. The run wa
 a piece that's left.
 
 ## What's proved
-For one peer, whatever it's told and in whatever order:
-- **Adverts.** Every piece that a peer advertises has all of its blocks in that peer's storage.
-- **Rarest first.** When a peer starts a piece, the supplier has no unstarted piece that fewer neighbors
-  hold, by the adverts on record. Those are exactly the adverts received, except that a tick drops a
-  neighbor's once the time at which it was last heard from is 30 s old, and a restart drops them all.
-- **Credit.** The first copy of a block adds its size to its sender's credit alone. No other input
-  changes what's stored or credited, and a peer's credits add up to exactly what it has stored, less
-  what it started with.
-- **Resuming.** Given how many bytes it starts with, a peer has just the blocks that lie wholly within
-  them, and never loses those. Only the pieces of which it has a block count as started. That it's given
-  the scenario's `starts_with`, and asks first for a piece that was cut off, is only tested.
-- **Slots.** A peer never has more upload slots in use than its limit, and uploads only to their holders.
-- **Giving back.** Once 10 s have passed, the next tick shares out the slots again. A neighbor that
-  lacks one of the peer's pieces then goes without only if every slot is taken, and each holder earned
-  at least as much credit in the last two rounds, except in one open slot. In any three rounds in a row
-  the open ones are at most a third. Between rounds, a free slot never passes over a better giver. That
-  holders lack a piece, have one slot each, and take turns is only tested.
-- **No stranded block.** Each missing block of a started piece is in exactly one place: in one open
-  request, or waiting to be asked for. When a peer looks for a request to make of a supplier whose
-  window has room, it finds one unless all that the supplier offers is stored or asked for. That it
-  looks when it should is only tested.
-- **Stalls.** No request stays open to a forgotten neighbor. After a tick, no open request has waited
-  32 s, or three times its neighbor's last delay if that's longer, leaving out the lag on the peer's own
-  link. The shorter timeouts, measuring the delay, and when a quicker neighbor takes over a request are
-  only tested.
-- **Coming back.** A peer restarts when it comes online, and after a skipped wait. That leaves its blocks
-  and credits exactly as they were, and it has no neighbors, adverts, open requests or slots. A round
-  that it missed is due within 10 s. Recent gifts still count if it missed no round, and none do if it
-  missed two. That it's told to restart at the right times is only tested.
+The proofs cover a peer's own decisions, and some of the steps in running a swarm and reporting on it.
+They don't rule out a panic. These jobs around them are only tested:
+- giving each peer the scenario's settings, and making it join, go offline, restart and leave on time
+- sending each request, grant and refusal to the right neighbor
+- gathering the peers' states for the steps below, and turning the answers into text
 
-These are about a peer's own decisions. That it then sends each request, grant and refusal to the right
-neighbor is only tested.
+For one peer, whatever it's told and in whatever order:
+- **Adverts.** A peer only advertises a piece if it has stored all of its blocks.
+- **Rarest first.** A peer starts one of the rarest pieces that the supplier offers, out of those that it
+  hasn't started. It judges by all the adverts that it has received. It only drops those when it
+  restarts, or at a tick (once a second) when their sender was last heard from 30 s ago or more. Keeping
+  track of that time is only tested.
+- **Credit.** The first copy of a block earns its size for its sender alone, and nothing else changes
+  what's stored or credited. The credits add up to exactly what the peer has stored, less what it
+  started with.
+- **Resuming.** A peer begins with just the whole blocks within its `starts_with`, and never loses them.
+  At that point, only the pieces of which it has a block count as started. That it asks first for a
+  piece that was cut off is only tested.
+- **Slots.** A peer never has more upload slots in use than its limit, and uploads only to their holders.
+- **Giving back.** The slots are shared out again at the first tick after each round of 10 s. A neighbor
+  that lacks one of the peer's pieces then goes without only if every slot is taken by one that gave at
+  least as much in the last two rounds. The exception is one open slot, which needn't be earned. Over any
+  three rounds in a row, at most a third of the slots are open. Between rounds, a free slot never passes
+  over a better giver. That holders lack a piece, have one slot each, and take turns is only tested.
+- **No stranded block.** Each missing block of a started piece is either in one open request, or waiting
+  to be asked for. When a peer looks for something to ask of a supplier, and has room for another request
+  there, it finds something unless all that the supplier offers is stored or asked for. When it looks, and
+  how many requests it has room for, are only tested.
+- **Stalls.** No request stays open to a forgotten neighbor. After a tick, no open request has waited
+  32 s, or three times as long as that neighbor's last answer took if that's longer. Time spent queuing on
+  the peer's own link doesn't count. The shorter timeouts, measuring those times, and when a quicker
+  neighbor takes over a request are only tested.
+- **Coming back.** A peer restarts when it comes online, and after a skipped wait. A restart keeps its
+  blocks and credits exactly, and leaves it no neighbors, adverts, open requests or slots. If it missed a
+  round, the next is due within 10 s. Recent gifts still count if it missed no round, and none do if it
+  missed two or more.
 
 For joins and outages:
-- The network never delivers anything to a peer that's offline at that moment. That an outage also
-  loses what was on its way is only tested.
-- Merging a peer's absences leaves it offline at just the same times.
-- Given the remaining peers' pieces and who's online, the pieces that peers wait for are exactly those
-  that only offline peers hold, if anybody is online. Adding up the time is only tested.
-- Given their pieces, and when each offline one is next due, a skipped wait ends no later than when two
-  peers could first trade a piece. Gathering those, and that waits are skipped at all, is only tested.
+- Nothing is delivered to a peer that's offline at that moment. That an outage also loses what was on
+  its way is only tested.
+- Merging outages that touch or overlap doesn't change when a peer is due to be offline.
+- While anybody is online, the pieces that peers wait for are exactly those that only offline peers hold.
+  Adding up the time that they wait is only tested.
+- A wait's end is worked out to be no later than when two peers could first trade a piece. That the run
+  then skips ahead, and stops short of that time, is only tested.
 
 For the report:
-- A run gives a peer a finishing time only if it has stored every block.
-- Given the peers' final states, a peer's suppliers are those that it credited, by name and amount,
-  and "the last" finish is the latest of the downloads'.
-- Given those states, the pieces that disappeared are exactly those that no remaining peer has stored
-  in full, and each is put down to the last of its holders to leave.
-- Given those states, the stuck pieces are exactly those that one remaining peer lacks and another has
-  stored in full, where no remaining holder has an upload slot.
-
-The proofs are about calls that return, so they don't rule out a panic. They stop before the values
-are turned into text.
+- A peer has a finishing time only if it has stored every block.
+- A peer's suppliers are those that it credited, by name and amount.
+- "The last" finish is the latest of the downloads' finishing times.
+- The pieces that disappeared are exactly those that no remaining peer has stored in full. Each is put
+  down to the last of its holders to leave.
+- The stuck pieces are exactly those that one remaining peer lacks and another has stored in full, where
+  no remaining holder has an upload slot.
 
 ## What's checked as it runs
 That a peer only uploads blocks that it has stored, and only receives blocks of pieces that it has
