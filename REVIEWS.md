@@ -52,3 +52,69 @@ README.md or NOTES.md names each of these, so they aren't counted as bugs.
 
 Also tried, and harmless: a `starts_with` inside a block, departures after the run's end, and blocks of
 34 s with 20% loss, which finished under the default `give_up_after` for six seeds of six.
+
+## 2027-01-07, second review, at a2fcc66
+The code hasn't changed since the review above, so its bug is still open.
+
+### What was tried
+- 732 drawn swarms with links of 1 Mbit/s to 100 Gbit/s, up to 50 slots, and blocks of up to 1 MiB. The
+  worst were compared with what their links need. None gave up or panicked. Eight were stopped after 40 s,
+  all with hours or days to simulate.
+- 1,500 swarms with and without slow, distant, lossy or departing mirrors. Only eight took more
+  than a quarter and 5 s longer with them, and the worst took 25 s against 11 s.
+- Single downloads from 128 kbit/s to 400 Gbit/s, and with up to 20% loss.
+- The time to simulate up to 20,000 peers, pieces of 16 KiB to 1 GiB, and 1 to 300 neighbors.
+- Ways to write speeds, sizes and times; the seed's limits; a scenario that's cut short, is a folder or
+  has a byte order mark; a report piped back in; and a full disk. Nothing was wrong there.
+
+### Bug 1: fast links run well below their speed, so pieces are said to disappear when they wouldn't
+
+    {"file_size": "64GiB", "peers": [
+      {"name": "build", "has_file": true, "upload": "100Gbit/s", "latency": "1ms", "leaves_at": "7s"},
+      {"name": "web", "download": "100Gbit/s", "latency": "1ms"}]}
+
+**The right answer** is that web finishes by 5.58s and no piece disappears. The link needs 5.50 s, and
+README.md says that one download over a link of up to 100 Gbit/s "takes what the link needs, and up to
+20 round trips", which are 0.08 s here. With `"block_size": "256KiB"` it does finish, at 5.54s.
+
+**The program** says that web didn't finish, and "44,923 pieces disappeared from the swarm". Without
+`leaves_at`, and with both links at each of these speeds, it says:
+
+| Gbit/s | 10 | 25 | 40 | 66 | 100 | 130 | 200 | 400 |
+|-|-|-|-|-|-|-|-|-|
+| The link needs | 54.98s | 21.99s | 13.74s | 8.33s | 5.50s | 4.23s | 2.75s | 1.37s |
+| Finished | 58.76s | 25.21s | 16.82s | 8.44s | 8.44s | 8.44s | 4.25s | 4.25s |
+
+So someone who is sizing a link is told that doubling it gains nothing. Small blocks make it worse: 1 GiB
+in 1500 B blocks at 10 Gbit/s needs 0.86 s, and finishes at 1.48s. The test "any link is filled" passes,
+since its limit comes from the same `time_to_send` that the network uses.
+
+### Bug 2: many slots among many neighbors take minutes to simulate
+This is how a user would ask what the limit on slots costs:
+
+    {"file_size": "256MiB", "neighbors": 100, "peers": [
+      {"name": "build", "has_file": true, "upload_slots": 100},
+      {"name": "web", "count": 100, "upload_slots": 100}]}
+
+**It should take** seconds. With the default slots, the same peers and neighbors move the same blocks in
+10 s of processor time, and README.md gives about 15 s for four times the file among 100 peers.
+
+**The program** takes 222 s of processor time. The rollout itself is about as long, 153 s against 124 s,
+and nobody waits long for a block, so it's none of the slow cases that README.md names.
+
+### Bug 3: large pieces take minutes to simulate
+
+    {"file_size": "8GiB", "piece_size": "256MiB", "peers": [
+      {"name": "build", "has_file": true}, {"name": "web", "count": 8}]}
+
+**It should take** seconds. With default pieces the same blocks take under 10 s of processor time, the
+rollout is less than twice as long with large ones, and README.md names no cost for them.
+
+**The program** takes 117 s of processor time, or 42 s with 64 MiB pieces. 4 GiB in 1 GiB pieces takes
+151 s, against 3 s with default pieces.
+
+### For the owner to decide
+- **A thin, distant link isn't filled.** 64 MiB from a build server that uploads at 128 kbit/s, to a peer
+  that downloads at 128 kbit/s with 300 ms of latency, needs 4,194 s and takes 5,466 s. At 140 kbit/s it
+  needs 3,835 s and takes 4,260 s. If either end is fast, the other is filled. README.md only speaks for
+  links of 30 Mbit/s or more, so this isn't counted as a bug. Is 30% too long acceptable on such links?
