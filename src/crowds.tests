@@ -1,7 +1,10 @@
 // Checks that a download finds a supplier in a crowd of peers that are of no use to it.
+import random
+import ./layout { Layout }
 import ./outcome { Outcome }
-import ./scenario
+import ./scenario { Group, Scenario }
 import ./swarm
+import ./units { Portion, Span, Speed }
 
 fn expect_all_finished_by(outcome: Outcome, limit: Duration) {
   expect outcome.peers.all(peer => peer.finished_at is some(at) and at <= limit)
@@ -42,4 +45,53 @@ test "a laptop finds the one peer that shares, which has only part of the file" 
   expect outcome.shares(outcome.peers[61]).map(share => "{share.supplier} {share.bytes}").join(", ")
     == "mirror 2048"
   expect outcome.ending == :nothing_left_to_fetch and outcome.disappeared().is_empty()
+}
+
+// None of these could send a block before a run gives up.
+type Bystander = taker | withholder | crawling | remote
+
+fn Bystander.settings(self) -> Group {
+  holder = Group { name: "web", has_file: true }
+  match self {
+    :taker => Group { name: "web", upload_slots: 0 }
+    :withholder => Group { ..holder, upload_slots: 0 }
+    :crawling => Group { ..holder, upload: Speed { bits_per_second: 1 } }
+    :remote => Group {
+      ..holder,
+      upload: Speed { bits_per_second: 1 << 30 },
+      latency: Span { duration: 10m },
+    }
+  }
+}
+
+test "in any crowd, downloads soon get all that an idle peer could supply" (
+  kinds: [Bystander; 2],
+  seed: Int,
+) {
+  set_time_limit(120s)
+  var rng = random.new(seed)
+  layout = Layout { file_bytes: 8000, block_bytes: 1000, blocks_per_piece: 2 }
+  pieces = rng.between(1, 4)
+  supplier = Group {
+    name: "mirror",
+    has_file: pieces == 4,
+    starts_with: Portion { bytes: pieces % 4 * 2000 },
+    upload_slots: rng.between(1, 4),
+    joins_at: Span { duration: rng.below(2) * rng.below(40_000) * 1ms },
+  }
+
+  laptop = Group {
+    name: "laptop",
+    upload_slots: rng.below(2),
+    joins_at: Span { duration: rng.below(2) * rng.below(40_000) * 1ms },
+  }
+
+  var peers: List<Group> = [supplier, Bystander.withholder.settings()]
+  peers.grow_by(rng.between(1, 3), laptop)
+  for kind in kinds { peers.grow_by(rng.below(60), kind.settings()) }
+
+  deadline = max(supplier.joins_at.duration, laptop.joins_at.duration) + 1m
+  for edit peer in peers { peer.leaves_at = Span { duration: deadline } }
+  described = Scenario { layout, neighbors: rng.between(1, 8), give_up_after: 10m, peers }
+  expect swarm.run(described, seed).peers.all(peer => peer.storage.complete_count >= pieces)
 }
