@@ -18,6 +18,8 @@
    holds it. One that survives only as scattered blocks has disappeared.
 7. An offline peer sends and receives nothing, and comes back with exactly what it had stored.
 8. What a peer started with is never credited to a supplier, and outlasts its outages.
+9. Without loss, and with the default `give_up_after`, no download is given up on for want of meeting an
+   idle peer that could supply it.
 
 All of them hold across joins and outages.
 
@@ -45,8 +47,12 @@ All of them hold across joins and outages.
 - A piece is stuck if a remaining peer lacks it, a remaining peer holds it, and none of its remaining
   holders has an upload slot. It hasn't disappeared, and it doesn't end the run any sooner.
 - A tracker that never fails introduces peers at random, every 5 s, to those with too few neighbors.
-  A peer that has stored nothing for 30 s gets one more each time. It also introduces a peer as soon
-  as it comes online, and introduces nobody to or from an offline peer.
+  A peer that has stored nothing for 30 s gets one more each time, if one that can upload is drawn. It
+  also introduces a peer as soon as it comes online, and introduces nobody to or from an offline peer.
+- At each of those visits, a download that has stored nothing for 5 s, and isn't receiving a block, also
+  meets an idle stranger that has a piece for it, if there is one. A peer with slots is idle if one of
+  them is free, or it isn't sending. Idle peers take turns at this, from the quickest to send a block.
+  A peer with 100% loss is left out of it.
 - Only blocks use bandwidth, and a block is lost whole. Messages of one kind between two peers stay
   in order, but small messages overtake blocks. The file's contents aren't simulated.
 - A peer leaves or goes offline without warning. The block that it's sending is lost, and those already

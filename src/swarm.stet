@@ -3,6 +3,7 @@ import bitset { BitSet }
 import random { Rng }
 import ./absences { Absence }
 import ./lulls { Member }
+import ./matchmaking { Party }
 import ./messages { Envelope, PeerId }
 import ./network { LinkSettings, Network }
 import ./outcome { Ending, Outcome, PeerOutcome }
@@ -264,6 +265,7 @@ fn Swarm.tick(edit self, number: Size, watch: fn(Duration, PeerId, Traffic)) {
     if number % ticks_per_tracker_visit == 0 { @introduce(id, online, watch) }
   }
 
+  if number % ticks_per_tracker_visit == 0 { @introduce_idle_suppliers(online, watch) }
   @schedule_ending_check()
   @schedule_tick_after(number)
 }
@@ -286,16 +288,18 @@ fn Swarm.end_of_lull(self) -> Duration? {
   if @network.offline_count == 0 or @network.blocks_in_flight > 0 { return none }
   if @network.links.any(link => link.is_sending) { return none }
 
-  lulls.end_of_lull(@remaining().map(id => {
-    settings = @scenario.peers[id]
-    has_link = settings.loss.percent < 100.0
-    Member {
-      due_at: if @network.is_online(id) { @network.now } else { @offline_until(id) },
-      can_send: has_link and settings.upload_slots > 0,
-      can_receive: has_link,
-      pieces: @peers[id].downloads.storage.complete,
-    }
+  lulls.end_of_lull(@remaining().map(id => Member {
+    due_at: if @network.is_online(id) { @network.now } else { @offline_until(id) },
+    can_send: @can_send(id),
+    can_receive: @can_receive(id),
+    pieces: @peers[id].downloads.storage.complete,
   }))
+}
+
+fn Swarm.can_receive(self, id: PeerId) -> Bool { @scenario.peers[id].loss.percent < 100.0 }
+
+fn Swarm.can_send(self, id: PeerId) -> Bool {
+  @can_receive(id) and @scenario.peers[id].upload_slots > 0
 }
 
 fn Swarm.offline_until(self, id: PeerId) -> Duration {
@@ -309,8 +313,52 @@ fn Swarm.introduce(edit self, id: PeerId, online: [PeerId], watch: fn(Duration, 
 
   // This many hold enough strangers, even if the peer and all of its neighbors are among them.
   drawn = @rng.sample(online, min(wanted + 1 + @peers[id].neighbor_count(), online.size))
-  strangers = drawn.filter(other => other != id and not @peers[id].knows(other))
+  var strangers = drawn.filter(other => other != id and not @peers[id].knows(other))
+
+  // A peer with enough neighbors only wants another as a supplier.
+  if @peers[id].neighbor_count() >= @scenario.neighbors {
+    strangers.retain(other => @can_send(other))
+  }
+
   for other in strangers.first_items(wanted) { @deliver(id, :introduced(other), 0s, watch) }
+}
+
+// Chance could take hours to find the few suppliers in a crowd. The quickest are offered first,
+// since the others may be too slow to be of any use.
+fn Swarm.introduce_idle_suppliers(
+  edit self,
+  online: [PeerId],
+  watch: fn(Duration, PeerId, Traffic),
+) {
+  seekers = online.filter(id => @is_unsupplied(id))
+  if seekers.is_empty() { return }
+
+  suppliers = online.filter(id => @is_idle(id)).sorted_by(id => @time_to_supply(id))
+  pairs = matchmaking.pair_up(
+    seekers.map(id => Party { id, pieces: @peers[id].downloads.storage.complete }),
+    suppliers.map(id => Party { id, pieces: @peers[id].downloads.storage.complete }),
+    (seeker, supplier) => @peers[seeker].knows(supplier),
+  )
+
+  for pair in pairs { @deliver(pair.seeker, :introduced(pair.supplier), 0s, watch) }
+}
+
+// The peer has stored nothing since the tracker's last visit, and isn't receiving a block either.
+fn Swarm.is_unsupplied(self, id: PeerId) -> Bool {
+  @finished_at[id] is none
+    and @can_receive(id)
+    and @network.now - @peers[id].stored_at >= tick_interval * ticks_per_tracker_visit
+    and @network.lag(id) == 0s
+}
+
+fn Swarm.is_idle(self, id: PeerId) -> Bool {
+  @can_send(id) and (@peers[id].uploads.has_vacancy() or not @network.links[id].is_sending)
+}
+
+// A greeting, a grant, a request and a block each have to cross the supplier's link.
+fn Swarm.time_to_supply(self, id: PeerId) -> Duration {
+  settings = @scenario.peers[id]
+  settings.latency.duration * 4 + settings.upload.time_to_send(@scenario.layout.bytes_in(0))
 }
 
 // Every remaining peer holds every piece that's left, and no block on its way could complete
