@@ -47,6 +47,45 @@ test "blocks queue for the receiver's link, and small messages pass them" {
   expect network.links[0].bytes_sent == 1000 and network.links[2].bytes_received == 2000
 }
 
+type Digits = Int where 1 <= it <= 999
+type Zeros = Int where 0 <= it <= 10
+type BlockBytes = Int where 1 <= it <= 20_000
+
+test "a busy link is neither faster nor slower than its speed, however many blocks it carries" (
+  digits: Digits,
+  zeros: Zeros,
+  sizes: [BlockBytes; 3],
+  is_upload: Bool,
+) {
+  speed = Speed { bits_per_second: digits * 10.pow(zeros) }
+  instant = Speed { bits_per_second: Int.max_value() }
+  (upload, download) = if is_upload { (speed, instant) } else { (instant, speed) }
+  link = LinkSettings { upload, download, latency: 0s, loss: Loss { percent: 0.0 } }
+  var network = new<Int>([link, link], random.new(1))
+  for peer in 0..2 { network.go_online(peer) }
+
+  var sent = 0, done_at = List<Duration>()
+  network.set_alarm(0s, 0)
+  while network.next() is some(event) {
+    if (if is_upload { event is :uplink_free(_) } else { event is :delivered(_, _, _) }) {
+      done_at.push(network.now)
+    }
+
+    if event is not :delivered(_, _, _) and sent < 300 {
+      network.send_block(0, block_for(1), sizes[sent % 3])
+      sent += 1
+    }
+  }
+
+  // The clock counts microseconds, and the first block takes one to reach the receiver's link.
+  began_at = if is_upload { 0s } else { 1us }
+  var bits = 0
+  for number in 0..300 {
+    bits += sizes[number % 3] * 8
+    expect done_at[number] - began_at == (bits * 1_000_000).ceil_div(speed.bits_per_second) * 1us
+  }
+}
+
 test "a link lags by as long as its oldest block has been there" {
   var network = three_links(), lags = List<Duration>()
   network.send_block(0, block_for(2), 1000)

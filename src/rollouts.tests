@@ -104,7 +104,10 @@ test "a gigabit link is filled" {
 test "any link is filled, after some round trips to get going" {
   set_time_limit(120s)
   layout = layout_of(2048, 16)
-  speed = Speed { bits_per_second: each(30, 300, 1000, 10_000, 100_000) * 1_000_000 }
+  speed = Speed {
+    bits_per_second: each(30, 300, 1000, 10_000, 66_000, 100_000, 400_000) * 1_000_000,
+  }
+
   faster = Speed { bits_per_second: speed.bits_per_second * 10 }
   (upload, download) = each((speed, speed), (speed, faster), (faster, speed))
   latency = Span { duration: each(1ms, 10ms, 150ms, 1s) }
@@ -114,8 +117,37 @@ test "any link is filled, after some round trips to get going" {
   ]
 
   round_trip = latency.duration * 4
-  limit = speed.time_to_send(layout.block_bytes) * layout.block_count() + round_trip * 20
-  check_rollout(swarm.run(scenario_of(layout, peers), 1), limit)
+  check_download(layout, peers, speed, slack: round_trip * 20)
+}
+
+fn check_download(layout: Layout, peers: List<Group>, speed: Speed, slack: Duration) {
+  needed = (layout.file_bytes * 8 * 1_000_000).ceil_div(speed.bits_per_second) * 1us
+  outcome = swarm.run(scenario_of(layout, peers), 1)
+  check_rollout(outcome, needed + slack)
+  expect outcome.ended_at >= needed
+}
+
+type Gigabits = Int where 1 <= it <= 400
+type BlockBytes = Int where 1500 <= it <= 16_384
+type Micros = Int where 0 <= it <= 100
+
+test "a fast, short link is filled, whatever its blocks' size" (
+  gigabits: Gigabits,
+  block_bytes: BlockBytes,
+  micros: Micros,
+) {
+  set_time_limit(120s)
+  speed = Speed { bits_per_second: gigabits * 1_000_000_000 }
+  latency = Span { duration: micros * 1us }
+  peers: List<Group> = [
+    Group { name: "build", has_file: true, upload: speed, latency },
+    Group { name: "web", download: speed, latency },
+  ]
+
+  // With next to no latency, a round trip is mostly the block's time on each link.
+  on_each_link = (block_bytes * 8).ceil_div(gigabits * 1000) * 1us
+  round_trip = latency.duration * 4 + on_each_link * 2
+  check_download(layout_of(256, 16, block_bytes), peers, speed, slack: round_trip * 20)
 }
 
 test "a modem doesn't hold the others up" {

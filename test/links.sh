@@ -23,4 +23,8 @@ download '"file_size": "8GiB"' 100Gbit/s 0s 0.69 0.69 ', "leaves_at": "800ms"'
 download '"file_size": "8GiB"' 40Gbit/s 0s 1.72 1.72
 download '"file_size": "1GiB", '"$small" 10Gbit/s 0s 0.86 0.86
 download '"file_size": "8GiB", "piece_size": "1GiB"' 131072000bit/s 0s 524.29 524.29
+
+# Millions of blocks fit in one round trip here, so the window has to open quickly too.
+download '"file_size": "4GiB", '"$small" 400Gbit/s 10ms 0.09 0.88
+download '"file_size": "4GiB", '"$small" 400Gbit/s 75ms 0.09 6.08
 exit $code
