@@ -20,6 +20,7 @@
 8. What a peer started with is never credited to a supplier, and outlasts its outages.
 9. Without loss, and with the default `give_up_after`, no download is given up on for want of meeting an
    idle peer that could supply it.
+10. No link is faster than its speed, and a busy one isn't slower, however many blocks it sends.
 
 All of them hold across joins and outages.
 
@@ -53,6 +54,8 @@ All of them hold across joins and outages.
   meets an idle stranger that has a piece for it, if there is one. A peer with slots is idle if one of
   them is free, or it isn't sending. Idle peers take turns at this, from the quickest to send a block.
   A peer with 100% loss is left out of it.
+- The clock counts microseconds. A block is through at the next whole one, and a block that's ready by
+  then starts exactly where that one ended.
 - Only blocks use bandwidth, and a block is lost whole. Messages of one kind between two peers stay
   in order, but small messages overtake blocks. The file's contents aren't simulated.
 - A peer leaves or goes offline without warning. The block that it's sending is lost, and those already

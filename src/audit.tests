@@ -24,46 +24,67 @@ fn planned_departure(settings: Group, record: Record) -> Duration? {
   times.min()
 }
 
+// The blocks that one direction of a link has carried without a pause.
+data Streak { since: Duration = 0s, bits: Int = 0 }
+
+fn Streak.end(self, speed: Speed) -> Duration {
+  @since + (@bits * 1_000_000).ceil_div(speed.bits_per_second) * 1us
+}
+
+// Returns when the block is through.
+fn Streak.add(edit self, speed: Speed, at: Duration, bytes: Int) -> Duration {
+  if at > @end(speed) { self = Streak { since: at } }
+  @bits += bytes * 8
+  @end(speed)
+}
+
+data Upload { sender: Size, began_at: Duration, done_at: Duration, bytes: Int }
+
 // Matches each block that's received with one that was sent.
 data Transit {
   file: File,
-  // when each block should reach its receiver's link, by sender, receiver and request
-  due: Set<(Size, Size, Request, Duration)> = Set(),
+  uploads: List<Upload> = [],
+  // by sender, receiver, request, and when the block should reach its receiver's link
+  due: Map<(Size, Size, Request, Duration), Upload> = Map(),
   // when the next block reached each link, by the lag that a tick reported
   queued_at: Map<Size, Duration> = Map(),
+  sending: Map<Size, Streak> = Map(),
+  receiving: Map<Size, Streak> = Map(),
 }
 
 fn Transit.watch(edit self, peers: [Group], now: Duration, id: Size, traffic: Traffic) {
-  check_online(peers, @file, now, id, traffic)
+  check_online(peers, now, id, traffic)
   if traffic is :output(envelope) and envelope.message is :block(request) {
     latency = peers[id].latency.duration + peers[envelope.to].latency.duration
-    sending = peers[id].upload.time_to_send(@file.bytes_in(request.block))
-    @due.add((id, envelope.to, request, now + sending + latency))
+    bytes = @file.bytes_in(request.block)
+    done_at = @sending.get_or_insert(id, Streak {}).add(peers[id].upload, now, bytes)
+    upload = Upload { sender: id, began_at: now, done_at, bytes }
+    @uploads.push(upload)
+    @due[(id, envelope.to, request, done_at + latency)] = upload
   } else if traffic is :input(:received(sender, :block(request)), lag) {
-    expect @due.swap_remove((sender, id, request, now - lag))
-    expect lag >= peers[id].download.time_to_send(@file.bytes_in(request.block))
+    upload = @due.swap_remove((sender, id, request, now - lag)) else panic("this block isn't due")
+    expect not is_ever_away(peers[sender], upload.began_at, upload.done_at)
+    expect not is_ever_away(peers[id], upload.began_at, now)
+    expect now
+      == @receiving.get_or_insert(id, Streak {}).add(peers[id].download, now - lag, upload.bytes)
     if @queued_at.swap_remove(id) is some(at) { expect at == now - lag }
   } else if traffic is :input(:tick, lag) and lag != 0s {
     expect @queued_at.get_or_insert(id, now - lag) == now - lag
   } else if traffic is :input(:restart, _) {
     _ = @queued_at.swap_remove(id)
+    _ = @sending.swap_remove(id)
+    _ = @receiving.swap_remove(id)
   }
 }
 
 // Nothing goes into or out of an offline peer, and nothing gets through an outage at either end.
-fn check_online(peers: [Group], file: File, now: Duration, id: Size, traffic: Traffic) {
+fn check_online(peers: [Group], now: Duration, id: Size, traffic: Traffic) {
   expect not is_away(peers[id], now)
   if traffic is :input(:introduced(other), _) { expect not is_away(peers[other], now) }
 
-  :input(:received(sender, message), lag) = traffic else return
-  left_sender_at = now - lag - peers[id].latency.duration - peers[sender].latency.duration
-  sent_at = if message is :block(request) {
-    left_sender_at - peers[sender].upload.time_to_send(file.bytes_in(request.block))
-  } else {
-    left_sender_at
-  }
-
-  expect not is_ever_away(peers[sender], sent_at, left_sender_at)
+  :input(:received(sender, _), lag) = traffic else return
+  sent_at = now - lag - peers[id].latency.duration - peers[sender].latency.duration
+  expect not is_away(peers[sender], sent_at)
   expect not is_ever_away(peers[id], sent_at, now)
 }
 
@@ -102,7 +123,8 @@ fn audited_run(
 
   for id, record in records {
     expect active_at[id] <= (planned_departure(peers[id], record) else outcome.ended_at)
-    check_peer(outcome.peers[id], peers[id], record, outcome.ended_at)
+    uploads = transit.uploads.filter(each => each.sender == id)
+    check_peer(outcome.peers[id], peers[id], record, uploads, outcome.ended_at)
   }
 
   var remaining = List<Record>(), lost = List<Size>()
@@ -177,7 +199,13 @@ fn check_giving_up(after: Duration, records: [Record], times: Timetable) {
   expect after <= drought and (drought <= after + 1s or was_kept_waiting)
 }
 
-fn check_peer(peer: PeerOutcome, settings: Group, record: Record, ended_at: Duration) {
+fn check_peer(
+  peer: PeerOutcome,
+  settings: Group,
+  record: Record,
+  uploads: [Upload],
+  ended_at: Duration,
+) {
   expect peer.name == settings.name and peer.had_file == settings.has_file
   expect peer.upload_slots == settings.upload_slots
   expect peer.finished_at == record.finished_at()
@@ -197,13 +225,9 @@ fn check_peer(peer: PeerOutcome, settings: Group, record: Record, ended_at: Dura
 
   // An upload that's due at the very end may or may not happen first.
   end = peer.left_at else ended_at
-  sent = record.uploads.filter_map(((at, bytes)) => {
-    done_at = at + settings.upload.time_to_send(bytes)
-    if is_ever_away(settings, at, done_at) { none } else { (done_at, bytes) }
-  })
-
-  expect sent.filter(each => each.0 < end).sum(each => each.1) <= peer.bytes_sent
-  expect sent.filter(each => each.0 <= end).sum(each => each.1) >= peer.bytes_sent
+  sent = uploads.filter(each => not is_ever_away(settings, each.began_at, each.done_at))
+  expect sent.filter(each => each.done_at < end).sum(each => each.bytes) <= peer.bytes_sent
+  expect sent.filter(each => each.done_at <= end).sum(each => each.bytes) >= peer.bytes_sent
 
   // No link beats its speed.
   micros = i128(ended_at.micros())
@@ -563,6 +587,23 @@ test "outages that wipe out hundreds of requests keep the rules" {
   peers[each(0..3)].outages.push(Outage { from: Span { duration: 14s }, until })
   file = File { blocks: 3000, blocks_per_piece: 100, last_block_bytes: 1 }
   expect audited_run(file, peers, 8, 10m, seed: 1).ending == :nothing_left_to_fetch
+}
+
+test "a swarm whose blocks take fractions of a microsecond keeps the rules" (seed: Int) {
+  set_time_limit(120s)
+  var rng = random.new(seed)
+  var peers = List.filled_by(4, id => Group {
+    name: "peer",
+    has_file: id == 0,
+    upload: Speed { bits_per_second: rng.between(1, 400) * 1_000_000_000 },
+    download: Speed { bits_per_second: rng.between(1, 400) * 1_000_000_000 },
+    latency: Span { duration: rng.below(3) * 1us },
+  })
+
+  from = Span { duration: rng.below(50) * 1us }
+  peers[rng.below(4)].outages.push(Outage { from, until: Span { duration: from.duration + 1us } })
+  file = File { blocks: 300, blocks_per_piece: 16, last_block_bytes: 1 }
+  expect audited_run(file, peers, 8, 10m, seed).ending == :nothing_left_to_fetch
 }
 
 type Latency = Int where 0 <= it <= 20_000  // in milliseconds

@@ -2,6 +2,7 @@
 // bottleneck. A block occupies the sender's link, crosses both latencies, and then queues for the
 // receiver's link. Other messages are small, so they take only the latencies.
 import random { Rng }
+import ./lane { Lane }
 import ./layout { ByteCount }
 import ./messages { Envelope, PeerId }
 import ./units { Loss, Speed }
@@ -10,6 +11,8 @@ pub data LinkSettings { upload: Speed, download: Speed, latency: Duration, loss:
 
 pub type Link {
   settings: LinkSettings,
+  uplink: Lane,
+  downlink: Lane,
   pub readonly is_sending: Bool = false,
   pub readonly joined_at: Duration? = none,
   pub readonly left_at: Duration? = none,
@@ -19,8 +22,11 @@ pub type Link {
   offline_since: Duration? = none,  // in an outage
   past_outages: Duration = 0s,  // their total length
   blocks_coming: Size = 0,
-  receiving_until: Duration = 0s,
   queued_at: Deque<Duration> = Deque(),  // for each block that's waiting or being received
+}
+
+fn Link.new(settings: LinkSettings) -> Link {
+  Link { settings, uplink: Lane(settings.upload), downlink: Lane(settings.download) }
 }
 
 fn Link.end_outage(edit self, now: Duration) {
@@ -59,7 +65,7 @@ pub type Network<Alarm> {
 
 // Every peer starts offline.
 pub fn new<Alarm>(links: [LinkSettings], take rng: Rng) -> Network<Alarm> {
-  Network { links: links.map(settings => Link { settings }), offline_count: links.size, rng }
+  Network { links: links.map(settings => Link(settings)), offline_count: links.size, rng }
 }
 
 fn Network.schedule(edit self, at: Duration, take stage: Stage<Alarm>) {
@@ -109,7 +115,8 @@ pub fn Network.go_offline(edit self, peer: PeerId) {
   link.offline_since = @now
   link.is_sending = false
   link.blocks_coming = 0
-  link.receiving_until = @now
+  link.uplink = Lane(link.settings.upload)
+  link.downlink = Lane(link.settings.download)
   link.queued_at.clear()
 }
 
@@ -147,7 +154,7 @@ pub fn Network.send_block(edit self, sender: PeerId, take envelope: Envelope, by
   require @is_online(sender) and not @links[sender].is_sending
 
   @links[sender].is_sending = true
-  at = @now + @links[sender].settings.upload.time_to_send(bytes)
+  at = @links[sender].uplink.carry(@now, bytes)
   @schedule(at, :block_leaves(Transfer { sender, envelope, bytes }))
 }
 
@@ -185,8 +192,7 @@ fn Network.advance(edit self, take stage: Stage<Alarm>, order: Order) -> Event<A
     :block_reaches_link(transfer) => {
       if not @has_stayed_online(transfer.envelope.to, order) { return none }
       edit link = @links[transfer.envelope.to]
-      at = max(@now, link.receiving_until) + link.settings.download.time_to_send(transfer.bytes)
-      link.receiving_until = at
+      at = link.downlink.carry(@now, transfer.bytes)
       link.queued_at.push_back(@now)
       @schedule(at, :block_arrives(transfer))
       none

@@ -42,7 +42,6 @@ pub type Record {
   pub readonly initial_bytes: Int,
   pub readonly earned: Map<Size, Size> = Map(),  // bytes, by supplier
   pub readonly repeated_bytes: Int = 0,
-  pub readonly uploads: List<(Duration, Int)> = [],  // when each began, and its bytes
   pub readonly stored_at: Duration = 0s,
   pub readonly completed_at: Map<Int, Duration> = Map(),  // by piece, for those that it fetched
   pub readonly restarts: List<Duration> = [],
@@ -275,9 +274,6 @@ fn Record.check_sent(edit self, now: Duration, to: Int, message: Message) {
 
       @neighbors[to].open.retain(request => request.block != block)
     }
-    :block(request) => {
-      expect @slots.has(to) and @holds(@file.piece_of(request.block))
-      @uploads.push((now, @file.bytes_in(request.block)))
-    }
+    :block(request) => expect @slots.has(to) and @holds(@file.piece_of(request.block))
   }
 }

@@ -50,7 +50,7 @@ pub Speed is FromText {
   }
 }
 
-// Rounds up, so that no link is ever faster than its speed.
+// Rounds up to a microsecond, so don't add it up over blocks. A `Lane` keeps the fractions.
 pub fn Speed.time_to_send(self, bytes: ByteCount) -> Duration {
   (bytes * 8_000_000).ceil_div(@bits_per_second) * 1us
 }
