@@ -73,7 +73,9 @@ All of them hold across joins and outages.
   then for a new piece, and last to help with another supplier's. Ties in rarity are broken at random.
 - A block is asked of one neighbor at a time. Each neighbor has a window of 2 to 64 open requests, or
   of one to two times the blocks that it has just sent in its quickest round trip, where that's more.
-  A window starts at 2, and doubles in each round trip until answers queue for a second.
+  A window starts at 2, and up to doubles in each round trip until answers queue for a second. Past 128
+  blocks a round trip, it grows up to eightfold, and holds up to eight times those blocks, while answers
+  queue for less than an eighth of a round trip.
 - A request stalls after 2 s, or three times that neighbor's last delay if that's longer. The 2 s
   doubles with each stall in a row, up to 32 s. That neighbor isn't asked again until it's heard from.
 - Time that blocks spend on the receiver's own link counts toward neither a stall nor that delay, so a

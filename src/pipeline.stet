@@ -13,6 +13,11 @@ const ordinary_window = 64
 // distant link without flooding a slow one.
 const target_queueing = 1s
 
+// Doubling would take over 20 round trips to fill a link that holds millions of blocks. So past
+// this many answers in a round trip, the window grows faster for as long as they hardly queue.
+const high_pace = 128
+const fast_growth = 8
+
 const min_timeout = 2s
 const max_backoff = 16
 
@@ -110,7 +115,7 @@ pub fn Pipeline.answer(
 fn Pipeline.resize_window(edit self, full_delay: Duration, now: Duration) {
   least_delay = min(full_delay, @least_delay else full_delay)
   @least_delay = least_delay
-  step = if full_delay - least_delay < target_queueing { 1 } else { -1 }
+  queueing = full_delay - least_delay
 
   round_trip = min(@delay, @round_trip else @delay)
   @round_trip = round_trip
@@ -119,7 +124,9 @@ fn Pipeline.resize_window(edit self, full_delay: Duration, now: Duration) {
 
   // It takes this many requests to keep up the pace, and twice as many let it double.
   pace = @answered_at.size
-  @window = (@window + step).clamp(max(min_window, pace), max(ordinary_window, 2 * pace))
+  growth = if pace > high_pace and queueing < round_trip / fast_growth { fast_growth } else { 2 }
+  step = if queueing < target_queueing { growth - 1 } else { -1 }
+  @window = (@window + step).clamp(max(min_window, pace), max(ordinary_window, growth * pace))
 }
 
 // The backoff is for a link that's slower than we've measured. It doesn't multiply the measured

@@ -79,6 +79,18 @@ test "a wide window holds one to two round trips' worth of answers" {
   }
 }
 
+test "a very wide window holds up to eight round trips' worth, until answers queue" {
+  var pipeline = Pipeline(), now = 2s
+  for (delay, window) in [(199ms, 1600), (223ms, 1600), (224ms, 400)] {
+    for _ in 0..400 {
+      now += 1ms
+      _ = pipeline.answer(pipeline.ask(1, now - delay), now)
+    }
+
+    expect pipeline.window == window
+  }
+}
+
 test "a queue on our own link narrows the window, but gives the neighbor no longer" {
   var pipeline = Pipeline()
   _ = pipeline.answer_in_turn(3, 1s)

@@ -16,6 +16,8 @@ pub fn File.bytes_in(self, block: Int) -> Int {
   if block == @blocks - 1 { @last_block_bytes } else { 1000 }
 }
 
+data Answer { received_at: Duration, delay: Duration, lag: Duration }
+
 data Neighbor {
   heard_at: Duration,
   adverts: Set<Int> = Set(),
@@ -24,15 +26,18 @@ data Neighbor {
   last_delay: Duration = 0s,
   least_wait: Duration = 2s,
   is_stalled: Bool = false,
-  answers: List<(Duration, Duration)> = [],  // when each was received, and its delay
+  answers: List<Answer> = [],
 }
 
 fn Neighbor.wait(self) -> Duration { max(@least_wait, @last_delay * 3) }
 
 fn Neighbor.widest_window(self) -> Int {
-  (latest, _) = @answers.last() else return 2
-  round_trip = @answers.map(((_, delay)) => delay).min() else panic("there's an answer")
-  max(64, 2 * @answers.count(((at, _)) => at + round_trip >= latest))
+  latest = @answers.last() else return 2
+  round_trip = @answers.map(each => each.delay).min() else panic("there's an answer")
+  pace = @answers.count(each => each.received_at + round_trip >= latest.received_at)
+  has_queued =
+    @answers.any(each => each.delay + each.lag + round_trip / 8 <= latest.delay + latest.lag)
+  if pace > 128 and not has_queued { 8 * pace } else { max(64, 2 * pace) }
 }
 
 pub type Record {
@@ -212,7 +217,7 @@ fn Record.hear(edit self, now: Duration, lag: Duration, sender: Size, message: M
     }
     :block(request) => {
       neighbor.last_delay = now - lag - request.asked_at
-      neighbor.answers.push((now, neighbor.last_delay))
+      neighbor.answers.push(Answer { received_at: now, delay: neighbor.last_delay, lag })
       neighbor.least_wait = 2s
       if neighbor.open.find(request) is some(at) { neighbor.open.remove_range(0, at + 1) }
       @store(now, sender, request.block)

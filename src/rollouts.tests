@@ -100,7 +100,7 @@ test "a gigabit link is filled" {
   check_five_seeds(source.replace("LATENCY", latency), limit)
 }
 
-// A window that doubles in each round trip can hold all of these blocks after 14 of them.
+// test/links.sh has links that hold millions of blocks.
 test "any link is filled, after some round trips to get going" {
   set_time_limit(120s)
   layout = layout_of(2048, 16)
