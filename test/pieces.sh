@@ -27,4 +27,12 @@ check() {
 
 check 256MiB 8GiB 8
 check 1GiB 4GiB 8
+
+# Each of these leaves unfinished pieces waiting in another way.
+for piece in 32MiB 256MiB; do
+  check $piece 1GiB 8 '"loss": "5%"'
+  check $piece 1GiB 8 '"upload_slots": 1'
+  check $piece 1GiB 8 '"starts_with": "1MiB"'
+  check $piece 1GiB 8 '"outages": [{"from": "1m", "until": "2m", "stagger": "1m"}]'
+done
 exit $code
