@@ -112,8 +112,12 @@ test "no block is ever stranded, or asked of two neighbors at once" (steps: List
     }
 
     open = downloads.pending.pipelines.values().flat_map(pipeline => pipeline.requests.into_list())
-    waiting =
-      downloads.pending.unasked + downloads.pending.reserved.values().flat_map(blocks => blocks)
+    var waiting = List<Block>()
+    var lists = downloads.pending.reserved.values() + [downloads.pending.unasked]
+    for edit list in lists {
+      while list.pop() is some(block) { waiting.push(block) }
+    }
+
     for block, is_stored in downloads.storage.stored {
       places = waiting.count(each => each == block) + open.count(request => request.block == block)
       expect places

@@ -3,13 +3,14 @@ import bitset { BitSet }
 import ./layout { Block, Layout }
 import ./messages { PeerId, Request }
 import ./pipeline { Pipeline, requests_for }
+import ./waitlist { Waitlist }
 
-// `reserved` and `unasked` keep the block that's next at the end.
 pub type Pending {
   pub readonly pipelines: Map<PeerId, Pipeline> = Map(),
   // the rest of the piece that each supplier is sending
-  pub readonly reserved: Map<PeerId, List<Block>> = Map(),
-  pub readonly unasked: List<Block> = [],  // what suppliers have failed to send, or was cut off
+  pub readonly reserved: Map<PeerId, Waitlist> = Map(),
+  // what suppliers have failed to send, or was cut off
+  pub readonly unasked: Waitlist = Waitlist(),
 }
 
 pub spec fn Pending.places(self, block: Block) -> Int {
@@ -34,7 +35,7 @@ pub spec fn Pending.has_none_newly_overdue(self, before: Pending, now: Duration)
 
 // The block is waiting for a supplier to be asked for it.
 pub spec fn Pending.is_free(self, block: Block) -> Bool {
-  @unasked.has(block) or any _, blocks in @reserved { blocks.has(block) }
+  @unasked.count_of(block) > 0 or any _, blocks in @reserved { blocks.count_of(block) > 0 }
 }
 
 pub fn Pending.new() -> Pending {
@@ -53,7 +54,7 @@ pub fn Pending.reserve(edit self, supplier: PeerId, first: Block, end: Block) {
     @places(block) == (old self).places(block) + Int(first <= block < end)
   }
 
-  @reserved.get_or_insert(supplier, []).append(last_to_first(first, end))
+  @reserved.get_or_insert(supplier, Waitlist()).push(first, end)
 }
 
 pub fn Pending.add_unasked(edit self, first: Block, end: Block) {
@@ -62,17 +63,7 @@ pub fn Pending.add_unasked(edit self, first: Block, end: Block) {
     @places(block) == (old self).places(block) + Int(first <= block < end)
   }
 
-  @unasked.append(last_to_first(first, end))
-}
-
-fn last_to_first(first: Block, end: Block) -> List<Block> {
-  require first <= end
-  claim every block: Block { result.count_of(block) == Int(first <= block < end) }
-
-  var blocks = List<Block>()
-  for next in reverse first..end { blocks.push(next) }
-
-  blocks
+  @unasked.push(first, end)
 }
 
 // Takes a block that was lost or refused, or else the next of this supplier's own piece.
@@ -88,10 +79,10 @@ pub fn Pending.take_unfinished(
 
   claim if result is none {
     every block: Block { @is_free(block) == (old self).is_free(block) }
-      and every block in @unasked { not held.has(layout.piece_of(block)) }
+      and @unasked.has_none_of(held, layout)
   }
 
-  if take_held(edit @unasked, held, layout) is some(block) { return block }
+  if @unasked.take_held(held, layout) is some(block) { return block }
   edit own = @reserved.get(supplier) else return none
   own.pop()
 }
@@ -103,26 +94,14 @@ pub fn Pending.take_reserved(edit self, held: BitSet, layout: Layout) -> Block? 
   }
 
   claim if result is none {
-    identical(self, old self) and every _, blocks in @reserved {
-      every block in blocks { not held.has(layout.piece_of(block)) }
-    }
+    identical(self, old self) and every _, blocks in @reserved { blocks.has_none_of(held, layout) }
   }
 
   for _, edit blocks in @reserved {
-    if take_held(edit blocks, held, layout) is some(block) { return block }
+    if blocks.take_held(held, layout) is some(block) { return block }
   }
 
   none
-}
-
-fn take_held(edit blocks: List<Block>, held: BitSet, layout: Layout) -> Block? {
-  claim every block: Block {
-    blocks.count_of(block) == (old blocks).count_of(block) - Int(result == block)
-  }
-
-  claim if result is none { blocks == old blocks }
-
-  blocks.remove(try blocks.find_last_where(block => held.has(layout.piece_of(block))))
 }
 
 pub fn Pending.open(edit self, supplier: PeerId, request: Request) {
@@ -160,7 +139,7 @@ pub fn Pending.withdraw(edit self, unwanted: Block) -> PeerId? {
     @places(block) == (old self).places(block) - Int(block == unwanted)
   }
 
-  if remove(edit @unasked, unwanted) { return none }
+  if @unasked.remove(unwanted) { return none }
   for neighbor, edit pipeline in @pipelines {
     invariant every block: Block { @places(block) == (old self).places(block) }
     invariant every id, each in @pipelines {
@@ -174,16 +153,10 @@ pub fn Pending.withdraw(edit self, unwanted: Block) -> PeerId? {
     invariant every block: Block { @places(block) == (old self).places(block) }
     invariant every id, each in @reserved { _rest.has(id) or each.count_of(unwanted) == 0 }
 
-    if remove(edit blocks, unwanted) { return none }
+    if blocks.remove(unwanted) { return none }
   }
 
   none
-}
-
-fn remove(edit blocks: List<Block>, unwanted: Block) -> Bool {
-  at = blocks.find(unwanted) else return false
-  _ = blocks.remove(at)
-  true
 }
 
 pub fn Pending.note_refused(edit self, supplier: PeerId, requests: [Request]) {
@@ -254,10 +227,10 @@ fn Pending.release(edit self, supplier: PeerId) {
   if @reserved.swap_remove(supplier) is some(blocks) { @unasked.append(blocks) }
 }
 
-fn ask_again(edit unasked: List<Block>, requests: [Request]) {
+fn ask_again(edit unasked: Waitlist, requests: [Request]) {
   claim every block: Block {
     unasked.count_of(block) == (old unasked).count_of(block) + requests_for(requests, block)
   }
 
-  for request in reverse requests { unasked.push(request.block) }
+  for request in reverse requests { unasked.push(request.block, request.block + 1) }
 }
