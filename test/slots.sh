@@ -27,4 +27,10 @@ check() {
 }
 
 check 100 256MiB 256KiB
+
+# These are mostly adverts, mostly blocks, requests that go astray, and blocks that never queue.
+check 100 2MiB 16KiB
+check 100 64MiB 4MiB
+check 60 32MiB 256KiB '"loss": "2%"'
+check 100 16MiB 256KiB '"upload": "1Gbit/s", "download": "1Gbit/s"'
 exit $code
