@@ -147,7 +147,8 @@ pub fn Downloads.receive(
   Arrival { stored, also_asked, revealed_loss: answered.revealed_loss }
 }
 
-pub fn Downloads.note_refused(edit self, supplier: PeerId, requests: [Request]) {
+// Returns false if that left nothing to ask of anyone else.
+pub fn Downloads.note_refused(edit self, supplier: PeerId, requests: [Request]) -> ignorable Bool {
   @pending.note_refused(supplier, requests)
 }
 

@@ -289,8 +289,7 @@ fn rounds_to_ask(round_trip: Duration) -> Size { round_trip * 3 / review_interva
 
 fn Peer.lose_slot(edit self, supplier: PeerId, refused: [Request], now: Duration) {
   @neighbors[supplier].gives_slot = false
-  @downloads.note_refused(supplier, refused)
-  @ask_everyone(now)
+  if @downloads.note_refused(supplier, refused) { @ask_everyone(now) }
 }
 
 fn Peer.receive_block(edit self, supplier: PeerId, request: Request, now: Duration, lag: Duration) {
@@ -361,15 +360,18 @@ fn Peer.wanting_slots(self) -> List<PeerId> {
   @neighbors.keys().filter(each => @wants_slot(each))
 }
 
+// A slot is only left free when nobody else wants it, so most adverts need no search.
 fn Peer.reconsider_slot(edit self, neighbor: PeerId) {
   claim @has_filled_fairly(old @uploads)
 
   if not @wants_slot(neighbor) {
+    was_full = not @uploads.has_vacancy()
     slot = @uploads.revoke(neighbor) else return
     @send(neighbor, :refuse(slot.queue.requests.into_list()))
+    if was_full { @fill_vacancies() }
+  } else if @uploads.has_vacancy() and not @uploads.has_slot(neighbor) {
+    @fill_vacancies()
   }
-
-  @fill_vacancies()
 }
 
 fn Peer.fill_vacancies(edit self) {

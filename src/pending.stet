@@ -84,7 +84,11 @@ pub fn Pending.take_unfinished(
 
   if @unasked.take_held(held, layout) is some(block) { return block }
   edit own = @reserved.get(supplier) else return none
-  own.pop()
+  if own.pop() is some(block) { return block }
+
+  // Otherwise `take_reserved` would have an empty list to look at for every supplier.
+  _ = @reserved.swap_remove(supplier)
+  none
 }
 
 // Takes a block of any supplier's piece.
@@ -159,11 +163,14 @@ pub fn Pending.withdraw(edit self, unwanted: Block) -> PeerId? {
   none
 }
 
-pub fn Pending.note_refused(edit self, supplier: PeerId, requests: [Request]) {
+// Returns false if that left nothing to ask of anyone else.
+pub fn Pending.note_refused(edit self, supplier: PeerId, requests: [Request]) -> Bool {
   claim every block: Block { @places(block) == (old self).places(block) }
 
+  frees_any = not requests.is_empty() or not (@reserved.get(supplier)?.is_empty() else true)
   @release(supplier)
   @take_back(supplier, requests)
+  frees_any
 }
 
 // Finds a request that the helper could answer, and that has waited longer than the helper would be

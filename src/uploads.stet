@@ -9,16 +9,25 @@ pub type Credit = Map<PeerId, Size>
 
 pub data Slot {
   peer: PeerId,
+  place: Size,  // The lowest that has a request is served next.
   queue: Backlog = Backlog(),
   last_round: Size? = none,    // of a distant holder's turn
   first_piece: Piece? = none,  // that the holder asked for
   blocks_sent: Size = 0,
 }
 
+data Ticket { place: Size, peer: PeerId }
+
+fn is_ahead(a: Ticket, b: Ticket) -> Bool { a.place < b.place }
+
 pub type Uploads {
   pub readonly limit: Size,
   layout: Layout,
-  pub readonly slots: List<Slot> = [],  // the next to be served comes first
+  pub readonly slots: Map<PeerId, Slot> = Map(),
+  last_place: Size = 0,
+
+  // One for each slot that has a request. Those that are out of date stay until they're drawn.
+  tickets: Heap<Ticket> = Heap(),
   pub readonly round: Size = 0,
   pub readonly credit_at_review: Credit = Map(),
   pub readonly credit_before: Credit = Map(),  // at the review before that one
@@ -36,7 +45,7 @@ pub fn Uploads.new(limit: Size, layout: Layout) -> Uploads {
   Uploads { limit, layout }
 }
 
-pub fn Uploads.has_slot(self, peer: PeerId) -> Bool { @slots.any(slot => slot.peer == peer) }
+pub fn Uploads.has_slot(self, peer: PeerId) -> Bool { @slots.has(peer) }
 
 pub fn Uploads.has_vacancy(self) -> Bool { @slots.size < @limit }
 
@@ -48,7 +57,7 @@ pub spec fn Uploads.gift(self, peer: PeerId, credit: Credit) -> Int {
 // All the slots are in use, and only an open one is held by someone who gave less than this peer.
 pub spec fn Uploads.outranks(self, peer: PeerId, before: Uploads, credit: Credit) -> Bool {
   @slots.size == @limit
-    and @slots.count(slot => before.gift(slot.peer, credit) < before.gift(peer, credit))
+    and @slots.keys().count(holder => before.gift(holder, credit) < before.gift(peer, credit))
       <= Int(reciprocity.has_open_slot(@limit, @round))
 }
 
@@ -70,11 +79,13 @@ pub fn Uploads.note_distant(edit self, peer: PeerId, rounds_to_ask: Size) {
   @distant[peer] = rounds_to_ask
 }
 
-fn Uploads.new_slot(self, peer: PeerId) -> Slot {
-  claim result.peer == peer
-
-  rounds_to_ask = @distant.get(peer) else return Slot { peer }
-  Slot { peer, last_round: @round + rounds_to_ask }
+fn Uploads.new_slot(edit self, peer: PeerId) -> Slot {
+  @last_place += 1
+  Slot {
+    peer,
+    place: @last_place,
+    last_round: @distant.get(peer).map(rounds_to_ask => @round + rounds_to_ask),
+  }
 }
 
 fn Uploads.allows_for_distance(self, slot: Slot) -> Bool {
@@ -91,8 +102,8 @@ fn Uploads.is_mid_piece(self, slot: Slot) -> Bool {
 
 // Those who have waited longest come first, after any holder whose turn isn't over yet.
 fn Uploads.place_in_line(self, peer: PeerId) -> Int {
-  is_mid_turn = @slots.first_where(each => each.peer == peer) is some(slot)
-    and (@allows_for_distance(slot) or @is_mid_piece(slot))
+  is_mid_turn =
+    @slots.get(peer) is some(slot) and (@allows_for_distance(slot) or @is_mid_piece(slot))
   if is_mid_turn { -1 } else { @last_turn.get(peer) else 0 }
 }
 
@@ -131,30 +142,18 @@ pub fn Uploads.review(edit self, wanting: [PeerId], credit: Credit) -> Review {
   @credit_before = replace(edit @credit_at_review, credit)
 
   granted = chosen.map(each => each.peer).filter(peer => not @has_slot(peer))
-  revoked = @slots.filter(slot => not chosen.any(each => each.peer == slot.peer))
-
-  spec ranked = chosen
 
   // Those who stay keep their places in line, or a slow link would never get past the first few.
-  line = chosen.sorted_by(each => @slots.find_where(slot => slot.peer == each.peer) else @limit)
-  @slots = line.map(each => {
-    @slots.first_where(slot => slot.peer == each.peer) else @new_slot(each.peer)
-  })
+  var earlier = replace(edit @slots, Map())
+  for at, each in chosen {
+    invariant @slots.keys() == chosen[..at].map(holder => holder.peer)
 
-  prove every at, slot in @slots { (old self).gift(slot.peer, credit) == line[at].gave }
-  prove every each in ranked { line.has(each) and @has_slot(each.peer) }
-  prove every each in line { each.gave == (old self).gift(each.peer, credit) }
-  prove every peer in wanting {
-    if not @has_slot(peer) { @outranks(peer, old self, credit) }
-  } by {
-    gift = (old self).gift(peer, credit)
-    prove ranked.size == @limit and ranked.count(each => each.gave < gift) <= Int(opens_one)
-    prove line.count(each => each.gave < gift) == ranked.count(each => each.gave < gift)
-    prove @slots.count(slot => (old self).gift(slot.peer, credit) < gift)
-      == line.count(each => each.gave < gift)
+    if @has_slot(each.peer) { panic("each neighbor is listed once") }
+    slot = earlier.swap_remove(each.peer) else @new_slot(each.peer)
+    @slots[each.peer] = slot
   }
 
-  Review { granted, revoked }
+  Review { granted, revoked: earlier.values() }
 }
 
 // Forgets the slots and whose turn it was. Gifts age by the reviews that were missed, but those
@@ -180,7 +179,11 @@ pub fn Uploads.fill_vacancies(edit self, wanting: [PeerId], credit: Credit) -> L
   waiting = @candidates(wanting.filter(peer => not @has_slot(peer)), credit)
   chosen = reciprocity.choose(waiting, @limit - @slots.size, opens_one: false)
   @note_turns(chosen)
-  @slots.append(chosen.map(each => @new_slot(each.peer)))
+  for each in chosen {
+    slot = @new_slot(each.peer)
+    @slots[each.peer] = slot
+  }
+
   chosen.map(each => each.peer)
 }
 
@@ -189,12 +192,13 @@ pub fn Uploads.revoke(edit self, peer: PeerId) -> Slot? {
     if @has_slot(holder) { (old self).has_slot(holder) }
   }
 
-  @slots.remove(try @slots.find_where(slot => slot.peer == peer))
+  @slots.swap_remove(peer)
 }
 
 // Returns false if the peer has no slot.
 pub fn Uploads.enqueue(edit self, peer: PeerId, request: Request) -> Bool {
-  edit slot = @slots.first_where(each => each.peer == peer) else return false
+  edit slot = @slots.get(peer) else return false
+  if slot.queue.requests.is_empty() { @tickets.push(Ticket { place: slot.place, peer }, is_ahead) }
   slot.queue.push(request)
   if slot.first_piece is none {
     slot.first_piece = @layout.piece_of(request.block)
@@ -205,7 +209,7 @@ pub fn Uploads.enqueue(edit self, peer: PeerId, request: Request) -> Bool {
 }
 
 pub fn Uploads.cancel(edit self, peer: PeerId, block: Block) {
-  edit slot = @slots.first_where(each => each.peer == peer) else return
+  edit slot = @slots.get(peer) else return
   slot.queue.cancel(block)
 }
 
@@ -213,9 +217,19 @@ pub fn Uploads.cancel(edit self, peer: PeerId, block: Block) {
 pub fn Uploads.next(edit self) -> (PeerId, Request)? {
   claim if result is some((peer, _)) { (old self).has_slot(peer) }
 
-  var slot = @slots.remove(try @slots.find_where(each => not each.queue.requests.is_empty()))
-  turn = (slot.peer, slot.queue.pop())
-  slot.blocks_sent += 1
-  @slots.push(slot)
-  turn
+  loop {
+    Ticket { place, peer } = try @tickets.pop(is_ahead)
+    edit slot = @slots.get(peer) else continue
+    if slot.place != place or slot.queue.requests.is_empty() { continue }
+
+    request = slot.queue.pop()
+    slot.blocks_sent += 1
+    @last_place += 1
+    slot.place = @last_place
+    if not slot.queue.requests.is_empty() {
+      @tickets.push(Ticket { place: slot.place, peer }, is_ahead)
+    }
+
+    return (peer, request)
+  }
 }

@@ -1,6 +1,6 @@
 const pairs = Layout { file_bytes: 400, block_bytes: 10, blocks_per_piece: 2 }
 
-fn Uploads.holders(self) -> List<PeerId> { @slots.map(slot => slot.peer).sorted() }
+fn Uploads.holders(self) -> List<PeerId> { @slots.keys().sorted() }
 
 fn request(block: Block) -> Request { Request { block, asked_at: 0s } }
 
@@ -128,7 +128,7 @@ test "a review keeps the requests of those who stay, and hands back the rest" {
 test "a freed slot goes to the best giver who has none" {
   var uploads = Uploads(2, pairs)
   _ = uploads.fill_vacancies([1, 2], Map())
-  expect uploads.revoke(1) == Slot { peer: 1 }
+  expect uploads.revoke(1) == Slot { peer: 1, place: 1 }
   expect uploads.fill_vacancies([2, 3, 4], Map.of_pairs([(2, 9), (4, 1)])) == [4]
 }
 
@@ -152,5 +152,37 @@ test "slots still take turns if only one block is sent in each round" {
     _ = uploads.review([1, 2, 3], Map())
     for peer in [1, 2, 3] { expect uploads.enqueue(peer, request(block)) }
     expect uploads.next() == (holder, request(block / 3))
+  }
+}
+
+type Holder = Int where 1 <= it <= 3
+type Step = grant(Holder) | revoke(Holder) | ask(Holder, Bool) | cancel(Holder, Bool) | send
+
+test "slots are served as they would be from a plain line" (steps: [Step; 40]) {
+  var uploads = Uploads(3, pairs), line = List<PeerId>(), asked = List<(PeerId, Request)>()
+  for step in steps {
+    match step {
+      :grant(peer) => line.extend(uploads.fill_vacancies([peer], Map()))
+      :revoke(peer) => {
+        _ = uploads.revoke(peer)
+        line.retain(each => each != peer)
+        asked.retain(each => each.0 != peer)
+      }
+      :ask(peer, block) => {
+        asked.retain(each => each != (peer, request(Int(block))))
+        if uploads.enqueue(peer, request(Int(block))) { asked.push((peer, request(Int(block)))) }
+      }
+      :cancel(peer, block) => {
+        uploads.cancel(peer, Int(block))
+        asked.retain(each => each != (peer, request(Int(block))))
+      }
+      :send => {
+        due = line.filter_map(peer => asked.first_where(each => each.0 == peer)).first()
+        expect uploads.next() == due
+        served = due else continue
+        asked.retain(each => each != served)
+        line = line.filter(each => each != served.0) + [served.0]
+      }
+    }
   }
 }

@@ -30,6 +30,8 @@ pub fn Waitlist.new() -> Waitlist {
   Waitlist {}
 }
 
+pub fn Waitlist.is_empty(self) -> Bool { @runs.is_empty() }
+
 // Puts these blocks ahead of the rest.
 pub fn Waitlist.push(edit self, first: Block, end: Block) {
   require first <= end
