@@ -2,7 +2,7 @@
 import bitset { BitSet }
 import random { Rng }
 import ./availability { Availability }
-import ./layout { Block, Layout, Piece }
+import ./layout { Block, Piece }
 import ./messages { PeerId, Request }
 import ./pending { Pending }
 import ./storage { Storage, Stored }
@@ -13,6 +13,7 @@ pub type Downloads {
   pub readonly pending: Pending,
   rng: Rng,
 }
+  claim @pending.layout == @storage.layout
   claim every block, is_stored in @storage.stored {
     if is_stored { @availability.started.has(@storage.layout.piece_of(block)) }
   }
@@ -50,7 +51,7 @@ pub fn Downloads.new(take storage: Storage, take rng: Rng) -> Downloads {
   }
 
   layout = storage.layout
-  var started = storage.complete, pending = Pending()
+  var started = storage.complete, pending = Pending(layout)
 
   // A piece that was cut off is left as an outage would leave it: started, and with no supplier.
   if not storage.has_file() {
@@ -85,19 +86,18 @@ fn next_block(
   edit pending: Pending,
   edit availability: Availability,
   edit rng: Rng,
-  layout: Layout,
   supplier: PeerId,
 ) -> Block? {
   held = try availability.holdings.get(supplier)
-  if pending.take_unfinished(supplier, held, layout) is some(block) { return block }
+  if pending.take_unfinished(supplier, held) is some(block) { return block }
 
   if availability.start_rarest(supplier, edit rng) is some(piece) {
-    (first, end) = layout.blocks_of(piece)
+    (first, end) = pending.layout.blocks_of(piece)
     pending.reserve(supplier, first + 1, end)
     return first
   }
 
-  pending.take_reserved(availability.holdings[supplier], layout)
+  pending.take_reserved(availability.holdings[supplier])
 }
 
 // Opens one more request to this supplier, if there's room and it holds something to ask for.
@@ -124,7 +124,7 @@ pub fn Downloads.next_request(edit self, supplier: PeerId, now: Duration) -> Req
   }
 
   if not @pending.has_room(supplier) { return none }
-  block = try next_block(edit @pending, edit @availability, edit @rng, @storage.layout, supplier)
+  block = try next_block(edit @pending, edit @availability, edit @rng, supplier)
   request = Request { block, asked_at: now }
   @pending.open(supplier, request)
   request
@@ -162,7 +162,7 @@ pub fn Downloads.drop_late(edit self, helper: PeerId, now: Duration) -> (PeerId,
   claim @pending.has_none_newly_overdue(old @pending, now)
 
   held = try @availability.holdings.get(helper)
-  (supplier, request) = try @pending.late_request(helper, held, @storage.layout, now)
+  (supplier, request) = try @pending.late_request(helper, held, now)
   @pending.take_back(supplier, [request])
   (supplier, request)
 }

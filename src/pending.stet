@@ -6,12 +6,13 @@ import ./pipeline { Pipeline, requests_for }
 import ./waitlist { Waitlist }
 
 pub type Pending {
+  pub readonly layout: Layout,
   pub readonly pipelines: Map<PeerId, Pipeline> = Map(),
   // the rest of the piece that each supplier is sending
   pub readonly reserved: Map<PeerId, Waitlist> = Map(),
-  // what suppliers have failed to send, or was cut off
-  pub readonly unasked: Waitlist = Waitlist(),
+  pub readonly unasked: Waitlist,  // what suppliers have failed to send, or was cut off
 }
+  claim @unasked.layout == @layout and every _, blocks in @reserved { blocks.layout == @layout }
 
 pub spec fn Pending.places(self, block: Block) -> Int {
   @pipelines.values().sum(pipeline => requests_for(pipeline.requests.items(), block))
@@ -38,10 +39,10 @@ pub spec fn Pending.is_free(self, block: Block) -> Bool {
   @unasked.count_of(block) > 0 or any _, blocks in @reserved { blocks.count_of(block) > 0 }
 }
 
-pub fn Pending.new() -> Pending {
-  claim every block: Block { result.places(block) == 0 }
+pub fn Pending.new(layout: Layout) -> Pending {
+  claim result.layout == layout and every block: Block { result.places(block) == 0 }
 
-  Pending {}
+  Pending { layout, unasked: Waitlist(layout) }
 }
 
 pub fn Pending.has_room(self, supplier: PeerId) -> Bool {
@@ -54,7 +55,7 @@ pub fn Pending.reserve(edit self, supplier: PeerId, first: Block, end: Block) {
     @places(block) == (old self).places(block) + Int(first <= block < end)
   }
 
-  @reserved.get_or_insert(supplier, Waitlist()).push(first, end)
+  @reserved.get_or_insert(supplier, Waitlist(@layout)).push_range(first, end)
 }
 
 pub fn Pending.add_unasked(edit self, first: Block, end: Block) {
@@ -63,26 +64,21 @@ pub fn Pending.add_unasked(edit self, first: Block, end: Block) {
     @places(block) == (old self).places(block) + Int(first <= block < end)
   }
 
-  @unasked.push(first, end)
+  @unasked.push_range(first, end)
 }
 
 // Takes a block that was lost or refused, or else the next of this supplier's own piece.
-pub fn Pending.take_unfinished(
-  edit self,
-  supplier: PeerId,
-  held: BitSet,
-  layout: Layout,
-) -> Block? {
+pub fn Pending.take_unfinished(edit self, supplier: PeerId, held: BitSet) -> Block? {
   claim every block: Block {
     @places(block) == (old self).places(block) - Int(result == block)
   }
 
   claim if result is none {
     every block: Block { @is_free(block) == (old self).is_free(block) }
-      and @unasked.has_none_of(held, layout)
+      and @unasked.has_none_of(held)
   }
 
-  if @unasked.take_held(held, layout) is some(block) { return block }
+  if @unasked.take_held(held) is some(block) { return block }
   edit own = @reserved.get(supplier) else return none
   if own.pop() is some(block) { return block }
 
@@ -92,17 +88,17 @@ pub fn Pending.take_unfinished(
 }
 
 // Takes a block of any supplier's piece.
-pub fn Pending.take_reserved(edit self, held: BitSet, layout: Layout) -> Block? {
+pub fn Pending.take_reserved(edit self, held: BitSet) -> Block? {
   claim every block: Block {
     @places(block) == (old self).places(block) - Int(result == block)
   }
 
   claim if result is none {
-    identical(self, old self) and every _, blocks in @reserved { blocks.has_none_of(held, layout) }
+    identical(self, old self) and every _, blocks in @reserved { blocks.has_none_of(held) }
   }
 
   for _, edit blocks in @reserved {
-    if blocks.take_held(held, layout) is some(block) { return block }
+    if blocks.take_held(held) is some(block) { return block }
   }
 
   none
@@ -179,7 +175,6 @@ pub fn Pending.late_request(
   self,
   helper: PeerId,
   held: BitSet,
-  layout: Layout,
   now: Duration,
 ) -> (PeerId, Request)? {
   untried = Pipeline()
@@ -187,7 +182,7 @@ pub fn Pending.late_request(
   for supplier, pipeline in @pipelines {
     if not own.has_room(pipeline.requests.size) { continue }
     for request in pipeline.requests {
-      if now - request.asked_at >= own.timeout() and held.has(layout.piece_of(request.block)) {
+      if now - request.asked_at >= own.timeout() and held.has(@layout.piece_of(request.block)) {
         return (supplier, request)
       }
     }
@@ -239,5 +234,5 @@ fn ask_again(edit unasked: Waitlist, requests: [Request]) {
     unasked.count_of(block) == (old unasked).count_of(block) + requests_for(requests, block)
   }
 
-  for request in reverse requests { unasked.push(request.block, request.block + 1) }
+  for request in reverse requests { unasked.push(request.block) }
 }

@@ -1,59 +1,69 @@
-// Blocks that are waiting to be asked for. They're kept as runs, so that passing over a piece takes
-// one step, however many blocks it has.
+// Blocks that are waiting to be asked for. They're kept in batches, so that passing over a piece
+// takes one step, however many blocks it has.
 import bitset { BitSet }
-import ./layout { Block, Layout }
+import ./layout { Block, Layout, Piece }
 
-// Includes `first`, which is next, and doesn't include `end`.
-data Run { first: Block, end: Block } where first < end
+data Batch { piece: Piece, blocks: List<Block> }
 
-pub type Waitlist { runs: List<Run> = [] }  // The run that's next is at the end.
-
-spec fn count_in(runs: [Run], block: Block) -> Int {
-  runs.count(run => run.first <= block < run.end)
-}
+// The batch that's next is at the end, and so is the next block in each.
+pub type Waitlist { pub readonly layout: Layout, batches: List<Batch> = [] }
+  claim every batch in @batches {
+    not batch.blocks.is_empty()
+      and every block in batch.blocks { @layout.piece_of(block) == batch.piece }
+  }
 
 pub spec fn Waitlist.count_of(self, block: Block) -> Int {
   claim result >= 0
 
-  count_in(@runs, block)
+  @batches.sum(batch => batch.blocks.count_of(block))
 }
 
-pub spec fn Waitlist.has_none_of(self, held: BitSet, layout: Layout) -> Bool {
+pub spec fn Waitlist.has_none_of(self, held: BitSet) -> Bool {
   every block: Block {
-    @count_of(block) == 0 or not held.has(layout.piece_of(block))
+    @count_of(block) == 0 or not held.has(@layout.piece_of(block))
   }
 }
 
-pub fn Waitlist.new() -> Waitlist {
-  claim every block: Block { result.count_of(block) == 0 }
+pub fn Waitlist.new(layout: Layout) -> Waitlist {
+  claim result.layout == layout and every block: Block { result.count_of(block) == 0 }
 
-  Waitlist {}
+  Waitlist { layout }
 }
 
-pub fn Waitlist.is_empty(self) -> Bool { @runs.is_empty() }
+pub fn Waitlist.is_empty(self) -> Bool { @batches.is_empty() }
 
-// Puts these blocks ahead of the rest.
-pub fn Waitlist.push(edit self, first: Block, end: Block) {
+// Puts this block ahead of the rest.
+pub fn Waitlist.push(edit self, added: Block) {
+  claim every block: Block {
+    @count_of(block) == (old self).count_of(block) + Int(block == added)
+  }
+
+  piece = @layout.piece_of(added)
+  if edit @batches.last() is some(batch) and batch.piece == piece {
+    batch.blocks.push(added)
+  } else {
+    @batches.push(Batch { piece, blocks: [added] })
+  }
+}
+
+// Puts these blocks ahead of the rest, in order.
+pub fn Waitlist.push_range(edit self, first: Block, end: Block) {
   require first <= end
   claim every block: Block {
     @count_of(block) == (old self).count_of(block) + Int(first <= block < end)
   }
 
-  if first == end { return }
-  if @runs.last()?.first == end {
-    @runs[@runs.size - 1] = Run { first, end: @runs[@runs.size - 1].end }
-  } else {
-    @runs.push(Run { first, end })
-  }
+  for next in reverse first..end { @push(next) }
 }
 
 // Puts those blocks ahead of the rest.
 pub fn Waitlist.append(edit self, take other: Waitlist) {
+  require other.layout == @layout
   claim every block: Block {
     @count_of(block) == (old self).count_of(block) + (old other).count_of(block)
   }
 
-  @runs.append(take other.runs)
+  @batches.append(take other.batches)
 }
 
 pub fn Waitlist.pop(edit self) -> Block? {
@@ -61,39 +71,20 @@ pub fn Waitlist.pop(edit self) -> Block? {
     @count_of(block) == (old self).count_of(block) - Int(result == block)
   }
 
-  claim if result is none { identical(self, old self) }
+  claim if result is none { @is_empty() and identical(self, old self) }
 
-  next = (try @runs.last()).first
-  @cut(@runs.size - 1, next)
-  next
+  if @is_empty() { none } else { @pop_batch(@batches.size - 1) }
 }
 
 // Takes the next block of any of these pieces.
-pub fn Waitlist.take_held(edit self, held: BitSet, layout: Layout) -> Block? {
+pub fn Waitlist.take_held(edit self, held: BitSet) -> Block? {
   claim every block: Block {
     @count_of(block) == (old self).count_of(block) - Int(result == block)
   }
 
-  claim if result is none { identical(self, old self) and @has_none_of(held, layout) }
+  claim if result is none { identical(self, old self) and @has_none_of(held) }
 
-  at = try @runs.find_last_where(run => run.first_held(held, layout) is not none)
-  next = @runs[at].first_held(held, layout) else panic("this run has one")
-  @cut(at, next)
-  next
-}
-
-fn Run.first_held(self, held: BitSet, layout: Layout) -> Block? {
-  claim if result is some(block) {
-    @first <= block < @end
-  } else {
-    every block in @first..@end { not held.has(layout.piece_of(block)) }
-  }
-
-  for piece in layout.piece_of(@first)..layout.piece_of(@end - 1) + 1 {
-    if held.has(piece) { return max(@first, piece * layout.blocks_per_piece) }
-  }
-
-  none
+  @pop_batch(try @batches.find_last_where(batch => held.has(batch.piece)))
 }
 
 // Returns whether the block was waiting.
@@ -103,18 +94,24 @@ pub fn Waitlist.remove(edit self, unwanted: Block) -> Bool {
     @count_of(block) == (old self).count_of(block) - Int(result and block == unwanted)
   }
 
-  at = @runs.find_last_where(run => run.first <= unwanted < run.end) else return false
-  @cut(at, unwanted)
+  piece = @layout.piece_of(unwanted)
+  at = @batches.find_last_where(batch => batch.piece == piece and batch.blocks.has(unwanted))
+    else return false
+  position =
+    @batches[at].blocks.find_last_where(block => block == unwanted) else panic("it's there")
+  _ = @take_at(at, position)
   true
 }
 
-fn Waitlist.cut(edit self, at: Size, unwanted: Block) {
-  proved require at < @runs.size and @runs[at].first <= unwanted < @runs[at].end
+fn Waitlist.pop_batch(edit self, at: Size) -> Block { @take_at(at, @batches[at].blocks.size - 1) }
+
+fn Waitlist.take_at(edit self, at: Size, position: Size) -> Block {
+  claim result == (old @batches)[at].blocks[position]
   claim every block: Block {
-    @count_of(block) == (old self).count_of(block) - Int(block == unwanted)
+    @count_of(block) == (old self).count_of(block) - Int(block == result)
   }
 
-  run = @runs.remove(at)
-  if run.first < unwanted { @runs.insert(at, Run { first: run.first, end: unwanted }) }
-  if unwanted + 1 < run.end { @runs.insert(at, Run { first: unwanted + 1, end: run.end }) }
+  taken = @batches[at].blocks.remove(position)
+  if @batches[at].blocks.is_empty() { _ = @batches.remove(at) }
+  taken
 }
