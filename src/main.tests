@@ -218,6 +218,17 @@ test "a scenario that's missing or wrong exits with 2" with scenarios {
   })
 }
 
+test "a speed with a byte unit exits with 2, and names the setting" with scenarios {
+  (setting, speed) = each(("upload", "100MBbit/s"), ("download", "100MiBbit/s"))
+  source = `{"file_size": "1MiB", "peers": [{"name": "build", "has_file": true}, {"name": "web", `
+  input = source + "\"{setting}\": \"{speed}\"}]}"
+  stderr = `swarm: "peers[1].SETTING": must be a speed above 0, such as "100Mbit/s"` + "\n"
+  with_tool(() => {
+    expect run_command("-", input: input)
+      == CommandResult { exit_code: 2, stderr: stderr.replace("SETTING", setting) }
+  })
+}
+
 // Each of the three blocks takes 0.25s to leave a peer, and as long to arrive.
 fn small_swarm(peers: [Str], piece_size: Str = "1KiB", give_up_after: Str = "10m") -> Text {
   link = `{"upload": "32768bit/s", "download": "32768bit/s", "latency": "0s", `
