@@ -97,6 +97,22 @@ expect Speed.read("2.5Mbit/s") == Speed { bits_per_second: 2_500_000 }
 expect Speed.read(each("0bit/s", "100", "10MB/s", "bit/s")) is none
 expect Speed { bits_per_second: 3 }.time_to_send(1) == 2_666_667us
 
+test "a speed may have any prefix, but no byte unit" {
+  (prefix, scale) = each(
+    ("", 1),
+    ("k", 1000),
+    ("K", 1000),
+    ("Ki", 1 << 10),
+    ("M", 1_000_000),
+    ("Mi", 1 << 20),
+    ("G", 1_000_000_000),
+    ("Ti", 1 << 40),
+  )
+  start = "100" + each("", " ") + prefix
+  expect Speed.read(start + "bit/s") == Speed { bits_per_second: 100 * scale }
+  expect Speed.read(start + each("B", "b", "B ", "byte", "bytes") + "bit/s") is none
+}
+
 expect Span.read("1m30s") == Span { duration: 90s }
 expect Span.read(each("-1s", "30", "soon")) is none
 
