@@ -45,7 +45,10 @@ pub Speed is FromText {
   misfit = `must be a speed above 0, such as "100Mbit/s"`
 
   fn read(text: Str) -> Speed? {
-    bits = try settings.SizeBase.decimal.parse_size(try text.strip_suffix("bit/s"))
+    // The number is read as a size, which could end in a byte unit of either case.
+    number = try text.strip_suffix("bit/s")
+    if number.lower_ascii().ends_with("b") { return none }
+    bits = try settings.SizeBase.decimal.parse_size(number)
     Speed { bits_per_second: try Positive.of(bits) }
   }
 }
