@@ -156,13 +156,9 @@ pub fn Uploads.review(edit self, wanting: [PeerId], credit: Credit) -> Review {
   prove every peer in wanting {
     if not @has_slot(peer) { @outranks(peer, old self, credit) }
   } by {
-    gift = (old self).gift(peer, credit)
     holders = @slots.keys()
     prove holders.size == chosen.size
     prove every at, holder in holders { (old self).gift(holder, credit) == chosen[at].gave }
-    prove chosen.size == @limit and chosen.count(each => each.gave < gift) <= Int(opens_one)
-    prove holders.count(holder => (old self).gift(holder, credit) < gift)
-      == chosen.count(each => each.gave < gift)
   }
 
   Review { granted, revoked: earlier.values() }
