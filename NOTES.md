@@ -50,10 +50,10 @@ All of them hold across joins and outages.
 - A tracker that never fails introduces peers at random, every 5 s, to those with too few neighbors.
   A peer that has stored nothing for 30 s gets one more each time, if one that can upload is drawn. It
   also introduces a peer as soon as it comes online, and introduces nobody to or from an offline peer.
-- At each of those visits, a download that has stored nothing for 5 s, and isn't receiving a block, also
-  meets an idle stranger that has a piece for it, if there is one. A peer with slots is idle if one of
-  them is free, or it isn't sending. Idle peers take turns at this, from the quickest to send a block.
-  A peer with 100% loss is left out of it.
+- At each of those visits, a download that has stored nothing for 5 s, and isn't receiving a block, is
+  also offered an idle peer that has a piece for it. Idle peers take turns at this, from the quickest to
+  send a block, and one that the download already knows isn't replaced by another. A peer with slots is
+  idle if one of them is free, or it isn't sending. A peer with 100% loss is left out of all this.
 - The clock counts microseconds. A block is through at the next whole one, and a block that's ready by
   then starts exactly where that one ended.
 - Only blocks use bandwidth, and a block is lost whole. Messages of one kind between two peers stay

@@ -47,6 +47,17 @@ test "a laptop finds the one peer that shares, which has only part of the file" 
   expect outcome.ending == :nothing_left_to_fetch and outcome.disappeared().is_empty()
 }
 
+// Each new one would be asked for the same blocks, and keep them from the build server in turn.
+test "a distant download that has met the build server isn't sent on to useless suppliers" {
+  set_time_limit(120s)
+  source = `
+    {"file_size": "1MiB", "peers": [{"name": "build", "has_file": true},
+      {"name": "modem", "count": 150, "has_file": true, "upload": "100bit/s"},
+      {"name": "laptop", "count": 2, "upload_slots": 0, "latency": "3s"}]}
+    `
+  expect_all_finished_by(swarm.run(scenario.parse(source), seed: each(1..4)), 10m)
+}
+
 // None of these could send a block before a run gives up.
 type Bystander = taker | withholder | crawling | remote
 

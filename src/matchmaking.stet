@@ -11,16 +11,21 @@ pub spec fn has_piece_for(supplier: Party, seeker: Party) -> Bool {
   any piece: Piece { supplier.pieces.has(piece) and not seeker.pieces.has(piece) }
 }
 
-// Gives each seeker the first stranger in line that has a piece for it, who then goes to the back.
+// Gives each seeker the first supplier in line that has a piece for it, who then goes to the back.
+// A seeker that already knows that one is left as it is, since a slower one would only hold it up.
 pub fn pair_up(
   seekers: [Party],
   suppliers: [Party],
   knows: fn(PeerId, PeerId) -> Bool,
 ) -> List<Pair> {
-  // No seeker is left out while there's a stranger with a piece for it.
+  // If any supplier has a piece for a seeker, the seeker knows one that has, or is given one.
   claim every seeker in seekers, supplier in suppliers {
-    if has_piece_for(supplier, seeker) and not knows(seeker.id, supplier.id) {
-      any pair in result { pair.seeker == seeker.id }
+    if has_piece_for(supplier, seeker) {
+      any other in suppliers {
+        has_piece_for(other, seeker)
+          and (knows(seeker.id, other.id)
+            or result.has(Pair { seeker: seeker.id, supplier: other.id }))
+      }
     }
   }
 
@@ -29,30 +34,38 @@ pub fn pair_up(
   var line = Deque.of(suppliers.filter(each => not common.has_all(each.pieces)))
   var pairs = List<Pair>()
   for done, seeker in seekers {
+    invariant every each in line.items() { suppliers.has(each) }
     invariant every each in suppliers { common.has_all(each.pieces) or line.items().has(each) }
     invariant every each in seekers[..done], supplier in suppliers {
-      if has_piece_for(supplier, each) and not knows(each.id, supplier.id) {
-        any pair in pairs { pair.seeker == each.id }
+      if has_piece_for(supplier, each) {
+        any other in suppliers {
+          has_piece_for(other, each)
+            and (knows(each.id, other.id)
+              or pairs.has(Pair { seeker: each.id, supplier: other.id }))
+        }
       }
     }
 
-    at = first_match(line, seeker, knows) else continue
+    at = first_match(line, seeker) else continue
+    prove suppliers.has(line[at]) and has_piece_for(line[at], seeker)
+    if knows(seeker.id, line[at].id) { continue }
     pairs.push(Pair { seeker: seeker.id, supplier: line[at].id })
+    prove pairs.has(Pair { seeker: seeker.id, supplier: line[at].id })
     line.push_back(line.remove(at))
   }
 
   pairs
 }
 
-fn first_match(line: Deque<Party>, seeker: Party, knows: fn(PeerId, PeerId) -> Bool) -> Size? {
-  claim (result is none) == every supplier in line.items() {
-    not has_piece_for(supplier, seeker) or knows(seeker.id, supplier.id)
+fn first_match(line: Deque<Party>, seeker: Party) -> Size? {
+  claim if result is some(at) {
+    at < line.size and has_piece_for(line[at], seeker)
+  } else {
+    every supplier in line.items() { not has_piece_for(supplier, seeker) }
   }
 
   for at, supplier in line {
-    if not seeker.pieces.has_all(supplier.pieces) and not knows(seeker.id, supplier.id) {
-      return at
-    }
+    if not seeker.pieces.has_all(supplier.pieces) { return at }
   }
 
   none
@@ -79,8 +92,9 @@ test "suppliers take turns, and one that's passed over keeps its place" {
     Party { id: 2, pieces: nothing },
     Party { id: 3, pieces: nothing },
     Party { id: 4, pieces: nothing },
+    Party { id: 5, pieces: nothing },
   ]
 
   pairs = pair_up(seekers, suppliers, (seeker, supplier) => (seeker, supplier) == (4, 7))
-  expect pairs.map(pair => (pair.seeker, pair.supplier)) == [(0, 8), (2, 7), (3, 8), (4, 8)]
+  expect pairs.map(pair => (pair.seeker, pair.supplier)) == [(0, 8), (2, 7), (3, 8), (5, 7)]
 }
