@@ -106,3 +106,12 @@ test "in any crowd, downloads soon get all that an idle peer could supply" (
   described = Scenario { layout, neighbors: rng.between(1, 8), give_up_after: 10m, peers }
   expect swarm.run(described, seed).peers.all(peer => peer.storage.complete_count >= pieces)
 }
+
+test "a distant download gets its blocks from the build server, though six modems never answer" {
+  source = `
+    {"file_size": "1MiB", "peers": [{"name": "build", "has_file": true},
+      {"name": "modem", "count": 6, "has_file": true, "upload": "100bit/s"},
+      {"name": "laptop", "count": 2, "upload_slots": 0, "latency": "10s"}]}
+    `
+  expect_all_finished_by(swarm.run(scenario.parse(source), seed: each(1..4)), 10m)
+}
