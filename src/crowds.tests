@@ -115,3 +115,22 @@ test "a distant download gets its blocks from the build server, though six modem
     `
   expect_all_finished_by(swarm.run(scenario.parse(source), seed: each(1..4)), 10m)
 }
+
+type Latency = Int where 0 <= it <= 12_000  // in milliseconds
+type Crowd = Int where 1 <= it <= 30
+
+test "a download at any distance finishes, whichever of its suppliers are useless" (
+  latency: Latency,
+  kind: Bystander,
+  crowd: Crowd,
+  blocks: Crowd,
+  seed: Int,
+) {
+  set_time_limit(120s)
+  layout = Layout { file_bytes: blocks * 1000, block_bytes: 1000, blocks_per_piece: 4 }
+  var peers = List.filled(crowd, kind.settings())
+  peers.push(Group { name: "build", has_file: true })
+  peers.push(Group { name: "laptop", latency: Span { duration: latency * 1ms } })
+  outcome = swarm.run(Scenario { layout, neighbors: 8, give_up_after: 10m, peers }, seed)
+  expect outcome.peers.all(peer => peer.finished_at is not none)
+}
