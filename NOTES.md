@@ -78,6 +78,7 @@ All of them hold across joins and outages.
   queue for less than an eighth of a round trip.
 - A request stalls after 2 s, or three times that neighbor's last delay if that's longer. The 2 s
   doubles with each stall in a row, up to 32 s. That neighbor isn't asked again until it's heard from.
+  Stalled, lost and refused blocks are offered first to the neighbors with the fewest stalls in a row.
 - Time that blocks spend on the receiver's own link counts toward neither a stall nor that delay, so a
   request only stalls once the blocks that reached the link in time have been received.
 - Each second, if the peer's own link is idle, a neighbor with nothing else to send takes over requests

@@ -327,10 +327,16 @@ fn Peer.ask(edit self, supplier: PeerId, now: Duration) {
   }
 }
 
+// Those that have stalled least come first, or useless neighbors could pass a block round for good.
 fn Peer.ask_everyone(edit self, now: Duration) {
   claim @downloads.pending.has_none_newly_overdue(old @downloads.pending, now)
 
-  for neighbor in @neighbors.keys() { @ask(neighbor, now) }
+  var neighbors = @neighbors.keys()
+  if not @downloads.pending.unasked.is_empty() {
+    neighbors.sort_by_int(each => @downloads.pending.pipelines.get(each)?.backoff else 1)
+  }
+
+  for neighbor in neighbors { @ask(neighbor, now) }
 }
 
 // A neighbor that has nothing else to send takes over what slower ones have kept waiting.

@@ -28,7 +28,7 @@ pub type Pipeline {
   least_delay: Duration? = none,           // of any answer, until it was received
   round_trip: Duration? = none,            // the least `delay` so far
   answered_at: Deque<Duration> = Deque(),  // for the round trip that ended with the latest answer
-  backoff: Int = 1,
+  pub readonly backoff: Int = 1,
 }
   claim 1 <= @backoff <= max_backoff
 
