@@ -101,7 +101,11 @@ test "in any crowd, downloads soon get all that an idle peer could supply" (
   peers.grow_by(rng.between(1, 3), laptop)
   for kind in kinds { peers.grow_by(rng.below(60), kind.settings()) }
 
-  deadline = max(supplier.joins_at.duration, laptop.joins_at.duration) + 1m
+  // A download may hold a slot until its requests to a crawling neighbor have stalled.
+  stalls = if kinds.has(:crawling) { peers.count(peer => not peer.has_file) } else { 0 }
+  deadline = max(supplier.joins_at.duration, laptop.joins_at.duration)
+    + 1m
+    + 4s * stalls / supplier.upload_slots
   for edit peer in peers { peer.leaves_at = Span { duration: deadline } }
   described = Scenario { layout, neighbors: rng.between(1, 8), give_up_after: 10m, peers }
   expect swarm.run(described, seed).peers.all(peer => peer.storage.complete_count >= pieces)
