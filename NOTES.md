@@ -53,7 +53,8 @@ All of them hold across joins and outages.
 - At each of those visits, a download that has stored nothing for 5 s, and isn't receiving a block, is
   also offered an idle peer that has a piece for it. Idle peers take turns at this, from the quickest to
   send a block, and one that the download already knows isn't replaced by another. A peer with slots is
-  idle if one of them is free, or it isn't sending. A peer with 100% loss is left out of all this.
+  idle if one of them is free, or it isn't sending. A peer with 100% loss is left out of all this, and so
+  is a supplier that couldn't send a block within `give_up_after`.
 - The clock counts microseconds. A block is through at the next whole one, and a block that's ready by
   then starts exactly where that one ended.
 - Only blocks use bandwidth, and a block is lost whole. Messages of one kind between two peers stay

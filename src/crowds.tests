@@ -58,6 +58,20 @@ test "a distant download that has met the build server isn't sent on to useless 
   expect_all_finished_by(swarm.run(scenario.parse(source), seed: each(1..4)), 10m)
 }
 
+test "a mirror that lacks a piece isn't offered holders that are out of reach" {
+  source = `
+    {"file_size": "512KiB", "neighbors": 1, "peers": [
+      {"name": "mirror", "starts_with": "256KiB", "leaves_at": "29s"},
+      {"name": "probe", "count": 20, "has_file": true, "latency": "10m"}]}
+    `
+  var introductions = 0
+  _ = swarm.run_watched(scenario.parse(source), 1, (_, id, traffic) => {
+    if id == 0 and traffic is :input(:introduced(_), _) { introductions += 1 }
+  })
+
+  expect introductions == 1
+}
+
 // None of these could send a block before a run gives up.
 type Bystander = taker | withholder | crawling | remote
 
@@ -101,11 +115,14 @@ test "in any crowd, downloads soon get all that an idle peer could supply" (
   peers.grow_by(rng.between(1, 3), laptop)
   for kind in kinds { peers.grow_by(rng.below(60), kind.settings()) }
 
-  // A download may hold a slot until its requests to a crawling neighbor have stalled.
-  stalls = if kinds.has(:crawling) { peers.count(peer => not peer.has_file) } else { 0 }
+  // Meeting the supplier is quick, but then there's its queue. Each remote peer may hold a slot for
+  // a round, and each download until its requests to a crawling neighbor have stalled.
+  var queueing = 10s * peers.count(peer => peer.latency.duration > 1m)
+  if kinds.has(:crawling) { queueing += 4s * peers.count(peer => not peer.has_file) }
+
   deadline = max(supplier.joins_at.duration, laptop.joins_at.duration)
     + 1m
-    + 4s * stalls / supplier.upload_slots
+    + queueing / supplier.upload_slots
   for edit peer in peers { peer.leaves_at = Span { duration: deadline } }
   described = Scenario { layout, neighbors: rng.between(1, 8), give_up_after: 10m, peers }
   expect swarm.run(described, seed).peers.all(peer => peer.storage.complete_count >= pieces)

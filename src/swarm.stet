@@ -333,7 +333,9 @@ fn Swarm.introduce_idle_suppliers(
   seekers = online.filter(id => @is_unsupplied(id))
   if seekers.is_empty() { return }
 
-  suppliers = online.filter(id => @is_idle(id)).sorted_by(id => @time_to_supply(id))
+  suppliers = online
+    .filter(id => @is_idle(id) and @time_to_supply(id) < @scenario.give_up_after)
+    .sorted_by(id => @time_to_supply(id))
   pairs = matchmaking.pair_up(
     seekers.map(id => Party { id, pieces: @peers[id].downloads.storage.complete }),
     suppliers.map(id => Party { id, pieces: @peers[id].downloads.storage.complete }),
