@@ -1,9 +1,9 @@
 # Notes
 
 ## Open questions
-- What becomes of a `starts_with` that ends inside a block? Blocks are stored and sent whole, so for now
-  that part of a block is dropped, and the whole block is fetched and credited. The report shows what
-  was kept: with 1 KiB blocks, `"1500B"` is "started with 1.0 KiB", and `"500B"` is the same as `"0B"`.
+- Should a neighbor get a slot before it has been heard from? For now it does, ahead of those that have
+  had a turn. So in a crowd of dead links, or of round trips over 30 s, a supplier with one slot can
+  spend minutes on strangers while a download that it knows waits.
 
 ## Rules that must always hold
 1. A peer advertises a piece only after storing all of its blocks.
@@ -26,6 +26,7 @@ All of them hold across joins and outages.
 
 ## Other rules
 - Pieces are numbered from 0.
+- A small `b` before `bit/s` counts as a byte unit too, as it does in a size, so `"100Mbbit/s"` is refused.
 - A peer is offline before `joins_at` and in its outages. Those that touch or overlap are one absence.
   Until it leaves, an offline peer is a remaining peer, even before it joins.
 - A departure is for good, and happens on time even if the peer is offline. At one moment, departures
@@ -36,6 +37,8 @@ All of them hold across joins and outages.
   even 0s, comes before the join.
 - A `starts_with` of the file's whole size is `"has_file": true`, and so is refused beside it, like any
   other above 0. A peer that starts with less is a download.
+- The report shows what a `starts_with` was rounded down to: with 1 KiB blocks, `"1500B"` is "started
+  with 1.0 KiB", and `"500B"` is the same as `"0B"`.
 - If `starts_with` ends inside a piece, the peer keeps that piece's whole blocks. The piece counts as
   started, so the rest of it is asked for first, however common it is, as after an outage.
 - The clock ends after about 36,000 years, so a join or return later than 30,000 is a bad scenario.

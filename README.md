@@ -47,10 +47,15 @@ much it had stored at the start:
 
 A scenario and a seed always give the same report. The exit code is 0 however the swarm fared, 2 for
 a bad scenario or option, 3 if the report couldn't be written, and 102 if the swarm's peers or blocks
-don't fit in memory. 1 GiB among 100 peers takes about 15 seconds to simulate, and one download of
-1 TiB about four minutes. Hundreds of peers that all wait a long time for a block take minutes too.
+don't fit in memory. `count` has no limit, and the system may kill a swarm that's far too large before
+it can exit with 102.
+
+1 GiB among 100 peers takes about 15 seconds to simulate, and one download of 1 TiB four or five
+minutes. Large pieces cost no more, and a slot for every neighbor costs about twice as much. Hundreds
+of peers that all wait a long time for a block take minutes. So can a long wait that isn't skipped,
+such as a day's `give_up_after` among 100 peers.
 Swarms on long, very fast links cost more for each block: 16 GiB among six peers at 10 Gbit/s with 75 ms
-of latency takes about a minute. A very large file costs more for each block too, however much of it a
+of latency takes about 25 seconds. A very large file costs more for each block too, however much of it a
 peer starts with: fetching the last 93 GiB of 1 TiB takes about a minute and a half.
 
 A long wait for an offline peer is skipped if nobody has anything to fetch, so 100 peers, 8 MiB and a
@@ -96,8 +101,17 @@ A scenario is a JSON file, or `-` for standard input. This is examples/early-exi
 
 Each member of a group gets the whole `starts_with`. It's rounded down to whole blocks, and the peer
 shares the whole pieces among them from when it's first online. If it has part of a piece, it asks for
-the rest of that piece first. The file's whole size is the same as `"has_file": true`. More than that
-is a bad scenario, and so is more than `"0B"` beside `"has_file": true`.
+the rest of that piece first, however common it is, which can slow a rollout that has large pieces. The
+file's whole size is the same as `"has_file": true`. More than that is a bad scenario, and so is more
+than `"0B"` beside `"has_file": true`.
+
+Speeds are in bits, as in `"100Mbit/s"`, `"100 Mbit/s"` or `"100Mibit/s"`. One with a byte unit, such as
+`"100MBbit/s"`, is a bad scenario. A link that's thin at both ends and distant may not be filled: at
+128kbit/s with 300 ms of latency, a download takes 30% longer than its link needs.
+
+A peer's neighbors are drawn at random. But every 5 s, a download that's being sent nothing is also
+introduced to an idle peer that has a piece for it, so it finds the build server in a crowd that only
+takes.
 
 An outage may have a `stagger`, which shifts it likewise for each member, as in a rolling reboot. All
 times count from the start of the run, and joins and outages have to be within 30,000 years of it.
@@ -128,7 +142,7 @@ For one peer, whatever it's told and in whatever order:
   that lacks one of the peer's pieces then goes without only if every slot is taken by one that gave at
   least as much in the last two rounds. The exception is one open slot, which needn't be earned. Over any
   three rounds in a row, at most a third of the slots are open. Between rounds, a free slot never passes
-  over a better giver. That holders lack a piece, have one slot each, and take turns is only tested.
+  over a better giver. That holders lack a piece, and take turns, is only tested.
 - **No stranded block.** Each missing block of a started piece is either in one open request, or waiting
   to be asked for. When a peer looks for something to ask of a supplier, and has room for another request
   there, it finds something unless all that the supplier offers is stored or asked for. When it looks, and
@@ -141,6 +155,15 @@ For one peer, whatever it's told and in whatever order:
   blocks and credits exactly, and leaves it no neighbors, adverts, open requests or slots. If it missed a
   round, the next is due within 10 s. Recent gifts still count if it missed no round, and none do if it
   missed two or more.
+
+For links and introductions:
+- **Speed.** In each direction of a link, a block takes exactly its bits divided by the speed, and is
+  through at the next whole microsecond. A block that's ready by then starts where the last one exactly
+  ended, so rounding never adds up. That the network times every block this way, and that a download
+  keeps its link busy, are only tested.
+- **Meeting a supplier.** If any idle peer has a piece for a download that's being sent nothing, the
+  download either knows such a peer or is paired with one. Picking out the idle peers and those
+  downloads, offering the quickest first, and making the introduction are only tested.
 
 For joins and outages:
 - Nothing is delivered to a peer that's offline at that moment. That an outage also loses what was on
@@ -163,11 +186,11 @@ For the report:
 ## What's checked as it runs
 That a peer only uploads blocks that it has stored, and only receives blocks of pieces that it has
 started, is checked on every block. That an offline peer is told nothing and sends nothing is checked on
-every input, message and block.
+every input, message and block. That no neighbor is chosen for two slots is checked in every round.
 
 ## What's only tested
-That downloads finish, and how soon, the cutting of the file into blocks, the network, when a run ends,
-reading a scenario, and the report's times and text.
+That downloads finish, and how soon, the cutting of the file into blocks, the rest of the network, when a
+run ends, reading a scenario, and the report's times and text.
 
 src/audit.tests runs generated swarms with loss and departures. From its own record of each peer's
 traffic, it checks adverts, rarity, timeouts, idle suppliers, slots and each block's journey, and then
@@ -182,9 +205,9 @@ give up.
 | 40 | 60 | 10 s | up to 5% | the default |
 
 Those have latencies of up to 1.5 s. Swarms of up to 13 peers, with fast links and no loss, are also run
-with latencies of up to 20 s.
+with latencies of up to 20 s, and swarms of four with links of up to 400 Gbit/s.
 
-Each of those kinds of swarm is also run with late joins, and with outages from a microsecond to minutes,
+Each of those kinds of swarm, but the last, is also run with late joins, and with outages from a microsecond to minutes,
 under the same checks. The audit then also checks that nothing gets through an outage, that a peer is
 introduced as soon as it's online, that ticks are only skipped while there's nothing to fetch, and the
 times joined, offline and waited. src/outages.tests checks that a download of one second is done within
@@ -197,14 +220,20 @@ report says how much that was.
 src/rollouts.tests checks finishing times on a fixed set of swarms, in which repeats have to stay under 2%
 of the bytes stored:
 - Up to 100 peers behind a slow build server get 16 to 32 pieces before it could have sent them 2.5 times.
-- One download over a link of 30 Mbit/s to 100 Gbit/s takes what the link needs, and up to 20 round trips.
+- One download over a link of 30 Mbit/s to 400 Gbit/s takes what the link needs, and up to 20 round trips.
+  test/links.sh checks that on millions of blocks, as small as 1500 B.
 - With up to three slow uploaders, a swarm takes at most a quarter and 5 s longer than if they only took.
 
 It also checks that a peer's turn at a slot comes round, however slow, distant, lossy or gone its rival is.
 
+src/crowds.tests checks that downloads get what an idle peer could supply, among up to 300 peers that
+only take, and in smaller crowds that withhold the file or are too slow or distant to send it.
+
 test/run.sh runs the built program on 1 GiB among 20 peers, on 64 GiB, on 1,000 peers, on a modem
 among 100 fast peers, on resuming near the end of 1 TiB, and on waits of a day, which have to take under
 10 s. test/growth.sh checks how its running time grows with the file, the peers and the links' speed.
+test/pieces.sh and test/slots.sh check that large pieces and many slots take at most three times as long
+to simulate as the defaults.
 
 `give_up_after` counts from the last stored block, even while blocks are being sent. So where a block
 takes tens of seconds, a run of losses or repeats can outlast the default, though the swarm would have
@@ -213,4 +242,5 @@ finished. Raise it, or use smaller blocks.
 ## The code
 src/peer.stet has the rules that each node follows, built from src/downloads.stet and
 src/uploads.stet. src/swarm.stet runs the peers on src/network.stet. It takes them offline by
-src/absences.stet, times their waits by src/waits.stet, and skips idle time by src/lulls.stet.
+src/absences.stet, times their waits by src/waits.stet, skips idle time by src/lulls.stet, and finds
+idle suppliers by src/matchmaking.stet.
