@@ -51,12 +51,12 @@ don't fit in memory. `count` has no limit, and the system may kill a swarm that'
 it can exit with 102.
 
 1 GiB among 100 peers takes about 15 seconds to simulate, and one download of 1 TiB four or five
-minutes. Large pieces cost no more, and a slot for every neighbor costs about twice as much. Hundreds
+minutes. Large pieces cost about the same, and a slot for every neighbor about twice as much. Hundreds
 of peers that all wait a long time for a block take minutes. So can a long wait that isn't skipped,
-such as a day's `give_up_after` among 100 peers.
-Swarms on long, very fast links cost more for each block: 16 GiB among six peers at 10 Gbit/s with 75 ms
-of latency takes about 25 seconds. A very large file costs more for each block too, however much of it a
-peer starts with: fetching the last 93 GiB of 1 TiB takes about a minute and a half.
+such as a day's `give_up_after` among 100 peers. Swarms on long, very fast links cost more for each
+block: 16 GiB among six peers at 10 Gbit/s with 75 ms of latency takes about 25 seconds. A very large
+file costs more for each block too, however much of it a peer starts with: fetching the last 93 GiB of
+1 TiB takes over a minute.
 
 A long wait for an offline peer is skipped if nobody has anything to fetch, so 100 peers, 8 MiB and a
 laptop that joins a day later take under a second. Up to a minute before each peer that brings work is
@@ -159,8 +159,8 @@ For one peer, whatever it's told and in whatever order:
 For links and introductions:
 - **Speed.** In each direction of a link, a block takes exactly its bits divided by the speed, and is
   through at the next whole microsecond. A block that's ready by then starts where the last one exactly
-  ended, so rounding never adds up. That the network times every block this way, and that a download
-  keeps its link busy, are only tested.
+  ended, so rounding never adds up, until the clock ends after 36,000 years. That the network times every
+  block this way, and that a download keeps its link busy, are only tested.
 - **Meeting a supplier.** If any idle peer has a piece for a download that's being sent nothing, the
   download either knows such a peer or is paired with one. Picking out the idle peers and those
   downloads, offering the quickest first, and making the introduction are only tested.
