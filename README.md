@@ -62,6 +62,9 @@ A long wait for an offline peer is skipped if nobody has anything to fetch, so 1
 laptop that joins a day later take under a second. Up to a minute before each peer that brings work is
 still simulated: 1,000 peers that join a minute apart take about a minute and a half.
 
+A neighbor may get a slot before it has been heard from. So among dead links, or round trips of over 30 s,
+a supplier with one slot can spend minutes on strangers while a download that it knows waits.
+
 ## Scenarios
 A scenario is a JSON file, or `-` for standard input. This is examples/early-exit.json:
 
