@@ -1,6 +1,7 @@
 // Checks the rules on whole runs, and the outcome and the report against each peer's traffic.
 import printf
 import random { Rng }
+import ./helpers { everyone_finished, pick }
 import ./messages { Request }
 import ./outcome { Outcome, PeerOutcome }
 import ./record { File, Record }
@@ -484,8 +485,6 @@ fn check_any_swarm(
   expect is_withheld or outcome.ending == :nothing_left_to_fetch
 }
 
-fn pick<T: Copy>(edit rng: Rng, choices: [T]) -> T { choices[rng.below(choices.size)] }
-
 // Generated lists are short, so larger swarms are drawn from a seed. A block takes up to 10 s, and
 // about half of the peers plan to leave.
 fn drawn_peer(edit rng: Rng, is_origin: Bool) -> Group {
@@ -625,8 +624,7 @@ fn check_sound_swarm(
   })
 
   for gap in gaps { gap.add_to(edit peers[gap.member % (1 + downloaders)]) }
-  outcome = audited_run(eight_pieces, peers, 8, 10m, seed)
-  expect outcome.peers.all(peer => peer.finished_at is not none)
+  expect everyone_finished(audited_run(eight_pieces, peers, 8, 10m, seed))
 }
 
 test "over sound links of any length, everyone finishes" (

@@ -1,14 +1,10 @@
 // Checks that a download finds a supplier in a crowd of peers that are of no use to it.
 import random
+import ./helpers { everyone_finished }
 import ./layout { Layout }
-import ./outcome { Outcome }
 import ./scenario { Group, Scenario }
 import ./swarm
 import ./units { Portion, Span, Speed }
-
-fn expect_all_finished_by(outcome: Outcome, limit: Duration) {
-  expect outcome.peers.all(peer => peer.finished_at is some(at) and at <= limit)
-}
 
 test "a laptop that joins 300 takers finds the idle build server" {
   set_time_limit(120s)
@@ -18,7 +14,8 @@ test "a laptop that joins 300 takers finds the idle build server" {
       {"name": "laptop", "joins_at": "1h", "upload_slots": SLOTS}]}
     `
   (slots, seed) = each(("0", 1), ("0", 3), ("4", 5))
-  expect_all_finished_by(swarm.run(scenario.parse(source.replace("SLOTS", slots)), seed), 3620s)
+  outcome = swarm.run(scenario.parse(source.replace("SLOTS", slots)), seed)
+  expect everyone_finished(outcome, limit: 3620s)
 }
 
 test "takers keep a fast build server busy" {
@@ -29,7 +26,7 @@ test "takers keep a fast build server busy" {
     `
   (count, limit) = each(("20", 16s), ("300", 95s))
   outcome = swarm.run(scenario.parse(source.replace("COUNT", count)), seed: each(1..4))
-  expect_all_finished_by(outcome, limit)
+  expect everyone_finished(outcome, limit)
 }
 
 test "a laptop finds the one peer that shares, which has only part of the file" {
@@ -55,7 +52,7 @@ test "a distant download that has met the build server isn't sent on to useless 
       {"name": "modem", "count": 150, "has_file": true, "upload": "100bit/s"},
       {"name": "laptop", "count": 2, "upload_slots": 0, "latency": "3s"}]}
     `
-  expect_all_finished_by(swarm.run(scenario.parse(source), seed: each(1..4)), 10m)
+  expect everyone_finished(swarm.run(scenario.parse(source), seed: each(1..4)), limit: 10m)
 }
 
 test "a mirror that lacks a piece isn't offered holders that are out of reach" {
@@ -134,7 +131,7 @@ test "a distant download gets its blocks from the build server, though six modem
       {"name": "modem", "count": 6, "has_file": true, "upload": "100bit/s"},
       {"name": "laptop", "count": 2, "upload_slots": 0, "latency": "10s"}]}
     `
-  expect_all_finished_by(swarm.run(scenario.parse(source), seed: each(1..4)), 10m)
+  expect everyone_finished(swarm.run(scenario.parse(source), seed: each(1..4)), limit: 10m)
 }
 
 type Latency = Int where 0 <= it <= 12_000  // in milliseconds
@@ -153,5 +150,5 @@ test "a download at any distance finishes, whichever of its suppliers are useles
   peers.push(Group { name: "build", has_file: true })
   peers.push(Group { name: "laptop", latency: Span { duration: latency * 1ms } })
   outcome = swarm.run(Scenario { layout, neighbors: 8, give_up_after: 10m, peers }, seed)
-  expect outcome.peers.all(peer => peer.finished_at is not none)
+  expect everyone_finished(outcome)
 }

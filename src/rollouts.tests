@@ -1,5 +1,6 @@
 // Checks that rollouts take about as long as their links need.
-import random { Rng }
+import random
+import ./helpers { everyone_finished, pick }
 import ./layout { Layout }
 import ./outcome { Outcome }
 import ./scenario { Group, Scenario }
@@ -8,9 +9,7 @@ import ./units { Loss, Span, Speed }
 
 // Every download finishes within the limit, and repeats are under 2% of the bytes stored.
 fn check_rollout(outcome: Outcome, limit: Duration) {
-  expect outcome.peers.all(peer => peer.finished_at is not none)
-  last = outcome.last_finish() else panic("there was no download")
-  expect last <= limit
+  expect everyone_finished(outcome, limit)
 
   stored = outcome.peers.sum(peer => peer.storage.credit.values().sum())
   expect outcome.peers.sum(peer => peer.bytes_repeated()) * 50 < stored
@@ -19,8 +18,6 @@ fn check_rollout(outcome: Outcome, limit: Duration) {
 fn check_five_seeds(source: Str, limit: Duration) {
   check_rollout(swarm.run(scenario.parse(source), seed: each(1..6)), limit)
 }
-
-fn pick<T: Copy>(edit rng: Rng, choices: [T]) -> T { choices[rng.below(choices.size)] }
 
 fn layout_of(pieces: Size, blocks_per_piece: Size, block_bytes: Size = 16_384) -> Layout {
   Layout { file_bytes: pieces * blocks_per_piece * block_bytes, block_bytes, blocks_per_piece }

@@ -1,11 +1,9 @@
+import ./helpers { everyone_finished }
+
 // Runs 4 MiB in 16 pieces. The first peer starts with the file, and has these extra settings.
 fn run_with(origin: Str, others: Str, seed: Int = 1) -> Outcome {
   build = `{"name": "build", "has_file": true, ` + origin + "}"
   run(scenario.parse(`{"file_size": "4MiB", "peers": [` + "{build}, {others}]}"), seed)
-}
-
-fn everyone_finished(outcome: Outcome) -> Bool {
-  outcome.peers.all(each => each.finished_at is not none and not each.storage.stored.has(false))
 }
 
 test "one download takes as long as the slower link needs" {
@@ -167,8 +165,8 @@ fn trade(upload: Str, seed: Int) -> Trade {
     },
   )
 
+  expect outcome.peers.size == 17 and everyone_finished(outcome)
   times = outcome.peers.filter_map(each => each.finished_at)
-  expect times.size == 17
 
   // Once a peer has the file, nobody can give back to it.
   while_downloading = uploads.filter(((at, sender, _)) => at < times[sender])
