@@ -1,19 +1,15 @@
 // These tests run the real main on a simulated machine.
 import server/scenarios { CommandResult, run_command }
-
-// Each of the three pieces takes 0.25s to leave the build server, and as long to arrive.
-fn pair(build: Str, web: Str) -> Text {
-  `{"file_size": "3KiB", "piece_size": "1KiB", "block_size": "1KiB", "peers": [`
-    + `{"name": "build", "has_file": true, "upload": "32768bit/s", "latency": "0s"`
-    + build
-    + "}, "
-    + `{"name": "web", "download": "32768bit/s", "latency": "0s"`
-    + web
-    + "}]}"
-}
+import ./small_swarm { SmallOutage, SmallPeer, SmallSwarm, build, laptop, web }
 
 fn with_tool(scene: fn()) {
-  scenarios.run(main, autostart: false, files: [("pair.json", pair("", ""))], scene)
+  scenarios.run(main, autostart: false, files: [("pair.json", source_of([build, web]))], scene)
+}
+
+fn source_of(peers: List<SmallPeer>) -> Text { SmallSwarm { peers }.source() }
+
+fn expect_report(input: Str, expected: Str) {
+  with_tool(() => expect run_command("-", input: input) == CommandResult { stdout: expected })
 }
 
 test "the report says when each peer finished, and who supplied it" with scenarios {
@@ -36,7 +32,7 @@ test "the report says when each peer finished, and who supplied it" with scenari
 test "a block that's asked for again after a stall shows as a repeat, without credit"
     with scenarios {
   with_tool(() => {
-    slow_build = pair("", "").replace(`"upload": "32768`, `"upload": "4096`)
+    slow_build = source_of([SmallPeer { ..build, upload: "4096bit/s" }, web])
     output = run_command("-", input: slow_build).stdout
     expect output.contains("web       8.25s     -       3      0 B  1.0 KiB\n")
     expect output.contains("web was supplied by build 3.0 KiB\n")
@@ -58,25 +54,19 @@ test "the report names the pieces that disappeared, and who took them" with scen
       with build at 0.20s: 0-2
 
     """
-  with_tool(() => {
-    expect run_command("-", input: pair(`, "leaves_at": "200ms"`, ""))
-      == CommandResult { stdout: expected }
-  })
+  expect_report(source_of([SmallPeer { ..build, leaves_at: "200ms" }, web]), expected)
 }
 
 test "the report says when a run gave up" with scenarios {
+  input = source_of([build, SmallPeer { ..web, loss: "100%" }])
   with_tool(() => {
-    expect run_command("-", input: pair("", `, "loss": "100%"`)).stdout.ends_with("""
+    expect run_command("-", input: input).stdout.ends_with("""
       0 of 1 download finished.
       Gave up at 600.00s: nobody had stored a block for 600.00s.
       No piece disappeared from the swarm.
 
       """)
   })
-}
-
-fn expect_report(input: Str, expected: Str) {
-  with_tool(() => expect run_command("-", input: input) == CommandResult { stdout: expected })
 }
 
 test "the report names the pieces that are stuck" with scenarios {
@@ -197,7 +187,7 @@ test "a piece that has disappeared isn't stuck" with scenarios {
 }
 
 test "a seed repeats its run, and another gives a different one" with scenarios {
-  lossy = pair("", `, "loss": "40%"`)
+  lossy = source_of([build, SmallPeer { ..web, loss: "40%" }])
   with_tool(() => {
     first = run_command("--seed 7 -", input: lossy)
     expect first.exit_code == 0 and run_command("--seed 7 -", input: lossy) == first
@@ -209,7 +199,8 @@ test "a scenario that's missing or wrong exits with 2" with scenarios {
   with_tool(() => {
     expect run_command("x")
       == CommandResult { exit_code: 2, stderr: "swarm: \"x\": no such file or folder\n" }
-    expect run_command("-", input: pair("", `, "loss": "5"`)) == CommandResult {
+    unitless = source_of([build, SmallPeer { ..web, loss: "5" }])
+    expect run_command("-", input: unitless) == CommandResult {
       exit_code: 2,
       stderr: `swarm: "peers[1].loss": must be a percentage from 0 to 100, such as "2.5%"` + "\n",
     }
@@ -219,9 +210,12 @@ test "a scenario that's missing or wrong exits with 2" with scenarios {
 }
 
 test "a speed with a byte unit exits with 2, and names the setting" with scenarios {
-  (setting, speed) = each(("upload", "100MBbit/s"), ("download", "100MiBbit/s"))
-  source = `{"file_size": "1MiB", "peers": [{"name": "build", "has_file": true}, {"name": "web", `
-  input = source + "\"{setting}\": \"{speed}\"}]}"
+  (setting, downloader) = each(
+    ("upload", SmallPeer { ..web, upload: "100MBbit/s" }),
+    ("download", SmallPeer { ..web, download: "100MiBbit/s" }),
+  )
+
+  input = source_of([build, downloader])
   stderr = `swarm: "peers[1].SETTING": must be a speed above 0, such as "100Mbit/s"` + "\n"
   with_tool(() => {
     expect run_command("-", input: input)
@@ -229,27 +223,14 @@ test "a speed with a byte unit exits with 2, and names the setting" with scenari
   })
 }
 
-// Each of the three blocks takes 0.25s to leave a peer, and as long to arrive.
-fn small_swarm(peers: [Str], piece_size: Str = "1KiB", give_up_after: Str = "10m") -> Text {
-  link = `{"upload": "32768bit/s", "download": "32768bit/s", "latency": "0s", `
-  source = `
-    {"file_size": "3KiB", "block_size": "1KiB", "piece_size": "PIECE", "give_up_after": "PATIENCE",
-      "peers": [PEERS]}
-    `
-  source
-    .replace("PIECE", piece_size)
-    .replace("PATIENCE", give_up_after)
-    .replace("PEERS", peers.map(peer => link + peer + "}").join(", "))
-}
-
 test "a run ends before a peer joins, if nothing is left for it" with scenarios {
-  peers: List<Str> = [
-    `"name": "build", "has_file": true, "leaves_at": "10s"`,
-    `"name": "web", "leaves_after_finishing": "20s"`,
-    `"name": "laptop", "joins_at": "60s"`,
+  peers: List<SmallPeer> = [
+    SmallPeer { ..build, leaves_at: "10s" },
+    SmallPeer { ..web, leaves_after_finishing: "20s" },
+    SmallPeer { ..laptop, joins_at: "60s" },
   ]
 
-  expect_report(small_swarm(peers), """
+  expect_report(source_of(peers), """
     3.0 KiB in 3 pieces
 
     Peer    Joined  Finished    Left  Offline  Pieces     Sent  Repeats
@@ -268,12 +249,8 @@ test "a run ends before a peer joins, if nothing is left for it" with scenarios 
 }
 
 test "a peer comes back with the blocks of its unfinished piece" with scenarios {
-  peers: List<Str> = [
-    `"name": "build", "has_file": true`,
-    `"name": "web", "outages": [{"from": "600ms", "until": "62s"}]`,
-  ]
-
-  expect_report(small_swarm(peers, piece_size: "3KiB"), """
+  peers: List<SmallPeer> = [build, web.offline(600ms, 62s)]
+  expect_report(SmallSwarm { piece_size: "3KiB", peers }.source(), """
     3.0 KiB in 1 piece
 
     Peer   Joined  Finished  Left  Offline  Pieces     Sent  Repeats
@@ -289,13 +266,18 @@ test "a peer comes back with the blocks of its unfinished piece" with scenarios 
 }
 
 test "joins and outages are staggered, and a run gives up only after the last" with scenarios {
-  peers: List<Str> = [
-    `"name": "build", "has_file": true, "upload_slots": 0`,
-    `"name": "web", "count": 2, "joins_at": "10s", "join_stagger": "60s", `
-      + `"outages": [{"from": "20s", "until": "25s", "stagger": "48s"}]`,
+  peers: List<SmallPeer> = [
+    SmallPeer { ..build, upload_slots: 0 },
+    SmallPeer {
+      ..web,
+      count: 2,
+      joins_at: "10s",
+      join_stagger: "60s",
+      outages: [SmallOutage { from: "20s", until: "25s", stagger: "48s" }],
+    },
   ]
 
-  expect_report(small_swarm(peers, give_up_after: "30s"), """
+  expect_report(SmallSwarm { give_up_after: "30s", peers }.source(), """
     3.0 KiB in 3 pieces
 
     Peer   Joined  Finished  Left  Offline  Pieces  Sent  Repeats
@@ -315,32 +297,32 @@ test "joins and outages are staggered, and a run gives up only after the last" w
 }
 
 test "an outage that doesn't end after it starts exits with 2" with scenarios {
-  input = pair("", `, "outages": [{"from": "20s", "until": "20s"}]`)
+  input = source_of([build, web.offline(20s, 20s)])
   stderr = `swarm: "peers[1].outages[0]": must end after it starts` + "\n"
   with_tool(() => expect run_command("-", input: input) == CommandResult { exit_code: 2, stderr })
 }
 
 test "the table has Joined and Offline just if somebody is set to be absent" with scenarios {
-  (settings, has_columns) = each(
-    (`, "joins_at": "0s", "join_stagger": "5s", "outages": []`, false),
-    (`, "count": 2, "join_stagger": "5s"`, true),
-    (`, "outages": [{"from": "1h", "until": "2h"}]`, true),
+  (downloader, has_columns) = each(
+    (SmallPeer { ..web, joins_at: "0s", join_stagger: "5s", outages: [] }, false),
+    (SmallPeer { ..web, count: 2, join_stagger: "5s" }, true),
+    (web.offline(1h, 2h), true),
   )
 
   with_tool(() => {
-    output = run_command("-", input: pair("", settings)).stdout
+    output = run_command("-", input: source_of([build, downloader])).stdout
     expect output.contains("Finished") and output.contains("Joined") == has_columns
     expect output.contains("Offline") == has_columns
   })
 }
 
 test "the report says how long peers waited for a late build server" with scenarios {
-  peers: List<Str> = [
-    `"name": "build", "has_file": true, "joins_at": "20m2s", "leaves_after_finishing": "5s"`,
-    `"name": "web"`,
+  peers: List<SmallPeer> = [
+    SmallPeer { ..build, joins_at: "20m2s", leaves_after_finishing: "5s" },
+    web,
   ]
 
-  expect_report(small_swarm(peers), """
+  expect_report(source_of(peers), """
     3.0 KiB in 3 pieces
 
     Peer     Joined  Finished  Left  Offline  Pieces     Sent  Repeats
@@ -357,14 +339,19 @@ test "the report says how long peers waited for a late build server" with scenar
 }
 
 test "a wait for an offline peer counts only while somebody is online" with scenarios {
-  peers: List<Str> = [
-    `"name": "build", "has_file": true, "leaves_at": "10s"`,
-    `"name": "web", `
-      + `"outages": [{"from": "50s", "until": "102s"}, {"from": "5s", "until": "70s"}]`,
-    `"name": "laptop", "joins_at": "62s"`,
+  peers: List<SmallPeer> = [
+    SmallPeer { ..build, leaves_at: "10s" },
+    SmallPeer {
+      ..web,
+      outages: [
+        SmallOutage { from: "50s", until: "102s" },
+        SmallOutage { from: "5s", until: "70s" },
+      ],
+    },
+    SmallPeer { ..laptop, joins_at: "62s" },
   ]
 
-  expect_report(small_swarm(peers), """
+  expect_report(source_of(peers), """
     3.0 KiB in 3 pieces
 
     Peer    Joined  Finished    Left  Offline  Pieces     Sent  Repeats
@@ -383,12 +370,8 @@ test "a wait for an offline peer counts only while somebody is online" with scen
 }
 
 test "a run doesn't give up during an outage" with scenarios {
-  peers: List<Str> = [
-    `"name": "build", "has_file": true, "outages": [{"from": "300ms", "until": "62s"}]`,
-    `"name": "web"`,
-  ]
-
-  expect_report(small_swarm(peers, give_up_after: "30s"), """
+  peers: List<SmallPeer> = [build.offline(300ms, 62s), web]
+  expect_report(SmallSwarm { give_up_after: "30s", peers }.source(), """
     3.0 KiB in 3 pieces
 
     Peer   Joined  Finished  Left  Offline  Pieces     Sent  Repeats
@@ -405,13 +388,8 @@ test "a run doesn't give up during an outage" with scenarios {
 }
 
 test "pieces disappear when their offline holder leaves, and not before" with scenarios {
-  peers: List<Str> = [
-    `"name": "build", "has_file": true, `
-      + `"outages": [{"from": "200ms", "until": "100s"}], "leaves_at": "40s"`,
-    `"name": "web"`,
-  ]
-
-  expect_report(small_swarm(peers), """
+  peers: List<SmallPeer> = [SmallPeer { ..build, leaves_at: "40s" }.offline(200ms, 100s), web]
+  expect_report(source_of(peers), """
     3.0 KiB in 3 pieces
 
     Peer   Joined  Finished    Left  Offline  Pieces  Sent  Repeats
@@ -429,7 +407,7 @@ test "pieces disappear when their offline holder leaves, and not before" with sc
 }
 
 test "the wait comes before the line that says a run gave up" with scenarios {
-  input = pair(`, "upload_slots": 0, "joins_at": "7s"`, "")
+  input = source_of([SmallPeer { ..build, upload_slots: 0, joins_at: "7s" }, web])
   with_tool(() => {
     expect run_command("-", input: input).stdout.contains("""
       0 of 1 download finished.
@@ -440,12 +418,8 @@ test "the wait comes before the line that says a run gave up" with scenarios {
 }
 
 test "a peer that resumes only fetches the rest" with scenarios {
-  peers: List<Str> = [
-    `"name": "build", "has_file": true`,
-    `"name": "laptop", "starts_with": "1KiB"`,
-  ]
-
-  expect_report(small_swarm(peers), """
+  peers: List<SmallPeer> = [build, SmallPeer { ..laptop, starts_with: "1KiB" }]
+  expect_report(source_of(peers), """
     3.0 KiB in 3 pieces
 
     Peer    Finished  Left  Pieces     Sent  Repeats
@@ -461,12 +435,8 @@ test "a peer that resumes only fetches the rest" with scenarios {
 }
 
 test "what a peer started with outlasts an outage" with scenarios {
-  peers: List<Str> = [
-    `"name": "build", "has_file": true`,
-    `"name": "laptop", "starts_with": "2KiB", "outages": [{"from": "0s", "until": "10s"}]`,
-  ]
-
-  expect_report(small_swarm(peers, piece_size: "2KiB").replace("3KiB", "2560B"), """
+  peers: List<SmallPeer> = [build, SmallPeer { ..laptop, starts_with: "2KiB" }.offline(0s, 10s)]
+  expect_report(SmallSwarm { file_size: "2560B", piece_size: "2KiB", peers }.source(), """
     2.5 KiB in 2 pieces
 
     Peer    Joined  Finished  Left  Offline  Pieces   Sent  Repeats
@@ -482,13 +452,13 @@ test "what a peer started with outlasts an outage" with scenarios {
 }
 
 test "a peer shares what it started with" with scenarios {
-  peers: List<Str> = [
-    `"name": "build", "has_file": true, "leaves_at": "0s"`,
-    `"name": "laptop", "starts_with": "2KiB"`,
-    `"name": "web"`,
+  peers: List<SmallPeer> = [
+    SmallPeer { ..build, leaves_at: "0s" },
+    SmallPeer { ..laptop, starts_with: "2KiB" },
+    web,
   ]
 
-  expect_report(small_swarm(peers), """
+  expect_report(source_of(peers), """
     3.0 KiB in 3 pieces
 
     Peer    Finished   Left  Pieces     Sent  Repeats
@@ -507,13 +477,13 @@ test "a peer shares what it started with" with scenarios {
 }
 
 test "peers wait for what an offline peer started with" with scenarios {
-  peers: List<Str> = [
-    `"name": "build", "has_file": true, "upload_slots": 0, "leaves_at": "10s"`,
-    `"name": "laptop", "starts_with": "2KiB", "joins_at": "40s"`,
-    `"name": "web"`,
+  peers: List<SmallPeer> = [
+    SmallPeer { ..build, upload_slots: 0, leaves_at: "10s" },
+    SmallPeer { ..laptop, starts_with: "2KiB", joins_at: "40s" },
+    web,
   ]
 
-  expect_report(small_swarm(peers), """
+  expect_report(source_of(peers), """
     3.0 KiB in 3 pieces
 
     Peer    Joined  Finished    Left  Offline  Pieces     Sent  Repeats
@@ -534,13 +504,13 @@ test "peers wait for what an offline peer started with" with scenarios {
 
 test "each member of a group starts with as much, and pieces disappear with those who started with them"
     with scenarios {
-  peers: List<Str> = [
-    `"name": "build", "has_file": true, "upload_slots": 0, "leaves_at": "1s"`,
-    `"name": "laptop", "starts_with": "2KiB", "upload_slots": 0, "leaves_at": "2s"`,
-    `"name": "web", "count": 2, "starts_with": "1KiB"`,
+  peers: List<SmallPeer> = [
+    SmallPeer { ..build, upload_slots: 0, leaves_at: "1s" },
+    SmallPeer { ..laptop, starts_with: "2KiB", upload_slots: 0, leaves_at: "2s" },
+    SmallPeer { ..web, count: 2, starts_with: "1KiB" },
   ]
 
-  expect_report(small_swarm(peers), """
+  expect_report(source_of(peers), """
     3.0 KiB in 3 pieces
 
     Peer    Finished   Left  Pieces  Sent  Repeats
@@ -562,12 +532,12 @@ test "each member of a group starts with as much, and pieces disappear with thos
 }
 
 test "starting with the file's whole size is having the file" with scenarios {
-  peers: List<Str> = [
-    `"name": "build", "starts_with": "3KiB"`,
-    `"name": "laptop", "starts_with": "0B"`,
+  peers: List<SmallPeer> = [
+    SmallPeer { name: "build", starts_with: "3KiB" },
+    SmallPeer { ..laptop, starts_with: "0B" },
   ]
 
-  expect_report(small_swarm(peers), """
+  expect_report(source_of(peers), """
     3.0 KiB in 3 pieces
 
     Peer    Finished  Left  Pieces     Sent  Repeats
@@ -584,12 +554,8 @@ test "starting with the file's whole size is having the file" with scenarios {
 
 test "a peer keeps the whole blocks of a piece that was cut off, and fetches the block that was cut"
     with scenarios {
-  peers: List<Str> = [
-    `"name": "build", "has_file": true`,
-    `"name": "laptop", "starts_with": "1500B"`,
-  ]
-
-  expect_report(small_swarm(peers, piece_size: "3KiB"), """
+  peers: List<SmallPeer> = [build, SmallPeer { ..laptop, starts_with: "1500B" }]
+  expect_report(SmallSwarm { piece_size: "3KiB", peers }.source(), """
     3.0 KiB in 1 piece
 
     Peer    Finished  Left  Pieces     Sent  Repeats
@@ -605,12 +571,12 @@ test "a peer keeps the whole blocks of a piece that was cut off, and fetches the
 }
 
 test "the start of a piece doesn't keep it from disappearing" with scenarios {
-  peers: List<Str> = [
-    `"name": "build", "has_file": true, "leaves_at": "0s"`,
-    `"name": "laptop", "starts_with": "1KiB"`,
+  peers: List<SmallPeer> = [
+    SmallPeer { ..build, leaves_at: "0s" },
+    SmallPeer { ..laptop, starts_with: "1KiB" },
   ]
 
-  expect_report(small_swarm(peers, piece_size: "2KiB"), """
+  expect_report(SmallSwarm { piece_size: "2KiB", peers }.source(), """
     3.0 KiB in 2 pieces
 
     Peer    Finished   Left  Pieces  Sent  Repeats
@@ -627,13 +593,15 @@ test "the start of a piece doesn't keep it from disappearing" with scenarios {
 }
 
 test "less than a block is as good as nothing" with scenarios {
-  with_tool(() => {
-    expect run_command("-", input: pair("", `, "starts_with": "1023B"`)) == run_command("pair.json")
-  })
+  input = source_of([build, SmallPeer { ..web, starts_with: "1023B" }])
+  with_tool(() => expect run_command("-", input: input) == run_command("pair.json"))
 }
 
 test "a starts_with that's too large, or beside has_file, exits with 2" with scenarios {
-  input = each(pair("", `, "starts_with": "4KiB"`), pair(`, "starts_with": "1KiB"`, ""))
+  input = each(
+    source_of([build, SmallPeer { ..web, starts_with: "4KiB" }]),
+    source_of([SmallPeer { ..build, starts_with: "1KiB" }, web]),
+  )
   with_tool(() => {
     refused = run_command("-", input: input)
     expect refused.exit_code == 2
