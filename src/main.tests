@@ -12,6 +12,8 @@ fn expect_report(input: Str, expected: Str) {
   with_tool(() => expect run_command("-", input: input) == CommandResult { stdout: expected })
 }
 
+// --- Finishes and suppliers ---
+
 test "the report says when each peer finished, and who supplied it" with scenarios {
   expected = """
     3.0 KiB in 3 pieces
@@ -39,6 +41,17 @@ test "a block that's asked for again after a stall shows as a repeat, without cr
   })
 }
 
+test "a seed repeats its run, and another gives a different one" with scenarios {
+  lossy = source_of([build, SmallPeer { ..web, loss: "40%" }])
+  with_tool(() => {
+    first = run_command("--seed 7 -", input: lossy)
+    expect first.exit_code == 0 and run_command("--seed 7 -", input: lossy) == first
+    expect run_command("--seed 8 -", input: lossy).stdout != first.stdout
+  })
+}
+
+// --- Pieces that disappear ---
+
 test "the report names the pieces that disappeared, and who took them" with scenarios {
   expected = """
     3.0 KiB in 3 pieces
@@ -57,6 +70,103 @@ test "the report names the pieces that disappeared, and who took them" with scen
   expect_report(source_of([SmallPeer { ..build, leaves_at: "200ms" }, web]), expected)
 }
 
+test "a run ends before a peer joins, if nothing is left for it" with scenarios {
+  peers: List<SmallPeer> = [
+    SmallPeer { ..build, leaves_at: "10s" },
+    SmallPeer { ..web, leaves_after_finishing: "20s" },
+    SmallPeer { ..laptop, joins_at: "60s" },
+  ]
+
+  expect_report(source_of(peers), """
+    3.0 KiB in 3 pieces
+
+    Peer    Joined  Finished    Left  Offline  Pieces     Sent  Repeats
+    build    0.00s  had file  10.00s    0.00s       3  3.0 KiB      0 B
+    web      0.00s     1.00s  21.00s    0.00s       3      0 B      0 B
+    laptop       -        no       -    0.00s       0      0 B      0 B
+
+    web was supplied by build 3.0 KiB
+    laptop was supplied by nobody
+
+    1 of 2 downloads finished, the last at 1.00s.
+    3 pieces disappeared from the swarm:
+      with web at 21.00s: 0-2
+
+    """)
+}
+
+test "pieces disappear when their offline holder leaves, and not before" with scenarios {
+  peers: List<SmallPeer> = [SmallPeer { ..build, leaves_at: "40s" }.offline(200ms, 100s), web]
+  expect_report(source_of(peers), """
+    3.0 KiB in 3 pieces
+
+    Peer   Joined  Finished    Left  Offline  Pieces  Sent  Repeats
+    build   0.00s  had file  40.00s   39.80s       3   0 B      0 B
+    web     0.00s        no       -    0.00s       0   0 B      0 B
+
+    web was supplied by nobody
+
+    0 of 1 download finished.
+    Peers waited 39.80s for pieces that only offline peers held.
+    3 pieces disappeared from the swarm:
+      with build at 40.00s: 0-2
+
+    """)
+}
+
+test "the start of a piece doesn't keep it from disappearing" with scenarios {
+  peers: List<SmallPeer> = [
+    SmallPeer { ..build, leaves_at: "0s" },
+    SmallPeer { ..laptop, starts_with: "1KiB" },
+  ]
+
+  expect_report(SmallSwarm { piece_size: "2KiB", peers }.source(), """
+    3.0 KiB in 2 pieces
+
+    Peer    Finished   Left  Pieces  Sent  Repeats
+    build   had file  0.00s       2   0 B      0 B
+    laptop        no      -       0   0 B      0 B
+
+    laptop was supplied by nobody, and started with 1.0 KiB
+
+    0 of 1 download finished.
+    2 pieces disappeared from the swarm:
+      with build at 0.00s: 0-1
+
+    """)
+}
+
+test "each member of a group starts with as much, and pieces disappear with those who started with them"
+    with scenarios {
+  peers: List<SmallPeer> = [
+    SmallPeer { ..build, upload_slots: 0, leaves_at: "1s" },
+    SmallPeer { ..laptop, starts_with: "2KiB", upload_slots: 0, leaves_at: "2s" },
+    SmallPeer { ..web, count: 2, starts_with: "1KiB" },
+  ]
+
+  expect_report(source_of(peers), """
+    3.0 KiB in 3 pieces
+
+    Peer    Finished   Left  Pieces  Sent  Repeats
+    build   had file  1.00s       3   0 B      0 B
+    laptop        no  2.00s       2   0 B      0 B
+    web-1         no      -       1   0 B      0 B
+    web-2         no      -       1   0 B      0 B
+
+    laptop was supplied by nobody, and started with 2.0 KiB
+    web-1 was supplied by nobody, and started with 1.0 KiB
+    web-2 was supplied by nobody, and started with 1.0 KiB
+
+    0 of 3 downloads finished.
+    2 pieces disappeared from the swarm:
+      with build at 1.00s: 2
+      with laptop at 2.00s: 1
+
+    """)
+}
+
+// --- Giving up, and stuck pieces ---
+
 test "the report says when a run gave up" with scenarios {
   input = source_of([build, SmallPeer { ..web, loss: "100%" }])
   with_tool(() => {
@@ -67,6 +177,24 @@ test "the report says when a run gave up" with scenarios {
 
       """)
   })
+}
+
+test "a run doesn't give up during an outage" with scenarios {
+  peers: List<SmallPeer> = [build.offline(300ms, 62s), web]
+  expect_report(SmallSwarm { give_up_after: "30s", peers }.source(), """
+    3.0 KiB in 3 pieces
+
+    Peer   Joined  Finished  Left  Offline  Pieces     Sent  Repeats
+    build   0.00s  had file     -   61.70s       3  3.0 KiB      0 B
+    web     0.00s    62.75s     -    0.00s       3      0 B      0 B
+
+    web was supplied by build 3.0 KiB
+
+    1 of 1 download finished, the last at 62.75s.
+    Peers waited 61.70s for pieces that only offline peers held.
+    No piece disappeared from the swarm.
+
+    """)
 }
 
 test "the report names the pieces that are stuck" with scenarios {
@@ -186,66 +314,20 @@ test "a piece that has disappeared isn't stuck" with scenarios {
     """)
 }
 
-test "a seed repeats its run, and another gives a different one" with scenarios {
-  lossy = source_of([build, SmallPeer { ..web, loss: "40%" }])
-  with_tool(() => {
-    first = run_command("--seed 7 -", input: lossy)
-    expect first.exit_code == 0 and run_command("--seed 7 -", input: lossy) == first
-    expect run_command("--seed 8 -", input: lossy).stdout != first.stdout
-  })
-}
+// --- Joins and outages ---
 
-test "a scenario that's missing or wrong exits with 2" with scenarios {
-  with_tool(() => {
-    expect run_command("x")
-      == CommandResult { exit_code: 2, stderr: "swarm: \"x\": no such file or folder\n" }
-    unitless = source_of([build, SmallPeer { ..web, loss: "5" }])
-    expect run_command("-", input: unitless) == CommandResult {
-      exit_code: 2,
-      stderr: `swarm: "peers[1].loss": must be a percentage from 0 to 100, such as "2.5%"` + "\n",
-    }
-
-    expect run_command("").exit_code == 2
-  })
-}
-
-test "a speed with a byte unit exits with 2, and names the setting" with scenarios {
-  (setting, downloader) = each(
-    ("upload", SmallPeer { ..web, upload: "100MBbit/s" }),
-    ("download", SmallPeer { ..web, download: "100MiBbit/s" }),
+test "the table has Joined and Offline just if somebody is set to be absent" with scenarios {
+  (downloader, has_columns) = each(
+    (SmallPeer { ..web, joins_at: "0s", join_stagger: "5s", outages: [] }, false),
+    (SmallPeer { ..web, count: 2, join_stagger: "5s" }, true),
+    (web.offline(1h, 2h), true),
   )
 
-  input = source_of([build, downloader])
-  stderr = `swarm: "peers[1].SETTING": must be a speed above 0, such as "100Mbit/s"` + "\n"
   with_tool(() => {
-    expect run_command("-", input: input)
-      == CommandResult { exit_code: 2, stderr: stderr.replace("SETTING", setting) }
+    output = run_command("-", input: source_of([build, downloader])).stdout
+    expect output.contains("Finished") and output.contains("Joined") == has_columns
+    expect output.contains("Offline") == has_columns
   })
-}
-
-test "a run ends before a peer joins, if nothing is left for it" with scenarios {
-  peers: List<SmallPeer> = [
-    SmallPeer { ..build, leaves_at: "10s" },
-    SmallPeer { ..web, leaves_after_finishing: "20s" },
-    SmallPeer { ..laptop, joins_at: "60s" },
-  ]
-
-  expect_report(source_of(peers), """
-    3.0 KiB in 3 pieces
-
-    Peer    Joined  Finished    Left  Offline  Pieces     Sent  Repeats
-    build    0.00s  had file  10.00s    0.00s       3  3.0 KiB      0 B
-    web      0.00s     1.00s  21.00s    0.00s       3      0 B      0 B
-    laptop       -        no       -    0.00s       0      0 B      0 B
-
-    web was supplied by build 3.0 KiB
-    laptop was supplied by nobody
-
-    1 of 2 downloads finished, the last at 1.00s.
-    3 pieces disappeared from the swarm:
-      with web at 21.00s: 0-2
-
-    """)
 }
 
 test "a peer comes back with the blocks of its unfinished piece" with scenarios {
@@ -296,25 +378,7 @@ test "joins and outages are staggered, and a run gives up only after the last" w
     """)
 }
 
-test "an outage that doesn't end after it starts exits with 2" with scenarios {
-  input = source_of([build, web.offline(20s, 20s)])
-  stderr = `swarm: "peers[1].outages[0]": must end after it starts` + "\n"
-  with_tool(() => expect run_command("-", input: input) == CommandResult { exit_code: 2, stderr })
-}
-
-test "the table has Joined and Offline just if somebody is set to be absent" with scenarios {
-  (downloader, has_columns) = each(
-    (SmallPeer { ..web, joins_at: "0s", join_stagger: "5s", outages: [] }, false),
-    (SmallPeer { ..web, count: 2, join_stagger: "5s" }, true),
-    (web.offline(1h, 2h), true),
-  )
-
-  with_tool(() => {
-    output = run_command("-", input: source_of([build, downloader])).stdout
-    expect output.contains("Finished") and output.contains("Joined") == has_columns
-    expect output.contains("Offline") == has_columns
-  })
-}
+// --- Waiting for offline peers ---
 
 test "the report says how long peers waited for a late build server" with scenarios {
   peers: List<SmallPeer> = [
@@ -369,39 +433,28 @@ test "a wait for an offline peer counts only while somebody is online" with scen
     """)
 }
 
-test "a run doesn't give up during an outage" with scenarios {
-  peers: List<SmallPeer> = [build.offline(300ms, 62s), web]
-  expect_report(SmallSwarm { give_up_after: "30s", peers }.source(), """
-    3.0 KiB in 3 pieces
+test "peers wait for what an offline peer started with" with scenarios {
+  peers: List<SmallPeer> = [
+    SmallPeer { ..build, upload_slots: 0, leaves_at: "10s" },
+    SmallPeer { ..laptop, starts_with: "2KiB", joins_at: "40s" },
+    web,
+  ]
 
-    Peer   Joined  Finished  Left  Offline  Pieces     Sent  Repeats
-    build   0.00s  had file     -   61.70s       3  3.0 KiB      0 B
-    web     0.00s    62.75s     -    0.00s       3      0 B      0 B
-
-    web was supplied by build 3.0 KiB
-
-    1 of 1 download finished, the last at 62.75s.
-    Peers waited 61.70s for pieces that only offline peers held.
-    No piece disappeared from the swarm.
-
-    """)
-}
-
-test "pieces disappear when their offline holder leaves, and not before" with scenarios {
-  peers: List<SmallPeer> = [SmallPeer { ..build, leaves_at: "40s" }.offline(200ms, 100s), web]
   expect_report(source_of(peers), """
     3.0 KiB in 3 pieces
 
-    Peer   Joined  Finished    Left  Offline  Pieces  Sent  Repeats
-    build   0.00s  had file  40.00s   39.80s       3   0 B      0 B
-    web     0.00s        no       -    0.00s       0   0 B      0 B
+    Peer    Joined  Finished    Left  Offline  Pieces     Sent  Repeats
+    build    0.00s  had file  10.00s    0.00s       3      0 B      0 B
+    laptop  40.00s        no       -    0.00s       2  2.0 KiB      0 B
+    web      0.00s        no       -    0.00s       2      0 B      0 B
 
-    web was supplied by nobody
+    laptop was supplied by nobody, and started with 2.0 KiB
+    web was supplied by laptop 2.0 KiB
 
-    0 of 1 download finished.
-    Peers waited 39.80s for pieces that only offline peers held.
-    3 pieces disappeared from the swarm:
-      with build at 40.00s: 0-2
+    0 of 2 downloads finished.
+    Peers waited 30.00s for pieces that only offline peers held.
+    1 piece disappeared from the swarm:
+      with build at 10.00s: 2
 
     """)
 }
@@ -417,6 +470,8 @@ test "the wait comes before the line that says a run gave up" with scenarios {
   })
 }
 
+// --- Resuming ---
+
 test "a peer that resumes only fetches the rest" with scenarios {
   peers: List<SmallPeer> = [build, SmallPeer { ..laptop, starts_with: "1KiB" }]
   expect_report(source_of(peers), """
@@ -429,23 +484,6 @@ test "a peer that resumes only fetches the rest" with scenarios {
     laptop was supplied by build 2.0 KiB, and started with 1.0 KiB
 
     1 of 1 download finished, the last at 0.75s.
-    No piece disappeared from the swarm.
-
-    """)
-}
-
-test "what a peer started with outlasts an outage" with scenarios {
-  peers: List<SmallPeer> = [build, SmallPeer { ..laptop, starts_with: "2KiB" }.offline(0s, 10s)]
-  expect_report(SmallSwarm { file_size: "2560B", piece_size: "2KiB", peers }.source(), """
-    2.5 KiB in 2 pieces
-
-    Peer    Joined  Finished  Left  Offline  Pieces   Sent  Repeats
-    build    0.00s  had file     -    0.00s       2  512 B      0 B
-    laptop  10.00s    10.25s     -    0.00s       2    0 B      0 B
-
-    laptop was supplied by build 512 B, and started with 2.0 KiB
-
-    1 of 1 download finished, the last at 10.25s.
     No piece disappeared from the swarm.
 
     """)
@@ -476,77 +514,18 @@ test "a peer shares what it started with" with scenarios {
     """)
 }
 
-test "peers wait for what an offline peer started with" with scenarios {
-  peers: List<SmallPeer> = [
-    SmallPeer { ..build, upload_slots: 0, leaves_at: "10s" },
-    SmallPeer { ..laptop, starts_with: "2KiB", joins_at: "40s" },
-    web,
-  ]
+test "what a peer started with outlasts an outage" with scenarios {
+  peers: List<SmallPeer> = [build, SmallPeer { ..laptop, starts_with: "2KiB" }.offline(0s, 10s)]
+  expect_report(SmallSwarm { file_size: "2560B", piece_size: "2KiB", peers }.source(), """
+    2.5 KiB in 2 pieces
 
-  expect_report(source_of(peers), """
-    3.0 KiB in 3 pieces
+    Peer    Joined  Finished  Left  Offline  Pieces   Sent  Repeats
+    build    0.00s  had file     -    0.00s       2  512 B      0 B
+    laptop  10.00s    10.25s     -    0.00s       2    0 B      0 B
 
-    Peer    Joined  Finished    Left  Offline  Pieces     Sent  Repeats
-    build    0.00s  had file  10.00s    0.00s       3      0 B      0 B
-    laptop  40.00s        no       -    0.00s       2  2.0 KiB      0 B
-    web      0.00s        no       -    0.00s       2      0 B      0 B
+    laptop was supplied by build 512 B, and started with 2.0 KiB
 
-    laptop was supplied by nobody, and started with 2.0 KiB
-    web was supplied by laptop 2.0 KiB
-
-    0 of 2 downloads finished.
-    Peers waited 30.00s for pieces that only offline peers held.
-    1 piece disappeared from the swarm:
-      with build at 10.00s: 2
-
-    """)
-}
-
-test "each member of a group starts with as much, and pieces disappear with those who started with them"
-    with scenarios {
-  peers: List<SmallPeer> = [
-    SmallPeer { ..build, upload_slots: 0, leaves_at: "1s" },
-    SmallPeer { ..laptop, starts_with: "2KiB", upload_slots: 0, leaves_at: "2s" },
-    SmallPeer { ..web, count: 2, starts_with: "1KiB" },
-  ]
-
-  expect_report(source_of(peers), """
-    3.0 KiB in 3 pieces
-
-    Peer    Finished   Left  Pieces  Sent  Repeats
-    build   had file  1.00s       3   0 B      0 B
-    laptop        no  2.00s       2   0 B      0 B
-    web-1         no      -       1   0 B      0 B
-    web-2         no      -       1   0 B      0 B
-
-    laptop was supplied by nobody, and started with 2.0 KiB
-    web-1 was supplied by nobody, and started with 1.0 KiB
-    web-2 was supplied by nobody, and started with 1.0 KiB
-
-    0 of 3 downloads finished.
-    2 pieces disappeared from the swarm:
-      with build at 1.00s: 2
-      with laptop at 2.00s: 1
-
-    """)
-}
-
-test "starting with the file's whole size is having the file" with scenarios {
-  peers: List<SmallPeer> = [
-    SmallPeer { name: "build", starts_with: "3KiB" },
-    SmallPeer { ..laptop, starts_with: "0B" },
-  ]
-
-  expect_report(source_of(peers), """
-    3.0 KiB in 3 pieces
-
-    Peer    Finished  Left  Pieces     Sent  Repeats
-    build   had file     -       3  3.0 KiB      0 B
-    laptop     1.00s     -       3      0 B      0 B
-
-    laptop was supplied by build 3.0 KiB
-
-    1 of 1 download finished, the last at 1.00s.
+    1 of 1 download finished, the last at 10.25s.
     No piece disappeared from the swarm.
 
     """)
@@ -570,31 +549,66 @@ test "a peer keeps the whole blocks of a piece that was cut off, and fetches the
     """)
 }
 
-test "the start of a piece doesn't keep it from disappearing" with scenarios {
+test "less than a block is as good as nothing" with scenarios {
+  input = source_of([build, SmallPeer { ..web, starts_with: "1023B" }])
+  with_tool(() => expect run_command("-", input: input) == run_command("pair.json"))
+}
+
+test "starting with the file's whole size is having the file" with scenarios {
   peers: List<SmallPeer> = [
-    SmallPeer { ..build, leaves_at: "0s" },
-    SmallPeer { ..laptop, starts_with: "1KiB" },
+    SmallPeer { name: "build", starts_with: "3KiB" },
+    SmallPeer { ..laptop, starts_with: "0B" },
   ]
 
-  expect_report(SmallSwarm { piece_size: "2KiB", peers }.source(), """
-    3.0 KiB in 2 pieces
+  expect_report(source_of(peers), """
+    3.0 KiB in 3 pieces
 
-    Peer    Finished   Left  Pieces  Sent  Repeats
-    build   had file  0.00s       2   0 B      0 B
-    laptop        no      -       0   0 B      0 B
+    Peer    Finished  Left  Pieces     Sent  Repeats
+    build   had file     -       3  3.0 KiB      0 B
+    laptop     1.00s     -       3      0 B      0 B
 
-    laptop was supplied by nobody, and started with 1.0 KiB
+    laptop was supplied by build 3.0 KiB
 
-    0 of 1 download finished.
-    2 pieces disappeared from the swarm:
-      with build at 0.00s: 0-1
+    1 of 1 download finished, the last at 1.00s.
+    No piece disappeared from the swarm.
 
     """)
 }
 
-test "less than a block is as good as nothing" with scenarios {
-  input = source_of([build, SmallPeer { ..web, starts_with: "1023B" }])
-  with_tool(() => expect run_command("-", input: input) == run_command("pair.json"))
+// --- Bad scenarios ---
+
+test "a scenario that's missing or wrong exits with 2" with scenarios {
+  with_tool(() => {
+    expect run_command("x")
+      == CommandResult { exit_code: 2, stderr: "swarm: \"x\": no such file or folder\n" }
+    unitless = source_of([build, SmallPeer { ..web, loss: "5" }])
+    expect run_command("-", input: unitless) == CommandResult {
+      exit_code: 2,
+      stderr: `swarm: "peers[1].loss": must be a percentage from 0 to 100, such as "2.5%"` + "\n",
+    }
+
+    expect run_command("").exit_code == 2
+  })
+}
+
+test "a speed with a byte unit exits with 2, and names the setting" with scenarios {
+  (setting, downloader) = each(
+    ("upload", SmallPeer { ..web, upload: "100MBbit/s" }),
+    ("download", SmallPeer { ..web, download: "100MiBbit/s" }),
+  )
+
+  input = source_of([build, downloader])
+  stderr = `swarm: "peers[1].SETTING": must be a speed above 0, such as "100Mbit/s"` + "\n"
+  with_tool(() => {
+    expect run_command("-", input: input)
+      == CommandResult { exit_code: 2, stderr: stderr.replace("SETTING", setting) }
+  })
+}
+
+test "an outage that doesn't end after it starts exits with 2" with scenarios {
+  input = source_of([build, web.offline(20s, 20s)])
+  stderr = `swarm: "peers[1].outages[0]": must end after it starts` + "\n"
+  with_tool(() => expect run_command("-", input: input) == CommandResult { exit_code: 2, stderr })
 }
 
 test "a starts_with that's too large, or beside has_file, exits with 2" with scenarios {
