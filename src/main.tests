@@ -1,5 +1,5 @@
 // These tests run the real main on a simulated machine.
-import server/scenarios { CommandResult, run_command }
+import server/scenarios { CommandResult, run_command, write_file }
 import ./small_swarm { SmallOutage, SmallPeer, SmallSwarm, build, laptop, web }
 
 fn with_tool(scene: fn()) {
@@ -33,12 +33,57 @@ test "the report says when each peer finished, and who supplied it" with scenari
 
 test "a block that's asked for again after a stall shows as a repeat, without credit"
     with scenarios {
+  expect_report(source_of([SmallPeer { ..build, upload: "4096bit/s" }, web]), """
+    3.0 KiB in 3 pieces
+
+    Peer   Finished  Left  Pieces     Sent  Repeats
+    build  had file     -       3  4.0 KiB      0 B
+    web       8.25s     -       3      0 B  1.0 KiB
+
+    web was supplied by build 3.0 KiB
+
+    1 of 1 download finished, the last at 8.25s.
+    No piece disappeared from the swarm.
+
+    """)
+}
+
+test "each message takes the latencies at both ends" with scenarios {
+  peers: List<SmallPeer> = [
+    SmallPeer { ..build, latency: "100ms" },
+    SmallPeer { ..web, latency: "150ms" },
+  ]
+  expected = """
+    1.0 KiB in 1 piece
+
+    Peer   Finished  Left  Pieces     Sent  Repeats
+    build  had file     -       1  1.0 KiB      0 B
+    web       1.50s     -       1      0 B      0 B
+
+    web was supplied by build 1.0 KiB
+
+    1 of 1 download finished, the last at 1.50s.
+    No piece disappeared from the swarm.
+
+    """
   with_tool(() => {
-    slow_build = source_of([SmallPeer { ..build, upload: "4096bit/s" }, web])
-    output = run_command("-", input: slow_build).stdout
-    expect output.contains("web       8.25s     -       3      0 B  1.0 KiB\n")
-    expect output.contains("web was supplied by build 3.0 KiB\n")
+    write_file("far.json", SmallSwarm { file_size: "1KiB", peers }.source())
+    expect run_command("far.json --seed 9") == CommandResult { stdout: expected }
   })
+}
+
+test "a swarm may have no downloads" with scenarios {
+  expect_report(source_of([SmallPeer { ..build, count: 2 }]), """
+    3.0 KiB in 3 pieces
+
+    Peer     Finished  Left  Pieces  Sent  Repeats
+    build-1  had file     -       3   0 B      0 B
+    build-2  had file     -       3   0 B      0 B
+
+    0 of 0 downloads finished.
+    No piece disappeared from the swarm.
+
+    """)
 }
 
 test "a seed repeats its run, and another gives a different one" with scenarios {
@@ -68,6 +113,35 @@ test "the report names the pieces that disappeared, and who took them" with scen
 
     """
   expect_report(source_of([SmallPeer { ..build, leaves_at: "200ms" }, web]), expected)
+}
+
+test "a late build server that started with the whole size stays for its time, and takes its piece"
+    with scenarios {
+  late = SmallPeer {
+    name: "build",
+    starts_with: "2560B",
+    joins_at: "5s",
+    leaves_after_finishing: "600ms",
+  }
+
+  expect_report(
+    SmallSwarm { file_size: "2560B", piece_size: "3KiB", peers: [late, web] }.source(),
+    """
+      2.5 KiB in 1 piece
+
+      Peer   Joined  Finished   Left  Offline  Pieces     Sent  Repeats
+      build   5.00s  had file  5.60s    0.00s       1  2.0 KiB      0 B
+      web     0.00s        no      -    0.00s       0      0 B      0 B
+
+      web was supplied by build 2.0 KiB
+
+      0 of 1 download finished.
+      Peers waited 5.00s for pieces that only offline peers held.
+      1 piece disappeared from the swarm:
+        with build at 5.60s: 0
+
+      """,
+  )
 }
 
 test "a run ends before a peer joins, if nothing is left for it" with scenarios {
@@ -136,7 +210,7 @@ test "the start of a piece doesn't keep it from disappearing" with scenarios {
     """)
 }
 
-test "each member of a group starts with as much, and pieces disappear with those who started with them"
+test "a group's members each start with as much, and pieces go with those who started with them"
     with scenarios {
   peers: List<SmallPeer> = [
     SmallPeer { ..build, upload_slots: 0, leaves_at: "1s" },
@@ -533,7 +607,15 @@ test "what a peer started with outlasts an outage" with scenarios {
 
 test "a peer keeps the whole blocks of a piece that was cut off, and fetches the block that was cut"
     with scenarios {
-  peers: List<SmallPeer> = [build, SmallPeer { ..laptop, starts_with: "1500B" }]
+  // The second is the same swarm, with some settings written another way.
+  peers = each<List<SmallPeer>>(
+    [build, SmallPeer { ..laptop, starts_with: "1500B" }],
+    [
+      SmallPeer { ..build, upload: "32Kibit/s", starts_with: "0B" },
+      SmallPeer { ..laptop, starts_with: "1500B", download: "32768 bit/s" },
+    ],
+  )
+
   expect_report(SmallSwarm { piece_size: "3KiB", peers }.source(), """
     3.0 KiB in 1 piece
 
@@ -579,8 +661,8 @@ test "starting with the file's whole size is having the file" with scenarios {
 
 test "a scenario that's missing or wrong exits with 2" with scenarios {
   with_tool(() => {
-    expect run_command("x")
-      == CommandResult { exit_code: 2, stderr: "swarm: \"x\": no such file or folder\n" }
+    expect run_command("missing.json")
+      == CommandResult { exit_code: 2, stderr: "swarm: \"missing.json\": no such file or folder\n" }
     unitless = source_of([build, SmallPeer { ..web, loss: "5" }])
     expect run_command("-", input: unitless) == CommandResult {
       exit_code: 2,
@@ -589,6 +671,12 @@ test "a scenario that's missing or wrong exits with 2" with scenarios {
 
     expect run_command("").exit_code == 2
   })
+}
+
+test "a piece that isn't whole blocks exits with 2, and names the setting" with scenarios {
+  input = SmallSwarm { piece_size: "1500B", peers: [build, web] }.source()
+  stderr = "swarm: piece_size (1500 bytes) must be a multiple of block_size (1024)\n"
+  with_tool(() => expect run_command("-", input: input) == CommandResult { exit_code: 2, stderr })
 }
 
 test "a speed with a byte unit exits with 2, and names the setting" with scenarios {
@@ -614,7 +702,7 @@ test "an outage that doesn't end after it starts exits with 2" with scenarios {
 test "a starts_with that's too large, or beside has_file, exits with 2" with scenarios {
   input = each(
     source_of([build, SmallPeer { ..web, starts_with: "4KiB" }]),
-    source_of([SmallPeer { ..build, starts_with: "1KiB" }, web]),
+    source_of([SmallPeer { ..build, starts_with: each("1KiB", "3KiB") }, web]),
   )
   with_tool(() => {
     refused = run_command("-", input: input)
