@@ -1,38 +1,27 @@
 #!/bin/bash
 # Checks that a swarm takes at most three times as long to simulate with large pieces as with the
 # default ones, since it moves the same blocks.
-set -euo pipefail
+source "$(dirname "$0")/timing.bash" || exit 1
+max_ratio=3
 
-# Prints the milliseconds of CPU that a run takes, given: PIECE_SIZE FILE_SIZE PEERS and, optionally,
-# more settings for those peers
-cost() {
-  cat > swarm.json <<END
-{"piece_size": "$1", "file_size": "$2", "peers": [
-  {"name": "build", "has_file": true}, {"name": "web", "count": $3${4:+, $4}}]}
-END
-  local TIMEFORMAT=%3U
-  { time "$PROGRAM" swarm.json > out; } 2>&1 | tr -dc 0-9
-  grep -q "^$3 of $3 downloads finished" out
+compare_with_default_pieces() {
+  baseline downloads=8 "$@" piece_size=256KiB
+  compare downloads=8 "$@"
 }
 
-code=0
-check() {
-  usual=$(cost 256KiB "${@:2}")
-  large=$(cost "$@")
-  if ((10#$large > 3 * 10#$usual)); then
-    echo "$*: took $((10#$large)) ms, and $((10#$usual)) ms with default pieces"
-    code=1
-  fi
-}
-
-check 256MiB 8GiB 8
-check 1GiB 4GiB 8
+compare_with_default_pieces file_size=8GiB piece_size=256MiB
+compare_with_default_pieces file_size=4GiB piece_size=1GiB
 
 # Each of these leaves unfinished pieces waiting in another way.
+troubles=(
+  '"loss": "5%"'
+  '"upload_slots": 1'
+  '"starts_with": "1MiB"'
+  '"outages": [{"from": "1m", "until": "2m", "stagger": "1m"}]'
+)
 for piece in 32MiB 256MiB; do
-  check $piece 1GiB 8 '"loss": "5%"'
-  check $piece 1GiB 8 '"upload_slots": 1'
-  check $piece 1GiB 8 '"starts_with": "1MiB"'
-  check $piece 1GiB 8 '"outages": [{"from": "1m", "until": "2m", "stagger": "1m"}]'
+  for trouble in "${troubles[@]}"; do
+    compare_with_default_pieces file_size=1GiB piece_size=$piece web="$trouble"
+  done
 done
 exit $code

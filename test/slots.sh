@@ -1,36 +1,23 @@
 #!/bin/bash
 # Checks that a swarm in which all are neighbors takes at most three times as long to simulate with
 # a slot for each as with the default four, since it moves the same blocks.
-set -euo pipefail
+source "$(dirname "$0")/timing.bash" || exit 1
+max_ratio=3
 
-# Prints the milliseconds of CPU that a run takes, given: SLOTS PEERS FILE_SIZE PIECE_SIZE and,
-# optionally, more settings for every peer
-cost() {
-  cat > swarm.json <<END
-{"file_size": "$3", "piece_size": "$4", "neighbors": $2, "peers": [
-  {"name": "build", "has_file": true, "upload_slots": $1${5:+, $5}},
-  {"name": "web", "count": $2, "upload_slots": $1${5:+, $5}}]}
-END
-  local TIMEFORMAT=%3U
-  { time "$PROGRAM" swarm.json > out; } 2>&1 | tr -dc 0-9
-  grep -q "^$2 of $2 downloads finished" out
+# The first argument is how many downloads, neighbors and slots there are.
+compare_with_default_slots() {
+  local crowd=$1
+  shift
+  local slots="\"upload_slots\": $crowd"
+  baseline downloads="$crowd" neighbors="$crowd" "$@"
+  compare downloads="$crowd" neighbors="$crowd" build="$slots" web="$slots" "$@"
 }
 
-code=0
-check() {
-  usual=$(cost 4 "$@")
-  many=$(cost "$1" "$@")
-  if ((10#$many > 3 * 10#$usual)); then
-    echo "$*: took $((10#$many)) ms, and $((10#$usual)) ms with default slots"
-    code=1
-  fi
-}
-
-check 100 256MiB 256KiB
+compare_with_default_slots 100 file_size=256MiB
 
 # These are mostly adverts, mostly blocks, requests that go astray, and blocks that never queue.
-check 100 2MiB 16KiB
-check 100 64MiB 4MiB
-check 60 32MiB 256KiB '"loss": "2%"'
-check 100 16MiB 256KiB '"upload": "1Gbit/s", "download": "1Gbit/s"'
+compare_with_default_slots 100 file_size=2MiB piece_size=16KiB
+compare_with_default_slots 100 file_size=64MiB piece_size=4MiB
+compare_with_default_slots 60 file_size=32MiB all='"loss": "2%"'
+compare_with_default_slots 100 file_size=16MiB all='"upload": "1Gbit/s", "download": "1Gbit/s"'
 exit $code
