@@ -10,7 +10,7 @@ import ./scenario { Group, Outage, Scenario }
 import ./layout { Layout }
 import ./swarm { Traffic }
 import ./timetable { Timetable, arrivals, is_away, is_ever_away }
-import ./units { Loss, Portion, Span, Speed }
+import ./units { Loss, SizeOrZero, Span, Speed }
 
 // The last piece has one whole block and one short one.
 const eight_pieces = File { blocks: 23, blocks_per_piece: 3, last_block_bytes: 500 }
@@ -474,7 +474,7 @@ fn check_any_swarm(
   for gap in gaps { gap.add_to(edit peers[gap.member % members.size]) }
   for id, edit peer in peers {
     if not peer.has_file and starts.get(id) is some(start) {
-      peer.starts_with = Portion { bytes: start * 500 % file.bytes() }
+      peer.starts_with = SizeOrZero { bytes: start * 500 % file.bytes() }
     }
   }
 
@@ -532,7 +532,7 @@ fn check_drawn_swarm(
 
   for edit peer in peers {
     if resumes and not peer.has_file and rng.chance(0.7) {
-      peer.starts_with = Portion { bytes: rng.below(file.bytes()) }
+      peer.starts_with = SizeOrZero { bytes: rng.below(file.bytes()) }
     }
   }
 

@@ -4,7 +4,7 @@ import ./helpers { everyone_finished }
 import ./layout { Layout }
 import ./scenario { Group, Scenario }
 import ./swarm
-import ./units { Portion, Span, Speed }
+import ./units { SizeOrZero, Span, Speed }
 
 test "a laptop that joins 300 takers finds the idle build server" {
   set_time_limit(120s)
@@ -97,7 +97,7 @@ test "in any crowd, downloads soon get all that an idle peer could supply" (
   supplier = Group {
     name: "mirror",
     has_file: pieces == 4,
-    starts_with: Portion { bytes: pieces % 4 * 2000 },
+    starts_with: SizeOrZero { bytes: pieces % 4 * 2000 },
     upload_slots: rng.between(1, 4),
     joins_at: Span { duration: rng.below(2) * rng.below(40_000) * 1ms },
   }

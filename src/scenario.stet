@@ -2,7 +2,7 @@
 import json { Json }
 import ./absences { Absence }
 import ./layout { Layout }
-import ./units { Amount, Loss, Portion, Span, Speed }
+import ./units { PositiveSize, Loss, SizeOrZero, Span, Speed }
 
 type Name = Text where is_name(it), "must be one printable word"
 type Count = Size where it >= 1
@@ -22,7 +22,7 @@ pub data Group {
   name: Name,
   count: Count = 1,
   has_file: Bool = false,
-  starts_with: Portion = Portion { bytes: 0 },
+  starts_with: SizeOrZero = SizeOrZero { bytes: 0 },
   upload: Speed = Speed { bits_per_second: 20_000_000 },
   download: Speed = Speed { bits_per_second: 100_000_000 },
   latency: Span = Span { duration: 10ms },
@@ -43,9 +43,9 @@ pub fn Group.absences(self) -> List<Absence> {
 }
 
 data Document {
-  file_size: Amount,
-  piece_size: Amount = Amount { bytes: 256 * 1024 },
-  block_size: Amount = Amount { bytes: 16 * 1024 },
+  file_size: PositiveSize,
+  piece_size: PositiveSize = PositiveSize { bytes: 256 * 1024 },
+  block_size: PositiveSize = PositiveSize { bytes: 16 * 1024 },
   neighbors: Count = 8,
   give_up_after: Span = Span { duration: 10m },
   peers: List<Group>,
@@ -99,7 +99,7 @@ fn layout_of(document: Document) -> Layout {
 }
 
 // Starting with the file's whole size is just another way to write `has_file`.
-fn with_start_settled(group: Group, file_size: Amount) -> Group {
+fn with_start_settled(group: Group, file_size: PositiveSize) -> Group {
   bytes = group.starts_with.bytes
   if bytes > file_size.bytes {
     fail Invalid {
@@ -112,7 +112,7 @@ fn with_start_settled(group: Group, file_size: Amount) -> Group {
   }
 
   if bytes < file_size.bytes { return group }
-  Group { ..group, has_file: true, starts_with: Portion { bytes: 0 } }
+  Group { ..group, has_file: true, starts_with: SizeOrZero { bytes: 0 } }
 }
 
 fn members(group: Group) -> List<Group> {

@@ -4,33 +4,35 @@ import settings
 import time
 import ./layout { ByteCount }
 
-pub data Amount { bytes: ByteCount }
+fn parse_size(text: Str) -> Int? { settings.SizeBase.decimal.parse_size(text) }
 
-pub Amount is Shown {
+// The size of a file, a piece or a block. It's a type apart from SizeOrZero so that each can say in
+// its own words what it accepts.
+pub data PositiveSize { bytes: ByteCount }
+
+pub PositiveSize is Shown {
   fn text(self) -> Text { printf.format_size(@bytes, :binary) }
 }
 
-pub Amount is FromText {
+pub PositiveSize is FromText {
   misfit = `must be a size from 1 byte to 1TiB, such as "256KiB"`
 
-  fn read(text: Str) -> Amount? {
-    Amount { bytes: try ByteCount.of(try settings.SizeBase.decimal.parse_size(text)) }
+  fn read(text: Str) -> PositiveSize? {
+    PositiveSize { bytes: try ByteCount.of(try parse_size(text)) }
   }
 }
 
-// An amount that may be nothing.
-pub data Portion { bytes: Size }
+// How much of a file a peer has, which may be nothing.
+pub data SizeOrZero { bytes: Size }
 
-pub Portion is Shown {
+pub SizeOrZero is Shown {
   fn text(self) -> Text { printf.format_size(@bytes, :binary) }
 }
 
-pub Portion is FromText {
+pub SizeOrZero is FromText {
   misfit = `must be a size, such as "300MiB"`
 
-  fn read(text: Str) -> Portion? {
-    Portion { bytes: try Size.of(try settings.SizeBase.decimal.parse_size(text)) }
-  }
+  fn read(text: Str) -> SizeOrZero? { SizeOrZero { bytes: try Size.of(try parse_size(text)) } }
 }
 
 type Positive = Int where it >= 1
@@ -48,7 +50,7 @@ pub Speed is FromText {
     // The number is read as a size, which could end in a byte unit of either case.
     number = try text.strip_suffix("bit/s")
     if number.lower_ascii().ends_with("b") { return none }
-    bits = try settings.SizeBase.decimal.parse_size(number)
+    bits = try parse_size(number)
     Speed { bits_per_second: try Positive.of(bits) }
   }
 }
@@ -88,13 +90,13 @@ pub Loss is FromText {
   }
 }
 
-expect Amount.read("256KiB") == Amount { bytes: 262_144 }
-expect Amount.read("1.5MB") == Amount { bytes: 1_500_000 }
-expect Amount.read(each("0", "-1", "2TiB", "large", "")) is none
+expect PositiveSize.read("256KiB") == PositiveSize { bytes: 262_144 }
+expect PositiveSize.read("1.5MB") == PositiveSize { bytes: 1_500_000 }
+expect PositiveSize.read(each("0", "-1", "2TiB", "large", "")) is none
 
-expect Portion.read("1.5MB") == Portion { bytes: 1_500_000 }
-expect Portion.read(each("0B", "0", "0MiB")) == Portion { bytes: 0 }
-expect Portion.read(each("-1B", "half", "")) is none
+expect SizeOrZero.read("1.5MB") == SizeOrZero { bytes: 1_500_000 }
+expect SizeOrZero.read(each("0B", "0", "0MiB")) == SizeOrZero { bytes: 0 }
+expect SizeOrZero.read(each("-1B", "half", "")) is none
 
 expect Speed.read("2.5Mbit/s") == Speed { bits_per_second: 2_500_000 }
 expect Speed.read(each("0bit/s", "100", "10MB/s", "bit/s")) is none
