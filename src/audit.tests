@@ -1,25 +1,26 @@
 // Checks the rules on whole runs, and the outcome and the report against each peer's traffic.
 import printf
 import random { Rng }
+import ./absences { Absence }
 import ./helpers { everyone_finished, pick }
 import ./messages { Request }
 import ./outcome { Outcome, PeerOutcome }
 import ./record { File, Record }
 import ./report
-import ./scenario { Group, Outage, Scenario }
+import ./scenario { PeerSettings, Scenario }
 import ./layout { Layout }
 import ./swarm { Traffic }
 import ./timetable { Timetable, arrivals, is_away, is_ever_away }
-import ./units { Loss, SizeOrZero, Span, Speed }
+import ./units { Loss, Speed }
 
 // The last piece has one whole block and one short one.
 const eight_pieces = File { blocks: 23, blocks_per_piece: 3, last_block_bytes: 500 }
 
-fn planned_departure(settings: Group, record: Record) -> Duration? {
+fn planned_departure(settings: PeerSettings, record: Record) -> Duration? {
   var times = List<Duration>()
-  if settings.leaves_at is some(at) { times.push(at.duration) }
+  if settings.leaves_at is some(at) { times.push(at) }
   if settings.leaves_after_finishing is some(stay) and record.finished_at() is some(at) {
-    times.push(max(at, arrivals(settings)[0]) + stay.duration)
+    times.push(max(at, arrivals(settings)[0]) + stay)
   }
 
   times.min()
@@ -53,10 +54,10 @@ data Transit {
   receiving: Map<Size, Streak> = Map(),
 }
 
-fn Transit.watch(edit self, peers: [Group], now: Duration, id: Size, traffic: Traffic) {
+fn Transit.watch(edit self, peers: [PeerSettings], now: Duration, id: Size, traffic: Traffic) {
   check_online(peers, now, id, traffic)
   if traffic is :output(envelope) and envelope.message is :block(request) {
-    latency = peers[id].latency.duration + peers[envelope.to].latency.duration
+    latency = peers[id].latency + peers[envelope.to].latency
     bytes = @file.bytes_in(request.block)
     done_at = @sending.get_or_insert(id, Streak {}).add(peers[id].upload, now, bytes)
     upload = Upload { sender: id, began_at: now, done_at, bytes }
@@ -79,38 +80,31 @@ fn Transit.watch(edit self, peers: [Group], now: Duration, id: Size, traffic: Tr
 }
 
 // Nothing goes into or out of an offline peer, and nothing gets through an outage at either end.
-fn check_online(peers: [Group], now: Duration, id: Size, traffic: Traffic) {
+fn check_online(peers: [PeerSettings], now: Duration, id: Size, traffic: Traffic) {
   expect not is_away(peers[id], now)
   if traffic is :input(:introduced(other), _) { expect not is_away(peers[other], now) }
 
   :input(:received(sender, _), lag) = traffic else return
-  sent_at = now - lag - peers[id].latency.duration - peers[sender].latency.duration
+  sent_at = now - lag - peers[id].latency - peers[sender].latency
   expect not is_away(peers[sender], sent_at)
   expect not is_ever_away(peers[id], sent_at, now)
 }
 
 fn audited_run(
   file: File,
-  unnamed: List<Group>,
+  unnamed: List<PeerSettings>,
   neighbors: Size,
   give_up_after: Duration,
   seed: Int,
 ) -> Outcome {
-  peers = List.filled_by(unnamed.size, id => Group { ..unnamed[id], name: "peer-{id}" })
+  peers = List.filled_by(unnamed.size, id => PeerSettings { ..unnamed[id], name: "peer-{id}" })
   layout = Layout {
     file_bytes: file.bytes(),
     block_bytes: 1000,
     blocks_per_piece: file.blocks_per_piece,
   }
 
-  var records = peers.map(peer => {
-    Record(
-      file,
-      if peer.has_file { file.bytes() } else { peer.starts_with.bytes },
-      peer.upload_slots,
-    )
-  })
-
+  var records = peers.map(peer => Record(file, peer.starts_with, peer.upload_slots))
   var active_at = List.filled(peers.size, 0s), transit = Transit { file }
   outcome = swarm.run_watched(
     Scenario { layout, neighbors, give_up_after, peers },
@@ -141,7 +135,7 @@ fn audited_run(
 
   expect outcome.disappeared() == lost
   left_at = outcome.peers.map(peer => peer.left_at)
-  times = Timetable { peers, left_at, ended_at: outcome.ended_at }
+  times = Timetable { peers, file_bytes: file.bytes(), left_at, ended_at: outcome.ended_at }
   for id, record in records {
     check_attendance(outcome.peers[id], id, record, times, neighbors)
   }
@@ -172,7 +166,7 @@ fn check_attendance(
   neighbors: Size,
 ) {
   settings = times.peers[id]
-  expect peer.has_absences == (settings.joins_at.duration > 0s or not settings.outages.is_empty())
+  expect peer.has_absences == (settings.joins_at > 0s or not settings.outages.is_empty())
   expect peer.joined_at == times.came_online(id).first()
   expect peer.time_offline == times.time_offline(id)
 
@@ -202,12 +196,13 @@ fn check_giving_up(after: Duration, records: [Record], times: Timetable) {
 
 fn check_peer(
   peer: PeerOutcome,
-  settings: Group,
+  settings: PeerSettings,
   record: Record,
   uploads: [Upload],
   ended_at: Duration,
 ) {
-  expect peer.name == settings.name and peer.had_file == settings.has_file
+  expect peer.name == settings.name
+    and peer.had_file == (settings.starts_with == peer.storage.layout.file_bytes)
   expect peer.upload_slots == settings.upload_slots
   expect peer.finished_at == record.finished_at()
   expect peer.bytes_repeated() == record.repeated_bytes
@@ -370,17 +365,17 @@ data Member {
 
 type Members = List<Member> where it.size <= 6
 
-fn Member.settings(self, has_file: Bool) -> Group {
-  Group {
+fn Member.settings(self, starts_with: Size) -> PeerSettings {
+  PeerSettings {
     name: "peer",
-    has_file,
+    starts_with,
     upload: Speed { bits_per_second: @upload.bits_per_second },
     download: Speed { bits_per_second: @download.bits_per_second },
-    latency: Span { duration: @distance.latency },
+    latency: @distance.latency,
     loss: Loss { percent: F64(@tenths_lost * 10) },
     upload_slots: @slots,
-    leaves_at: @leaves_at.map(seconds => Span { duration: seconds * 1s }),
-    leaves_after_finishing: @stays_for.map(seconds => Span { duration: seconds * 1s }),
+    leaves_at: @leaves_at.map(seconds => seconds * 1s),
+    leaves_after_finishing: @stays_for.map(seconds => seconds * 1s),
   }
 }
 
@@ -417,10 +412,10 @@ data Gap { member: u8, from: Seconds, from_unit: Unit, extra_length: Seconds, le
 type Gaps = List<Gap> where it.size <= 12
 
 // One that's from 0s becomes a late join.
-fn Gap.add_to(self, edit peer: Group) {
-  from = Span { duration: @from_unit.length * @from }
-  until = Span { duration: from.duration + @length_unit.length * (1 + @extra_length) }
-  if @from == 0 { peer.joins_at = until } else { peer.outages.push(Outage { from, until }) }
+fn Gap.add_to(self, edit peer: PeerSettings) {
+  from = @from_unit.length * @from
+  until = from + @length_unit.length * (1 + @extra_length)
+  if @from == 0 { peer.joins_at = until } else { peer.outages.push(Absence { from, until }) }
 }
 
 test "any swarm keeps the rules across joins and outages, and is reported as it happened" (
@@ -470,11 +465,14 @@ fn check_any_swarm(
     File { blocks, blocks_per_piece, last_block_bytes }
   }) else eight_pieces
 
-  var peers = List.filled_by(members.size, id => members[id].settings(id <= extra_origins))
+  var peers = List.filled_by(
+    members.size,
+    id => members[id].settings(if id <= extra_origins { file.bytes() } else { 0 }),
+  )
   for gap in gaps { gap.add_to(edit peers[gap.member % members.size]) }
   for id, edit peer in peers {
-    if not peer.has_file and starts.get(id) is some(start) {
-      peer.starts_with = SizeOrZero { bytes: start * 500 % file.bytes() }
+    if peer.starts_with == 0 and starts.get(id) is some(start) {
+      peer.starts_with = start * 500 % file.bytes()
     }
   }
 
@@ -487,32 +485,28 @@ fn check_any_swarm(
 
 // Generated lists are short, so larger swarms are drawn from a seed. A block takes up to 10 s, and
 // about half of the peers plan to leave.
-fn drawn_peer(edit rng: Rng, is_origin: Bool) -> Group {
+fn drawn_peer(edit rng: Rng, file: File, is_origin: Bool) -> PeerSettings {
   speeds = [800, 8000, 20_000, 100_000, 1_000_000]
-  Group {
+  PeerSettings {
     name: "peer",
-    has_file: is_origin or rng.chance(0.05),
+    starts_with: if is_origin or rng.chance(0.05) { file.bytes() } else { 0 },
     upload: Speed { bits_per_second: pick(edit rng, speeds) },
     download: Speed { bits_per_second: pick(edit rng, speeds) },
-    latency: Span { duration: pick(edit rng, Distance.all).latency },
+    latency: pick(edit rng, Distance.all).latency,
     loss: Loss { percent: pick(edit rng, [0.0, 1.0, 5.0]) },
     upload_slots: pick(edit rng, [1, 2, 4, 8]),
-    leaves_at: if rng.chance(0.3) { Span { duration: rng.below(600_000) * 1ms } } else { none },
-    leaves_after_finishing: if rng.chance(0.3) {
-      Span { duration: rng.below(90) * 1s }
-    } else {
-      none
-    },
+    leaves_at: if rng.chance(0.3) { rng.below(600_000) * 1ms } else { none },
+    leaves_after_finishing: if rng.chance(0.3) { rng.below(90) * 1s } else { none },
   }
 }
 
 // Half of the peers join late, and each has up to four outages of 1 us to ten minutes.
-fn draw_absences(edit rng: Rng, edit peer: Group) {
-  if rng.chance(0.5) { peer.joins_at = Span { duration: rng.below(1200) * 250ms } }
+fn draw_absences(edit rng: Rng, edit peer: PeerSettings) {
+  if rng.chance(0.5) { peer.joins_at = rng.below(1200) * 250ms }
   for _ in 0..rng.below(5) {
     from = rng.below(1600) * 250ms
     until = from + pick(edit rng, [1us, 250ms, 3s, 12s, 29s, 45s, 10m])
-    peer.outages.push(Outage { from: Span { duration: from }, until: Span { duration: until } })
+    peer.outages.push(Absence { from, until })
   }
 }
 
@@ -525,14 +519,14 @@ fn check_drawn_swarm(
 ) {
   var rng = random.new(seed)
   file = File { blocks, blocks_per_piece: pick(edit rng, [1, 3, 16, 100]), last_block_bytes: 1 }
-  var peers = List.filled_by(peer_count, id => drawn_peer(edit rng, is_origin: id == 0))
+  var peers = List.filled_by(peer_count, id => drawn_peer(edit rng, file, is_origin: id == 0))
   if has_absences {
     for edit peer in peers { draw_absences(edit rng, edit peer) }
   }
 
   for edit peer in peers {
-    if resumes and not peer.has_file and rng.chance(0.7) {
-      peer.starts_with = SizeOrZero { bytes: rng.below(file.bytes()) }
+    if resumes and peer.starts_with == 0 and rng.chance(0.7) {
+      peer.starts_with = rng.below(file.bytes())
     }
   }
 
@@ -572,36 +566,44 @@ test "a large swarm keeps the rules when peers resume" (has_absences: Bool, seed
 
 test "a swarm with windows of hundreds of blocks keeps the rules" {
   set_time_limit(120s)
-  far = Group { name: "peer", latency: Span { duration: 400ms }, loss: Loss { percent: 1.0 } }
-  peers: List<Group> = [Group { ..far, has_file: true, upload_slots: 1 }, far, far]
   file = File { blocks: 3000, blocks_per_piece: 100, last_block_bytes: 1 }
+  far = PeerSettings { name: "peer", latency: 400ms, loss: Loss { percent: 1.0 } }
+  peers: List<PeerSettings> = [
+    PeerSettings { ..far, starts_with: file.bytes(), upload_slots: 1 },
+    far,
+    far,
+  ]
   expect audited_run(file, peers, 8, 10m, seed: each(1..4)).ending == :nothing_left_to_fetch
 }
 
 test "outages that wipe out hundreds of requests keep the rules" {
   set_time_limit(120s)
-  far = Group { name: "peer", latency: Span { duration: 400ms }, loss: Loss { percent: 1.0 } }
-  var peers: List<Group> = [Group { ..far, has_file: true, upload_slots: 1 }, far, far]
-  until = Span { duration: 14s + each(1us, 2s) }
-  peers[each(0..3)].outages.push(Outage { from: Span { duration: 14s }, until })
   file = File { blocks: 3000, blocks_per_piece: 100, last_block_bytes: 1 }
+  far = PeerSettings { name: "peer", latency: 400ms, loss: Loss { percent: 1.0 } }
+  var peers: List<PeerSettings> = [
+    PeerSettings { ..far, starts_with: file.bytes(), upload_slots: 1 },
+    far,
+    far,
+  ]
+  until = 14s + each(1us, 2s)
+  peers[each(0..3)].outages.push(Absence { from: 14s, until })
   expect audited_run(file, peers, 8, 10m, seed: 1).ending == :nothing_left_to_fetch
 }
 
 test "a swarm whose blocks take fractions of a microsecond keeps the rules" (seed: Int) {
   set_time_limit(120s)
+  file = File { blocks: 300, blocks_per_piece: 16, last_block_bytes: 1 }
   var rng = random.new(seed)
-  var peers = List.filled_by(4, id => Group {
+  var peers = List.filled_by(4, id => PeerSettings {
     name: "peer",
-    has_file: id == 0,
+    starts_with: if id == 0 { file.bytes() } else { 0 },
     upload: Speed { bits_per_second: rng.between(1, 400) * 1_000_000_000 },
     download: Speed { bits_per_second: rng.between(1, 400) * 1_000_000_000 },
-    latency: Span { duration: rng.below(3) * 1us },
+    latency: rng.below(3) * 1us,
   })
 
-  from = Span { duration: rng.below(50) * 1us }
-  peers[rng.below(4)].outages.push(Outage { from, until: Span { duration: from.duration + 1us } })
-  file = File { blocks: 300, blocks_per_piece: 16, last_block_bytes: 1 }
+  from = rng.below(50) * 1us
+  peers[rng.below(4)].outages.push(Absence { from, until: from + 1us })
   expect audited_run(file, peers, 8, 10m, seed).ending == :nothing_left_to_fetch
 }
 
@@ -616,10 +618,10 @@ fn check_sound_swarm(
   seed: Int,
   gaps: [Gap] = [],
 ) {
-  var peers = List.filled_by(1 + downloaders, id => Group {
+  var peers = List.filled_by(1 + downloaders, id => PeerSettings {
     name: "peer",
-    has_file: id == 0,
-    latency: Span { duration: (if id == 0 { origin } else { others }) * 1ms },
+    starts_with: if id == 0 { eight_pieces.bytes() } else { 0 },
+    latency: (if id == 0 { origin } else { others }) * 1ms,
     upload_slots: slots,
   })
 
@@ -658,56 +660,56 @@ test "a distant peer doesn't ask each supplier for its last block just as its tu
 
 // Everything here takes whole quarters of a second, so blocks, ticks and departures coincide.
 test "those who leave at one moment leave together, whatever else happens then" {
+  file = File { blocks: each(1..5), blocks_per_piece: 1, last_block_bytes: 1000 }
   speed = Speed { bits_per_second: 32_000 }
-  quick = Group { name: "peer", upload: speed, download: speed, latency: Span { duration: 0s } }
-  stay = Span { duration: each(0..5) * 250ms }
-  peers: List<Group> = [
-    Group { ..quick, has_file: true },
-    Group { ..quick, leaves_after_finishing: stay },
-    Group { ..quick, leaves_after_finishing: stay, download: Speed { bits_per_second: 16_000 } },
-    Group {
+  quick = PeerSettings { name: "peer", upload: speed, download: speed, latency: 0s }
+  stay = each(0..5) * 250ms
+  peers: List<PeerSettings> = [
+    PeerSettings { ..quick, starts_with: file.bytes() },
+    PeerSettings { ..quick, leaves_after_finishing: stay },
+    PeerSettings {
       ..quick,
-      loss: Loss { percent: 100.0 },
-      leaves_at: Span { duration: each(1..13) * 250ms },
+      leaves_after_finishing: stay,
+      download: Speed { bits_per_second: 16_000 },
     },
+    PeerSettings { ..quick, loss: Loss { percent: 100.0 }, leaves_at: each(1..13) * 250ms },
   ]
 
-  file = File { blocks: each(1..5), blocks_per_piece: 1, last_block_bytes: 1000 }
   expect audited_run(file, peers, 3, 10m, seed: 1).ending == :nothing_left_to_fetch
 }
 
 test "joins, outages and departures keep the rules when they coincide with anything else" {
+  file = File { blocks: 3, blocks_per_piece: 1, last_block_bytes: 1000 }
   speed = Speed { bits_per_second: 32_000 }
-  quick = Group { name: "peer", upload: speed, download: speed, latency: Span { duration: 0s } }
-  stay = Span { duration: each(0s, 500ms, 1s) }
-  joins_at = Span { duration: each(0..4) * 500ms }
+  quick = PeerSettings { name: "peer", upload: speed, download: speed, latency: 0s }
+  stay = each(0s, 500ms, 1s)
+  joins_at = each(0..4) * 500ms
   from = each(0..6) * 250ms
   until = from + each(250ms, 1s)
-  var peers: List<Group> = [
-    Group { ..quick, has_file: true },
-    Group { ..quick, has_file: true, joins_at, leaves_after_finishing: stay },
-    Group { ..quick, leaves_after_finishing: stay },
-    Group { ..quick, joins_at },
+  var peers: List<PeerSettings> = [
+    PeerSettings { ..quick, starts_with: file.bytes() },
+    PeerSettings { ..quick, starts_with: file.bytes(), joins_at, leaves_after_finishing: stay },
+    PeerSettings { ..quick, leaves_after_finishing: stay },
+    PeerSettings { ..quick, joins_at },
   ]
 
-  outage = Outage { from: Span { duration: from }, until: Span { duration: until } }
+  outage = Absence { from, until }
   peers[each(0..4)].outages.push(outage)
-  file = File { blocks: 3, blocks_per_piece: 1, last_block_bytes: 1000 }
   expect audited_run(file, peers, 3, 10m, seed: 1).ending == :nothing_left_to_fetch
 }
 
 test "a wait of years keeps the rules, whoever comes and goes in it" {
   year = 24h * 365
-  web = Group { name: "peer" }
-  reboot = Outage { from: Span { duration: year }, until: Span { duration: year + 90s } }
-  away = Outage { from: Span { duration: each(1ms, 20s) }, until: Span { duration: year * 2 } }
-  peers: List<Group> = [
-    Group { ..web, has_file: true, outages: [away] },
-    Group { ..web, has_file: true, upload_slots: 0 },
-    Group { ..web, outages: [reboot] },
-    Group { ..web, leaves_at: Span { duration: year + 1h } },
-    Group { ..web, loss: Loss { percent: 100.0 }, leaves_at: Span { duration: year * 3 + 5s } },
-    Group { ..web, joins_at: Span { duration: year * 3 } },
+  web = PeerSettings { name: "peer" }
+  reboot = Absence { from: year, until: year + 90s }
+  away = Absence { from: each(1ms, 20s), until: year * 2 }
+  peers: List<PeerSettings> = [
+    PeerSettings { ..web, starts_with: eight_pieces.bytes(), outages: [away] },
+    PeerSettings { ..web, starts_with: eight_pieces.bytes(), upload_slots: 0 },
+    PeerSettings { ..web, outages: [reboot] },
+    PeerSettings { ..web, leaves_at: year + 1h },
+    PeerSettings { ..web, loss: Loss { percent: 100.0 }, leaves_at: year * 3 + 5s },
+    PeerSettings { ..web, joins_at: year * 3 },
   ]
 
   outcome = audited_run(eight_pieces, peers, 8, 10m, seed: each(1..4))
@@ -726,7 +728,7 @@ test "a crowded, lossy swarm keeps the rules while half of it leaves" {
       slots: 3 - id % 4,
       leaves_at: if id % 2 == 1 { id * 3 } else { none },
       stays_for: none,
-    }.settings(has_file: id == 0),
+    }.settings(if id == 0 { eight_pieces.bytes() } else { 0 }),
   )
 
   outcome = audited_run(eight_pieces, peers, 4, 10m, seed: each(1..6))
@@ -747,6 +749,6 @@ test "a slow, lossy supplier isn't waited on for ever longer" {
 
   lossy = Member { ..member, distance: :near, tenths_lost: 3 }
   visitor = Member { ..member, upload: :fast, download: :medium, distance: :far, leaves_at: 3 }
-  peers = [member.settings(has_file: true), lossy.settings(false), visitor.settings(false)]
+  peers = [member.settings(eight_pieces.bytes()), lossy.settings(0), visitor.settings(0)]
   expect audited_run(eight_pieces, peers, 2, 10m, seed: 6).ending == :nothing_left_to_fetch
 }

@@ -2,9 +2,9 @@
 import random
 import ./helpers { everyone_finished }
 import ./layout { Layout }
-import ./scenario { Group, Scenario }
+import ./scenario { PeerSettings, Scenario }
 import ./swarm
-import ./units { SizeOrZero, Span, Speed }
+import ./units { Speed }
 
 test "a laptop that joins 300 takers finds the idle build server" {
   set_time_limit(120s)
@@ -72,17 +72,13 @@ test "a mirror that lacks a piece isn't offered holders that are out of reach" {
 // None of these could send a block before a run gives up.
 type Bystander = taker | withholder | crawling | remote
 
-fn Bystander.settings(self) -> Group {
-  holder = Group { name: "web", has_file: true }
+fn Bystander.settings(self, layout: Layout) -> PeerSettings {
+  holder = PeerSettings { name: "web", starts_with: layout.file_bytes }
   match self {
-    :taker => Group { name: "web", upload_slots: 0 }
-    :withholder => Group { ..holder, upload_slots: 0 }
-    :crawling => Group { ..holder, upload: Speed { bits_per_second: 1 } }
-    :remote => Group {
-      ..holder,
-      upload: Speed { bits_per_second: 1 << 30 },
-      latency: Span { duration: 10m },
-    }
+    :taker => PeerSettings { name: "web", upload_slots: 0 }
+    :withholder => PeerSettings { ..holder, upload_slots: 0 }
+    :crawling => PeerSettings { ..holder, upload: Speed { bits_per_second: 1 } }
+    :remote => PeerSettings { ..holder, upload: Speed { bits_per_second: 1 << 30 }, latency: 10m }
   }
 }
 
@@ -94,33 +90,32 @@ test "in any crowd, downloads soon get all that an idle peer could supply" (
   var rng = random.new(seed)
   layout = Layout { file_bytes: 8000, block_bytes: 1000, blocks_per_piece: 2 }
   pieces = rng.between(1, 4)
-  supplier = Group {
+  supplier = PeerSettings {
     name: "mirror",
-    has_file: pieces == 4,
-    starts_with: SizeOrZero { bytes: pieces % 4 * 2000 },
+    starts_with: pieces * 2000,
     upload_slots: rng.between(1, 4),
-    joins_at: Span { duration: rng.below(2) * rng.below(40_000) * 1ms },
+    joins_at: rng.below(2) * rng.below(40_000) * 1ms,
   }
 
-  laptop = Group {
+  laptop = PeerSettings {
     name: "laptop",
     upload_slots: rng.below(2),
-    joins_at: Span { duration: rng.below(2) * rng.below(40_000) * 1ms },
+    joins_at: rng.below(2) * rng.below(40_000) * 1ms,
   }
 
-  var peers: List<Group> = [supplier, Bystander.withholder.settings()]
+  var peers: List<PeerSettings> = [supplier, Bystander.withholder.settings(layout)]
   peers.grow_by(rng.between(1, 3), laptop)
-  for kind in kinds { peers.grow_by(rng.below(60), kind.settings()) }
+  for kind in kinds { peers.grow_by(rng.below(60), kind.settings(layout)) }
 
   // Meeting the supplier is quick, but then there's its queue. Each remote peer may hold a slot for
   // a round, and each download until its requests to a crawling neighbor have stalled.
-  var queueing = 10s * peers.count(peer => peer.latency.duration > 1m)
-  if kinds.has(:crawling) { queueing += 4s * peers.count(peer => not peer.has_file) }
+  var queueing = 10s * peers.count(peer => peer.latency > 1m)
+  if kinds.has(:crawling) {
+    queueing += 4s * peers.count(peer => peer.starts_with < layout.file_bytes)
+  }
 
-  deadline = max(supplier.joins_at.duration, laptop.joins_at.duration)
-    + 1m
-    + queueing / supplier.upload_slots
-  for edit peer in peers { peer.leaves_at = Span { duration: deadline } }
+  deadline = max(supplier.joins_at, laptop.joins_at) + 1m + queueing / supplier.upload_slots
+  for edit peer in peers { peer.leaves_at = deadline }
   described = Scenario { layout, neighbors: rng.between(1, 8), give_up_after: 10m, peers }
   expect swarm.run(described, seed).peers.all(peer => peer.storage.complete_count >= pieces)
 }
@@ -146,9 +141,9 @@ test "a download at any distance finishes, whichever of its suppliers are useles
 ) {
   set_time_limit(120s)
   layout = Layout { file_bytes: blocks * 1000, block_bytes: 1000, blocks_per_piece: 4 }
-  var peers = List.filled(crowd, kind.settings())
-  peers.push(Group { name: "build", has_file: true })
-  peers.push(Group { name: "laptop", latency: Span { duration: latency * 1ms } })
+  var peers = List.filled(crowd, kind.settings(layout))
+  peers.push(PeerSettings { name: "build", starts_with: layout.file_bytes })
+  peers.push(PeerSettings { name: "laptop", latency: latency * 1ms })
   outcome = swarm.run(Scenario { layout, neighbors: 8, give_up_after: 10m, peers }, seed)
   expect everyone_finished(outcome)
 }

@@ -1,47 +1,46 @@
-// The user's description of a swarm.
+// A swarm as the simulation takes it, and how that's read from the JSON that the user writes.
 import json { Json }
 import ./absences { Absence }
 import ./layout { Layout }
-import ./units { PositiveSize, Loss, SizeOrZero, Span, Speed }
+import ./messages { PeerId }
+import ./units { Loss, PositiveSize, SizeOrZero, Span, Speed }
 
-type Name = Text where is_name(it), "must be one printable word"
 type Count = Size where it >= 1
 
-fn is_name(text: Str) -> Bool {
-  not text.is_empty() and not text.chars.any(c => c.is_space() or c.is_unsafe_to_print())
+pub data Scenario {
+  layout: Layout,
+  neighbors: Count,
+  give_up_after: Duration,
+  peers: List<PeerSettings>,  // each at the position of its PeerId
 }
 
-// The clock ends after about 36,000 years, and a run needs time to go on after its last return.
-const latest_return = 24h * 365 * 30_000
-
-pub data Outage { from: Span, until: Span, stagger: Span = Span { duration: 0s } }
-  where from.duration < until.duration, "must end after it starts"
-
-// One peer, or `count` that are alike.
-pub data Group {
-  name: Name,
-  count: Count = 1,
-  has_file: Bool = false,
-  starts_with: SizeOrZero = SizeOrZero { bytes: 0 },
+// One single peer.
+pub data PeerSettings {
+  name: Text,
+  starts_with: Size = 0,  // bytes, which are the whole file's for a peer that has it
   upload: Speed = Speed { bits_per_second: 20_000_000 },
   download: Speed = Speed { bits_per_second: 100_000_000 },
-  latency: Span = Span { duration: 10ms },
+  latency: Duration = 10ms,
   loss: Loss = Loss { percent: 0.0 },
   upload_slots: Size = 4,
-  leaves_at: Span? = none,
-  leaves_after_finishing: Span? = none,
-  joins_at: Span = Span { duration: 0s },
-  join_stagger: Span = Span { duration: 0s },
-  outages: List<Outage> = [],
+  leaves_at: Duration? = none,
+  leaves_after_finishing: Duration? = none,
+  joins_at: Duration = 0s,
+  outages: List<Absence> = [],  // in any order, and they may overlap
 }
 
-// Returns when a single peer is offline, in order, including the time before it joins.
-pub fn Group.absences(self) -> List<Absence> {
-  var all = @outages.map(each => Absence { from: each.from.duration, until: each.until.duration })
-  if @joins_at.duration > 0s { all.push(Absence { from: 0s, until: @joins_at.duration }) }
+pub fn Scenario.starts_with_file(self, id: PeerId) -> Bool {
+  @peers[id].starts_with == @layout.file_bytes
+}
+
+// Returns when the peer is offline, in order, including the time before it joins.
+pub fn PeerSettings.absences(self) -> List<Absence> {
+  var all = copy @outages
+  if @joins_at > 0s { all.push(Absence { from: 0s, until: @joins_at }) }
   absences.merge(all)
 }
 
+// The types from here on are what the user writes, and they go no further than `parse`.
 data Document {
   file_size: PositiveSize,
   piece_size: PositiveSize = PositiveSize { bytes: 256 * 1024 },
@@ -53,19 +52,42 @@ data Document {
 
 Document is Json
 
-pub data Scenario {
-  layout: Layout,
-  neighbors: Count,
-  give_up_after: Duration,
-  peers: List<Group>,  // each with a count of 1, and at the position of its PeerId
+const usual = PeerSettings { name: "" }
+
+// One peer, or `count` that are alike.
+data Group {
+  name: Name,
+  count: Count = 1,
+  has_file: Bool = false,
+  starts_with: SizeOrZero = SizeOrZero { bytes: usual.starts_with },
+  upload: Speed = usual.upload,
+  download: Speed = usual.download,
+  latency: Span = Span { duration: usual.latency },
+  loss: Loss = usual.loss,
+  upload_slots: Size = usual.upload_slots,
+  leaves_at: Span? = none,
+  leaves_after_finishing: Span? = none,
+  joins_at: Span = Span { duration: usual.joins_at },
+  join_stagger: Span = Span { duration: 0s },
+  outages: List<Outage> = [],
+}
+
+data Outage { from: Span, until: Span, stagger: Span = Span { duration: 0s } }
+  where from.duration < until.duration, "must end after it starts"
+
+type Name = Text where is_name(it), "must be one printable word"
+
+fn is_name(text: Str) -> Bool {
+  not text.is_empty() and not text.chars.any(c => c.is_space() or c.is_unsafe_to_print())
 }
 
 pub data Invalid { message: Text }
 
 pub fn parse(source: [u8]) -> Scenario {
   document = json.decode_strict<Document>(source) catch e { fail Invalid { message: "{e}" } }
-  peers = document.peers.flat_map(group => members(with_start_settled(group, document.file_size)))
-  if not peers.any(peer => peer.has_file) {
+  file_bytes = document.file_size.bytes
+  peers = document.peers.flat_map(group => group.members(file_bytes))
+  if not peers.any(peer => peer.starts_with == file_bytes) {
     fail Invalid { message: `some peer must have "has_file": true` }
   }
 
@@ -98,41 +120,50 @@ fn layout_of(document: Document) -> Layout {
   }
 }
 
-// Starting with the file's whole size is just another way to write `has_file`.
-fn with_start_settled(group: Group, file_size: PositiveSize) -> Group {
-  bytes = group.starts_with.bytes
-  if bytes > file_size.bytes {
-    fail Invalid {
-      message: "{group.name}'s starts_with ({bytes} bytes) is more than file_size ({file_size.bytes})",
-    }
-  }
-
-  if group.has_file and bytes > 0 {
-    fail Invalid { message: "{group.name} can't have both starts_with and \"has_file\": true" }
-  }
-
-  if bytes < file_size.bytes { return group }
-  Group { ..group, has_file: true, starts_with: SizeOrZero { bytes: 0 } }
-}
-
-fn members(group: Group) -> List<Group> {
-  List.filled_by(group.count, at => Group {
-    ..group,
-    name: if group.count == 1 { group.name } else { "{group.name}-{at + 1}" },
-    count: 1,
-    joins_at: staggered(group.joins_at, group.join_stagger, at, "joins_at"),
-    outages: group.outages.map(outage => Outage {
+fn Group.members(self, file_bytes: Size) -> List<PeerSettings> {
+  starts_with = @initial_bytes(file_bytes)
+  List.filled_by(@count, at => PeerSettings {
+    name: if @count == 1 { @name } else { "{@name}-{at + 1}" },
+    starts_with,
+    upload: @upload,
+    download: @download,
+    latency: @latency.duration,
+    loss: @loss,
+    upload_slots: @upload_slots,
+    leaves_at: @leaves_at?.duration,
+    leaves_after_finishing: @leaves_after_finishing?.duration,
+    joins_at: staggered(@joins_at, @join_stagger, at, "joins_at"),
+    outages: @outages.map(outage => Absence {
       from: staggered(outage.from, outage.stagger, at, "outages"),
       until: staggered(outage.until, outage.stagger, at, "outages"),
     }),
   })
 }
 
-fn staggered(first: Span, stagger: Span, position: Size, setting: Str) -> Span {
+// `has_file` is just another way to start with the file's whole size.
+fn Group.initial_bytes(self, file_bytes: Size) -> Size {
+  bytes = @starts_with.bytes
+  if bytes > file_bytes {
+    fail Invalid {
+      message: "{@name}'s starts_with ({bytes} bytes) is more than file_size ({file_bytes})",
+    }
+  }
+
+  if @has_file and bytes > 0 {
+    fail Invalid { message: "{@name} can't have both starts_with and \"has_file\": true" }
+  }
+
+  if @has_file { file_bytes } else { bytes }
+}
+
+// The clock ends after about 36,000 years, and a run needs time to go on after its last return.
+const latest_return = 24h * 365 * 30_000
+
+fn staggered(first: Span, stagger: Span, position: Size, setting: Str) -> Duration {
   duration = first.duration + stagger.duration * position
   if duration > latest_return {
     fail Invalid { message: "{setting} must be within 30,000 years, with any stagger" }
   }
 
-  Span { duration }
+  duration
 }

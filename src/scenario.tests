@@ -19,7 +19,7 @@ test "a group becomes numbered peers that share its settings" {
   expect scenario.layout
     == Layout { file_bytes: 1 << 20, block_bytes: 1 << 15, blocks_per_piece: 8 }
   expect scenario.peers.map(peer => peer.name).join(" ") == "build web-1 web-2"
-  expect scenario.peers[0].leaves_at == Span { duration: 60s }
+  expect scenario.peers[0].leaves_at == 60s
   expect scenario.peers[2].upload.bits_per_second == 5_000_000
   expect scenario.peers[2].loss.percent == 2.0 and scenario.peers[2].leaves_at is none
 }

@@ -69,19 +69,14 @@ pub fn run_watched(scenario: Scenario, seed: Int, watch: fn(Duration, PeerId, Tr
 fn start(scenario: Scenario, seed: Int) -> Swarm {
   peers = List.filled_by(scenario.peers.size, id => {
     settings = scenario.peers[id]
-    starts_with = if settings.has_file {
-      scenario.layout.file_bytes
-    } else {
-      settings.starts_with.bytes
-    }
-
-    Peer(Storage(scenario.layout, starts_with), settings.upload_slots, random.stream(seed, id + 2))
+    storage = Storage(scenario.layout, settings.starts_with)
+    Peer(storage, settings.upload_slots, random.stream(seed, id + 2))
   })
 
   links = scenario.peers.map(each => LinkSettings {
     upload: each.upload,
     download: each.download,
-    latency: each.latency.duration,
+    latency: each.latency,
     loss: each.loss,
   })
 
@@ -97,8 +92,8 @@ fn start(scenario: Scenario, seed: Int) -> Swarm {
 
   var changes_at = Set<Duration>()
   for id, settings in scenario.peers {
-    if settings.leaves_at is some(at) { swarm.plan_departure(id, at.duration) }
-    if settings.has_file { swarm.finished_at[id] = 0s }
+    if settings.leaves_at is some(at) { swarm.plan_departure(id, at) }
+    if scenario.starts_with_file(id) { swarm.finished_at[id] = 0s }
     for absence in swarm.absences[id] { changes_at.extend([absence.from, absence.until]) }
   }
 
@@ -177,7 +172,7 @@ fn Swarm.note_finished(edit self, id: PeerId) {
 }
 
 fn Swarm.begin_stay(edit self, id: PeerId) {
-  if @scenario.peers[id].leaves_after_finishing is some(stay) { @plan_departure(id, stay.duration) }
+  if @scenario.peers[id].leaves_after_finishing is some(stay) { @plan_departure(id, stay) }
 }
 
 fn Swarm.plan_departure(edit self, id: PeerId, delay: Duration) {
@@ -230,7 +225,7 @@ fn Swarm.come_online(edit self, id: PeerId) {
   is_joining = @network.links[id].joined_at is none
   @network.go_online(id)
   @came_online_at = @network.now
-  if is_joining and @scenario.peers[id].has_file {
+  if is_joining and @scenario.starts_with_file(id) {
     @begin_stay(id)
     @leave_if_due(id)
   }
@@ -360,7 +355,7 @@ fn Swarm.is_idle(self, id: PeerId) -> Bool {
 // A greeting, a grant, a request and a block each have to cross the supplier's link.
 fn Swarm.time_to_supply(self, id: PeerId) -> Duration {
   settings = @scenario.peers[id]
-  settings.latency.duration * 4 + settings.upload.time_to_send(@scenario.layout.bytes_in(0))
+  settings.latency * 4 + settings.upload.time_to_send(@scenario.layout.bytes_in(0))
 }
 
 // Every remaining peer holds every piece that's left, and no block on its way could complete
@@ -409,7 +404,7 @@ fn Swarm.is_out_of_patience(self) -> Bool {
 fn Swarm.outcome(self, ending: Ending) -> Outcome {
   peers = List.filled_by(@peers.size, id => PeerOutcome {
     name: @scenario.peers[id].name,
-    had_file: @scenario.peers[id].has_file,
+    had_file: @scenario.starts_with_file(id),
     upload_slots: @scenario.peers[id].upload_slots,
     storage: @peers[id].downloads.storage,
     has_absences: not @scenario.peers[id].absences().is_empty(),

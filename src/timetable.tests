@@ -1,25 +1,29 @@
 // The audit's account of who was online when. It's worked out slowly, from each peer's settings and
 // departure, and calls none of the swarm's code.
 import ./record { Record }
-import ./scenario { Group }
+import ./scenario { PeerSettings }
 
-pub fn is_away(peer: Group, at: Duration) -> Bool {
-  at < peer.joins_at.duration
-    or peer.outages.any(outage => outage.from.duration <= at < outage.until.duration)
+pub fn is_away(peer: PeerSettings, at: Duration) -> Bool {
+  at < peer.joins_at or peer.outages.any(outage => outage.from <= at < outage.until)
 }
 
 // Both ends are included.
-pub fn is_ever_away(peer: Group, from: Duration, to: Duration) -> Bool {
-  is_away(peer, from) or peer.outages.any(outage => from <= outage.from.duration <= to)
+pub fn is_ever_away(peer: PeerSettings, from: Duration, to: Duration) -> Bool {
+  is_away(peer, from) or peer.outages.any(outage => from <= outage.from <= to)
 }
 
 // Returns when the peer would come online if it never left, in order.
-pub fn arrivals(peer: Group) -> List<Duration> {
-  ends = peer.outages.map(outage => outage.until.duration) + [peer.joins_at.duration]
+pub fn arrivals(peer: PeerSettings) -> List<Duration> {
+  ends = peer.outages.map(outage => outage.until) + [peer.joins_at]
   Set.of(ends).keys().filter(at => not is_away(peer, at)).sorted()
 }
 
-pub data Timetable { peers: List<Group>, left_at: List<Duration?>, ended_at: Duration }
+pub data Timetable {
+  peers: List<PeerSettings>,
+  file_bytes: Size,
+  left_at: List<Duration?>,
+  ended_at: Duration,
+}
 
 pub fn Timetable.remains(self, id: Size, at: Duration) -> Bool {
   @left_at[id].map(left => at < left) else true
@@ -36,7 +40,7 @@ pub fn Timetable.came_online(self, id: Size) -> List<Duration> {
   peer = @peers[id]
   planned = arrivals(peer)
   planned.filter(at => {
-    is_passing = peer.has_file and at == planned[0] and peer.leaves_at?.duration != at
+    is_passing = peer.starts_with == @file_bytes and at == planned[0] and peer.leaves_at != at
     at <= @ended_at and (@remains(id, at) or (is_passing and @left_at[id] == at))
   })
 }
@@ -46,7 +50,7 @@ pub fn Timetable.came_online(self, id: Size) -> List<Duration> {
 fn Timetable.time_when(self, other: List<Duration>, holds: fn(Duration) -> Bool) -> Duration {
   var moments = other + @left_at.filter_map(at => at) + [0s, @ended_at]
   for peer in @peers {
-    moments.append(arrivals(peer) + peer.outages.map(outage => outage.from.duration))
+    moments.append(arrivals(peer) + peer.outages.map(outage => outage.from))
   }
 
   sorted = Set.of(moments).keys().filter(at => at <= @ended_at).sorted()
