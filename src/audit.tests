@@ -9,7 +9,8 @@ import ./record { File, Record }
 import ./report
 import ./scenario { PeerSettings, Scenario }
 import ./layout { Layout }
-import ./swarm { Traffic }
+import ./swarm
+import ./world { Traffic }
 import ./timetable { Timetable, arrivals, is_away, is_ever_away }
 import ./units { Loss, Speed }
 

@@ -1,7 +1,7 @@
 // The audit's record of one peer, made from nothing but the traffic into and out of it. It checks
 // the rules as it goes, and calls none of the peers' code.
 import ./messages { Message, Request }
-import ./swarm { Traffic }
+import ./world { Traffic }
 
 // Blocks have 1,000 bytes, except that the last may be short.
 pub data File { blocks: Int, blocks_per_piece: Int, last_block_bytes: Int }
