@@ -246,4 +246,4 @@ finished. Raise it, or use smaller blocks.
 src/peer.stet has the rules that each node follows, built from src/downloads.stet and
 src/uploads.stet. src/swarm.stet runs the peers on src/network.stet. It takes them offline by
 src/absences.stet, times their waits by src/waits.stet, skips idle time by src/lulls.stet, and finds
-idle suppliers by src/matchmaking.stet.
+idle suppliers by src/tracker.stet.

@@ -17,9 +17,6 @@ const distant_round_trip = 5s
 // A neighbor leaves without a word, so one that's silent for this long is taken to have left.
 const max_silence = 30s
 
-// A peer that has stored nothing for this long looks for more neighbors.
-const max_drought = 30s
-
 pub type Input =
   | tick
   | introduced(PeerId)
@@ -156,12 +153,6 @@ pub fn Peer.new(take storage: Storage, upload_slots: Size, take rng: Rng) -> Pee
 pub fn Peer.knows(self, other: PeerId) -> Bool { @neighbors.has(other) }
 
 pub fn Peer.neighbor_count(self) -> Size { @neighbors.size }
-
-// Returns how many introductions the peer would like, if it aims to have `target` neighbors.
-pub fn Peer.introductions_wanted(self, target: Size, now: Duration) -> Size {
-  is_starved = now - @stored_at >= max_drought and not @downloads.storage.has_file()
-  max(target - @neighbors.size, if is_starved { 1 } else { 0 })
-}
 
 // Returns the messages to send. Blocks aren't among them, since those wait for `next_upload`.
 // `lag` is how long ago the block that the peer is receiving, if any, reached its link.

@@ -134,14 +134,6 @@ test "a silent neighbor is forgotten, along with its pieces and its slot" {
   expect peer.downloads.availability.copies == [0, 0]
 }
 
-test "a peer looks for neighbors when it has too few, or they give it nothing" {
-  var peer = empty_peer()
-  _ = peer.handle(:introduced(1), 0s)
-  expect peer.introductions_wanted(3, 0s) == 2
-  expect peer.introductions_wanted(1, 29s) == 0
-  expect peer.introductions_wanted(1, 30s) == 1
-}
-
 test "a peer restarts with its blocks and their suppliers, and nothing else" {
   var peer = empty_peer()
   _ = peer.hears(1, offer([0], has_slot: true))

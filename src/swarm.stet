@@ -1,18 +1,16 @@
-// Runs the peers on the simulated network. It also plays the tracker, which introduces peers.
+// Runs the peers on the simulated network.
 import bitset { BitSet }
 import random { Rng }
 import ./absences { Absence }
 import ./layout { Block }
 import ./lulls { Member }
-import ./matchmaking { Party }
 import ./messages { Envelope, PeerId }
 import ./outcome { Ending, Outcome, PeerOutcome }
 import ./peer { tick_interval }
 import ./scenario { Scenario }
+import ./tracker
 import ./waits { Holder, Waits }
 import ./world { Traffic, World }
-
-const ticks_per_tracker_visit = 5
 
 // The ticks of a lull are skipped but for these, in which the online peers find neighbors again.
 const ticks_after_lull = 30
@@ -197,18 +195,23 @@ fn Swarm.tick(edit self, number: Size) {
   @rng.shuffle(edit online)
   for id in online {
     @world.deliver(id, :tick, @world.network.lag(id))
-    if number % ticks_per_tracker_visit == 0 { @introduce(id, online) }
+    if tracker.visits_at(number) { @introduce(id, online) }
   }
 
-  if number % ticks_per_tracker_visit == 0 { @introduce_idle_suppliers(online) }
+  if tracker.visits_at(number) {
+    for pair in tracker.match_idle_suppliers(@world, online) {
+      @world.deliver(pair.seeker, :introduced(pair.supplier))
+    }
+  }
+
   @schedule_ending_check()
   @schedule_tick_after(number)
 }
 
 fn Swarm.schedule_tick_after(edit self, number: Size) {
   if @end_of_lull() is some(end) {
-    visit = (end / tick_interval - ticks_after_lull) / ticks_per_tracker_visit
-    next = visit * ticks_per_tracker_visit
+    visit = (end / tick_interval - ticks_after_lull) / tracker.ticks_per_visit
+    next = visit * tracker.ticks_per_visit
     if next - number > min_ticks_skipped {
       @world.network.set_alarm(tick_interval * (next - number), :tick_after_lull(next))
       return
@@ -237,56 +240,9 @@ fn Swarm.offline_until(self, id: PeerId) -> Duration {
 }
 
 fn Swarm.introduce(edit self, id: PeerId, online: [PeerId]) {
-  wanted = @world.peers[id].introductions_wanted(@world.scenario.neighbors, @world.now())
-  if wanted == 0 { return }
-
-  // This many hold enough strangers, even if the peer and all of its neighbors are among them.
-  drawn = @rng.sample(online, min(wanted + 1 + @world.peers[id].neighbor_count(), online.size))
-  var strangers = drawn.filter(other => other != id and not @world.peers[id].knows(other))
-
-  // A peer with enough neighbors only wants another as a supplier.
-  if @world.peers[id].neighbor_count() >= @world.scenario.neighbors {
-    strangers.retain(other => @world.can_send(other))
+  for other in tracker.draw_neighbors(@world, id, online, edit @rng) {
+    @world.deliver(id, :introduced(other))
   }
-
-  for other in strangers.first_items(wanted) { @world.deliver(id, :introduced(other)) }
-}
-
-// Chance could take hours to find the few suppliers in a crowd. The quickest are offered first,
-// since the others may be too slow to be of any use.
-fn Swarm.introduce_idle_suppliers(edit self, online: [PeerId]) {
-  seekers = online.filter(id => @is_unsupplied(id))
-  if seekers.is_empty() { return }
-
-  suppliers = online
-    .filter(id => @is_idle(id) and @time_to_supply(id) < @world.scenario.give_up_after)
-    .sorted_by(id => @time_to_supply(id))
-  pairs = matchmaking.pair_up(
-    seekers.map(id => Party { id, pieces: @world.pieces(id) }),
-    suppliers.map(id => Party { id, pieces: @world.pieces(id) }),
-    (seeker, supplier) => @world.peers[seeker].knows(supplier),
-  )
-
-  for pair in pairs { @world.deliver(pair.seeker, :introduced(pair.supplier)) }
-}
-
-// The peer has stored nothing since the tracker's last visit, and isn't receiving a block either.
-fn Swarm.is_unsupplied(self, id: PeerId) -> Bool {
-  @world.finished_at[id] is none
-    and @world.can_receive(id)
-    and @world.now() - @world.peers[id].stored_at >= tick_interval * ticks_per_tracker_visit
-    and @world.network.lag(id) == 0s
-}
-
-fn Swarm.is_idle(self, id: PeerId) -> Bool {
-  @world.can_send(id)
-    and (@world.peers[id].uploads.has_vacancy() or not @world.network.links[id].is_sending)
-}
-
-// A greeting, a grant, a request and a block each have to cross the supplier's link.
-fn Swarm.time_to_supply(self, id: PeerId) -> Duration {
-  settings = @world.scenario.peers[id]
-  settings.latency * 4 + settings.upload.time_to_send(@world.scenario.layout.bytes_in(0))
 }
 
 // Every remaining peer holds every piece that's left, and no block on its way could complete
