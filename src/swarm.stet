@@ -1,7 +1,7 @@
 // Runs the peers on the simulated network.
 import bitset { BitSet }
 import random { Rng }
-import ./absences { Absence }
+import ./attendance { Attendance }
 import ./layout { Block }
 import ./lulls { Member }
 import ./messages { Envelope, PeerId }
@@ -18,9 +18,7 @@ const min_ticks_skipped = 30
 
 type Swarm {
   world: World,
-  leaves_at: List<Duration?>,
-  absences: List<Deque<Absence>>,  // that aren't over yet
-  came_online_at: Duration = 0s,   // the last time that any peer did
+  attendance: Attendance,
   waits: Waits = Waits(),
   rng: Rng,
   ending: Ending? = none,
@@ -57,27 +55,15 @@ pub fn run_watched(scenario: Scenario, seed: Int, watch: fn(Duration, PeerId, Tr
 }
 
 fn start(scenario: Scenario, seed: Int) -> Swarm {
-  var swarm = Swarm {
-    world: World(scenario, seed),
-    leaves_at: List<Duration?>.filled(scenario.peers.size, none),
-    absences: scenario.peers.map(each => Deque.of(each.absences())),
-    rng: random.stream(seed, 1),
-  }
-
-  var changes_at = Set<Duration>()
-  for id, settings in scenario.peers {
-    if settings.leaves_at is some(at) { swarm.plan_departure(id, at) }
-    for absence in swarm.absences[id] { changes_at.extend([absence.from, absence.until]) }
-  }
-
-  // These are set now, so that each comes before any traffic or tick at its moment.
-  for at in changes_at {
-    if at > 0s { swarm.world.network.set_alarm(at, :roll_call) }
-  }
+  var world = World(scenario, seed)
+  var planned = attendance.plan(edit world)
 
   // The first tick introduces those who are there from the start.
-  _ = swarm.update_presence()
-  swarm.world.network.set_alarm(0s, :tick(0))
+  _ = planned.call_roll(edit world)
+  world.network.set_alarm(0s, :tick(0))
+
+  var swarm = Swarm { world, attendance: planned, rng: random.stream(seed, 1) }
+  swarm.update_waits()
   swarm
 }
 
@@ -115,45 +101,8 @@ fn Swarm.note_block(edit self, id: PeerId, block: Block) {
   if has_just_finished or @world.network.blocks_in_flight == 0 { @schedule_ending_check() }
   if has_just_finished {
     @world.note_finished(id)
-    @begin_stay(id)
+    @attendance.begin_stay(edit @world, id)
   }
-}
-
-fn Swarm.begin_stay(edit self, id: PeerId) {
-  if @world.scenario.peers[id].leaves_after_finishing is some(stay) { @plan_departure(id, stay) }
-}
-
-fn Swarm.plan_departure(edit self, id: PeerId, delay: Duration) {
-  at = @world.now() + delay
-  @leaves_at[id] = min(at, @leaves_at[id] else at)
-  @world.network.set_alarm(delay, :departure(id))
-}
-
-// A departure comes before a join or return at the same moment, even if its alarm rings later.
-fn Swarm.leave_if_due(edit self, id: PeerId) {
-  if @leaves_at[id] is some(at) and at <= @world.now() { @world.network.leave(id) }
-}
-
-// Puts each peer online or offline as its absences say, and returns those that came online.
-fn Swarm.update_presence(edit self) -> List<PeerId> {
-  now = @world.now()
-  var arrivals = List<PeerId>()
-  for id in 0..@world.peers.size {
-    @leave_if_due(id)
-    if not @world.network.remains(id) { continue }
-
-    if @absences[id].first()?.until == now { @absences[id].pop_front() }
-    is_absent = @absences[id].first() is some(absence) and absence.from <= now
-    if is_absent and @world.network.is_online(id) {
-      @world.network.go_offline(id)
-    } else if not is_absent and not @world.network.is_online(id) {
-      @come_online(id)
-      if @world.network.remains(id) { arrivals.push(id) }
-    }
-  }
-
-  @update_waits()
-  arrivals
 }
 
 fn Swarm.update_waits(edit self) {
@@ -167,18 +116,9 @@ fn Swarm.update_waits(edit self) {
   @waits.wait_for(awaited, @world.now())
 }
 
-fn Swarm.come_online(edit self, id: PeerId) {
-  is_joining = @world.network.links[id].joined_at is none
-  @world.network.go_online(id)
-  @came_online_at = @world.now()
-  if is_joining and @world.scenario.starts_with_file(id) {
-    @begin_stay(id)
-    @leave_if_due(id)
-  }
-}
-
 fn Swarm.call_roll(edit self) {
-  var arrivals = @update_presence()
+  var arrivals = @attendance.call_roll(edit @world)
+  @update_waits()
   @rng.shuffle(edit arrivals)
   online = @world.online()
   for id in arrivals {
@@ -227,16 +167,11 @@ fn Swarm.end_of_lull(self) -> Duration? {
   if @world.network.links.any(link => link.is_sending) { return none }
 
   lulls.end_of_lull(@world.remaining().map(id => Member {
-    due_at: if @world.network.is_online(id) { @world.now() } else { @offline_until(id) },
+    due_at: if @world.network.is_online(id) { @world.now() } else { @attendance.offline_until(id) },
     can_send: @world.can_send(id),
     can_receive: @world.can_receive(id),
     pieces: @world.pieces(id),
   }))
-}
-
-fn Swarm.offline_until(self, id: PeerId) -> Duration {
-  back_at = @absences[id][0].until
-  min(back_at, @leaves_at[id] else back_at)
 }
 
 fn Swarm.introduce(edit self, id: PeerId, online: [PeerId]) {
@@ -284,7 +219,7 @@ fn Swarm.check_ending(edit self) {
 
 fn Swarm.is_out_of_patience(self) -> Bool {
   @world.network.offline_count == 0
-    and @world.now() - @came_online_at >= @world.scenario.give_up_after
+    and @world.now() - @attendance.came_online_at >= @world.scenario.give_up_after
     and @world.peers.all(each => @world.now() - each.stored_at >= @world.scenario.give_up_after)
 }
 
