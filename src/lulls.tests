@@ -4,7 +4,7 @@ data Drawn { due_in: Few, can_send: Bool, can_receive: Bool, pieces: List<Few> }
 
 test "a lull lasts until two who are due could trade, or the last is due" (drawn: List<Drawn>) {
   sets = drawn.map(each => BitSet.of(each.pieces.map(piece => Size(piece))))
-  members = List.filled_by(drawn.size, at => Member {
+  traders = List.filled_by(drawn.size, at => Trader {
     due_at: drawn[at].due_in * 1s,
     can_send: drawn[at].can_send,
     can_receive: drawn[at].can_receive,
@@ -20,5 +20,5 @@ test "a lull lasts until two who are due could trade, or the last is due" (drawn
     }
   }
 
-  expect end_of_lull(members) == (trades.min() else members.map(each => each.due_at).max())
+  expect end_of_lull(traders) == (trades.min() else traders.map(each => each.due_at).max())
 }

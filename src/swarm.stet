@@ -1,20 +1,16 @@
-// Runs the peers on the simulated network.
-import bitset { BitSet }
+// The event loop, which runs a scenario to its end.
 import random { Rng }
 import ./attendance { Attendance }
+import ./judge
 import ./layout { Block }
-import ./lulls { Member }
+import ./lulls
 import ./messages { Envelope, PeerId }
 import ./outcome { Ending, Outcome, PeerOutcome }
 import ./peer { tick_interval }
 import ./scenario { Scenario }
 import ./tracker
-import ./waits { Holder, Waits }
+import ./waits { Waits }
 import ./world { Traffic, World }
-
-// The ticks of a lull are skipped but for these, in which the online peers find neighbors again.
-const ticks_after_lull = 30
-const min_ticks_skipped = 30
 
 type Swarm {
   world: World,
@@ -63,7 +59,7 @@ fn start(scenario: Scenario, seed: Int) -> Swarm {
   world.network.set_alarm(0s, :tick(0))
 
   var swarm = Swarm { world, attendance: planned, rng: random.stream(seed, 1) }
-  swarm.update_waits()
+  swarm.waits.update(swarm.world)
   swarm
 }
 
@@ -83,11 +79,11 @@ fn Swarm.step(edit self) {
     }
     :alarm(:departure(id)) => {
       @world.network.leave(id)
-      @update_waits()
+      @waits.update(@world)
       @schedule_ending_check()
     }
     :alarm(:roll_call) => @call_roll()
-    :alarm(:check_ending) => @check_ending()
+    :alarm(:check_ending) => @ending = judge.ending(@world, @attendance.came_online_at)
   }
 }
 
@@ -105,20 +101,9 @@ fn Swarm.note_block(edit self, id: PeerId, block: Block) {
   }
 }
 
-fn Swarm.update_waits(edit self) {
-  awaited = if @world.network.offline_count == 0 {
-    BitSet.new()
-  } else {
-    waits.awaited(@world.remaining()
-      .map(id => Holder { is_online: @world.network.is_online(id), pieces: @world.pieces(id) }))
-  }
-
-  @waits.wait_for(awaited, @world.now())
-}
-
 fn Swarm.call_roll(edit self) {
   var arrivals = @attendance.call_roll(edit @world)
-  @update_waits()
+  @waits.update(@world)
   @rng.shuffle(edit arrivals)
   online = @world.online()
   for id in arrivals {
@@ -149,29 +134,11 @@ fn Swarm.tick(edit self, number: Size) {
 }
 
 fn Swarm.schedule_tick_after(edit self, number: Size) {
-  if @end_of_lull() is some(end) {
-    visit = (end / tick_interval - ticks_after_lull) / tracker.ticks_per_visit
-    next = visit * tracker.ticks_per_visit
-    if next - number > min_ticks_skipped {
-      @world.network.set_alarm(tick_interval * (next - number), :tick_after_lull(next))
-      return
-    }
+  if lulls.tick_to_skip_to(@world, @attendance, number) is some(next) {
+    @world.network.set_alarm(tick_interval * (next - number), :tick_after_lull(next))
+  } else {
+    @world.network.set_alarm(tick_interval, :tick(number + 1))
   }
-
-  @world.network.set_alarm(tick_interval, :tick(number + 1))
-}
-
-// Until then no block can be stored, and somebody is offline, so the run can't give up either.
-fn Swarm.end_of_lull(self) -> Duration? {
-  if @world.network.offline_count == 0 or @world.network.blocks_in_flight > 0 { return none }
-  if @world.network.links.any(link => link.is_sending) { return none }
-
-  lulls.end_of_lull(@world.remaining().map(id => Member {
-    due_at: if @world.network.is_online(id) { @world.now() } else { @attendance.offline_until(id) },
-    can_send: @world.can_send(id),
-    can_receive: @world.can_receive(id),
-    pieces: @world.pieces(id),
-  }))
 }
 
 fn Swarm.introduce(edit self, id: PeerId, online: [PeerId]) {
@@ -180,48 +147,8 @@ fn Swarm.introduce(edit self, id: PeerId, online: [PeerId]) {
   }
 }
 
-// Every remaining peer holds every piece that's left, and no block on its way could complete
-// another.
-fn Swarm.has_nothing_left_to_fetch(self) -> Bool {
-  for id, at in @world.finished_at {
-    if at is none and @world.network.remains(id) {
-      return @world.network.blocks_in_flight == 0 and @all_hold_same_pieces_as(id)
-    }
-  }
-
-  true
-}
-
-// The counts are compared first, since the sets of peers that resumed are alike for a long way.
-fn Swarm.all_hold_same_pieces_as(self, id: PeerId) -> Bool {
-  own = @world.peers[id].downloads.storage
-  for other, each in @world.peers {
-    if other == id or not @world.network.remains(other) { continue }
-    theirs = each.downloads.storage
-    if theirs.complete_count != own.complete_count or theirs.complete.key() != own.complete.key() {
-      return false
-    }
-  }
-
-  true
-}
-
 // By an alarm, so that all who are due to leave at this moment are gone first.
 fn Swarm.schedule_ending_check(edit self) { @world.network.set_alarm(0s, :check_ending) }
-
-fn Swarm.check_ending(edit self) {
-  if @has_nothing_left_to_fetch() {
-    @ending = :nothing_left_to_fetch
-  } else if @is_out_of_patience() {
-    @ending = :gave_up(@world.scenario.give_up_after)
-  }
-}
-
-fn Swarm.is_out_of_patience(self) -> Bool {
-  @world.network.offline_count == 0
-    and @world.now() - @attendance.came_online_at >= @world.scenario.give_up_after
-    and @world.peers.all(each => @world.now() - each.stored_at >= @world.scenario.give_up_after)
-}
 
 fn Swarm.outcome(self, ending: Ending) -> Outcome {
   peers = List.filled_by(@world.peers.size, id => PeerOutcome {

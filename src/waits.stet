@@ -1,38 +1,36 @@
 // The time that peers spend waiting for pieces that only offline peers hold.
 import bitset { BitSet }
 import ./layout { Piece }
-
-// A remaining peer.
-pub data Holder { is_online: Bool, pieces: read BitSet }
+import ./world { World }
 
 // Returns the pieces that only offline peers hold, as long as somebody is online to wait for them.
-pub fn awaited(peers: [Holder]) -> BitSet {
+// It's given the pieces of each remaining peer.
+fn awaited(online: [read BitSet], offline: [read BitSet]) -> BitSet {
   claim every piece: Piece {
     result.has(piece)
-      == ((any peer in peers { peer.is_online })
-        and (any peer in peers { peer.pieces.has(piece) })
-        and not any peer in peers { peer.is_online and peer.pieces.has(piece) })
+      == (not online.is_empty()
+        and (any held in offline { held.has(piece) })
+        and not any held in online { held.has(piece) })
   }
 
   var pieces = BitSet.new()
-  if not peers.any(peer => peer.is_online) { return pieces }
-  for at, peer in peers {
+  if online.is_empty() { return pieces }
+  for at, held in offline {
     invariant every piece: Piece {
-      pieces.has(piece) == any each in peers[..at] { not each.is_online and each.pieces.has(piece) }
+      pieces.has(piece) == any each in offline[..at] { each.has(piece) }
     }
 
-    if not peer.is_online { pieces.add_all(peer.pieces) }
+    pieces.add_all(held)
   }
 
   spec held_offline = pieces
-  for at, peer in peers {
+  for at, held in online {
     invariant every piece: Piece {
       pieces.has(piece)
-        == (held_offline.has(piece)
-          and not any each in peers[..at] { each.is_online and each.pieces.has(piece) })
+        == (held_offline.has(piece) and not any each in online[..at] { each.has(piece) })
     }
 
-    if peer.is_online { pieces.remove_all(peer.pieces) }
+    pieces.remove_all(held)
   }
 
   pieces
@@ -48,7 +46,23 @@ pub fn Waits.new() -> Waits { Waits {} }
 
 pub fn Waits.total(self, now: Duration) -> Duration { @earlier + (now - (@since else now)) }
 
-pub fn Waits.wait_for(edit self, take pieces: BitSet, now: Duration) {
+// Call this whenever a peer has come online, gone offline or left.
+pub fn Waits.update(edit self, world: World) {
+  if world.network.offline_count == 0 { return @wait_for(BitSet.new(), world.now()) }
+
+  var online = List<read BitSet>(), offline = List<read BitSet>()
+  for id in world.remaining() {
+    if world.network.is_online(id) {
+      online.push(world.pieces(id))
+    } else {
+      offline.push(world.pieces(id))
+    }
+  }
+
+  @wait_for(awaited(online, offline), world.now())
+}
+
+fn Waits.wait_for(edit self, take pieces: BitSet, now: Duration) {
   @earlier = @total(now)
   @since = if pieces.is_empty() { none } else { now }
   @pieces = pieces
