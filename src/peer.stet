@@ -387,7 +387,7 @@ fn Peer.review_slots(edit self) {
   claim @has_ranked_slots(old @uploads)
 
   review = @uploads.review(@wanting_slots(), @downloads.storage.credit)
-  for slot in review.revoked { @send(slot.peer, :refuse(slot.queue.requests.into_list())) }
+  for neighbor, slot in review.revoked { @send(neighbor, :refuse(slot.queue.requests.into_list())) }
   for neighbor in review.granted { @send(neighbor, :grant) }
 }
 

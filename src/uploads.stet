@@ -1,43 +1,39 @@
-// One peer's upload slots, and the requests that wait in them.
+// One peer's upload slots, and the requests that wait in them. Neighbors wait in two ways:
+// - They stand in line for a turn, which is a spell of holding a slot. The line only decides the
+//   open slot and ties, since gifts come first.
+// - Those that hold a slot share the link, a block at a time, in the order of their tickets.
 import ./backlog { Backlog }
 import ./layout { Block, Layout, Piece }
 import ./messages { PeerId, Request }
 import ./reciprocity { Candidate }
+import ./send_order { Call, SendOrder, Ticket }
 
 // Bytes received since the start, by supplier.
 pub type Credit = Map<PeerId, Size>
 
 pub data Slot {
-  peer: PeerId,
-  place: Size,  // The lowest that has a request is served next.
+  ticket: Ticket,
   queue: Backlog = Backlog(),
   last_round: Size? = none,    // of a distant holder's turn
   first_piece: Piece? = none,  // that the holder asked for
   blocks_sent: Size = 0,
 }
 
-data Ticket { place: Size, peer: PeerId }
-
-fn is_ahead(a: Ticket, b: Ticket) -> Bool { a.place < b.place }
-
 pub type Uploads {
   pub readonly limit: Size,
   layout: Layout,
   pub readonly slots: Map<PeerId, Slot> = Map(),
-  last_place: Size = 0,
-
-  // One for each slot that has a request. Those that are out of date stay until they're drawn.
-  tickets: Heap<Ticket> = Heap(),
+  send_order: SendOrder = SendOrder(),
   pub readonly round: Size = 0,
   pub readonly credit_at_review: Credit = Map(),
   pub readonly credit_before: Credit = Map(),  // at the review before that one
-  last_turn: Map<PeerId, Size> = Map(),  // higher for those who were given a slot more recently
-  turns: Size = 0,
-  distant: Map<PeerId, Size> = Map(),  // the rounds that each has in which to ask for a block
+  turns_given: Size = 0,
+  last_turn: Map<PeerId, Size> = Map(),  // the number of each neighbor's latest turn
+  distant: Map<PeerId, Size> = Map(),    // the rounds that each has in which to ask for a block
 }
   claim @slots.size <= @limit
 
-pub data Review { granted: List<PeerId>, revoked: List<Slot> }
+pub data Review { granted: List<PeerId>, revoked: Map<PeerId, Slot> }
 
 pub fn Uploads.new(limit: Size, layout: Layout) -> Uploads {
   claim result.limit == limit
@@ -80,10 +76,8 @@ pub fn Uploads.note_distant(edit self, peer: PeerId, rounds_to_ask: Size) {
 }
 
 fn Uploads.new_slot(edit self, peer: PeerId) -> Slot {
-  @last_place += 1
   Slot {
-    peer,
-    place: @last_place,
+    ticket: @send_order.new_ticket(),
     last_round: @distant.get(peer).map(rounds_to_ask => @round + rounds_to_ask),
   }
 }
@@ -125,8 +119,8 @@ fn Uploads.candidates(self, peers: [PeerId], credit: Credit) -> List<Candidate> 
 
 fn Uploads.note_turns(edit self, chosen: [Candidate]) {
   for candidate in chosen {
-    @turns += 1
-    @last_turn[candidate.peer] = @turns
+    @turns_given += 1
+    @last_turn[candidate.peer] = @turns_given
   }
 }
 
@@ -143,7 +137,7 @@ pub fn Uploads.review(edit self, wanting: [PeerId], credit: Credit) -> Review {
 
   granted = chosen.map(each => each.peer).filter(peer => not @has_slot(peer))
 
-  // Those who stay keep their places in line, or a slow link would never get past the first few.
+  // Those who stay keep their tickets, or a slow link would never get past the first few.
   var earlier = replace(edit @slots, Map())
   for at, each in chosen {
     invariant @slots.keys() == chosen[..at].map(holder => holder.peer)
@@ -161,15 +155,16 @@ pub fn Uploads.review(edit self, wanting: [PeerId], credit: Credit) -> Review {
     prove every at, holder in holders { (old self).gift(holder, credit) == chosen[at].gave }
   }
 
-  Review { granted, revoked: earlier.values() }
+  Review { granted, revoked: earlier }
 }
 
-// Forgets the slots and whose turn it was. Gifts age by the reviews that were missed, but those
-// don't count as rounds, or absences could make every round one with an open slot.
+// Forgets the slots, their tickets and the line. Gifts age by the reviews that were missed, but
+// those don't count as rounds, or absences could make every round one with an open slot.
 pub fn Uploads.restart(edit self, missed_reviews: Size, credit: Credit) {
   if missed_reviews >= 1 { @credit_before = replace(edit @credit_at_review, credit) }
   if missed_reviews >= 2 { @credit_before = credit }
   @slots.clear()
+  @send_order = SendOrder()
   @last_turn.clear()
   @distant.clear()
 }
@@ -206,7 +201,7 @@ pub fn Uploads.revoke(edit self, peer: PeerId) -> Slot? {
 // Returns false if the peer has no slot.
 pub fn Uploads.enqueue(edit self, peer: PeerId, request: Request) -> Bool {
   edit slot = @slots.get(peer) else return false
-  if slot.queue.requests.is_empty() { @tickets.push(Ticket { place: slot.place, peer }, is_ahead) }
+  if slot.queue.requests.is_empty() { @send_order.note_ready(peer, slot.ticket) }
   slot.queue.push(request)
   if slot.first_piece is none {
     slot.first_piece = @layout.piece_of(request.block)
@@ -221,23 +216,19 @@ pub fn Uploads.cancel(edit self, peer: PeerId, block: Block) {
   slot.queue.cancel(block)
 }
 
-// The slots take turns, a block at a time, and each is served in the order that it asked.
+// Returns the oldest request of the slot that has the lowest ticket, of those that have any.
 pub fn Uploads.next(edit self) -> (PeerId, Request)? {
   claim if result is some((peer, _)) { (old self).has_slot(peer) }
 
   loop {
-    Ticket { place, peer } = try @tickets.pop(is_ahead)
+    Call { ticket, peer } = try @send_order.next_call()
     edit slot = @slots.get(peer) else continue
-    if slot.place != place or slot.queue.requests.is_empty() { continue }
+    if slot.ticket != ticket or slot.queue.requests.is_empty() { continue }
 
     request = slot.queue.pop()
     slot.blocks_sent += 1
-    @last_place += 1
-    slot.place = @last_place
-    if not slot.queue.requests.is_empty() {
-      @tickets.push(Ticket { place: slot.place, peer }, is_ahead)
-    }
-
+    slot.ticket = @send_order.new_ticket()
+    if not slot.queue.requests.is_empty() { @send_order.note_ready(peer, slot.ticket) }
     return (peer, request)
   }
 }

@@ -119,8 +119,8 @@ test "a review keeps the requests of those who stay, and hands back the rest" {
   expect not uploads.enqueue(3, request(30))
 
   review = uploads.review([1, 2, 3], Map.of_pairs([(2, 100), (3, 100)]))
-  expect review.granted == [3] and review.revoked.map(slot => slot.peer) == [1]
-  expect review.revoked[0].queue.requests.into_list() == [request(10)]
+  expect review.granted == [3] and review.revoked.keys() == [1]
+  expect review.revoked[1].queue.requests.into_list() == [request(10)]
   expect uploads.next() == (2, request(20))
   expect uploads.next() is none
 }
@@ -128,11 +128,11 @@ test "a review keeps the requests of those who stay, and hands back the rest" {
 test "a freed slot goes to the best giver who has none" {
   var uploads = Uploads(2, pairs)
   _ = uploads.fill_vacancies([1, 2], Map())
-  expect uploads.revoke(1) == Slot { peer: 1, place: 1 }
+  expect uploads.revoke(1) == Slot { ticket: 1 }
   expect uploads.fill_vacancies([2, 3, 4], Map.of_pairs([(2, 9), (4, 1)])) == [4]
 }
 
-test "slots take turns, and skip what's repeated or canceled" {
+test "slots send a block each in order, and skip what's repeated or canceled" {
   var uploads = Uploads(2, pairs)
   _ = uploads.fill_vacancies([1, 2], Map())
   for block in [10, 10, 11, 12] { expect uploads.enqueue(1, request(block)) }
@@ -146,7 +146,19 @@ test "slots take turns, and skip what's repeated or canceled" {
   expect uploads.next() is none
 }
 
-test "slots still take turns if only one block is sent in each round" {
+test "the slots after a restart send in their own order" {
+  var uploads = Uploads(2, pairs)
+  _ = uploads.fill_vacancies([1, 2], Map())
+  expect uploads.enqueue(1, request(10)) and uploads.enqueue(2, request(20))
+  uploads.restart(0, Map())
+
+  expect uploads.fill_vacancies([2, 1], Map()) == [2, 1]
+  expect uploads.enqueue(1, request(11)) and uploads.enqueue(2, request(21))
+  expect uploads.next() == (2, request(21)) and uploads.next() == (1, request(11))
+  expect uploads.next() is none
+}
+
+test "slots keep their order even if only one block is sent in each round" {
   var uploads = Uploads(3, pairs)
   for block, holder in [1, 2, 3, 1, 2, 3] {
     _ = uploads.review([1, 2, 3], Map())
@@ -158,14 +170,14 @@ test "slots still take turns if only one block is sent in each round" {
 type Holder = Int where 1 <= it <= 3
 type Step = grant(Holder) | revoke(Holder) | ask(Holder, Bool) | cancel(Holder, Bool) | send
 
-test "slots are served as they would be from a plain line" (steps: [Step; 40]) {
-  var uploads = Uploads(3, pairs), line = List<PeerId>(), asked = List<(PeerId, Request)>()
+test "slots are served as they would be from a plain list" (steps: [Step; 40]) {
+  var uploads = Uploads(3, pairs), order = List<PeerId>(), asked = List<(PeerId, Request)>()
   for step in steps {
     match step {
-      :grant(peer) => line.extend(uploads.fill_vacancies([peer], Map()))
+      :grant(peer) => order.extend(uploads.fill_vacancies([peer], Map()))
       :revoke(peer) => {
         _ = uploads.revoke(peer)
-        line.retain(each => each != peer)
+        order.retain(each => each != peer)
         asked.retain(each => each.0 != peer)
       }
       :ask(peer, block) => {
@@ -177,11 +189,11 @@ test "slots are served as they would be from a plain line" (steps: [Step; 40]) {
         asked.retain(each => each != (peer, request(Int(block))))
       }
       :send => {
-        due = line.filter_map(peer => asked.first_where(each => each.0 == peer)).first()
+        due = order.filter_map(peer => asked.first_where(each => each.0 == peer)).first()
         expect uploads.next() == due
         served = due else continue
         asked.retain(each => each != served)
-        line = line.filter(each => each != served.0) + [served.0]
+        order = order.filter(each => each != served.0) + [served.0]
       }
     }
   }
