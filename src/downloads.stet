@@ -4,7 +4,7 @@ import random { Rng }
 import ./availability { Availability }
 import ./layout { Block, Piece }
 import ./messages { PeerId, Request }
-import ./pending { Pending }
+import ./pending { Pending, Refused }
 import ./storage { Storage, Stored }
 
 pub type Downloads {
@@ -147,8 +147,11 @@ pub fn Downloads.receive(
   Arrival { stored, also_asked, revealed_loss: answered.revealed_loss }
 }
 
-// Returns false if that left nothing to ask of anyone else.
-pub fn Downloads.note_refused(edit self, supplier: PeerId, requests: [Request]) -> ignorable Bool {
+pub fn Downloads.note_refused(
+  edit self,
+  supplier: PeerId,
+  requests: [Request],
+) -> ignorable Refused {
   @pending.note_refused(supplier, requests)
 }
 

@@ -1,5 +1,9 @@
-// One direction of a link, which carries blocks one after another. The clock counts microseconds,
-// and a fast link carries many blocks in one, so a block starts in what the last left of its own.
+// One direction of a link, which carries blocks one after another.
+//
+// The clock counts whole microseconds, so a block that ends partway through one is only through at
+// the end of it. Wasting the rest of that microsecond would slow a fast link a great deal, since it
+// can carry several blocks in one. So the lane remembers how much of it is unused, and gives that
+// to the next block, if that one is ready in time.
 import ./layout { ByteCount }
 import ./units { Speed }
 

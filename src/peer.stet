@@ -280,7 +280,7 @@ fn rounds_to_ask(round_trip: Duration) -> Size { round_trip * 3 / review_interva
 
 fn Peer.lose_slot(edit self, supplier: PeerId, refused: [Request], now: Duration) {
   @neighbors[supplier].gives_slot = false
-  if @downloads.note_refused(supplier, refused) { @ask_everyone(now) }
+  if @downloads.note_refused(supplier, refused).may_have_freed_blocks { @ask_everyone(now) }
 }
 
 fn Peer.receive_block(edit self, supplier: PeerId, request: Request, now: Duration, lag: Duration) {

@@ -67,7 +67,8 @@ pub fn Pending.add_unasked(edit self, first: Block, end: Block) {
   @unasked.push_range(first, end)
 }
 
-// Takes a block that was lost or refused, or else the next of this supplier's own piece.
+// Takes a block that was lost, refused, stalled or cut off, if this supplier holds its piece. Or
+// else takes the next block of the supplier's own piece.
 pub fn Pending.take_unfinished(edit self, supplier: PeerId, held: BitSet) -> Block? {
   claim every block: Block {
     @places(block) == (old self).places(block) - Int(result == block)
@@ -159,14 +160,17 @@ pub fn Pending.withdraw(edit self, unwanted: Block) -> PeerId? {
   none
 }
 
-// Returns false if that left nothing to ask of anyone else.
-pub fn Pending.note_refused(edit self, supplier: PeerId, requests: [Request]) -> Bool {
+// A refusal frees its requests that were still open, and the rest of the supplier's piece. If it
+// may have freed any blocks, other neighbors should be asked for them.
+pub data Refused { may_have_freed_blocks: Bool }
+
+pub fn Pending.note_refused(edit self, supplier: PeerId, requests: [Request]) -> Refused {
   claim every block: Block { @places(block) == (old self).places(block) }
 
-  frees_any = not requests.is_empty() or not (@reserved.get(supplier)?.is_empty() else true)
+  had_reserved = @reserved.get(supplier) is some(blocks) and not blocks.is_empty()
   @release(supplier)
   @take_back(supplier, requests)
-  frees_any
+  Refused { may_have_freed_blocks: had_reserved or not requests.is_empty() }
 }
 
 // Finds a request that the helper could answer, and that has waited longer than the helper would be

@@ -21,20 +21,22 @@ const fast_growth = 8
 const min_timeout = 2s
 const max_backoff = 16
 
+// A round trip runs from a request until its answer reaches our link. A response time runs on until
+// the answer has been received, so it also counts any queue on that link.
 pub type Pipeline {
   pub readonly requests: Deque<Request> = Deque(),  // oldest first
   window: Int = min_window,
-  delay: Duration = 0s,                    // of the latest answer, until it reached our link
-  least_delay: Duration? = none,           // of any answer, until it was received
-  round_trip: Duration? = none,            // the least `delay` so far
-  answered_at: Deque<Duration> = Deque(),  // for the round trip that ended with the latest answer
+  last_round_trip: Duration = 0s,
+  least_round_trip: Duration? = none,
+  least_response_time: Duration? = none,
+  answered_at: Deque<Duration> = Deque(),  // within the least round trip of the latest answer
   pub readonly backoff: Int = 1,
 }
   claim 1 <= @backoff <= max_backoff
 
 // A request has waited longer than any backoff allows.
 pub spec fn Pipeline.is_overdue(self, now: Duration) -> Bool {
-  any request in @requests.items() { now - request.asked_at >= max(32s, @delay * 3) }
+  any request in @requests.items() { now - request.asked_at >= max(32s, @last_round_trip * 3) }
 }
 
 pub spec fn requests_for(requests: [Request], block: Block) -> Int {
@@ -95,10 +97,10 @@ pub fn Pipeline.answer(
         - Int((old @requests).has(request) and block == request.block)
   }
 
-  full_delay = now - request.asked_at
-  @delay = full_delay - lag
+  response_time = now - request.asked_at
+  @last_round_trip = response_time - lag
   @backoff = 1
-  @resize_window(full_delay, now)
+  @resize_window(response_time, now)
 
   if not @requests.has(request) { return [] }
   var lost = List<Request>()
@@ -112,26 +114,34 @@ pub fn Pipeline.answer(
   lost
 }
 
-fn Pipeline.resize_window(edit self, full_delay: Duration, now: Duration) {
-  least_delay = min(full_delay, @least_delay else full_delay)
-  @least_delay = least_delay
-  queueing = full_delay - least_delay
+fn Pipeline.resize_window(edit self, response_time: Duration, now: Duration) {
+  least_response_time = min(response_time, @least_response_time else response_time)
+  @least_response_time = least_response_time
+  queueing = response_time - least_response_time
 
-  round_trip = min(@delay, @round_trip else @delay)
-  @round_trip = round_trip
-  while @answered_at.first() is some(at) and now - at > round_trip { @answered_at.pop_front() }
+  least_round_trip = min(@last_round_trip, @least_round_trip else @last_round_trip)
+  @least_round_trip = least_round_trip
+  while @answered_at.first() is some(at) and now - at > least_round_trip {
+    @answered_at.pop_front()
+  }
+
   @answered_at.push_back(now)
 
   // It takes this many requests to keep up the pace, and twice as many let it double.
   pace = @answered_at.size
-  growth = if pace > high_pace and queueing < round_trip / fast_growth { fast_growth } else { 2 }
+  growth = if pace > high_pace and queueing < least_round_trip / fast_growth {
+    fast_growth
+  } else {
+    2
+  }
+
   step = if queueing < target_queueing { growth - 1 } else { -1 }
   @window = (@window + step).clamp(max(min_window, pace), max(ordinary_window, growth * pace))
 }
 
 // The backoff is for a link that's slower than we've measured. It doesn't multiply the measured
-// delay, or a few losses in a row on a slow link would leave a block waiting for many minutes.
-pub fn Pipeline.timeout(self) -> Duration { max(min_timeout * @backoff, @delay * 3) }
+// round trip, or a few losses in a row on a slow link would leave a block waiting for many minutes.
+pub fn Pipeline.timeout(self) -> Duration { max(min_timeout * @backoff, @last_round_trip * 3) }
 
 // If any request is overdue, removes and returns them all.
 pub fn Pipeline.take_stalled(edit self, now: Duration) -> List<Request> {
