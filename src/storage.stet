@@ -7,6 +7,9 @@ pub type Storage {
   pub readonly layout: Layout,
   pub readonly stored: List<Bool>,  // by block
   pub readonly complete: BitSet,    // the pieces that may be advertised
+
+  // This is kept because a BitSet counts afresh on every call, and src/judge.stet may compare the
+  // peers' counts after every block.
   pub readonly complete_count: Size,
   pub readonly credit: Map<PeerId, Size>,  // bytes, by supplier
   pub readonly initial_blocks: Size,       // how many of the first blocks the peer started with
@@ -17,12 +20,33 @@ pub type Storage {
     @complete.has(piece) == has_all_blocks(@layout, @stored, piece)
   }
 
+  claim @complete_count == count_below(@complete, @layout.piece_count())
+
   // What the peer started with is never lost.
   claim @initial_blocks <= @stored.size and every block in 0..@initial_blocks { @stored[block] }
 
   // However often blocks are repeated, the suppliers are paid for just what has been stored since.
   claim @initial_bytes() + @credit.values().sum() == bytes_stored(@layout, @stored)
   claim bytes_stored(@layout, @stored) <= @layout.file_bytes
+
+spec fn count_below(pieces: BitSet, end: Int) -> Int {
+  if end <= 0 { 0 } else { count_below(pieces, end - 1) + Int(pieces.has(end - 1)) }
+}
+
+proof fn counts_first_pieces(pieces: BitSet, count: Size, end: Size) {
+  require every piece: Int { pieces.has(piece) == (0 <= piece < count) }
+  claim count_below(pieces, end) == min(count, end)
+
+  if end > 0 { counts_first_pieces(pieces, count, end - 1) }
+}
+
+proof fn counts_one_more(before: BitSet, after: BitSet, added: Piece, end: Size) {
+  require not before.has(added)
+  require every piece: Int { after.has(piece) == (piece == added or before.has(piece)) }
+  claim count_below(after, end) == count_below(before, end) + Int(added < end)
+
+  if end > 0 { counts_one_more(before, after, added, end - 1) }
+}
 
 spec fn bytes_stored(layout: Layout, stored: [Bool]) -> Int {
   shortfall = stored.size * layout.block_bytes - layout.file_bytes
@@ -70,6 +94,7 @@ pub fn Storage.new(layout: Layout, starts_with: Size = 0) -> Storage {
 
   pieces = if blocks_missing == 0 { layout.piece_count() } else { layout.piece_of(initial_blocks) }
   complete = BitSet.new().complement(pieces)
+  proof counts_first_pieces(complete, pieces, layout.piece_count())
   Storage {
     layout,
     stored,
@@ -127,5 +152,6 @@ pub fn Storage.put(edit self, block: Block, supplier: PeerId) -> Stored {
   if @stored[block..end].has(false) or @stored[first..block].has(false) { return :new_block }
   @complete.add(piece)
   @complete_count += 1
+  proof counts_one_more(old @complete, @complete, piece, @layout.piece_count())
   :new_piece
 }
