@@ -9,72 +9,85 @@ import ./swarm
 import ./timetable { Timetable, arrivals, is_away, is_ever_away }
 import ./transit { Transit, Upload }
 
-pub fn audited_run(
+// A scenario, with its file in the audit's own terms. The peers are named for their positions.
+pub data Trial {
   file: File,
-  unnamed: List<PeerSettings>,
-  neighbors: Size,
-  give_up_after: Duration,
-  seed: Int,
-) -> Outcome {
-  peers = List.filled_by(unnamed.size, id => PeerSettings { ..unnamed[id], name: "peer-{id}" })
-  layout = Layout {
-    file_bytes: file.bytes(),
-    block_bytes: 1000,
-    blocks_per_piece: file.blocks_per_piece,
-  }
+  peers: List<PeerSettings>,
+  neighbors: Size = 8,
+  give_up_after: Duration = 10m,
+}
 
+fn Trial.scenario(self) -> Scenario {
+  Scenario {
+    layout: Layout {
+      file_bytes: @file.bytes(),
+      block_bytes: 1000,
+      blocks_per_piece: @file.blocks_per_piece,
+    },
+    neighbors: @neighbors,
+    give_up_after: @give_up_after,
+    peers: List.filled_by(@peers.size, id => PeerSettings { ..@peers[id], name: "peer-{id}" }),
+  }
+}
+
+pub fn audited_run(trial: Trial, seed: Int) -> Outcome {
+  file = trial.file
+  described = trial.scenario()
+  peers = described.peers
   var records = peers.map(peer => Record(file, peer.starts_with, peer.upload_slots))
   var active_at = List.filled(peers.size, 0s), transit = Transit { file }
-  outcome = swarm.run_watched(
-    Scenario { layout, neighbors, give_up_after, peers },
-    seed,
-    (now, id, traffic) => {
-      active_at[id] = now
-      transit.watch(peers, now, id, traffic)
-      records[id].watch(now, traffic)
-    },
-  )
+  outcome = swarm.run_watched(described, seed, (now, id, traffic) => {
+    active_at[id] = now
+    transit.watch(peers, now, id, traffic)
+    records[id].watch(now, traffic)
+  })
 
+  left_at = outcome.peers.map(peer => peer.left_at)
+  times = Timetable { peers, file_bytes: file.bytes(), left_at, ended_at: outcome.ended_at }
   for id, record in records {
     expect active_at[id] <= (planned_departure(peers[id], record) else outcome.ended_at)
+    expect outcome.peers[id].had_file == (peers[id].starts_with == file.bytes())
     uploads = transit.uploads.filter(each => each.sender == id)
     check_peer(outcome.peers[id], peers[id], record, uploads, outcome.ended_at)
+    check_attendance(outcome.peers[id], id, record, times, trial.neighbors)
   }
 
+  expect outcome.waited == times.waited(records, file.pieces())
+  check_lulls(records, times, file.pieces())
+  if outcome.ending is :gave_up(after) {
+    expect after == trial.give_up_after
+    check_giving_up(after, records, times)
+  }
+
+  lost = check_lost_pieces(outcome, records, file.pieces())
+  check_report(outcome, records, lost)
+  outcome
+}
+
+// Returns the pieces that no remaining peer holds.
+fn check_lost_pieces(outcome: Outcome, records: [Record], pieces: Size) -> List<Size> {
   var remaining = List<Record>(), lost = List<Size>()
   for id, record in records {
     if outcome.peers[id].left_at is none { remaining.push(record) }
   }
 
-  for piece in 0..file.pieces() {
+  for piece in 0..pieces {
     holders = remaining.count(record => record.holds(piece))
     if holders == 0 { lost.push(piece) }
     if outcome.ending is :nothing_left_to_fetch { expect holders == 0 or holders == remaining.size }
   }
 
   expect outcome.disappeared() == lost
-  left_at = outcome.peers.map(peer => peer.left_at)
-  times = Timetable { peers, file_bytes: file.bytes(), left_at, ended_at: outcome.ended_at }
-  for id, record in records {
-    check_attendance(outcome.peers[id], id, record, times, neighbors)
-  }
+  lost
+}
 
-  expect outcome.waited == times.waited(records, file.pieces())
-
-  // Only in a lull does a peer that stays online miss a tick, or restart.
-  expect times.time_neglected(records, file.pieces()) == 0s
+// Only in a lull does a peer that stays online miss a tick, or restart.
+fn check_lulls(records: [Record], times: Timetable, pieces: Size) {
+  expect times.time_neglected(records, pieces) == 0s
   for id, record in records {
     returns = times.came_online(id)
-    expect record.restarts.all(at => returns.has(at) or times.is_lull(records, file.pieces(), at))
+    expect record.restarts.all(at => returns.has(at) or times.is_lull(records, pieces, at))
   }
-
-  if outcome.ending is :gave_up(after) {
-    expect after == give_up_after
-    check_giving_up(after, records, times)
-  }
-
-  check_report(outcome, records, lost)
-  outcome
 }
 
 fn check_attendance(
@@ -130,9 +143,7 @@ fn check_peer(
   uploads: [Upload],
   ended_at: Duration,
 ) {
-  expect peer.name == settings.name
-    and peer.had_file == (settings.starts_with == peer.storage.layout.file_bytes)
-  expect peer.upload_slots == settings.upload_slots
+  expect peer.name == settings.name and peer.upload_slots == settings.upload_slots
   expect peer.finished_at == record.finished_at()
   expect peer.bytes_repeated() == record.repeated_bytes
   expect peer.storage.credit == record.earned
