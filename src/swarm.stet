@@ -4,9 +4,9 @@ import ./attendance { Attendance }
 import ./judge
 import ./layout { Block }
 import ./lulls
-import ./messages { Envelope, PeerId }
+import ./messages { PeerId }
 import ./outcome { Ending, Outcome, PeerOutcome }
-import ./peer { tick_interval }
+import ./peer { Input, tick_interval }
 import ./scenario { Scenario }
 import ./tracker
 import ./waits { Waits }
@@ -65,12 +65,11 @@ fn start(scenario: Scenario, seed: Int) -> Swarm {
 
 fn Swarm.step(edit self) {
   match @world.network.next() else panic("each tick sets the alarm for the next") {
-    :delivered(sender, Envelope { to, message: :block(request) }, lag) => {
-      @world.deliver(to, :received(sender, :block(request)), lag)
-      @note_block(to, request.block)
+    :delivered(sender, envelope, lag) => {
+      input = Input.received(sender, envelope.message)
+      @world.deliver(envelope.to, input, lag)
+      if input is :received(_, :block(request)) { @note_block(envelope.to, request.block) }
     }
-    :delivered(sender, Envelope { to, message }, lag) =>
-      @world.deliver(to, :received(sender, message), lag)
     :uplink_free(id) => @world.upload(id)
     :alarm(:tick(number)) => @tick(number)
     :alarm(:tick_after_lull(number)) => {
