@@ -25,12 +25,9 @@ All of these hold across joins and outages.
 
 ## Other rules
 
-### Scenarios and the report
-- A small `b` before `bit/s` counts as a byte unit too, as it does in a size, so `"100Mbbit/s"` is refused.
-- Pieces are numbered from 0.
+### The report
 - The report shows what a `starts_with` was rounded down to: with 1 KiB blocks, `"1500B"` is "started
   with 1.0 KiB", and `"500B"` is the same as `"0B"`.
-- In the report, Sent includes blocks that were then lost, and Repeats are bytes received again.
 - The report has Joined and Offline even if the run ended before any late join or outage. Offline stops
   at the peer's departure or the run's end.
 
@@ -63,15 +60,15 @@ All of these hold across joins and outages.
   order, but small messages overtake blocks. The file's contents aren't simulated.
 
 ### Neighbors
-- The tracker never fails. It introduces online peers to each other at random: as soon as a peer comes
-  online, and every 5 s while it has too few neighbors. A download that has stored nothing for 30 s gets
+- The tracker never fails. It draws neighbors for a peer as soon as it comes online, and every 5 s while
+  it has too few, and only from those that are online. A download that has stored nothing for 30 s gets
   one more each time, if one that can upload is drawn.
 - A download counts as being sent nothing if it has stored nothing for 5 s, and isn't receiving a block.
   A peer with slots counts as idle if one of them is free, or it isn't sending. Idle peers take turns at
   being offered, from the quickest to send a block, and one that the download already knows isn't
   replaced by another. A peer with 100% loss is left out of all this, and so is a supplier that couldn't
   send a block within `give_up_after`.
-- Every 5 s a peer repeats its pieces to its neighbors. One that's silent for 30 s is forgotten.
+- Every 5 s a peer repeats its pieces to its neighbors.
 
 ### Requests
 - A supplier is asked first for blocks that were lost, refused, stalled or cut off, then for the rest of
@@ -93,9 +90,9 @@ All of these hold across joins and outages.
   slower neighbor's requests. The first request is canceled, and is a repeat if it's answered anyway.
 
 ### Upload slots
-- The open slot goes to whoever has waited longest: every round with three slots or more, and every third
-  round with one or two. So do ties for the other slots, and a peer that has the file therefore serves
-  its neighbors in turn. A neighbor that hasn't had a turn counts as having waited longest.
+- There's an open slot in every round with three slots or more, and in every third round with one or two.
+- Ties for the other slots also go to the longest wait, so a peer that has the file serves its neighbors
+  in turn. A neighbor that hasn't had a turn counts as having waited longest.
 - A holder keeps its slot in a tie while a request is queued there for the first piece that it asked
   for, unless the slot has already sent it two pieces' worth of blocks.
 - A neighbor with a round trip of 5 s or more keeps its slot in a tie until it has asked for a block,
